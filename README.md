@@ -1,0 +1,2 @@
+# followups
+A Stet package that moves many subjects through a timed sequence of steps, such as reminders or onboarding messages.

@@ -1,0 +1,3 @@
+// Moves many subjects through a timed sequence of steps, such as reminders or onboarding messages.
+
+pub module
