@@ -1,3 +1,10 @@
 // Moves many subjects through a timed sequence of steps, such as reminders or onboarding messages.
 
 pub module
+
+import ./plans
+
+pub type Plan = plans.Plan
+pub type PlanError = plans.PlanError
+pub type Step = plans.Step
+pub type Timing = plans.Timing

@@ -1,0 +1,22 @@
+test "a plan keeps its steps in order" {
+  plan = Plan([
+    Step { id: "welcome", timing: :after_enrollment(0s) },
+    Step { id: "nudge", timing: :after_previous(72h) },
+  ])
+
+  expect plan.steps.map(step => step.id) == ["welcome", "nudge"]
+}
+
+expect Plan([]).steps.is_empty()
+
+test "two steps can't share an id" {
+  first = Step { id: "nudge", timing: :after_enrollment(1h) }
+  other = Step { id: "tips", timing: :after_enrollment(2h) }
+  again = Step { id: "nudge", timing: :after_previous(3h) }
+  expect Plan([first, other, again]) fails :duplicate_id("nudge")
+}
+
+test "a wait can't be negative" {
+  timing = each(Timing.after_enrollment(-1us), Timing.after_previous(-1us))
+  expect Plan([Step { id: "nudge", timing }]) fails :negative_wait("nudge")
+}
