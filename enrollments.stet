@@ -1,0 +1,67 @@
+// One subject's way through a plan. Every rule about what's released, and when, is here.
+
+import ./plans { Plan, Step }
+
+// What became of a step.
+pub type Outcome = released
+
+pub data Decision { outcome: Outcome, due: Moment, at: Moment }
+
+// A step for the caller to carry out.
+pub data DueStep { id: Text, due: Moment }
+
+pub type Enrollment {
+  pub readonly enrolled_at: Moment,
+  // By step id. It keeps the steps that have left the plan too, since they may come back.
+  pub readonly decisions: Map<Text, Decision>,
+}
+
+pub fn Enrollment.new(enrolled_at: Moment) -> Enrollment {
+  Enrollment { enrolled_at, decisions: Map() }
+}
+
+pub fn Enrollment.has_received(self, step_id: Str) -> Bool {
+  @decisions.get(step_id) is some(decision) and decision.outcome is :released
+}
+
+// Decides every step that's due, and returns those to carry out, in the order that they came due.
+pub fn Enrollment.advance(edit self, plan: Plan, now: Moment) -> List<DueStep> {
+  var released = List<DueStep>()
+
+  // One pass is enough, since a step only ever waits for the one above it.
+  for index, step in plan.steps {
+    due = @pending_due(plan, index) else continue
+    if due > now { continue }
+    @decisions[step.id] = Decision { outcome: :released, due, at: now }
+    released.push(DueStep { id: step.id, due })
+  }
+
+  released.sort_by(step => step.due)
+  released
+}
+
+// The earliest time at which `advance` has something to decide, which may be in the past.
+pub fn Enrollment.next_due(self, plan: Plan) -> Moment? {
+  var earliest: Moment? = none
+  for index in 0..plan.steps.size {
+    due = @pending_due(plan, index) else continue
+    earliest = min(earliest else due, due)
+  }
+
+  earliest
+}
+
+// When a step comes due, or none if it has been decided or its time isn't known yet.
+fn Enrollment.pending_due(self, plan: Plan, index: Size) -> Moment? {
+  require index < plan.steps.size
+
+  step = plan.steps[index]
+  if @decision_on(step) is not none { return none }
+  match step.timing {
+    :after_enrollment(wait) => @enrolled_at + wait
+    :after_previous(wait) if index == 0 => @enrolled_at + wait
+    :after_previous(wait) => (try @decision_on(plan.steps[index - 1])).at + wait
+  }
+}
+
+fn Enrollment.decision_on(self, step: Step) -> Decision? { @decisions.get(step.id) }

@@ -1,0 +1,40 @@
+import ./helpers { day, days_later, on_day }
+
+fn Enrollment.ids_at(edit self, plan: Plan, now: Moment) -> List<Text> {
+  @advance(plan, now).map(step => step.id)
+}
+
+test "a step is released at its time, and only once" {
+  plan = Plan([on_day("tips", 3)])
+  var ann = Enrollment(day(10))
+  expect ann.next_due(plan) == day(13)
+  expect ann.ids_at(plan, day(13) - 1us) == []
+  expect ann.advance(plan, day(13)) == [DueStep { id: "tips", due: day(13) }]
+  expect ann.has_received("tips") and ann.next_due(plan) is none
+  expect ann.ids_at(plan, each(day(0), day(13), day(99))) == []
+}
+
+test "a wait counts from the previous step's release, so an outage doesn't bunch steps together" {
+  plan = Plan([on_day("welcome", 0), days_later("tips", 2), days_later("survey", 2)])
+  var ann = Enrollment(day(0))
+  expect ann.ids_at(plan, day(30)) == ["welcome"]
+  expect ann.next_due(plan) == day(32)
+  expect ann.ids_at(plan, day(32)) == ["tips"]
+}
+
+test "a step with no wait goes with the one above it" {
+  plan = Plan([on_day("email", 1), days_later("text", 0)])
+  var ann = Enrollment(day(0))
+  expect ann.ids_at(plan, day(2)) == ["email", "text"]
+}
+
+test "a first step has no previous one, and counts from enrollment" {
+  expect Enrollment(day(1)).next_due(Plan([days_later("tips", 2)])) == day(3)
+}
+
+test "overdue steps come in the order of their times, however the plan lists them" {
+  plan = Plan([on_day("third", 9), on_day("first", 1), on_day("second", 5)])
+  var ann = Enrollment(day(0))
+  expect ann.next_due(plan) == day(1)
+  expect ann.ids_at(plan, day(9)) == ["first", "second", "third"]
+}
