@@ -38,3 +38,53 @@ test "overdue steps come in the order of their times, however the plan lists the
   expect ann.next_due(plan) == day(1)
   expect ann.ids_at(plan, day(9)) == ["first", "second", "third"]
 }
+
+fn branching_plan() -> Plan {
+  steps: List<Step> = [
+    Step { ..on_day("nudge", 3), unless: ["replied"] },
+    Step { ..days_later("thanks", 0), only_if: ["replied"] },
+    days_later("survey", 2),
+  ]
+
+  Plan(steps, exit_events: ["unsubscribed", "bounced"])
+}
+
+test "someone who hasn't replied is nudged, and a later reply doesn't bring back the other branch" {
+  plan = branching_plan()
+  var ann = Enrollment(day(0))
+  expect ann.ids_at(plan, day(3)) == ["nudge"]
+  ann.record(plan, "replied")
+  expect ann.ids_at(plan, day(5)) == ["survey"]
+  expect ann.decisions["thanks"].outcome == :skipped
+}
+
+test "a reply stops a nudge that's overdue but not yet released" {
+  plan = branching_plan()
+  var ann = Enrollment(day(0))
+  ann.record(plan, "replied")
+  expect ann.ids_at(plan, day(4)) == ["thanks"]
+  expect ann.next_due(plan) == day(6)
+}
+
+test "a branch needs all of its only_if events and none of its unless events" {
+  plan = Plan([Step { ..on_day("offer", 0), only_if: ["a", "b"], unless: ["x", "y"] }])
+  var ann = Enrollment(day(0)), seen = ""
+  for event in ["a", "b", "x", "y"] {
+    if each(false, true) {
+      ann.record(plan, event)
+      seen += event
+    }
+  }
+
+  expect ann.ids_at(plan, day(0)).has("offer") == (seen == "ab")
+}
+
+test "an exit event cancels every step that hasn't been released" {
+  plan = branching_plan()
+  var ann = Enrollment(day(0))
+  if each(false, true) { expect ann.ids_at(plan, day(3)) == ["nudge"] }
+  ann.record(plan, "unsubscribed")
+  ann.record(plan, "bounced")
+  expect ann.exit_event == "unsubscribed"
+  expect ann.next_due(plan) is none and ann.ids_at(plan, day(99)) == []
+}

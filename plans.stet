@@ -1,4 +1,4 @@
-// What a sequence is meant to do: its steps, and when each comes due.
+// What a sequence is meant to do: its steps, when each comes due, and who gets it.
 
 pub type Timing =
   | after_enrollment(Duration)
@@ -10,30 +10,41 @@ pub data Step {
   // Steps with the same id are the same step, in every revision of the plan.
   id: Text,
   timing: Timing,
+  // The step's branch. When its time comes, it's skipped unless the subject has had all of the
+  // `only_if` events and none of the `unless` events since enrolling.
+  only_if: List<Text> = [],
+  unless: List<Text> = [],
 }
 
 // Each case has the id of the step that's at fault.
-pub type PlanError = duplicate_id(Text) | negative_wait(Text)
+pub type PlanError = duplicate_id(Text) | negative_wait(Text) | unreachable(Text)
 
 PlanError is Shown {
   fn text(self) -> Text {
     match self {
       :duplicate_id(id) => "two steps have the id \"{id}\""
       :negative_wait(id) => "step \"{id}\" has a negative wait"
+      :unreachable(id) => "step \"{id}\" needs an event that would skip or cancel it"
     }
   }
 }
 
-pub type Plan { pub readonly steps: List<Step> }
+pub type Plan { pub readonly steps: List<Step>, pub readonly exit_events: List<Text> }
 
-pub fn Plan.new(take steps: List<Step>) -> Plan fails PlanError {
+// Any one of the exit events cancels every step that the subject hasn't been given yet.
+pub fn Plan.new(take steps: List<Step>, take exit_events: List<Text> = []) -> Plan fails PlanError {
   var ids = Set<Text>()
   for step in steps {
     if not ids.add(step.id) { fail :duplicate_id(step.id) }
     check_timing(step)
+
+    // Nobody could ever get such a step, and nothing else would tell the plan's author.
+    if step.only_if.any(event => step.unless.has(event) or exit_events.has(event)) {
+      fail :unreachable(step.id)
+    }
   }
 
-  Plan { steps }
+  Plan { steps, exit_events }
 }
 
 fn check_timing(step: Step) fails PlanError {

@@ -20,3 +20,9 @@ test "a wait can't be negative" {
   timing = each(Timing.after_enrollment(-1us), Timing.after_previous(-1us))
   expect Plan([Step { id: "nudge", timing }]) fails :negative_wait("nudge")
 }
+
+test "a step can't need an event that rules it out" {
+  goodbye = Step { id: "goodbye", timing: :after_enrollment(1h), only_if: ["left"] }
+  expect Plan([goodbye], exit_events: ["left"]) fails :unreachable("goodbye")
+  expect Plan([Step { ..goodbye, unless: ["left"] }]) fails :unreachable("goodbye")
+}
