@@ -7,6 +7,10 @@ pub type Outcome =
   | released
   // The subject wasn't on the step's branch.
   | skipped
+  // A reminder that's closer to the appointment went in its place.
+  | superseded
+  // The appointment began before this reminder could go.
+  | missed
 
 pub data Decision { outcome: Outcome, due: Moment, at: Moment }
 
@@ -15,6 +19,7 @@ pub data DueStep { id: Text, due: Moment }
 
 pub type Enrollment {
   pub readonly enrolled_at: Moment,
+  pub readonly appointment: Moment?,
   // All of them are kept, since a revised plan may branch on any.
   pub readonly events: Set<Text>,
   pub readonly exit_event: Text?,
@@ -22,8 +27,8 @@ pub type Enrollment {
   pub readonly decisions: Map<Text, Decision>,
 }
 
-pub fn Enrollment.new(enrolled_at: Moment) -> Enrollment {
-  Enrollment { enrolled_at, events: Set(), exit_event: none, decisions: Map() }
+pub fn Enrollment.new(enrolled_at: Moment, appointment: Moment? = none) -> Enrollment {
+  Enrollment { enrolled_at, appointment, events: Set(), exit_event: none, decisions: Map() }
 }
 
 pub fn Enrollment.has_received(self, step_id: Str) -> Bool {
@@ -36,15 +41,19 @@ pub fn Enrollment.record(edit self, plan: Plan, event: Str) {
   if @exit_event is none and plan.exit_events.has(event) { @exit_event = event }
 }
 
+// Sets or moves the appointment, or with none, cancels it.
+pub fn Enrollment.set_appointment(edit self, appointment: Moment?) { @appointment = appointment }
+
 // Decides every step that's due, and returns those to carry out, in the order that they came due.
 pub fn Enrollment.advance(edit self, plan: Plan, now: Moment) -> List<DueStep> {
+  closest = @closest_reminder(plan, now)
   var released = List<DueStep>()
 
   // One pass is enough, since a step only ever waits for the one above it.
   for index, step in plan.steps {
     due = @pending_due(plan, index) else continue
     if due > now { continue }
-    outcome: Outcome = if @is_on_branch(step) { :released } else { :skipped }
+    outcome = @outcome_for(step, closest == index, now)
     @decisions[step.id] = Decision { outcome, due, at: now }
     if outcome is :released { released.push(DueStep { id: step.id, due }) }
   }
@@ -74,10 +83,51 @@ fn Enrollment.pending_due(self, plan: Plan, index: Size) -> Moment? {
     :after_enrollment(wait) => @enrolled_at + wait
     :after_previous(wait) if index == 0 => @enrolled_at + wait
     :after_previous(wait) => (try @decision_on(plan.steps[index - 1])).at + wait
+    :before_appointment(lead) => (try @appointment) - lead
   }
 }
 
-fn Enrollment.decision_on(self, step: Step) -> Decision? { @decisions.get(step.id) }
+// The decision on a step, if there's one that still stands.
+fn Enrollment.decision_on(self, step: Step) -> Decision? {
+  decision = try @decisions.get(step.id)
+  if @is_reopened(step, decision) { none } else { decision }
+}
+
+// A reminder that was passed over gets another chance if the reason has since moved into what was
+// then the future. One that was released never does.
+fn Enrollment.is_reopened(self, step: Step, decision: Decision) -> Bool {
+  :before_appointment(lead) = step.timing else return false
+  appointment = @appointment else return false
+  match decision.outcome {
+    :released => false
+    :skipped | :superseded => appointment - lead > decision.at
+    :missed => appointment > decision.at
+  }
+}
+
+// What to do with a step that's due.
+fn Enrollment.outcome_for(self, step: Step, is_closest: Bool, now: Moment) -> Outcome {
+  is_reminder = step.timing is :before_appointment(_)
+  if is_reminder and @appointment is some(appointment) and appointment <= now { return :missed }
+  if not @is_on_branch(step) { return :skipped }
+  if is_reminder and not is_closest { :superseded } else { :released }
+}
+
+// The position of the due reminder that has the shortest lead time, and the first such if they tie.
+// One on another branch doesn't count, or it would leave the subject with no reminder at all.
+fn Enrollment.closest_reminder(self, plan: Plan, now: Moment) -> Int? {
+  var closest: Int? = none, shortest = 0s
+  for index, step in plan.steps {
+    :before_appointment(lead) = step.timing else continue
+    due = @pending_due(plan, index) else continue
+    if due <= now and @is_on_branch(step) and (closest is none or lead < shortest) {
+      closest = index
+      shortest = lead
+    }
+  }
+
+  closest
+}
 
 fn Enrollment.is_on_branch(self, step: Step) -> Bool {
   step.only_if.all(event => @events.has(event)) and not step.unless.any(event => @events.has(event))

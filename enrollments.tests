@@ -1,4 +1,4 @@
-import ./helpers { day, days_later, on_day }
+import ./helpers { day, days_before, days_later, on_day }
 
 fn Enrollment.ids_at(edit self, plan: Plan, now: Moment) -> List<Text> {
   @advance(plan, now).map(step => step.id)
@@ -87,4 +87,75 @@ test "an exit event cancels every step that hasn't been released" {
   ann.record(plan, "bounced")
   expect ann.exit_event == "unsubscribed"
   expect ann.next_due(plan) is none and ann.ids_at(plan, day(99)) == []
+}
+
+fn countdown() -> Plan {
+  Plan([days_before("week", 7), days_before("tomorrow", 1), days_before("three_days", 3)])
+}
+
+test "reminders count down to the appointment" {
+  var ann = Enrollment(day(0), appointment: day(10))
+  expect ann.ids_at(countdown(), day(3) - 1us) == []
+  expect ann.ids_at(countdown(), day(3)) == ["week"]
+  expect ann.ids_at(countdown(), day(7)) == ["three_days"]
+  expect ann.ids_at(countdown(), day(9)) == ["tomorrow"]
+}
+
+test "of the reminders that are overdue together, only the closest is released" {
+  var ann = Enrollment(day(8), appointment: day(10))
+  expect ann.ids_at(countdown(), day(8)) == ["three_days"]
+  expect ann.decisions["week"].outcome == :superseded
+  expect ann.ids_at(countdown(), day(8)) == []
+  expect ann.ids_at(countdown(), day(9)) == ["tomorrow"]
+}
+
+test "a tie goes to the first in the plan, and other kinds of step aren't held back" {
+  plan = Plan([days_before("text", 1), days_before("email", 1), on_day("welcome", 0)])
+  var ann = Enrollment(day(0), appointment: day(10))
+  expect ann.ids_at(plan, day(9)) == ["welcome", "text"]
+}
+
+test "a reminder on another branch doesn't supersede one on the subject's own" {
+  plan = Plan([days_before("week", 7), Step { ..days_before("confirm", 1), unless: ["confirmed"] }])
+  var ann = Enrollment(day(0), appointment: day(10))
+  ann.record(plan, "confirmed")
+  expect ann.ids_at(plan, day(9)) == ["week"]
+}
+
+test "no reminder goes once the appointment has begun, unless it's rebooked" {
+  var ann = Enrollment(day(0), appointment: day(10))
+  expect ann.ids_at(countdown(), day(10)) == []
+  expect ann.decisions["tomorrow"].outcome == :missed and ann.next_due(countdown()) is none
+
+  ann.set_appointment(day(10) + 2h)
+  expect ann.ids_at(countdown(), day(10)) == ["tomorrow"]
+}
+
+test "reminders wait while there's no appointment" {
+  var ann = Enrollment(day(0), appointment: day(10))
+  ann.set_appointment(none)
+  expect ann.next_due(countdown()) is none and ann.ids_at(countdown(), day(9)) == []
+  ann.set_appointment(day(30))
+  expect ann.next_due(countdown()) == day(23)
+}
+
+test "a postponement brings back the reminders that were passed over, but repeats none" {
+  var ann = Enrollment(day(8), appointment: day(10))
+  expect ann.ids_at(countdown(), day(8)) == ["three_days"]
+
+  // The week's reminder is still behind her.
+  ann.set_appointment(day(15))
+  expect ann.next_due(countdown()) == day(14)
+
+  ann.set_appointment(day(30))
+  expect ann.ids_at(countdown(), day(23)) == ["week"]
+  expect ann.ids_at(countdown(), day(27)) == []
+  expect ann.ids_at(countdown(), day(29)) == ["tomorrow"]
+}
+
+test "an appointment that's brought forward makes the closest reminder due" {
+  var ann = Enrollment(day(0), appointment: day(10))
+  expect ann.ids_at(countdown(), day(3)) == ["week"]
+  ann.set_appointment(day(3) + 5h)
+  expect ann.ids_at(countdown(), day(3)) == ["tomorrow"]
 }

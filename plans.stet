@@ -5,6 +5,8 @@ pub type Timing =
   // Counts from when the step above this one was released or passed over. For a plan's first step,
   // it counts from enrollment.
   | after_previous(Duration)
+  // A countdown reminder, with its lead time. It waits for as long as there's no appointment.
+  | before_appointment(Duration)
 
 pub data Step {
   // Steps with the same id are the same step, in every revision of the plan.
@@ -17,13 +19,18 @@ pub data Step {
 }
 
 // Each case has the id of the step that's at fault.
-pub type PlanError = duplicate_id(Text) | negative_wait(Text) | unreachable(Text)
+pub type PlanError =
+  | duplicate_id(Text)
+  | negative_wait(Text)
+  | no_lead_time(Text)
+  | unreachable(Text)
 
 PlanError is Shown {
   fn text(self) -> Text {
     match self {
       :duplicate_id(id) => "two steps have the id \"{id}\""
       :negative_wait(id) => "step \"{id}\" has a negative wait"
+      :no_lead_time(id) => "step \"{id}\" has to be some time before the appointment"
       :unreachable(id) => "step \"{id}\" needs an event that would skip or cancel it"
     }
   }
@@ -50,5 +57,7 @@ pub fn Plan.new(take steps: List<Step>, take exit_events: List<Text> = []) -> Pl
 fn check_timing(step: Step) fails PlanError {
   match step.timing {
     :after_enrollment(wait) | :after_previous(wait) => if wait < 0s { fail :negative_wait(step.id) }
+    // Reminders stop when the appointment begins, so this one would always be missed.
+    :before_appointment(lead) => if lead <= 0s { fail :no_lead_time(step.id) }
   }
 }

@@ -26,3 +26,8 @@ test "a step can't need an event that rules it out" {
   expect Plan([goodbye], exit_events: ["left"]) fails :unreachable("goodbye")
   expect Plan([Step { ..goodbye, unless: ["left"] }]) fails :unreachable("goodbye")
 }
+
+test "a countdown reminder comes before its appointment" {
+  timing = Timing.before_appointment(each(0s, -1h))
+  expect Plan([Step { id: "soon", timing }]) fails :no_lead_time("soon")
+}
