@@ -1,6 +1,11 @@
 // Moves many subjects through a timed sequence of steps, such as reminders or onboarding messages.
+//
+// It reads no clock and sends nothing. The caller passes the time in, and carries out the steps
+// that come back.
 
 pub module
+
+import sorted
 
 import ./enrollments
 import ./plans
@@ -14,3 +19,124 @@ pub type Decision = enrollments.Decision
 pub type DueStep = enrollments.DueStep
 pub type Enrollment = enrollments.Enrollment
 pub type Outcome = enrollments.Outcome
+
+// A step to carry out for one subject.
+pub data Release {
+  subject: Text,
+  // A sequence never reuses this number, so with `step` it makes an idempotency key.
+  enrollment: Int,
+  step: Text,
+  due: Moment,
+  appointment: Moment?,
+}
+
+pub type SubjectError = already_enrolled | not_enrolled
+
+SubjectError is Shown {
+  fn text(self) -> Text {
+    match self {
+      :already_enrolled => "the subject is already enrolled, and has to be removed to start again"
+      :not_enrolled => "the subject isn't enrolled"
+    }
+  }
+}
+
+type Member { number: Int, enrollment: Enrollment, queued_at: Moment? = none }
+
+// Each subject that has a step to come, by when that's due and then by its enrollment's number.
+type Queue = sorted.SortedMap<(Moment, Int), Text>
+
+// A plan, and everyone who's enrolled in it.
+pub type Sequence {
+  pub readonly plan: Plan,
+  members: Map<Text, Member>,
+  queue: Queue,
+  last_number: Int,
+}
+
+pub fn Sequence.new(take plan: Plan) -> Sequence {
+  Sequence { plan, members: Map(), queue: sorted.SortedMap.new(), last_number: 0 }
+}
+
+// A subject who has finished or exited stays enrolled until it's removed, so that a request that
+// arrives twice can't start its steps again.
+pub fn Sequence.enroll(edit self, subject: Str, at: Moment, appointment: Moment? = none)
+    fails SubjectError {
+  if @members.has(subject) { fail :already_enrolled }
+  @last_number += 1
+  var member = Member { number: @last_number, enrollment: Enrollment(at, appointment) }
+  requeue(edit @queue, subject, edit member, @plan)
+  @members[subject] = member
+}
+
+// Notes that something happened to a subject. An exit event cancels the steps that it has left.
+pub fn Sequence.record(edit self, subject: Str, event: Str) fails SubjectError {
+  edit member = @members.get(subject) else fail :not_enrolled
+  member.enrollment.record(@plan, event)
+  requeue(edit @queue, subject, edit member, @plan)
+}
+
+// Sets or moves a subject's appointment, or with none, cancels it.
+pub fn Sequence.set_appointment(edit self, subject: Str, appointment: Moment?) fails SubjectError {
+  edit member = @members.get(subject) else fail :not_enrolled
+  member.enrollment.set_appointment(appointment)
+  requeue(edit @queue, subject, edit member, @plan)
+}
+
+// Forgets a subject, which may then enroll afresh. Returns its enrollment, if it had one.
+pub fn Sequence.remove(edit self, subject: Str) -> ignorable Enrollment? {
+  member = try @members.swap_remove(subject)
+  if member.queued_at is some(due) { _ = @queue.remove((due, member.number)) }
+  member.enrollment
+}
+
+// Returns the steps that are due, starting with the subject that has waited longest. They count as
+// given from here on.
+//
+// It stops once it has `batch_size` of them, but always finishes a subject, so a batch may run
+// over. An empty batch means that nothing is due.
+pub fn Sequence.release(
+  edit self,
+  now: Moment,
+  batch_size: Int = Int.max_value(),
+) -> List<Release> {
+  require batch_size > 0
+
+  var releases = List<Release>()
+  while releases.size < batch_size and @queue.first() is some(first) and first.key.0 <= now {
+    subject = copy first.value
+    edit member = @members.get(subject) else panic("only enrolled subjects are queued")
+    for step in member.enrollment.advance(@plan, now) {
+      releases.push(Release {
+        subject,
+        enrollment: member.number,
+        step: step.id,
+        due: step.due,
+        appointment: member.enrollment.appointment,
+      })
+    }
+
+    requeue(edit @queue, subject, edit member, @plan)
+  }
+
+  releases
+}
+
+// When `release` next has something to decide, which may be in the past.
+pub fn Sequence.next_due(self) -> Moment? { (try @queue.first()).key.0 }
+
+pub fn Sequence.get(self, subject: Str) -> read Enrollment? {
+  (try @members.get(subject)).enrollment
+}
+
+// Everyone who's enrolled, including those who have finished or exited.
+pub fn Sequence.subjects(self) -> List<Text> { @members.keys() }
+
+// This has to follow every change to an enrollment or to the plan.
+fn requeue(edit queue: Queue, subject: Str, edit member: Member, plan: Plan) {
+  next = member.enrollment.next_due(plan)
+  if next == member.queued_at { return }
+  if member.queued_at is some(due) { _ = queue.remove((due, member.number)) }
+  if next is some(due) { _ = queue.put((due, member.number), subject) }
+  member.queued_at = next
+}

@@ -1,0 +1,69 @@
+import ./helpers { day, days_before, days_later, on_day }
+
+fn Sequence.sent_at(edit self, now: Moment, batch_size: Int = 100) -> List<Text> {
+  @release(now, batch_size).map(release => "{release.subject} {release.step}")
+}
+
+fn onboarding() -> Sequence {
+  nudge = Step { ..days_later("nudge", 3), unless: ["replied"] }
+  Sequence(Plan([on_day("welcome", 0), nudge], exit_events: ["unsubscribed"]))
+}
+
+test "each subject moves at its own pace, and the one that has waited longest goes first" {
+  var sequence = onboarding()
+  sequence.enroll("cy", day(2))
+  sequence.enroll("bo", day(1))
+  sequence.enroll("ann", day(1))
+  sequence.enroll("di", day(9))
+  expect sequence.next_due() == day(1)
+  expect sequence.sent_at(day(2)) == ["bo welcome", "ann welcome", "cy welcome"]
+
+  sequence.record("ann", "replied")
+  sequence.record("bo", "unsubscribed")
+  expect sequence.sent_at(day(5)) == ["cy nudge"]
+  expect sequence.next_due() == day(9)
+}
+
+test "a release follows the appointment, and says when that is" {
+  var sequence = Sequence(Plan([days_before("tomorrow", 1)]))
+  sequence.enroll("ann", day(0), appointment: day(5))
+  sequence.set_appointment("ann", day(8))
+  expect sequence.next_due() == day(7)
+  expect sequence.release(day(7) + 1h) == [
+    Release { subject: "ann", enrollment: 1, step: "tomorrow", due: day(7), appointment: day(8) },
+  ]
+}
+
+test "a subject can only start again once it's removed, and then has a new enrollment" {
+  var sequence = onboarding()
+  sequence.enroll("ann", day(0))
+  expect sequence.sent_at(day(0)) == ["ann welcome"]
+  if each(false, true) { sequence.record("ann", "unsubscribed") }
+  expect sequence.enroll("ann", day(1)) fails :already_enrolled
+
+  expect sequence.remove("ann") is some(ann) and ann.has_received("welcome")
+  expect sequence.next_due() is none and sequence.subjects() == []
+  sequence.enroll("ann", day(1))
+  expect sequence.release(day(1)).map(it => (it.enrollment, it.step)) == [(2, "welcome")]
+}
+
+test "a subject that isn't enrolled is reported" {
+  var sequence = onboarding()
+  expect sequence.record("ann", "unsubscribed") fails :not_enrolled
+  expect sequence.set_appointment("ann", day(1)) fails :not_enrolled
+  expect sequence.get("ann") is none and sequence.remove("ann") is none
+}
+
+test "a batch keeps a subject's steps together, and is only empty if nothing is due" {
+  steps: List<Step> = [
+    Step { ..on_day("email", 0), unless: ["replied"] },
+    Step { ..on_day("text", 0), unless: ["replied"] },
+  ]
+
+  var sequence = Sequence(Plan(steps))
+  for subject in ["ann", "bo", "cy"] { sequence.enroll(subject, day(0)) }
+  sequence.record("bo", "replied")
+  expect sequence.sent_at(day(0), batch_size: 1) == ["ann email", "ann text"]
+  expect sequence.sent_at(day(0), batch_size: 1) == ["cy email", "cy text"]
+  expect sequence.sent_at(day(0), batch_size: 1) == []
+}
