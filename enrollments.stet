@@ -11,8 +11,16 @@ pub type Outcome =
   | superseded
   // The appointment began before this reminder could go.
   | missed
+  // A revision added the step when its time had already gone by.
+  | added_late
 
 pub data Decision { outcome: Outcome, due: Moment, at: Moment }
+
+// What the wait for the next step counts from. Counting a late addition from the revision would
+// send the steps that were added after it to everyone who ever finished.
+fn Decision.start_of_next_wait(self) -> Moment {
+  if @outcome is :added_late { @due } else { @at }
+}
 
 // A step for the caller to carry out.
 pub data DueStep { id: Text, due: Moment }
@@ -43,6 +51,29 @@ pub fn Enrollment.record(edit self, plan: Plan, event: Str) {
 
 // Sets or moves the appointment, or with none, cancels it.
 pub fn Enrollment.set_appointment(edit self, appointment: Moment?) { @appointment = appointment }
+
+// Moves the enrollment from one plan to another. What has been decided stands, and the other steps
+// follow the revised plan. A new step whose time has gone by is passed over, unless `catch_up`.
+pub fn Enrollment.revise(
+  edit self,
+  current: Plan,
+  revised: Plan,
+  now: Moment,
+  catch_up: Bool = false,
+) {
+  if @exit_event is none {
+    @exit_event = revised.exit_events.first_where(event => @events.has(event))
+  }
+
+  if catch_up { return }
+
+  for index, step in revised.steps {
+    due = @pending_due(revised, index) else continue
+    if due < now and not current.has_step(step.id) {
+      @decisions[step.id] = Decision { outcome: :added_late, due, at: now }
+    }
+  }
+}
 
 // Decides every step that's due, and returns those to carry out, in the order that they came due.
 pub fn Enrollment.advance(edit self, plan: Plan, now: Moment) -> List<DueStep> {
@@ -82,7 +113,7 @@ fn Enrollment.pending_due(self, plan: Plan, index: Size) -> Moment? {
   match step.timing {
     :after_enrollment(wait) => @enrolled_at + wait
     :after_previous(wait) if index == 0 => @enrolled_at + wait
-    :after_previous(wait) => (try @decision_on(plan.steps[index - 1])).at + wait
+    :after_previous(wait) => (try @decision_on(plan.steps[index - 1])).start_of_next_wait() + wait
     :before_appointment(lead) => (try @appointment) - lead
   }
 }
@@ -100,7 +131,7 @@ fn Enrollment.is_reopened(self, step: Step, decision: Decision) -> Bool {
   appointment = @appointment else return false
   match decision.outcome {
     :released => false
-    :skipped | :superseded => appointment - lead > decision.at
+    :skipped | :superseded | :added_late => appointment - lead > decision.at
     :missed => appointment > decision.at
   }
 }
@@ -120,13 +151,24 @@ fn Enrollment.closest_reminder(self, plan: Plan, now: Moment) -> Int? {
   for index, step in plan.steps {
     :before_appointment(lead) = step.timing else continue
     due = @pending_due(plan, index) else continue
-    if due <= now and @is_on_branch(step) and (closest is none or lead < shortest) {
+    if due > now or not @is_on_branch(step) or @has_had_closer(plan, lead, due) { continue }
+    if closest is none or lead < shortest {
       closest = index
       shortest = lead
     }
   }
 
   closest
+}
+
+// Whether a reminder that's at least as close has gone since this one's time. A revision can bring
+// that about, and "in three days" mustn't follow "tomorrow".
+fn Enrollment.has_had_closer(self, plan: Plan, lead: Duration, due: Moment) -> Bool {
+  plan.steps.any(other => {
+    :before_appointment(other_lead) = other.timing else return false
+    decision = @decisions.get(other.id) else return false
+    decision.outcome is :released and other_lead <= lead and decision.at >= due
+  })
 }
 
 fn Enrollment.is_on_branch(self, step: Step) -> Bool {

@@ -122,6 +122,19 @@ pub fn Sequence.release(
   releases
 }
 
+// Replaces the plan, for everyone. Steps are matched by id, so nobody gets one again.
+//
+// A new step whose time has gone by for a subject is passed over, unless `catch_up` is true. A new
+// exit event applies to those who have already had it.
+pub fn Sequence.revise(edit self, take revised: Plan, now: Moment, catch_up: Bool = false) {
+  for subject, edit member in @members {
+    member.enrollment.revise(@plan, revised, now, catch_up)
+    requeue(edit @queue, subject, edit member, revised)
+  }
+
+  @plan = revised
+}
+
 // When `release` next has something to decide, which may be in the past.
 pub fn Sequence.next_due(self) -> Moment? { (try @queue.first()).key.0 }
 

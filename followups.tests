@@ -67,3 +67,69 @@ test "a batch keeps a subject's steps together, and is only empty if nothing is 
   expect sequence.sent_at(day(0), batch_size: 1) == ["cy email", "cy text"]
   expect sequence.sent_at(day(0), batch_size: 1) == []
 }
+
+// Ann enrolls on day 0, and gets what's due on the given day.
+fn with_ann(take steps: List<Step>, until: Int) -> Sequence {
+  var sequence = Sequence(Plan(steps))
+  sequence.enroll("ann", day(0), appointment: day(10))
+  _ = sequence.release(day(until))
+  sequence
+}
+
+test "a revision retimes the steps to come, and repeats none" {
+  var sequence = with_ann([on_day("welcome", 0), on_day("tips", 5), on_day("offer", 6)], until: 0)
+  sequence.revise(Plan([on_day("tips", 1), on_day("welcome", 4)]), day(2))
+  expect sequence.sent_at(day(2)) == ["ann tips"]
+  expect sequence.next_due() is none
+}
+
+test "a step that's removed and then put back isn't repeated" {
+  var sequence = with_ann([on_day("welcome", 0)], until: 0)
+  sequence.revise(Plan([]), day(1))
+  sequence.revise(Plan([on_day("welcome", 5)]), day(2), catch_up: each(false, true))
+  expect sequence.sent_at(day(99)) == []
+}
+
+test "new steps don't go to someone who is long past them" {
+  var sequence = with_ann([on_day("welcome", 0)], until: 0)
+  revised = Plan([on_day("welcome", 0), days_later("tips", 2), days_later("survey", 2)])
+  sequence.revise(revised, day(365))
+  expect sequence.next_due() is none
+  expect sequence.get("ann") is some(ann) and ann.decisions["survey"].outcome == :added_late
+}
+
+test "a new step whose time is still to come keeps its place after one whose time has gone" {
+  var sequence = with_ann([on_day("welcome", 0)], until: 0)
+  revised = Plan([on_day("welcome", 0), days_later("tips", 2), days_later("survey", 2)])
+  sequence.revise(revised, day(each(3, 4)))
+  expect sequence.sent_at(day(4)) == ["ann survey"]
+}
+
+test "catching up sends the new steps, with their waits between them" {
+  var sequence = with_ann([on_day("welcome", 0)], until: 0)
+  revised = Plan([on_day("welcome", 0), days_later("tips", 2), days_later("survey", 2)])
+  sequence.revise(revised, day(365), catch_up: true)
+  expect sequence.sent_at(day(365)) == ["ann tips"]
+  expect sequence.next_due() == day(367)
+}
+
+test "a revision doesn't drop an old step that's overdue" {
+  var sequence = with_ann([on_day("tips", 1)], until: 0)
+  sequence.revise(Plan([on_day("tips", 1), on_day("survey", 9)]), day(5))
+  expect sequence.sent_at(day(5)) == ["ann tips"]
+}
+
+test "a new reminder never follows a closer one" {
+  var sequence = with_ann([days_before("tomorrow", 1)], until: 9)
+  revised = Plan([days_before("three_days", 3), days_before("tomorrow", 1)])
+  sequence.revise(revised, day(9) + 1h, catch_up: each(false, true))
+  expect sequence.sent_at(day(9) + 1h) == []
+}
+
+test "a new exit event ends the enrollments that have had it, and dropping it revives none" {
+  var sequence = with_ann([on_day("tips", 5)], until: 0)
+  sequence.record("ann", "bought")
+  sequence.revise(Plan([on_day("tips", 5)], exit_events: ["bought"]), day(1))
+  sequence.revise(Plan([on_day("tips", 5)]), day(2))
+  expect sequence.sent_at(day(5)) == []
+}

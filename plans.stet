@@ -54,6 +54,8 @@ pub fn Plan.new(take steps: List<Step>, take exit_events: List<Text> = []) -> Pl
   Plan { steps, exit_events }
 }
 
+pub fn Plan.has_step(self, id: Str) -> Bool { @steps.any(step => step.id == id) }
+
 fn check_timing(step: Step) fails PlanError {
   match step.timing {
     :after_enrollment(wait) | :after_previous(wait) => if wait < 0s { fail :negative_wait(step.id) }
