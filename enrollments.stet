@@ -119,7 +119,7 @@ fn Enrollment.pending_due(self, plan: Plan, index: Size) -> Moment? {
 }
 
 // The decision on a step, if there's one that still stands.
-fn Enrollment.decision_on(self, step: Step) -> Decision? {
+pub fn Enrollment.decision_on(self, step: Step) -> Decision? {
   decision = try @decisions.get(step.id)
   if @is_reopened(step, decision) { none } else { decision }
 }

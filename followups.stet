@@ -8,6 +8,7 @@ pub module
 import sorted
 
 import ./enrollments
+import ./forecasts
 import ./plans
 
 pub type Plan = plans.Plan
@@ -19,6 +20,8 @@ pub type Decision = enrollments.Decision
 pub type DueStep = enrollments.DueStep
 pub type Enrollment = enrollments.Enrollment
 pub type Outcome = enrollments.Outcome
+
+pub type Fate = forecasts.Fate
 
 // A step to carry out for one subject.
 pub data Release {
@@ -140,6 +143,12 @@ pub fn Sequence.next_due(self) -> Moment? { (try @queue.first()).key.0 }
 
 pub fn Sequence.get(self, subject: Str) -> read Enrollment? {
   (try @members.get(subject)).enrollment
+}
+
+// What has become of each of a subject's steps, or will if no event arrives, the appointment stays
+// where it is and `release` is called on time. It's by step id, in the plan's order.
+pub fn Sequence.forecast(self, subject: Str, now: Moment) -> Map<Text, Fate>? {
+  forecasts.forecast(try @get(subject), @plan, now)
 }
 
 // Everyone who's enrolled, including those who have finished or exited.

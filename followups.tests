@@ -133,3 +133,11 @@ test "a new exit event ends the enrollments that have had it, and dropping it re
   sequence.revise(Plan([on_day("tips", 5)]), day(2))
   expect sequence.sent_at(day(5)) == []
 }
+
+test "a forecast is for one subject, and releases nothing" {
+  var sequence = onboarding()
+  sequence.enroll("ann", day(0))
+  expect (try sequence.forecast("ann", day(0)))["nudge"] == :expected(:released, day(3))
+  expect sequence.forecast("bo", day(0)) is none
+  expect sequence.sent_at(day(0)) == ["ann welcome"]
+}
