@@ -21,6 +21,7 @@ pub type DueStep = enrollments.DueStep
 pub type Enrollment = enrollments.Enrollment
 pub type Outcome = enrollments.Outcome
 
+pub type Change = forecasts.Change
 pub type Fate = forecasts.Fate
 
 // A step to carry out for one subject.
@@ -31,6 +32,14 @@ pub data Release {
   step: Text,
   due: Moment,
   appointment: Moment?,
+}
+
+// What a revision would do to one subject.
+pub data Impact {
+  subject: Text,
+  // An event that the subject has had, and that the revision makes an exit event.
+  exits_by: Text?,
+  changes: List<Change>,
 }
 
 pub type SubjectError = already_enrolled | not_enrolled
@@ -123,6 +132,24 @@ pub fn Sequence.release(
   }
 
   releases
+}
+
+// What `revise` would do, given the same arguments. It compares each subject's forecast under the
+// two plans, and leaves out the subjects for whom nothing changes.
+pub fn Sequence.preview(self, revised: Plan, now: Moment, catch_up: Bool = false) -> List<Impact> {
+  var impacts = List<Impact>()
+  for subject, member in @members {
+    if member.enrollment.exit_event is not none { continue }
+    var moved = copy member.enrollment
+    moved.revise(@plan, revised, now, catch_up)
+    before = forecasts.forecast(member.enrollment, @plan, now)
+    changes = forecasts.changes(before, forecasts.forecast(moved, revised, now))
+    if moved.exit_event is not none or not changes.is_empty() {
+      impacts.push(Impact { subject, exits_by: moved.exit_event, changes })
+    }
+  }
+
+  impacts
 }
 
 // Replaces the plan, for everyone. Steps are matched by id, so nobody gets one again.

@@ -141,3 +141,41 @@ test "a forecast is for one subject, and releases nothing" {
   expect sequence.forecast("bo", day(0)) is none
   expect sequence.sent_at(day(0)) == ["ann welcome"]
 }
+
+fn going(number: Int) -> Fate { :expected(:released, day(number)) }
+
+test "a preview shows what's added, moved and dropped, with the knock-on effects" {
+  steps: List<Step> = [
+    on_day("welcome", 0),
+    on_day("tips", 3),
+    days_later("survey", 2),
+    on_day("offer", 9),
+  ]
+  var sequence = with_ann(steps, until: 0)
+  revised = Plan([on_day("video", 1), on_day("tips", 4), days_later("survey", 2)])
+  changes: List<Change> = [
+    Change { step: "video", before: none, after: :decided(:added_late, day(2)) },
+    Change { step: "tips", before: going(3), after: going(4) },
+    Change { step: "survey", before: going(5), after: going(6) },
+    Change { step: "offer", before: going(9), after: none },
+  ]
+
+  expect sequence.preview(revised, day(2)) == [Impact { subject: "ann", exits_by: none, changes }]
+  expect sequence.preview(revised, day(2), catch_up: true)[0].changes[0].after == going(2)
+  expect sequence.sent_at(day(3)) == ["ann tips"]
+}
+
+test "a preview shows who would exit, and leaves out those that it doesn't touch" {
+  var sequence = onboarding()
+  for subject in ["ann", "bo", "cy"] { sequence.enroll(subject, day(0)) }
+  _ = sequence.release(day(0))
+  sequence.record("bo", "bought")
+  sequence.record("cy", "bought")
+  sequence.record("cy", "unsubscribed")
+  expect sequence.preview(sequence.plan, day(1)) == []
+
+  revised = Plan(sequence.plan.steps, exit_events: ["unsubscribed", "bought"])
+  canceled = Change { step: "nudge", before: going(3), after: :canceled }
+  expect sequence.preview(revised, day(1))
+    == [Impact { subject: "bo", exits_by: "bought", changes: [canceled] }]
+}

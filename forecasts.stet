@@ -47,3 +47,25 @@ pub fn forecast(enrollment: Enrollment, plan: Plan, now: Moment) -> Map<Text, Fa
     (step.id, fate)
   })
 }
+
+// How a revision changes the fate of a step. A fate is none if that plan doesn't have the step.
+pub data Change { step: Text, before: Fate?, after: Fate? }
+
+// The steps whose forecasts differ: those in the revised plan, and then those that it drops. To
+// drop a step that has been decided changes nothing for the subject, so that isn't listed.
+pub fn changes(before: Map<Text, Fate>, after: Map<Text, Fate>) -> List<Change> {
+  var found = List<Change>()
+  for step, fate in after {
+    if before.get(step) != fate {
+      found.push(Change { step, before: before.get(step), after: fate })
+    }
+  }
+
+  for step, fate in before {
+    if not after.has(step) and fate is not :decided(_, _) {
+      found.push(Change { step, before: fate, after: none })
+    }
+  }
+
+  found
+}
