@@ -1,5 +1,7 @@
 // One subject's way through a plan. Every rule about what's released, and when, is here.
 
+import bytes { Bytes }
+
 import ./plans { Plan, Step }
 
 // What became of a step.
@@ -34,6 +36,8 @@ pub type Enrollment {
   // By step id. It keeps the steps that have left the plan too, since they may come back.
   pub readonly decisions: Map<Text, Decision>,
 }
+
+pub Enrollment is Bytes
 
 pub fn Enrollment.new(enrolled_at: Moment, appointment: Moment? = none) -> Enrollment {
   Enrollment { enrolled_at, appointment, events: Set(), exit_event: none, decisions: Map() }

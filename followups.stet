@@ -5,6 +5,7 @@
 
 pub module
 
+import bytes { Bytes }
 import sorted
 
 import ./enrollments
@@ -180,6 +181,38 @@ pub fn Sequence.forecast(self, subject: Str, now: Moment) -> Map<Text, Fate>? {
 
 // Everyone who's enrolled, including those who have finished or exited.
 pub fn Sequence.subjects(self) -> List<Text> { @members.keys() }
+
+// A sequence is saved without its queue, which is rebuilt when it's read.
+data SavedSequence { plan: Plan, members: List<SavedMember>, last_number: Int }
+data SavedMember { subject: Text, number: Int, enrollment: Enrollment }
+
+pub Sequence is Bytes
+
+pub Sequence is StandIn {
+  fn stand_in(self) -> SavedSequence {
+    members = @members.map((subject, member) => {
+      SavedMember { subject, number: member.number, enrollment: member.enrollment }
+    })
+
+    SavedSequence { plan: @plan, members, last_number: @last_number }
+  }
+
+  rejection = "must have each subject once, under a number of its own that has been given out"
+
+  fn from_stand_in(take saved: SavedSequence) -> Sequence? {
+    SavedSequence { plan, members: saved_members, last_number } = take saved
+    var members = Map<Text, Member>(), queue = Queue.new(), numbers = Set<Int>()
+    for saved_member in take saved_members {
+      SavedMember { subject, number, enrollment } = take saved_member
+      if members.has(subject) or number > last_number or not numbers.add(number) { return none }
+      var member = Member { number, enrollment }
+      requeue(edit queue, subject, edit member, plan)
+      members[subject] = member
+    }
+
+    Sequence { plan, members, queue, last_number }
+  }
+}
 
 // This has to follow every change to an enrollment or to the plan.
 fn requeue(edit queue: Queue, subject: Str, edit member: Member, plan: Plan) {

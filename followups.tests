@@ -179,3 +179,25 @@ test "a preview shows who would exit, and leaves out those that it doesn't touch
   expect sequence.preview(revised, day(1))
     == [Impact { subject: "bo", exits_by: "bought", changes: [canceled] }]
 }
+
+test "a sequence that's saved and read back carries on where it was" {
+  var sequence = onboarding()
+  for subject in ["ann", "bo", "cy", "di"] { sequence.enroll(subject, day(0)) }
+  _ = sequence.release(day(0))
+  sequence.record("ann", "replied")
+  sequence.record("bo", "unsubscribed")
+  sequence.remove("di")
+
+  var restored = try bytes.try_decode<Sequence>(bytes.encode(sequence))
+  restored.enroll("di", day(3))
+  expect restored.release(day(3)).map(it => "{it.subject} {it.enrollment} {it.step}")
+    == ["cy 3 nudge", "di 5 welcome"]
+}
+
+test "a saved sequence is refused if two enrollments could be confused" {
+  ann = SavedMember { subject: "ann", number: 1, enrollment: Enrollment(day(0)) }
+  (subject, number) = each(("bo", 2), ("ann", 2), ("bo", 1), ("bo", 3))
+  members: List<SavedMember> = [ann, SavedMember { ..ann, subject, number }]
+  restored = Sequence.from_stand_in(SavedSequence { plan: Plan([]), members, last_number: 2 })
+  expect (restored is not none) == (subject == "bo" and number == 2)
+}

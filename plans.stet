@@ -1,5 +1,7 @@
 // What a sequence is meant to do: its steps, when each comes due, and who gets it.
 
+import bytes { Bytes }
+
 pub type Timing =
   | after_enrollment(Duration)
   // Counts from when the step above this one was released or passed over. For a plan's first step,
@@ -37,6 +39,19 @@ PlanError is Shown {
 }
 
 pub type Plan { pub readonly steps: List<Step>, pub readonly exit_events: List<Text> }
+
+// A plan that's read back goes through `Plan.new`, like any other.
+data SavedPlan { steps: List<Step>, exit_events: List<Text> }
+
+pub Plan is Bytes
+
+pub Plan is StandIn {
+  fn stand_in(self) -> SavedPlan { SavedPlan { steps: @steps, exit_events: @exit_events } }
+
+  fn from_stand_in(take saved: SavedPlan) -> Plan? {
+    Plan(saved.steps, saved.exit_events) catch _ { return none }
+  }
+}
 
 // Any one of the exit events cancels every step that the subject hasn't been given yet.
 pub fn Plan.new(take steps: List<Step>, take exit_events: List<Text> = []) -> Plan fails PlanError {

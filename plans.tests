@@ -31,3 +31,9 @@ test "a countdown reminder comes before its appointment" {
   timing = Timing.before_appointment(each(0s, -1h))
   expect Plan([Step { id: "soon", timing }]) fails :no_lead_time("soon")
 }
+
+test "a saved plan is checked as it's read" {
+  step = Step { id: "tips", timing: :after_enrollment(1h) }
+  expect bytes.try_decode<Plan>(bytes.encode(Plan([step], ["left"]))) == Plan([step], ["left"])
+  expect Plan.from_stand_in(SavedPlan { steps: [step, step], exit_events: [] }) is none
+}
