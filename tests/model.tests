@@ -1,0 +1,116 @@
+// A slow, plain version of the rules in SPEC.md and README.md, which calls none of the package's
+// code. It keeps a diary for each subject, and works everything out from that each time.
+
+import ../followups { Outcome, Step }
+
+pub data Entry { step: Text, outcome: Outcome, due: Moment, at: Moment }
+
+pub data Person {
+  name: Text,
+  joined: Moment,
+  appointment: Moment?,
+  events: List<Text> = [],
+  has_left: Bool = false,
+  diary: List<Entry> = [],
+}
+
+pub data Model { steps: List<Step> = [], exits: List<Text> = [], people: List<Person> = [] }
+
+fn lead_of(step: Step) -> Duration? {
+  if step.timing is :before_appointment(lead) { lead } else { none }
+}
+
+pub fn Person.entry_for(self, step: Step) -> Entry? {
+  entry = try @diary.last_where(it => it.step == step.id)
+  if entry.outcome != :released and lead_of(step) is some(lead) and @appointment is some(start) {
+    limit = if entry.outcome == :missed { start } else { start - lead }
+    if entry.at < limit { return none }
+  }
+
+  entry
+}
+
+fn Person.due(self, steps: [Step], index: Int) -> Moment? {
+  if @has_left or @entry_for(steps[index]) is not none { return none }
+  match steps[index].timing {
+    :after_enrollment(wait) => @joined + wait
+    :before_appointment(lead) => (try @appointment) - lead
+    :after_previous(wait) => {
+      if index == 0 { return @joined + wait }
+      previous = try @entry_for(steps[index - 1])
+      wait + if previous.outcome == :added_late { previous.due } else { previous.at }
+    }
+  }
+}
+
+fn Person.wants(self, step: Step) -> Bool {
+  Set.of(@events).has_all(Set.of(step.only_if)) and not Set.of(@events).has_any(Set.of(step.unless))
+}
+
+// Reminders are decided from the closest outward, so each only has to look at what has gone
+// already.
+fn Person.decide_one(edit self, steps: [Step], now: Moment) -> Entry? {
+  positions = List.filled_by(steps.size, index => index)
+  overdue = positions.filter(index => @due(steps, index) is some(due) and due <= now)
+  index = try overdue.min_by(it => lead_of(steps[it]) else 0s)
+  step = steps[index]
+  due = try @due(steps, index)
+  var outcome: Outcome = if @wants(step) { :released } else { :skipped }
+  if lead_of(step) is some(lead) {
+    closer = steps.filter(other => lead_of(other) is some(other_lead) and other_lead <= lead)
+    gone = @diary.filter(entry => entry.outcome == :released and entry.at >= due)
+    if outcome == :released and gone.any(entry => closer.any(other => other.id == entry.step)) {
+      outcome = :superseded
+    }
+
+    if now >= try @appointment { outcome = :missed }
+  }
+
+  entry = Entry { step: step.id, outcome, due, at: now }
+  @diary.push(entry)
+  entry
+}
+
+// Returns each release as its subject, step and due time, in sorted order.
+pub fn Model.release(edit self, now: Moment) -> List<(Text, Text, Moment)> {
+  var sent = List<(Text, Text, Moment)>()
+  for edit person in @people {
+    while person.decide_one(@steps, now) is some(entry) {
+      if entry.outcome == :released { sent.push((person.name, entry.step, entry.due)) }
+    }
+  }
+
+  sent.sorted()
+}
+
+pub fn Model.next_due(self) -> Moment? {
+  var times = List<Moment>()
+  for person in @people {
+    for index in 0..@steps.size {
+      if person.due(@steps, index) is some(due) { times.push(due) }
+    }
+  }
+
+  times.min()
+}
+
+pub fn Model.record(edit self, name: Str, event: Str) {
+  edit person = @people.first_where(it => it.name == name) else return
+  person.events.push(event)
+  if @exits.has(event) { person.has_left = true }
+}
+
+pub fn Model.revise(edit self, steps: [Step], exits: [Text], now: Moment, catch_up: Bool) {
+  for edit person in @people {
+    if person.events.any(event => exits.has(event)) { person.has_left = true }
+    for index, step in steps {
+      is_new = @steps.all(it => it.id != step.id)
+      if is_new and not catch_up and person.due(steps, index) is some(due) and due < now {
+        person.diary.push(Entry { step: step.id, outcome: :added_late, due, at: now })
+      }
+    }
+  }
+
+  @steps = copy steps
+  @exits = copy exits
+}
