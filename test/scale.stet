@@ -1,0 +1,68 @@
+// Takes many subjects through a plan of eight steps, with a revision and a restart on the way, and
+// prints how long each part took. An argument sets the number of subjects.
+
+import bytes
+import followups { Plan, Sequence, Step }
+
+fn plan_with_tips_after(wait: Duration) -> Plan {
+  steps: List<Step> = [
+    Step { id: "welcome", timing: :after_enrollment(0s) },
+    Step { id: "nudge", timing: :after_previous(72h), unless: ["replied"] },
+    Step { id: "thanks", timing: :after_previous(0s), only_if: ["replied"] },
+    Step { id: "tips", timing: :after_previous(wait) },
+    Step { id: "survey", timing: :after_previous(48h) },
+    Step { id: "next_week", timing: :before_appointment(168h) },
+    Step { id: "tomorrow", timing: :before_appointment(24h) },
+    Step { id: "soon", timing: :before_appointment(2h) },
+  ]
+
+  Plan(steps, exit_events: ["unsubscribed"])
+}
+
+fn day(number: Int) -> Moment { Moment.epoch() + 24h * number }
+
+// Polls every hour, and returns the number of releases.
+fn run(edit sequence: Sequence, first_day: Int, last_day: Int) -> Int {
+  var total = 0
+  for hour in first_day * 24..last_day * 24 { total += sequence.release(day(0) + 1h * hour).size }
+  total
+}
+
+data WrongCount { what: Text, found: Int, expected: Int }
+
+fn lap(edit started: MonotonicTime, what: Str, found: Int, expected: Int) {
+  if found != expected { fail WrongCount { what, found, expected } }
+  Console.print("{what} {found} in {(Clock.monotonic() - started).ms()} ms")
+  started = Clock.monotonic()
+}
+
+fn main() {
+  count = if Env.args() is [argument] {
+    argument.to_int() else panic("not a number")
+  } else {
+    100_000
+  }
+
+  var sequence = Sequence(plan_with_tips_after(48h)), started = Clock.monotonic()
+  for number in 0..count {
+    subject = "subject-{number}"
+    at = day(0) + 1s * (number * 7919 % 86_400)
+    sequence.enroll(subject, at, appointment: at + 24h * 20)
+    if number % 4 == 0 { sequence.record(subject, "replied") }
+    if number % 10 == 0 { sequence.record(subject, "unsubscribed") }
+  }
+
+  staying = count - count.ceil_div(10)
+  lap(edit started, "enrolled", sequence.subjects().size, count)
+  lap(edit started, "released", run(edit sequence, 0, 2), staying)
+
+  revised = plan_with_tips_after(96h)
+  lap(edit started, "previewed", sequence.preview(revised, day(2)).size, staying)
+  sequence.revise(revised, day(2))
+  lap(edit started, "revised", sequence.subjects().size, count)
+  sequence = bytes.try_decode<Sequence>(bytes.encode(sequence)) else panic("it was just saved")
+  lap(edit started, "saved and restored", sequence.subjects().size, count)
+
+  // Everyone gets either the nudge or the thanks, and the five steps after those.
+  lap(edit started, "released", run(edit sequence, 2, 22), 6 * staying)
+}
