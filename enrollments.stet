@@ -36,6 +36,15 @@ pub type Enrollment {
   // By step id. It keeps the steps that have left the plan too, since they may come back.
   pub readonly decisions: Map<Text, Decision>,
 }
+  // Nothing makes an enrollment forget that a step was released, or that the subject exited.
+  claim every pub method {
+    every id: Text {
+      if (old self).has_received(id) { @has_received(id) }
+    }
+  }
+  claim every pub method {
+    if old @exit_event is not none { @exit_event == old @exit_event }
+  }
 
 pub Enrollment is Bytes
 
@@ -49,6 +58,11 @@ pub fn Enrollment.has_received(self, step_id: Str) -> Bool {
 
 // Notes that something happened to the subject. An exit event ends the enrollment for good.
 pub fn Enrollment.record(edit self, plan: Plan, event: Str) {
+  claim (@exit_event is not none) == (old @exit_event is not none or plan.exit_events.has(event))
+  claim every other: Text {
+    @events.has(other) == (other == event or (old @events).has(other))
+  }
+
   @events.add(event)
   if @exit_event is none and plan.exit_events.has(event) { @exit_event = event }
 }
@@ -65,6 +79,10 @@ pub fn Enrollment.revise(
   now: Moment,
   catch_up: Bool = false,
 ) {
+  claim every id: Text { @has_received(id) == (old self).has_received(id) }
+  claim (@exit_event is not none)
+    == (old @exit_event is not none or revised.exit_events.any(event => @events.has(event)))
+
   if @exit_event is none {
     @exit_event = revised.exit_events.first_where(event => @events.has(event))
   }
@@ -81,6 +99,13 @@ pub fn Enrollment.revise(
 
 // Decides every step that's due, and returns those to carry out, in the order that they came due.
 pub fn Enrollment.advance(edit self, plan: Plan, now: Moment) -> List<DueStep> {
+  // It returns just the steps that it newly counts as received, and each of them once.
+  claim every id: Text {
+    result.count(step => step.id == id) + (old self).times_received(id) == @times_received(id)
+  }
+
+  claim if old @exit_event is not none { result.is_empty() }
+
   closest = @closest_reminder(plan, now)
   var released = List<DueStep>()
 
@@ -177,4 +202,10 @@ fn Enrollment.has_had_closer(self, plan: Plan, lead: Duration, due: Moment) -> B
 
 fn Enrollment.is_on_branch(self, step: Step) -> Bool {
   step.only_if.all(event => @events.has(event)) and not step.unless.any(event => @events.has(event))
+}
+
+// The claims above are written in terms of these definitions, which are never compiled.
+
+pub spec fn Enrollment.times_received(self, step_id: Str) -> Int {
+  if @has_received(step_id) { 1 } else { 0 }
 }

@@ -1,0 +1,49 @@
+// Laws about whole histories. This file is only here for its proofs, and users can't import it.
+
+import ./enrollments { Enrollment }
+import ./plans { Plan }
+
+pub type Action =
+  | record(Text)
+  | set_appointment(Moment?)
+  | revise(Plan, Moment, Bool)
+  | advance(Moment)
+
+// Returns the id of every step that's released, whatever happens and in whatever order.
+pub fn live_through(
+  edit enrollment: Enrollment,
+  first_plan: Plan,
+  actions: [Action],
+) -> List<Text> {
+  // Nobody gets a step twice.
+  claim every id: Text {
+    result.count(it => it == id) + (old enrollment).times_received(id) <= 1
+  }
+
+  // Nobody gets anything after an exit.
+  claim if old enrollment.exit_event is not none { result.is_empty() }
+
+  var plan = copy first_plan, given = List<Text>()
+  for action in actions {
+    invariant every id: Text {
+      given.count(it => it == id) + (old enrollment).times_received(id)
+        == enrollment.times_received(id)
+    }
+
+    invariant if old enrollment.exit_event is not none {
+      enrollment.exit_event is not none and given.is_empty()
+    }
+
+    match action {
+      :record(event) => enrollment.record(plan, event)
+      :set_appointment(appointment) => enrollment.set_appointment(appointment)
+      :revise(revised, now, catch_up) => {
+        enrollment.revise(plan, revised, now, catch_up)
+        plan = revised
+      }
+      :advance(now) => given += enrollment.advance(plan, now).map(step => step.id)
+    }
+  }
+
+  given
+}
