@@ -106,11 +106,87 @@ pub fn Enrollment.advance(edit self, plan: Plan, now: Moment) -> List<DueStep> {
 
   claim if old @exit_event is not none { result.is_empty() }
 
+  // Nobody gets a step that isn't in the plan, or early, or from another branch.
+  claim every id: Text {
+    if is_new(old self, self, id) { plan.steps.any(step => step.id == id) }
+  }
+
+  claim every index, step in plan.steps {
+    if is_new(old self, self, step.id) { @has_come(plan, index, now) and @is_meant_for(step) }
+  }
+
+  // At most one reminder goes, and only before the appointment.
+  claim every a in plan.steps {
+    if a.timing is :before_appointment(_) and is_new(old self, self, a.id) {
+      @appointment is some(appointment) and now < appointment and every b in plan.steps {
+        if b.timing is :before_appointment(_) and is_new(old self, self, b.id) { a.id == b.id }
+      }
+    }
+  }
+
+  // No closer reminder is overdue with it.
+  claim every a in plan.steps {
+    if a.timing is :before_appointment(lead) and is_new(old self, self, a.id) {
+      every index, b in plan.steps {
+        if b.timing is :before_appointment(other_lead) and (old self).is_owed(plan, index, now) {
+          lead <= other_lead
+        }
+      }
+    }
+  }
+
+  // Nothing that's due is left undecided.
+  claim every index in 0..plan.steps.size {
+    if @pending_due(plan, index) is some(due) { now < due }
+  }
+
+  // A step that's owed is released, unless it's a reminder and one as close has gone since its
+  // time.
+  claim every index, step in plan.steps {
+    if (old self).is_owed(plan, index, now) {
+      if step.timing is :before_appointment(lead) {
+        @is_reminded(plan, lead)
+      } else {
+        @has_received(step.id)
+      }
+    }
+  }
+
   closest = @closest_reminder(plan, now)
   var released = List<DueStep>()
 
   // One pass is enough, since a step only ever waits for the one above it.
   for index, step in plan.steps {
+    invariant every i in index..plan.steps.size {
+      @decisions.get(plan.steps[i].id) == (old @decisions).get(plan.steps[i].id)
+    }
+
+    invariant every other in plan.steps {
+      if (old self).decision_on(other) is not none {
+        @decisions.get(other.id) == (old @decisions).get(other.id)
+      }
+    }
+
+    invariant every i in 0..index {
+      if @pending_due(plan, i) is some(due) { now < due }
+    }
+
+    invariant every i in 0..index {
+      if plan.steps[i].timing is :before_appointment(_)
+          and is_new(old self, self, plan.steps[i].id) {
+        closest == i and @appointment is some(appointment) and now < appointment
+      }
+    }
+
+    invariant every i in 0..index {
+      if (old self).is_owed(plan, i, now)
+          and (closest == i or plan.steps[i].timing is not :before_appointment(_)) {
+        @decisions.get(plan.steps[i].id) is some(decision)
+          and decision.outcome is :released
+          and decision.at == now
+      }
+    }
+
     due = @pending_due(plan, index) else continue
     if due > now { continue }
     outcome = @outcome_for(step, closest == index, now)
@@ -176,8 +252,23 @@ fn Enrollment.outcome_for(self, step: Step, is_closest: Bool, now: Moment) -> Ou
 // The position of the due reminder that has the shortest lead time, and the first such if they tie.
 // One on another branch doesn't count, or it would leave the subject with no reminder at all.
 fn Enrollment.closest_reminder(self, plan: Plan, now: Moment) -> Int? {
+  claim if result is some(index) { @is_candidate(plan, index, now) }
+  claim every index in 0..plan.steps.size {
+    if @is_candidate(plan, index, now) {
+      result is some(best) and lead_at(plan, best) <= lead_at(plan, index)
+    }
+  }
+
   var closest: Int? = none, shortest = 0s
   for index, step in plan.steps {
+    invariant if closest is some(best) {
+      @is_candidate(plan, best, now) and shortest == lead_at(plan, best)
+    }
+
+    invariant every i in 0..index {
+      if @is_candidate(plan, i, now) { closest is not none and shortest <= lead_at(plan, i) }
+    }
+
     :before_appointment(lead) = step.timing else continue
     due = @pending_due(plan, index) else continue
     if due > now or not @is_on_branch(step) or @has_had_closer(plan, lead, due) { continue }
@@ -193,6 +284,10 @@ fn Enrollment.closest_reminder(self, plan: Plan, now: Moment) -> Int? {
 // Whether a reminder that's at least as close has gone since this one's time. A revision can bring
 // that about, and "in three days" mustn't follow "tomorrow".
 fn Enrollment.has_had_closer(self, plan: Plan, lead: Duration, due: Moment) -> Bool {
+  claim if @appointment is some(appointment) and due == appointment - lead {
+    result == @is_reminded(plan, lead)
+  }
+
   plan.steps.any(other => {
     :before_appointment(other_lead) = other.timing else return false
     decision = @decisions.get(other.id) else return false
@@ -208,4 +303,69 @@ fn Enrollment.is_on_branch(self, step: Step) -> Bool {
 
 pub spec fn Enrollment.times_received(self, step_id: Str) -> Int {
   if @has_received(step_id) { 1 } else { 0 }
+}
+
+pub spec fn is_new(before: Enrollment, after: Enrollment, step_id: Str) -> Bool {
+  after.has_received(step_id) and not before.has_received(step_id)
+}
+
+pub spec fn Enrollment.is_meant_for(self, step: Step) -> Bool {
+  (every event in step.only_if { @events.has(event) })
+    and every event in step.unless { not @events.has(event) }
+}
+
+// Whether the time of the step at `index` has come.
+pub spec fn Enrollment.has_come(self, plan: Plan, index: Int, now: Moment) -> Bool {
+  step = plan.steps.get(index) else return false
+  match step.timing {
+    :after_enrollment(wait) => @enrolled_at + wait <= now
+    :before_appointment(lead) => @appointment is some(appointment) and appointment - lead <= now
+    :after_previous(wait) => {
+      previous = plan.steps.get(index - 1) else return @enrolled_at + wait <= now
+      decision = @decision_on(previous) else return false
+      (if decision.outcome is :added_late { decision.due } else { decision.at }) + wait <= now
+    }
+  }
+}
+
+// Whether the subject is waiting for a step that's theirs, and whose time has come.
+pub spec fn Enrollment.is_owed(self, plan: Plan, index: Int, now: Moment) -> Bool {
+  step = plan.steps.get(index) else return false
+  is_in_time =
+    step.timing is not :before_appointment(_) or (@appointment is some(start) and now < start)
+  @exit_event is none
+    and @decision_on(step) is none
+    and @is_meant_for(step)
+    and @has_come(plan, index, now)
+    and is_in_time
+}
+
+// Whether a reminder with at most this lead time has gone out within that time of the appointment.
+pub spec fn Enrollment.is_reminded(self, plan: Plan, lead: Duration) -> Bool {
+  appointment = @appointment else return false
+  any step in plan.steps {
+    step.timing is :before_appointment(other_lead)
+      and other_lead <= lead
+      and @decisions.get(step.id) is some(decision)
+      and decision.outcome is :released
+      and decision.at >= appointment - lead
+  }
+}
+
+spec fn lead_at(plan: Plan, index: Int) -> Duration {
+  if plan.steps.get(index) is some(step) and step.timing is :before_appointment(lead) {
+    lead
+  } else {
+    0s
+  }
+}
+
+spec fn Enrollment.is_candidate(self, plan: Plan, index: Int, now: Moment) -> Bool {
+  step = plan.steps.get(index) else return false
+  step.timing is :before_appointment(lead)
+    and @exit_event is none
+    and @decision_on(step) is none
+    and @is_meant_for(step)
+    and @has_come(plan, index, now)
+    and not @is_reminded(plan, lead)
 }

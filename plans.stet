@@ -39,6 +39,9 @@ PlanError is Shown {
 }
 
 pub type Plan { pub readonly steps: List<Step>, pub readonly exit_events: List<Text> }
+  claim every j in 0..@steps.size {
+    every i in 0..j { @steps[i].id != @steps[j].id }
+  }
 
 // A plan that's read back goes through `Plan.new`, like any other.
 data SavedPlan { steps: List<Step>, exit_events: List<Text> }
@@ -56,7 +59,12 @@ pub Plan is StandIn {
 // Any one of the exit events cancels every step that the subject hasn't been given yet.
 pub fn Plan.new(take steps: List<Step>, take exit_events: List<Text> = []) -> Plan fails PlanError {
   var ids = Set<Text>()
-  for step in steps {
+  for index, step in steps {
+    invariant every i in 0..index { ids.has(steps[i].id) }
+    invariant every j in 0..index {
+      every i in 0..j { steps[i].id != steps[j].id }
+    }
+
     if not ids.add(step.id) { fail :duplicate_id(step.id) }
     check_timing(step)
 
