@@ -200,8 +200,24 @@ pub fn Enrollment.advance(edit self, plan: Plan, now: Moment) -> List<DueStep> {
 
 // The earliest time at which `advance` has something to decide, which may be in the past.
 pub fn Enrollment.next_due(self, plan: Plan) -> Moment? {
+  claim every index in 0..plan.steps.size {
+    if @pending_due(plan, index) is some(due) { result is some(earliest) and earliest <= due }
+  }
+
+  claim if result is not none {
+    any index in 0..plan.steps.size { @pending_due(plan, index) == result }
+  }
+
   var earliest: Moment? = none
   for index in 0..plan.steps.size {
+    invariant every i in 0..index {
+      if @pending_due(plan, i) is some(due) { earliest is some(first) and first <= due }
+    }
+
+    invariant if earliest is not none {
+      any i in 0..index { @pending_due(plan, i) == earliest }
+    }
+
     due = @pending_due(plan, index) else continue
     earliest = min(earliest else due, due)
   }

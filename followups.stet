@@ -66,6 +66,12 @@ pub type Sequence {
   queue: Queue,
   last_number: Int,
 }
+  claim are_numbered(@members, @last_number)
+  // The queue has just those who have a step to come, each at the time of the next.
+  claim every _, member in @members { member.queued_at == member.enrollment.next_due(@plan) }
+  claim is_queue_of(@queue, @members)
+  // Only removing a subject forgets what it has received, or that it has exited.
+  claim every pub method except [remove] { remembers(old @members, @members) }
 
 pub fn Sequence.new(take plan: Plan) -> Sequence {
   Sequence { plan, members: Map(), queue: sorted.SortedMap.new(), last_number: 0 }
@@ -75,6 +81,8 @@ pub fn Sequence.new(take plan: Plan) -> Sequence {
 // arrives twice can't start its steps again.
 pub fn Sequence.enroll(edit self, subject: Str, at: Moment, appointment: Moment? = none)
     fails SubjectError {
+  claim fails == (old @members).has(subject)
+
   if @members.has(subject) { fail :already_enrolled }
   @last_number += 1
   var member = Member { number: @last_number, enrollment: Enrollment(at, appointment) }
@@ -84,6 +92,11 @@ pub fn Sequence.enroll(edit self, subject: Str, at: Moment, appointment: Moment?
 
 // Notes that something happened to a subject. An exit event cancels the steps that it has left.
 pub fn Sequence.record(edit self, subject: Str, event: Str) fails SubjectError {
+  claim fails == not (old @members).has(subject)
+  claim if succeeds and @plan.exit_events.has(event) {
+    @members[subject].enrollment.exit_event is not none
+  }
+
   edit member = @members.get(subject) else fail :not_enrolled
   member.enrollment.record(@plan, event)
   requeue(edit @queue, subject, edit member, @plan)
@@ -115,24 +128,86 @@ pub fn Sequence.release(
 ) -> List<Release> {
   require batch_size > 0
 
+  // It returns just the steps that it newly counts as received, and each of them once.
+  claim every subject: Text {
+    every step: Text {
+      result.count(it => it.subject == subject and it.step == step)
+          + times_received(old @members, subject, step)
+        == times_received(@members, subject, step)
+    }
+  }
+
+  // Nobody who has exited gets anything.
+  claim every release in result {
+    (old self).get(release.subject) is some(enrollment) and enrollment.exit_event is none
+  }
+
+  // Unless the batch is full, nobody is left with a step that's due.
+  claim if result.size < batch_size {
+    every _, member in @members {
+      if member.enrollment.next_due(@plan) is some(due) { now < due }
+    }
+  }
+
   var releases = List<Release>()
   while releases.size < batch_size and @queue.first() is some(first) and first.key.0 <= now {
-    subject = copy first.value
-    edit member = @members.get(subject) else panic("only enrolled subjects are queued")
-    for step in member.enrollment.advance(@plan, now) {
-      releases.push(Release {
-        subject,
-        enrollment: member.number,
-        step: step.id,
-        due: step.due,
-        appointment: member.enrollment.appointment,
-      })
+    invariant every subject: Text {
+      every step: Text {
+        releases.count(it => it.subject == subject and it.step == step)
+            + times_received(old @members, subject, step)
+          == times_received(@members, subject, step)
+      }
     }
 
-    requeue(edit @queue, subject, edit member, @plan)
+    invariant every subject, member in @members {
+      (old @members).get(subject) is some(was)
+        and was.enrollment.exit_event == member.enrollment.exit_event
+    }
+
+    invariant every release in releases {
+      (old @members).get(release.subject) is some(member) and member.enrollment.exit_event is none
+    }
+
+    invariant remembers(old @members, @members)
+
+    subject = copy first.value
+    releases += @release_to(subject, now)
   }
 
   releases
+}
+
+fn Sequence.release_to(edit self, subject: Str, now: Moment) -> List<Release> {
+  require @members.has(subject)
+
+  claim remembers(old @members, @members)
+  claim every other: Text {
+    every step: Text {
+      result.count(it => it.subject == other and it.step == step)
+          + times_received(old @members, other, step)
+        == times_received(@members, other, step)
+    }
+  }
+
+  claim every other, member in @members {
+    (old @members).get(other) is some(was)
+      and was.enrollment.exit_event == member.enrollment.exit_event
+  }
+
+  claim every release in result {
+    release.subject == subject and @members[subject].enrollment.exit_event is none
+  }
+
+  edit member = @members[subject]
+  steps = member.enrollment.advance(@plan, now)
+  requeue(edit @queue, subject, edit member, @plan)
+  steps.map(step => Release {
+    subject,
+    enrollment: member.number,
+    step: step.id,
+    due: step.due,
+    appointment: member.enrollment.appointment,
+  })
 }
 
 // What `revise` would do, given the same arguments. It compares each subject's forecast under the
@@ -159,6 +234,12 @@ pub fn Sequence.preview(self, revised: Plan, now: Moment, catch_up: Bool = false
 // exit event applies to those who have already had it.
 pub fn Sequence.revise(edit self, take revised: Plan, now: Moment, catch_up: Bool = false) {
   for subject, edit member in @members {
+    invariant is_queue_of(@queue, @members) and are_numbered(@members, @last_number)
+    invariant remembers(old @members, @members)
+    invariant every done, member in @members {
+      if not _rest.has(done) { member.queued_at == member.enrollment.next_due(revised) }
+    }
+
     member.enrollment.revise(@plan, revised, now, catch_up)
     requeue(edit @queue, subject, edit member, revised)
   }
@@ -203,6 +284,11 @@ pub Sequence is StandIn {
     SavedSequence { plan, members: saved_members, last_number } = take saved
     var members = Map<Text, Member>(), queue = Queue.new(), numbers = Set<Int>()
     for saved_member in take saved_members {
+      invariant is_queue_of(queue, members) and are_numbered(members, last_number)
+      invariant every _, member in members {
+        numbers.has(member.number) and member.queued_at == member.enrollment.next_due(plan)
+      }
+
       SavedMember { subject, number, enrollment } = take saved_member
       if members.has(subject) or number > last_number or not numbers.add(number) { return none }
       var member = Member { number, enrollment }
@@ -221,4 +307,41 @@ fn requeue(edit queue: Queue, subject: Str, edit member: Member, plan: Plan) {
   if member.queued_at is some(due) { _ = queue.remove((due, member.number)) }
   if next is some(due) { _ = queue.put((due, member.number), subject) }
   member.queued_at = next
+}
+
+// The claims above are written in terms of these definitions, which are never compiled.
+
+// No two enrollments share a number, and the next one won't either.
+spec fn are_numbered(members: Map<Text, Member>, last_number: Int) -> Bool {
+  every subject, member in members {
+    member.number <= last_number and every other_subject, other in members {
+      if member.number == other.number { subject == other_subject }
+    }
+  }
+}
+
+spec fn is_queue_of(queue: Queue, members: Map<Text, Member>) -> Bool {
+  queue.is_valid()
+    and (every subject, member in members {
+      if member.queued_at is some(due) { queue.get((due, member.number)) == subject }
+    })
+    and every entry in queue.entries() {
+      members.get(entry.value) is some(member)
+        and member.queued_at == entry.key.0
+        and member.number == entry.key.1
+    }
+}
+
+spec fn remembers(before: Map<Text, Member>, after: Map<Text, Member>) -> Bool {
+  every subject, was in before {
+    after.get(subject) is some(member)
+      and (was.enrollment.exit_event is none or member.enrollment.exit_event is not none)
+      and every step: Text {
+        if was.enrollment.has_received(step) { member.enrollment.has_received(step) }
+      }
+  }
+}
+
+spec fn times_received(members: Map<Text, Member>, subject: Str, step: Str) -> Int {
+  if members.get(subject) is some(member) { member.enrollment.times_received(step) } else { 0 }
 }
