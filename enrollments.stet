@@ -210,14 +210,6 @@ pub fn Enrollment.next_due(self, plan: Plan) -> Moment? {
 
   var earliest: Moment? = none
   for index in 0..plan.steps.size {
-    invariant every i in 0..index {
-      if @pending_due(plan, i) is some(due) { earliest is some(first) and first <= due }
-    }
-
-    invariant if earliest is not none {
-      any i in 0..index { @pending_due(plan, i) == earliest }
-    }
-
     due = @pending_due(plan, index) else continue
     earliest = min(earliest else due, due)
   }

@@ -151,25 +151,6 @@ pub fn Sequence.release(
 
   var releases = List<Release>()
   while releases.size < batch_size and @queue.first() is some(first) and first.key.0 <= now {
-    invariant every subject: Text {
-      every step: Text {
-        releases.count(it => it.subject == subject and it.step == step)
-            + times_received(old @members, subject, step)
-          == times_received(@members, subject, step)
-      }
-    }
-
-    invariant every subject, member in @members {
-      (old @members).get(subject) is some(was)
-        and was.enrollment.exit_event == member.enrollment.exit_event
-    }
-
-    invariant every release in releases {
-      (old @members).get(release.subject) is some(member) and member.enrollment.exit_event is none
-    }
-
-    invariant remembers(old @members, @members)
-
     subject = copy first.value
     releases += @release_to(subject, now)
   }

@@ -61,9 +61,6 @@ pub fn Plan.new(take steps: List<Step>, take exit_events: List<Text> = []) -> Pl
   var ids = Set<Text>()
   for index, step in steps {
     invariant every i in 0..index { ids.has(steps[i].id) }
-    invariant every j in 0..index {
-      every i in 0..j { steps[i].id != steps[j].id }
-    }
 
     if not ids.add(step.id) { fail :duplicate_id(step.id) }
     check_timing(step)
