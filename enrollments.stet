@@ -56,6 +56,12 @@ pub fn Enrollment.has_received(self, step_id: Str) -> Bool {
   @decisions.get(step_id) is some(decision) and decision.outcome is :released
 }
 
+// Whether the subject has exited, or has no step left to decide. A moved appointment or a revision
+// can still give more to one who hasn't exited.
+pub fn Enrollment.is_finished(self, plan: Plan) -> Bool {
+  @exit_event is not none or plan.steps.all(step => @decision_on(step) is not none)
+}
+
 // Notes that something happened to the subject. An exit event ends the enrollment for good.
 pub fn Enrollment.record(edit self, plan: Plan, event: Str) {
   claim (@exit_event is not none) == (old @exit_event is not none or plan.exit_events.has(event))

@@ -159,3 +159,17 @@ test "an appointment that's brought forward makes the closest reminder due" {
   ann.set_appointment(day(3) + 5h)
   expect ann.ids_at(countdown(), day(3)) == ["tomorrow"]
 }
+
+test "a subject who is waiting for an appointment hasn't finished" {
+  plan = Plan([days_before("tomorrow", 1)], exit_events: ["left"])
+  var ann = Enrollment(day(0))
+  expect not ann.is_finished(plan)
+  if each(false, true) {
+    ann.record(plan, "left")
+  } else {
+    ann.set_appointment(day(1))
+    expect ann.ids_at(plan, day(0)) == ["tomorrow"]
+  }
+
+  expect ann.is_finished(plan)
+}

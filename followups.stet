@@ -111,6 +111,11 @@ pub fn Sequence.set_appointment(edit self, subject: Str, appointment: Moment?) f
 
 // Forgets a subject, which may then enroll afresh. Returns its enrollment, if it had one.
 pub fn Sequence.remove(edit self, subject: Str) -> ignorable Enrollment? {
+  claim @get(subject) is none
+  claim every other: Text {
+    other == subject or identical(@get(other), (old self).get(other))
+  }
+
   member = try @members.swap_remove(subject)
   if member.queued_at is some(due) { _ = @queue.remove((due, member.number)) }
   member.enrollment
