@@ -16,3 +16,15 @@ SPEC.md leaves these open. Each says what the package does for now.
 4. Nobody gets a step early, or from a branch that they aren't on.
 5. Nobody is forgotten: a step that's due is released, or else passed over for a recorded reason.
 6. A preview changes nothing, and what it shows is what the revision then does.
+
+## Other rules
+- A plan is refused if two steps share an id, a wait is negative, a reminder's lead time isn't positive, or a step needs an event that would skip or cancel it.
+- A branch is judged when `release` reaches the step, by the events recorded up to then. Events have no times, and are never forgotten within an enrollment.
+- Only reminders are thinned out. Other steps that are overdue together are all released, in the order that they came due.
+- A step that was passed over stays so, even if it's retimed or a later revision has `catch_up`. Reminders are the exception: one is owed again if its time moves to after the moment when it was passed over, or for a missed one, if the appointment does.
+- A reminder is superseded if one in the plan that's at least as close was released at or after its time, which a revision can bring about.
+- The wait after a step that was added late counts from when that step would have been due.
+- A batch never splits one subject's steps, so it may be larger than `batch_size`. Subjects who are due at the same time go in the order that they were enrolled.
+- A preview leaves out those who have already exited, and the dropping of a step that has already been decided.
+- Removing an exit event from the plan brings nobody back.
+- A wait is elapsed time. There are no time zones, so "24h" isn't "the same time tomorrow" when the clocks change.

@@ -1,2 +1,76 @@
 # followups
-A Stet package that moves many subjects through a timed sequence of steps, such as reminders or onboarding messages.
+A Stet package that moves many subjects through a timed sequence of steps, such as reminders or onboarding messages. You tell it who enrolled, what happened and what time it is, and it tells you which steps are due. It reads no clock and sends nothing.
+
+Add it to your project with `stet add DIR acme/followups`, where DIR is this folder.
+
+```stet
+import acme/followups { Plan, Sequence, Step }
+
+fn main() {
+  steps: List<Step> = [
+    Step { id: "welcome", timing: :after_enrollment(0s) },
+    Step { id: "nudge", timing: :after_previous(72h), unless: ["replied"] },
+    Step { id: "tomorrow", timing: :before_appointment(24h) },
+  ]
+
+  var sequence = Sequence(Plan(steps, exit_events: ["unsubscribed"]))
+  start = Clock.now()
+  sequence.enroll("ann", start, appointment: start + 240h)
+  sequence.enroll("bo", start)
+  sequence.record("ann", "replied")
+
+  // A real program would wait until each of these times.
+  while sequence.next_due() is some(now) {
+    for release in sequence.release(now) { Console.print("{release.step} for {release.subject}") }
+  }
+}
+```
+That prints `welcome for ann`, `welcome for bo`, `nudge for bo` and `tomorrow for ann`. demo/main.stet goes further, with a moved appointment and a previewed revision: `stet run demo/main.stet`.
+
+## Plans
+| A step's timing | Counts from |
+|-|-|
+| `:after_enrollment(wait)` | The enrollment. |
+| `:after_previous(wait)` | When the step above it was released or passed over. For a first step, the enrollment. |
+| `:before_appointment(lead)` | The appointment, backward. This is a *reminder*, and it waits while there's no appointment. |
+
+- **Branches.** When a step is due, it's skipped unless the subject has had all of its `only_if` events and none of its `unless` events.
+- **Exits.** An exit event cancels every step that hasn't been released, for good.
+- **Reminders.** Of those that are overdue together and on the subject's branch, only the closest to the appointment is released. None is released once the appointment has begun. A postponement never repeats a reminder, but can bring back one that was passed over.
+
+## A Sequence's calls
+| Call | What it does |
+|-|-|
+| `enroll(subject, at, appointment)` | Starts a subject off. It fails if the subject is enrolled, even if it has finished or exited. |
+| `record(subject, event)` | Notes an event. It fails if the subject isn't enrolled, as does `set_appointment`. |
+| `set_appointment(subject, appointment)` | Sets or moves the appointment, or with `none`, cancels it. |
+| `release(now, batch_size)` | Returns the steps that are due, which count as given from then on. `batch_size` is optional. |
+| `next_due()` | Says when to call `release` next. Ask again after any change. |
+| `preview(plan, now, catch_up)` | Lists each subject that `revise` would affect, with each changed step's fate before and after. |
+| `revise(plan, now, catch_up)` | Replaces the plan for everyone. |
+| `forecast(subject, now)` | Says what has or will become of each of a subject's steps. |
+| `get(subject)`, `subjects()` | Return an `Enrollment`, which has `decisions` and `is_finished(plan)`, and everyone's names. |
+| `remove(subject)` | Forgets a subject, which frees its memory and lets it enroll again. |
+
+A forecast or a preview supposes that no more events arrive, appointments stay put and `release` is called on time.
+
+## Revising a plan
+Steps are matched by `id`, so keep a step's id when you retime or move it. Steps that a subject still has to come follow the new plan, and are due at once if their new time has passed. A *new* step whose time has already gone by for a subject is passed over as `:added_late`, unless you pass `catch_up: true`. One whose time is still ahead reaches even those who had finished. A new exit event ends the enrollments that have already had it.
+
+## Saving
+`bytes.encode(sequence)` saves everything, and `bytes.try_decode<Sequence>(saved)` reads it back. **Save after `release` and before you send,** or a crash will bring the same steps round again. To lose none either, save the releases with it. Each one's `enrollment` and `step` make an idempotency key.
+
+To keep a database row for each subject instead, use `Enrollment` by itself. It and `Plan` can be saved in the same way. Its `advance`, `record`, `set_appointment`, `revise` and `next_due` do for one subject what a Sequence does for all.
+
+`release` only visits the subjects that are due, while `preview`, `revise` and saving visit everyone. With a million subjects and eight steps, test/scale.stet releases about 500,000 steps a second, previews in 4 s, revises in 0.5 s and peaks at about 1 GB.
+
+## What's proved
+- Nobody gets a step twice in one enrollment, through any events, moves and revisions.
+- Recording an exit event ends the enrollment, and nothing is released to it afterward.
+- A `release` that doesn't fill its batch leaves nobody with a step that's due and undecided.
+- `Enrollment.advance`, which `release` calls for each subject:
+  - releases no step early, or from another branch
+  - releases at most one reminder, only before the appointment, and never while a closer one is owed
+  - releases every step that's owed, apart from a reminder when one at least as close has gone out since its time.
+
+The rest is only tested, by examples and against a plain model on long random histories. That includes previews and forecasts, which new steps a revision passes over, when a passed-over reminder is owed again, the order and the times in a batch, that a Sequence hands each call on to the right Enrollment unchanged, and saving. Plans are checked at run time as they're made or read, and a `batch_size` under 1 panics.
