@@ -112,6 +112,11 @@ pub fn Enrollment.advance(edit self, plan: Plan, now: Moment) -> List<DueStep> {
 
   claim if old @exit_event is not none { result.is_empty() }
 
+  // Later waits count from these times, so each new decision has the real one.
+  claim every id, decision in @decisions {
+    (old @decisions).get(id) == decision or decision.at == now
+  }
+
   // Nobody gets a step that isn't in the plan, or early, or from another branch.
   claim every id: Text {
     if is_new(old self, self, id) { plan.steps.any(step => step.id == id) }
@@ -227,6 +232,13 @@ pub fn Enrollment.next_due(self, plan: Plan) -> Moment? {
 fn Enrollment.pending_due(self, plan: Plan, index: Size) -> Moment? {
   require index < plan.steps.size
 
+  claim every now: Moment {
+    (result is some(due) and due <= now)
+      == (@exit_event is none
+        and @decision_on(plan.steps[index]) is none
+        and @has_come(plan, index, now))
+  }
+
   step = plan.steps[index]
   if @exit_event is not none or @decision_on(step) is not none { return none }
   match step.timing {
@@ -239,6 +251,10 @@ fn Enrollment.pending_due(self, plan: Plan, index: Size) -> Moment? {
 
 // The decision on a step, if there's one that still stands.
 pub fn Enrollment.decision_on(self, step: Step) -> Decision? {
+  // Only a reminder that was passed over can be open again.
+  claim result == @decisions.get(step.id)
+    or (result is none and step.timing is :before_appointment(_) and not @has_received(step.id))
+
   decision = try @decisions.get(step.id)
   if @is_reopened(step, decision) { none } else { decision }
 }
