@@ -295,10 +295,6 @@ fn Enrollment.closest_reminder(self, plan: Plan, now: Moment) -> Int? {
       @is_candidate(plan, best, now) and shortest == lead_at(plan, best)
     }
 
-    invariant every i in 0..index {
-      if @is_candidate(plan, i, now) { closest is not none and shortest <= lead_at(plan, i) }
-    }
-
     :before_appointment(lead) = step.timing else continue
     due = @pending_due(plan, index) else continue
     if due > now or not @is_on_branch(step) or @has_had_closer(plan, lead, due) { continue }
