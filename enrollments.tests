@@ -173,3 +173,19 @@ test "a subject who is waiting for an appointment hasn't finished" {
 
   expect ann.is_finished(plan)
 }
+
+test "a subject whose reminder a postponement has brought back hasn't finished" {
+  var ann = Enrollment(day(9), appointment: day(10))
+  expect ann.ids_at(countdown(), day(9)) == ["tomorrow"]
+  expect ann.is_finished(countdown())
+  ann.set_appointment(day(30))
+  expect not ann.is_finished(countdown())
+}
+
+test "a revision names the first of its exit events that the subject has had" {
+  plan = Plan([on_day("tips", 5)])
+  var ann = Enrollment(day(0))
+  for event in each(["bought", "moved"], ["moved", "bought"]) { ann.record(plan, event) }
+  ann.revise(plan, Plan(plan.steps, exit_events: ["bounced", "bought", "moved"]), day(1))
+  expect ann.exit_event == "bought"
+}

@@ -180,6 +180,14 @@ test "a preview shows who would exit, and leaves out those that it doesn't touch
     == [Impact { subject: "bo", exits_by: "bought", changes: [canceled] }]
 }
 
+test "a preview shows that someone who has finished would exit, though no step changes" {
+  var sequence = with_ann([on_day("welcome", 0)], until: 0)
+  sequence.record("ann", "bought")
+  revised = Plan([on_day("welcome", 0)], exit_events: ["bought"])
+  expect sequence.preview(revised, day(1))
+    == [Impact { subject: "ann", exits_by: "bought", changes: [] }]
+}
+
 test "a sequence that's saved and read back carries on where it was" {
   var sequence = onboarding()
   for subject in ["ann", "bo", "cy", "di"] { sequence.enroll(subject, day(0)) }

@@ -37,3 +37,9 @@ test "a forecast says why a step has no time" {
   expect forecast(ann, visit_plan(), day(1)).values()
     == [:decided(:released, day(0)), :canceled, :canceled, :canceled]
 }
+
+test "a forecast reaches the end of a long plan" {
+  plan = Plan(List.filled_by(200, index => days_later("step {index}", 1)))
+  expected = List.filled_by(200, index => Fate.expected(:released, day(index + 1)))
+  expect forecast(Enrollment(day(0)), plan, day(0)).values() == expected
+}
