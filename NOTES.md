@@ -20,7 +20,7 @@ SPEC.md leaves these open. Each says what the package does for now.
 ## Other rules
 - A plan is refused if two steps share an id, a wait is negative, a reminder's lead time isn't positive, or a step needs an event that would skip or cancel it.
 - A branch is judged when `release` reaches the step, by the events recorded up to then. Events have no times, and are never forgotten within an enrollment.
-- Only reminders are thinned out. Other steps that are overdue together are all released, in the order that they came due.
+- Only reminders are thinned out. Other steps that are overdue together are all released, in the order that they came due, and in the plan's order if they tie.
 - A step that was passed over stays so, even if it's retimed or a later revision has `catch_up`. Reminders are the exception: one is owed again if its time moves to after the moment when it was passed over, or for a missed one, if the appointment does.
 - A reminder is superseded if one in the plan that's at least as close was released at or after its time, which a revision can bring about.
 - The wait after a step that was added late counts from when that step would have been due.

@@ -5,7 +5,7 @@ import bytes
 import random
 
 import ../followups { Fate, Plan, Sequence, Step, Timing }
-import ./model { Model, Person }
+import ./model { Model }
 
 const names: List<Text> = ["ann", "bo", "cy"]
 const step_ids: List<Text> = ["a", "b", "c", "d", "e", "f"]
@@ -62,16 +62,10 @@ fn World.any_plan(edit self) -> Plan {
   Plan(steps, [exit_event]) catch :unreachable(_) { Plan(steps) }
 }
 
-// Releases all that's due, in batches of any size.
+// Releases one batch of any size, so other calls come between a batch and the next.
 fn World.release(edit self) {
-  var sent = List<(Text, Text, Moment)>()
-  loop {
-    batch = @sequence.release(@now, 1 + @rng.below(4))
-    if batch.is_empty() { break }
-    for release in batch { sent.push((release.subject, release.step, release.due)) }
-  }
-
-  expect sent.sorted() == @model.release(@now)
+  batch_size = if @rng.below(2) == 0 { Int.max_value() } else { 1 + @rng.below(4) }
+  expect @sequence.release(@now, batch_size) == @model.release(@now, batch_size)
 }
 
 fn World.revise(edit self, plan: Plan, catch_up: Bool) {
@@ -88,7 +82,7 @@ fn World.act(edit self) {
       @sequence.remove(name)
       @sequence.enroll(name, joined, appointment)
       @model.people.retain(it => it.name != name)
-      @model.people.push(Person { name, joined, appointment })
+      @model.enroll(name, joined, appointment)
     }
     2 => {
       event = @pick(events)

@@ -1,12 +1,13 @@
 // A slow, plain version of the rules in SPEC.md and README.md, which calls none of the package's
 // code. It keeps a diary for each subject, and works everything out from that each time.
 
-import ../followups { Outcome, Step }
+import ../followups { Outcome, Release, Step }
 
 pub data Entry { step: Text, outcome: Outcome, due: Moment, at: Moment }
 
 pub data Person {
   name: Text,
+  number: Int,
   joined: Moment,
   appointment: Moment?,
   events: List<Text> = [],
@@ -14,7 +15,13 @@ pub data Person {
   diary: List<Entry> = [],
 }
 
-pub data Model { steps: List<Step> = [], exits: List<Text> = [], people: List<Person> = [] }
+pub data Model {
+  steps: List<Step> = [],
+  exits: List<Text> = [],
+  // In the order that they were enrolled.
+  people: List<Person> = [],
+  enrollments: Int = 0,
+}
 
 fn lead_of(step: Step) -> Duration? {
   if step.timing is :before_appointment(lead) { lead } else { none }
@@ -71,27 +78,46 @@ fn Person.decide_one(edit self, steps: [Step], now: Moment) -> Entry? {
   entry
 }
 
-// Returns each release as its subject, step and due time, in sorted order.
-pub fn Model.release(edit self, now: Moment) -> List<(Text, Text, Moment)> {
-  var sent = List<(Text, Text, Moment)>()
-  for edit person in @people {
-    while person.decide_one(@steps, now) is some(entry) {
-      if entry.outcome == :released { sent.push((person.name, entry.step, entry.due)) }
-    }
-  }
-
-  sent.sorted()
+fn Person.next_due(self, steps: [Step]) -> Moment? {
+  List.filled_by(steps.size, index => index).filter_map(index => @due(steps, index)).min()
 }
 
-pub fn Model.next_due(self) -> Moment? {
-  var times = List<Moment>()
-  for person in @people {
-    for index in 0..@steps.size {
-      if person.due(@steps, index) is some(due) { times.push(due) }
-    }
+// Decides all that's due. What's released comes by its due time, and then in the plan's order.
+fn Person.release(edit self, steps: [Step], now: Moment) -> List<Release> {
+  var sent = List<Release>()
+  while @decide_one(steps, now) is some(entry) {
+    if entry.outcome != :released { continue }
+    sent.push(Release {
+      subject: @name,
+      enrollment: @number,
+      step: entry.step,
+      due: entry.due,
+      appointment: @appointment,
+    })
   }
 
-  times.min()
+  sent.sorted_by(it => (it.due, steps.find_where(step => step.id == it.step) else panic("no step")))
+}
+
+// Serves whoever has waited longest, one whole person at a time, until the batch is full.
+pub fn Model.release(edit self, now: Moment, batch_size: Int) -> List<Release> {
+  var waiting = List<(Moment, Int)>(), sent = List<Release>()
+  for index, person in @people {
+    if person.next_due(@steps) is some(due) and due <= now { waiting.push((due, index)) }
+  }
+
+  for (_, index) in waiting.sorted() {
+    if sent.size < batch_size { sent += @people[index].release(@steps, now) }
+  }
+
+  sent
+}
+
+pub fn Model.next_due(self) -> Moment? { @people.filter_map(it => it.next_due(@steps)).min() }
+
+pub fn Model.enroll(edit self, name: Str, joined: Moment, appointment: Moment?) {
+  @enrollments += 1
+  @people.push(Person { name, number: @enrollments, joined, appointment })
 }
 
 pub fn Model.record(edit self, name: Str, event: Str) {
