@@ -4,12 +4,12 @@
 import bytes
 import random
 
-import ../followups { Fate, Plan, Sequence, Step, Timing }
+import ../followups { Change, Decision, Fate, Impact, Plan, Sequence, Step, Timing }
 import ./model { Model }
 
 const names: List<Text> = ["ann", "bo", "cy"]
-const step_ids: List<Text> = ["a", "b", "c", "d", "e", "f"]
-const events: List<Text> = ["replied", "paid", "left"]
+const step_ids: List<Text> = ["a", "b", "c", "d", "e", "f", "g", "h", "i"]
+const events: List<Text> = ["replied", "paid", "clicked", "left", "bounced"]
 
 type World { rng: random.Rng, now: Moment, sequence: Sequence, model: Model }
 
@@ -23,6 +23,17 @@ fn World.new(seed: u32) -> World {
 }
 
 fn World.pick(edit self, choices: [Text]) -> Text { choices[@rng.below(choices.size)] }
+
+// Each of the choices has one chance in `odds`, and they come in any order.
+fn World.some_of(edit self, choices: [Text], odds: Int) -> List<Text> {
+  var chosen = List<Text>()
+  for choice in choices {
+    if @rng.below(odds) == 0 { chosen.push(choice) }
+  }
+
+  @rng.shuffle(edit chosen)
+  chosen
+}
 
 fn World.hours(edit self, low: Int, high: Int) -> Duration {
   1h * (low + @rng.below(high - low + 1))
@@ -45,12 +56,10 @@ fn World.any_step(edit self, id: Str) -> Step {
     else => :before_appointment(@hours(1, 6))
   }
 
-  event = @pick(events[..2])
-  match @rng.below(5) {
-    0 => Step { id, timing, only_if: [event] }
-    1 => Step { id, timing, unless: [event] }
-    else => Step { id, timing }
-  }
+  if @rng.below(2) == 0 { return Step { id, timing } }
+  only_if = @some_of(events[..3], odds: 3)
+  unless = @some_of(events.filter(event => not only_if.has(event)), odds: 3)
+  Step { id, timing, only_if, unless }
 }
 
 fn World.any_plan(edit self) -> Plan {
@@ -58,8 +67,8 @@ fn World.any_plan(edit self) -> Plan {
   @rng.shuffle(edit ids)
   ids.truncate(1 + @rng.below(ids.size))
   steps = ids.map(id => @any_step(id))
-  exit_event = @pick(["left", "left", "left", "paid"])
-  Plan(steps, [exit_event]) catch :unreachable(_) { Plan(steps) }
+  unneeded = events.filter(event => not steps.any(step => step.only_if.has(event)))
+  Plan(steps, @some_of(unneeded, odds: 3))
 }
 
 // Releases one batch of any size, so other calls come between a batch and the next.
@@ -73,35 +82,49 @@ fn World.revise(edit self, plan: Plan, catch_up: Bool) {
   @model.revise(plan.steps, plan.exit_events, @now, catch_up)
 }
 
+fn World.remove(edit self, name: Str) {
+  expect (@sequence.remove(name) is not none) == @model.people.any(it => it.name == name)
+  @model.people.retain(it => it.name != name)
+}
+
 fn World.act(edit self) {
   name = @pick(names)
-  match @rng.below(16) {
+  is_enrolled = @model.people.any(it => it.name == name)
+  match @rng.below(20) {
     0 | 1 => {
+      @remove(name)
       appointment = @any_appointment()
       joined = @now + @hours(-2, 2)
-      @sequence.remove(name)
       @sequence.enroll(name, joined, appointment)
-      @model.people.retain(it => it.name != name)
       @model.enroll(name, joined, appointment)
     }
-    2 => {
-      event = @pick(events)
-      if @sequence.get(name) is not none { @sequence.record(name, event) }
-      @model.record(name, event)
+    2 => if is_enrolled and @rng.below(2) == 0 {
+      expect @sequence.enroll(name, @now) fails :already_enrolled
+    } else {
+      @remove(name)
     }
     3 | 4 | 5 => {
+      event = @pick(events)
+      if is_enrolled {
+        @sequence.record(name, event)
+        @model.record(name, event)
+      } else {
+        expect @sequence.record(name, event) fails :not_enrolled
+      }
+    }
+    6 | 7 | 8 => {
       appointment = @any_appointment()
       edit person = @model.people.first_where(it => it.name == name) else return
       person.appointment = appointment
       @sequence.set_appointment(name, appointment)
     }
-    6 | 7 => {
+    9 | 10 => {
       plan = @any_plan()
       @revise(plan, catch_up: @rng.below(2) == 0)
     }
-    8 => @sequence = bytes.try_decode<Sequence>(bytes.encode(@sequence)) else panic("unreadable")
+    11 => @sequence = bytes.try_decode<Sequence>(bytes.encode(@sequence)) else panic("unreadable")
     // A clock can be set back.
-    9 | 10 | 11 => @now += @hours(-1, 4)
+    12 | 13 | 14 => @now += @hours(-1, 4)
     else => @release()
   }
 }
@@ -111,11 +134,19 @@ test "a sequence agrees with the model" (seed: u32) {
   for _ in 0..200 {
     world.act()
     expect world.sequence.next_due() == world.model.next_due()
+    expect world.sequence.subjects().sorted() == world.model.people.map(it => it.name).sorted()
     for person in world.model.people {
       enrollment = try world.sequence.get(person.name)
+      expect enrollment.exit_event == person.left_by
+      var has_step_left = false
       for step in world.model.steps {
-        expect enrollment.decision_on(step)?.outcome == person.entry_for(step)?.outcome
+        entry = person.entry_for(step)
+        expect enrollment.decision_on(step)
+          == entry.map(it => Decision { outcome: it.outcome, due: it.due, at: it.at })
+        if entry is none and person.left_by is none { has_step_left = true }
       }
+
+      expect enrollment.is_finished(world.sequence.plan) == not has_step_left
     }
   }
 }
@@ -127,7 +158,7 @@ fn World.play_out(take self) -> Map<(Text, Text), Fate> {
     for step in @model.steps {
       fates[(person.name, step.id)] = match person.entry_for(step) {
         some(entry) => :decided(entry.outcome, entry.at)
-        none => if person.has_left { :canceled } else { :needs_appointment }
+        none => if person.left_by is not none { :canceled } else { :needs_appointment }
       }
     }
   }
@@ -160,25 +191,29 @@ test "a preview is the difference between living with the revision and without i
     before = world.play_out()
     after = revised.play_out()
 
-    var expected = Map<(Text, Text), (Fate?, Fate?)>()
-    for person in world.model.people.filter(it => not it.has_left) {
-      for id in step_ids {
-        key = (person.name, id)
+    var expected = List<Impact>()
+    for index, person in world.model.people {
+      forecast = world.model.steps.map(step => (step.id, before[(person.name, step.id)]))
+      expect (try world.sequence.forecast(person.name, world.now)).into_list() == forecast
+      if person.left_by is not none { continue }
+
+      var changes = List<Change>()
+      dropped = world.model.steps.filter(step => plan.steps.all(it => it.id != step.id))
+      for step in plan.steps + dropped {
+        key = (person.name, step.id)
         is_history = before.get(key) is some(:decided(_, _)) and not after.has(key)
         if before.get(key) != after.get(key) and not is_history {
-          expected[key] = (before.get(key), after.get(key))
+          changes.push(Change { step: step.id, before: before.get(key), after: after.get(key) })
         }
       }
-    }
 
-    var shown = Map<(Text, Text), (Fate?, Fate?)>()
-    for impact in world.sequence.preview(plan, world.now, catch_up) {
-      expect impact.exits_by == (try revised.sequence.get(impact.subject)).exit_event
-      for change in impact.changes {
-        shown[(impact.subject, change.step)] = (change.before, change.after)
+      exits_by = revised.model.people[index].left_by
+      if exits_by is not none or not changes.is_empty() {
+        expected.push(Impact { subject: person.name, exits_by, changes })
       }
     }
 
-    expect shown == expected
+    shown = world.sequence.preview(plan, world.now, catch_up)
+    expect shown.sorted_by(it => it.subject[..]) == expected.sorted_by(it => it.subject[..])
   }
 }

@@ -11,7 +11,7 @@ pub data Person {
   joined: Moment,
   appointment: Moment?,
   events: List<Text> = [],
-  has_left: Bool = false,
+  left_by: Text? = none,
   diary: List<Entry> = [],
 }
 
@@ -38,7 +38,7 @@ pub fn Person.entry_for(self, step: Step) -> Entry? {
 }
 
 fn Person.due(self, steps: [Step], index: Int) -> Moment? {
-  if @has_left or @entry_for(steps[index]) is not none { return none }
+  if @left_by is not none or @entry_for(steps[index]) is not none { return none }
   match steps[index].timing {
     :after_enrollment(wait) => @joined + wait
     :before_appointment(lead) => (try @appointment) - lead
@@ -123,12 +123,15 @@ pub fn Model.enroll(edit self, name: Str, joined: Moment, appointment: Moment?) 
 pub fn Model.record(edit self, name: Str, event: Str) {
   edit person = @people.first_where(it => it.name == name) else return
   person.events.push(event)
-  if @exits.has(event) { person.has_left = true }
+  if person.left_by is none and @exits.has(event) { person.left_by = event }
 }
 
 pub fn Model.revise(edit self, steps: [Step], exits: [Text], now: Moment, catch_up: Bool) {
   for edit person in @people {
-    if person.events.any(event => exits.has(event)) { person.has_left = true }
+    for event in exits {
+      if person.left_by is none and person.events.has(event) { person.left_by = event }
+    }
+
     for index, step in steps {
       is_new = @steps.all(it => it.id != step.id)
       if is_new and not catch_up and person.due(steps, index) is some(due) and due < now {
