@@ -73,4 +73,9 @@ To keep a database row for each subject instead, use `Enrollment` by itself. It 
   - releases at most one reminder, only before the appointment, and never while a closer one is owed
   - releases every step that's owed, apart from a reminder when one at least as close has gone out since its time.
 
-The rest is only tested, by examples and against a plain model on long random histories. That includes previews and forecasts, which new steps a revision passes over, when a passed-over reminder is owed again, the order and the times in a batch, that a Sequence hands each call on to the right Enrollment unchanged, and saving. Plans are checked at run time as they're made or read, and a `batch_size` under 1 panics.
+The rest is only tested, by examples and against a plain model on long random histories. That includes previews and forecasts, which new steps a revision passes over, when a passed-over reminder is owed again, the order and the times in a batch, that a Sequence hands each call on to the right Enrollment unchanged, and saving. Plans are checked at run time as they're made or read.
+
+## What can panic
+Every loop is proved to end, and every index and lookup to be in range. A `batch_size` under 1 panics. `stet add` also warns of two panics that real use can't reach:
+- The call of `panic` is in std's `SortedMap.put`, which holds the queue, and gives up at 2^48 entries.
+- The unproved guard is on the count of enrollments, which overflows at 2^63, before `enroll` has changed anything. Only a forged save could start that high.

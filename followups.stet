@@ -5,6 +5,9 @@
 
 pub module
 
+must only panic explicitly
+must terminate
+
 import bytes { Bytes }
 import sorted
 
@@ -84,6 +87,9 @@ pub fn Sequence.enroll(edit self, subject: Str, at: Moment, appointment: Moment?
   claim fails == (old @members).has(subject)
 
   if @members.has(subject) { fail :already_enrolled }
+
+  // This could only overflow after 2^63 enrollments, and a panic is then better than a number
+  // that's used twice.
   @last_number += 1
   var member = Member { number: @last_number, enrollment: Enrollment(at, appointment) }
   requeue(edit @queue, subject, edit member, @plan)
@@ -156,6 +162,8 @@ pub fn Sequence.release(
 
   var releases = List<Release>()
   while releases.size < batch_size and @queue.first() is some(first) and first.key.0 <= now {
+    decreases count_due(@members, now)
+
     subject = copy first.value
     releases += @release_to(subject, now)
   }
@@ -167,6 +175,10 @@ fn Sequence.release_to(edit self, subject: Str, now: Moment) -> List<Release> {
   require @members.has(subject)
 
   claim remembers(old @members, @members)
+  claim if (old @members)[subject].queued_at is some(due) and due <= now {
+    count_due(@members, now) < count_due(old @members, now)
+  }
+
   claim every other: Text {
     every step: Text {
       result.count(it => it.subject == other and it.step == step)
@@ -330,4 +342,8 @@ spec fn remembers(before: Map<Text, Member>, after: Map<Text, Member>) -> Bool {
 
 spec fn times_received(members: Map<Text, Member>, subject: Str, step: Str) -> Int {
   if members.get(subject) is some(member) { member.enrollment.times_received(step) } else { 0 }
+}
+
+spec fn count_due(members: Map<Text, Member>, now: Moment) -> Int {
+  members.values().count(member => member.queued_at is some(due) and due <= now)
 }
