@@ -59,12 +59,19 @@ pub fn Enrollment.has_received(self, step_id: Str) -> Bool {
 // Whether the subject has exited, or has no step left to decide. A moved appointment or a revision
 // can still give more to one who hasn't exited.
 pub fn Enrollment.is_finished(self, plan: Plan) -> Bool {
+  claim result == (@exit_event is not none or every step in plan.steps { @stands(step) })
+
+  // A caller that removes those who have finished loses no step that's still to come.
+  claim if result { @next_due(plan) is none }
+
   @exit_event is not none or plan.steps.all(step => @decision_on(step) is not none)
 }
 
 // Notes that something happened to the subject. An exit event ends the enrollment for good.
 pub fn Enrollment.record(edit self, plan: Plan, event: Str) {
   claim (@exit_event is not none) == (old @exit_event is not none or plan.exit_events.has(event))
+  claim if old @exit_event is none and @exit_event is some(exit) { exit == event }
+  claim identical(self, Enrollment { ..old self, events: @events, exit_event: @exit_event })
   claim every other: Text {
     @events.has(other) == (other == event or (old @events).has(other))
   }
@@ -74,7 +81,11 @@ pub fn Enrollment.record(edit self, plan: Plan, event: Str) {
 }
 
 // Sets or moves the appointment, or with none, cancels it.
-pub fn Enrollment.set_appointment(edit self, appointment: Moment?) { @appointment = appointment }
+pub fn Enrollment.set_appointment(edit self, appointment: Moment?) {
+  claim identical(self, Enrollment { ..old self, appointment })
+
+  @appointment = appointment
+}
 
 // Moves the enrollment from one plan to another. What has been decided stands, and the other steps
 // follow the revised plan. A new step whose time has gone by is passed over, unless `catch_up`.
@@ -88,6 +99,43 @@ pub fn Enrollment.revise(
   claim every id: Text { @has_received(id) == (old self).has_received(id) }
   claim (@exit_event is not none)
     == (old @exit_event is not none or revised.exit_events.any(event => @events.has(event)))
+  claim identical(self, Enrollment { ..old self, exit_event: @exit_event, decisions: @decisions })
+
+  // The exit that it names is the first in the plan that the subject has had.
+  claim if old @exit_event is none and @exit_event is some(exit) {
+    any index, event in revised.exit_events {
+      event == exit
+        and @events.has(exit)
+        and every earlier in 0..index { not @events.has(revised.exit_events[earlier]) }
+    }
+  }
+
+  // It only passes over a step that's new, and whose time has gone by.
+  claim every id: Text {
+    if catch_up or current.has_step(id) or not revised.has_step(id) {
+      @decisions.get(id) == (old @decisions).get(id)
+    }
+  }
+
+  claim every index, step in revised.steps {
+    if @decisions.get(step.id) != (old @decisions).get(step.id) {
+      not (old self).stands(step)
+        and @decisions.get(step.id) is some(decision)
+        and decision.outcome is :added_late
+        and decision.at == now
+        and decision.due < now
+        and @time_of(revised, index) == decision.due
+    }
+  }
+
+  // Without `catch_up`, it leaves no such step to be sent.
+  claim every index, step in revised.steps {
+    if not catch_up
+        and not current.has_step(step.id)
+        and @pending_due(revised, index) is some(due) {
+      now <= due
+    }
+  }
 
   if @exit_event is none {
     @exit_event = revised.exit_events.first_where(event => @events.has(event))
@@ -96,6 +144,10 @@ pub fn Enrollment.revise(
   if catch_up { return }
 
   for index, step in revised.steps {
+    invariant every i in index..revised.steps.size {
+      @decisions.get(revised.steps[i].id) == (old @decisions).get(revised.steps[i].id)
+    }
+
     due = @pending_due(revised, index) else continue
     if due < now and not current.has_step(step.id) {
       @decisions[step.id] = Decision { outcome: :added_late, due, at: now }
@@ -251,6 +303,8 @@ fn Enrollment.pending_due(self, plan: Plan, index: Size) -> Moment? {
 
 // The decision on a step, if there's one that still stands.
 pub fn Enrollment.decision_on(self, step: Step) -> Decision? {
+  claim (result is not none) == @stands(step)
+
   // Only a reminder that was passed over can be open again.
   claim result == @decisions.get(step.id)
     or (result is none and step.timing is :before_appointment(_) and not @has_received(step.id))
@@ -340,18 +394,35 @@ pub spec fn Enrollment.is_meant_for(self, step: Step) -> Bool {
     and every event in step.unless { not @events.has(event) }
 }
 
-// Whether the time of the step at `index` has come.
-pub spec fn Enrollment.has_come(self, plan: Plan, index: Int, now: Moment) -> Bool {
-  step = plan.steps.get(index) else return false
+// Whether a step has a decision, and isn't a reminder that was passed over at a time which is now
+// before its own, or if it was missed, before the appointment.
+pub spec fn Enrollment.stands(self, step: Step) -> Bool {
+  decision = @decisions.get(step.id) else return false
+  if step.timing is :before_appointment(lead) and @appointment is some(start) {
+    decision.outcome is :released
+      or decision.at >= if decision.outcome is :missed { start } else { start - lead }
+  } else {
+    true
+  }
+}
+
+// The time of the step at `index`, if that's known yet.
+pub spec fn Enrollment.time_of(self, plan: Plan, index: Int) -> Moment? {
+  step = try plan.steps.get(index)
   match step.timing {
-    :after_enrollment(wait) => @enrolled_at + wait <= now
-    :before_appointment(lead) => @appointment is some(appointment) and appointment - lead <= now
+    :after_enrollment(wait) => @enrolled_at + wait
+    :before_appointment(lead) => (try @appointment) - lead
     :after_previous(wait) => {
-      previous = plan.steps.get(index - 1) else return @enrolled_at + wait <= now
-      decision = @decision_on(previous) else return false
-      (if decision.outcome is :added_late { decision.due } else { decision.at }) + wait <= now
+      previous = plan.steps.get(index - 1) else return @enrolled_at + wait
+      decision = try @decision_on(previous)
+      (if decision.outcome is :added_late { decision.due } else { decision.at }) + wait
     }
   }
+}
+
+// Whether the time of the step at `index` has come.
+pub spec fn Enrollment.has_come(self, plan: Plan, index: Int, now: Moment) -> Bool {
+  @time_of(plan, index) is some(time) and time <= now
 }
 
 // Whether the subject is waiting for a step that's theirs, and whose time has come.
