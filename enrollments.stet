@@ -164,6 +164,29 @@ pub fn Enrollment.advance(edit self, plan: Plan, now: Moment) -> List<DueStep> {
 
   claim if old @exit_event is not none { result.is_empty() }
 
+  claim identical(self, Enrollment { ..old self, decisions: @decisions })
+
+  // Each step comes with the time that it was due, and in the order of those times.
+  claim every step in result {
+    @decisions.get(step.id) is some(decision) and decision.due == step.due
+  }
+
+  claim every later in 0..result.size {
+    every earlier in 0..later { result[earlier].due <= result[later].due }
+  }
+
+  // It only decides the plan's open steps whose time has come, and the reason that it records is
+  // true.
+  claim every id: Text {
+    plan.has_step(id) or @decisions.get(id) == (old @decisions).get(id)
+  }
+
+  claim every index, step in plan.steps {
+    if @decisions.get(step.id) != (old @decisions).get(step.id) {
+      @exit_event is none and not (old self).stands(step) and @is_fairly_decided(plan, index, now)
+    }
+  }
+
   // Later waits count from these times, so each new decision has the real one.
   claim every id, decision in @decisions {
     (old @decisions).get(id) == decision or decision.at == now
@@ -247,6 +270,23 @@ pub fn Enrollment.advance(edit self, plan: Plan, now: Moment) -> List<DueStep> {
         @decisions.get(plan.steps[i].id) is some(decision)
           and decision.outcome is :released
           and decision.at == now
+      }
+    }
+
+    invariant every step in released {
+      @decisions.get(step.id) is some(decision)
+        and decision.due == step.due
+        and decision.outcome is :released
+    }
+
+    invariant every i in 0..index {
+      if @decisions.get(plan.steps[i].id) != (old @decisions).get(plan.steps[i].id) {
+        @exit_event is none
+          and @decisions.get(plan.steps[i].id) is some(decision)
+          and @time_of(plan, i) == decision.due
+          and decision.due <= now
+          and decision.at == now
+          and decision.outcome == (old self).outcome_for(plan.steps[i], closest == i, now)
       }
     }
 
@@ -435,6 +475,24 @@ pub spec fn Enrollment.is_owed(self, plan: Plan, index: Int, now: Moment) -> Boo
     and @is_meant_for(step)
     and @has_come(plan, index, now)
     and is_in_time
+}
+
+// Whether the step at `index` was decided just now, no earlier than its time, and for a true
+// reason.
+pub spec fn Enrollment.is_fairly_decided(self, plan: Plan, index: Int, now: Moment) -> Bool {
+  step = plan.steps.get(index) else return false
+  decision = @decisions.get(step.id) else return false
+  is_too_late =
+    step.timing is :before_appointment(_) and @appointment is some(start) and start <= now
+  is_true = match decision.outcome {
+    :released => @is_meant_for(step) and not is_too_late
+    :skipped => not @is_meant_for(step)
+    :superseded => step.timing is :before_appointment(lead) and @is_reminded(plan, lead)
+    :missed => is_too_late
+    :added_late => false
+  }
+
+  is_true and @time_of(plan, index) == decision.due and decision.due <= now and decision.at == now
 }
 
 // Whether a reminder with at most this lead time has gone out within that time of the appointment.
