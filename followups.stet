@@ -75,8 +75,21 @@ pub type Sequence {
   claim is_queue_of(@queue, @members)
   // Only removing a subject forgets what it has received, or that it has exited.
   claim every pub method except [remove] { remembers(old @members, @members) }
+  claim every pub method except [revise] { @plan == old @plan }
+  // An enrollment keeps its number, and one that has been given out is never given again.
+  claim every pub method {
+    @last_number >= old @last_number and every subject, member in @members {
+      if (old @members).get(subject) is some(was) {
+        member.number == was.number
+      } else {
+        member.number > old @last_number
+      }
+    }
+  }
 
 pub fn Sequence.new(take plan: Plan) -> Sequence {
+  claim result.plan == old plan and result.members.is_empty()
+
   Sequence { plan, members: Map(), queue: sorted.SortedMap.new(), last_number: 0 }
 }
 
@@ -85,6 +98,16 @@ pub fn Sequence.new(take plan: Plan) -> Sequence {
 pub fn Sequence.enroll(edit self, subject: Str, at: Moment, appointment: Moment? = none)
     fails SubjectError {
   claim fails == (old @members).has(subject)
+  claim if fails { identical(self, old self) }
+  claim keeps_others(old @members, @members, subject)
+  claim if succeeds {
+    @get(subject) is some(enrollment)
+      and enrollment.enrolled_at == at
+      and enrollment.appointment == appointment
+      and enrollment.events.is_empty()
+      and enrollment.exit_event is none
+      and enrollment.decisions.is_empty()
+  }
 
   if @members.has(subject) { fail :already_enrolled }
 
@@ -103,6 +126,12 @@ pub fn Sequence.record(edit self, subject: Str, event: Str) fails SubjectError {
     @members[subject].enrollment.exit_event is not none
   }
 
+  claim if fails { identical(self, old self) }
+  claim keeps_others(old @members, @members, subject)
+  claim if (old self).get(subject) is some(was) {
+    identical(@members[subject].enrollment, after_record(was, @plan, event))
+  }
+
   edit member = @members.get(subject) else fail :not_enrolled
   member.enrollment.record(@plan, event)
   requeue(edit @queue, subject, edit member, @plan)
@@ -110,6 +139,15 @@ pub fn Sequence.record(edit self, subject: Str, event: Str) fails SubjectError {
 
 // Sets or moves a subject's appointment, or with none, cancels it.
 pub fn Sequence.set_appointment(edit self, subject: Str, appointment: Moment?) fails SubjectError {
+  claim fails == not (old @members).has(subject)
+  claim if fails { identical(self, old self) }
+  claim keeps_others(old @members, @members, subject)
+  claim if (old self).get(subject) is some(was) {
+    @get(subject) is some(enrollment)
+      and enrollment.appointment == appointment
+      and identical(enrollment, after_move(was, appointment))
+  }
+
   edit member = @members.get(subject) else fail :not_enrolled
   member.enrollment.set_appointment(appointment)
   requeue(edit @queue, subject, edit member, @plan)
@@ -117,7 +155,7 @@ pub fn Sequence.set_appointment(edit self, subject: Str, appointment: Moment?) f
 
 // Forgets a subject, which may then enroll afresh. Returns its enrollment, if it had one.
 pub fn Sequence.remove(edit self, subject: Str) -> ignorable Enrollment? {
-  claim @get(subject) is none
+  claim @get(subject) is none and identical(result, (old self).get(subject))
   claim every other: Text {
     other == subject or identical(@get(other), (old self).get(other))
   }
@@ -231,7 +269,29 @@ pub fn Sequence.preview(self, revised: Plan, now: Moment, catch_up: Bool = false
 // A new step whose time has gone by for a subject is passed over, unless `catch_up` is true. A new
 // exit event applies to those who have already had it.
 pub fn Sequence.revise(edit self, take revised: Plan, now: Moment, catch_up: Bool = false) {
+  claim @plan == old revised
+  claim every subject: Text { @members.has(subject) == (old @members).has(subject) }
+  claim every subject, was in old @members {
+    identical(
+      @members[subject].enrollment,
+      after_revise(was.enrollment, old @plan, @plan, now, catch_up),
+    )
+  }
+
   for subject, edit member in @members {
+    invariant every other, member in @members {
+      (old @members).get(other) is some(was)
+        and member.number == was.number
+        and identical(
+          member.enrollment,
+          if _rest.has(other) {
+            was.enrollment
+          } else {
+            after_revise(was.enrollment, @plan, revised, now, catch_up)
+          },
+        )
+    }
+
     invariant is_queue_of(@queue, @members) and are_numbered(@members, @last_number)
     invariant remembers(old @members, @members)
     invariant every done, member in @members {
@@ -246,7 +306,20 @@ pub fn Sequence.revise(edit self, take revised: Plan, now: Moment, catch_up: Boo
 }
 
 // When `release` next has something to decide, which may be in the past.
-pub fn Sequence.next_due(self) -> Moment? { (try @queue.first()).key.0 }
+pub fn Sequence.next_due(self) -> Moment? {
+  // A caller that waits until then is late for nobody, and isn't woken for nothing.
+  claim every _, member in @members {
+    if member.enrollment.next_due(@plan) is some(due) {
+      result is some(earliest) and earliest <= due
+    }
+  }
+
+  claim if result is not none {
+    any _, member in @members { member.enrollment.next_due(@plan) == result }
+  }
+
+  (try @queue.first()).key.0
+}
 
 pub fn Sequence.get(self, subject: Str) -> read Enrollment? {
   (try @members.get(subject)).enrollment
@@ -307,6 +380,29 @@ fn requeue(edit queue: Queue, subject: Str, edit member: Member, plan: Plan) {
   member.queued_at = next
 }
 
+// A claim can't edit, so these make each of an Enrollment's changes to a copy.
+
+fn after_record(take enrollment: Enrollment, plan: Plan, event: Str) -> Enrollment {
+  enrollment.record(plan, event)
+  enrollment
+}
+
+fn after_move(take enrollment: Enrollment, appointment: Moment?) -> Enrollment {
+  enrollment.set_appointment(appointment)
+  enrollment
+}
+
+fn after_revise(
+  take enrollment: Enrollment,
+  current: Plan,
+  revised: Plan,
+  now: Moment,
+  catch_up: Bool,
+) -> Enrollment {
+  enrollment.revise(current, revised, now, catch_up)
+  enrollment
+}
+
 // The claims above are written in terms of these definitions, which are never compiled.
 
 // No two enrollments share a number, and the next one won't either.
@@ -328,6 +424,12 @@ spec fn is_queue_of(queue: Queue, members: Map<Text, Member>) -> Bool {
         and member.queued_at == entry.key.0
         and member.number == entry.key.1
     }
+}
+
+spec fn keeps_others(before: Map<Text, Member>, after: Map<Text, Member>, subject: Str) -> Bool {
+  every other: Text {
+    other == subject or identical(after.get(other), before.get(other))
+  }
 }
 
 spec fn remembers(before: Map<Text, Member>, after: Map<Text, Member>) -> Bool {
