@@ -201,42 +201,16 @@ pub fn Enrollment.advance(edit self, plan: Plan, now: Moment) -> List<DueStep> {
     if is_new(old self, self, step.id) { @has_come(plan, index, now) and @is_meant_for(step) }
   }
 
-  // At most one reminder goes, and only before the appointment.
-  claim every a in plan.steps {
-    if a.timing is :before_appointment(_) and is_new(old self, self, a.id) {
-      @appointment is some(appointment) and now < appointment and every b in plan.steps {
-        if b.timing is :before_appointment(_) and is_new(old self, self, b.id) { a.id == b.id }
-      }
-    }
-  }
-
-  // No closer reminder is overdue with it.
-  claim every a in plan.steps {
-    if a.timing is :before_appointment(lead) and is_new(old self, self, a.id) {
-      every index, b in plan.steps {
-        if b.timing is :before_appointment(other_lead) and (old self).is_owed(plan, index, now) {
-          lead <= other_lead
-        }
-      }
-    }
-  }
+  // At most one reminder goes, only before the appointment, and no closer one is overdue with it.
+  claim is_closest_only(old self, self, plan, now)
 
   // Nothing that's due is left undecided.
   claim every index in 0..plan.steps.size {
     if @pending_due(plan, index) is some(due) { now < due }
   }
 
-  // A step that's owed is released, unless it's a reminder and one as close has gone since its
-  // time.
-  claim every index, step in plan.steps {
-    if (old self).is_owed(plan, index, now) {
-      if step.timing is :before_appointment(lead) {
-        @is_reminded(plan, lead)
-      } else {
-        @has_received(step.id)
-      }
-    }
-  }
+  // Every step that's owed is released, apart from a reminder that's superseded.
+  claim is_paid_up(old self, self, plan, now)
 
   closest = @closest_reminder(plan, now)
   var released = List<DueStep>()
@@ -309,6 +283,12 @@ pub fn Enrollment.next_due(self, plan: Plan) -> Moment? {
 
   claim if result is not none {
     any index in 0..plan.steps.size { @pending_due(plan, index) == result }
+  }
+
+  claim every now: Moment {
+    every index in 0..plan.steps.size {
+      if @is_owed(plan, index, now) { result is some(earliest) and earliest <= now }
+    }
   }
 
   var earliest: Moment? = none
@@ -475,6 +455,42 @@ pub spec fn Enrollment.is_owed(self, plan: Plan, index: Int, now: Moment) -> Boo
     and @is_meant_for(step)
     and @has_come(plan, index, now)
     and is_in_time
+}
+
+// Whether at most one reminder has gone between the two, before the appointment, and while no
+// closer one was owed.
+pub spec fn is_closest_only(
+  before: Enrollment,
+  after: Enrollment,
+  plan: Plan,
+  now: Moment,
+) -> Bool {
+  every a in plan.steps {
+    if a.timing is :before_appointment(lead) and is_new(before, after, a.id) {
+      after.appointment is some(appointment)
+        and now < appointment
+        and every index, b in plan.steps {
+          if b.timing is :before_appointment(other_lead) {
+            (a.id == b.id or not is_new(before, after, b.id))
+              and (lead <= other_lead or not before.is_owed(plan, index, now))
+          }
+        }
+    }
+  }
+}
+
+// Whether each step that was owed has been released, unless it's a reminder and one as close has
+// gone since its time.
+pub spec fn is_paid_up(before: Enrollment, after: Enrollment, plan: Plan, now: Moment) -> Bool {
+  every index, step in plan.steps {
+    if before.is_owed(plan, index, now) {
+      if step.timing is :before_appointment(lead) {
+        after.is_reminded(plan, lead)
+      } else {
+        after.has_received(step.id)
+      }
+    }
+  }
 }
 
 // Whether the step at `index` was decided just now, no earlier than its time, and for a true

@@ -11,7 +11,7 @@ must terminate
 import bytes { Bytes }
 import sorted
 
-import ./enrollments
+import ./enrollments { is_closest_only, is_paid_up }
 import ./forecasts
 import ./plans
 
@@ -177,6 +177,8 @@ pub fn Sequence.release(
 ) -> List<Release> {
   require batch_size > 0
 
+  claim terminates
+
   // It returns just the steps that it newly counts as received, and each of them once.
   claim every subject: Text {
     every step: Text {
@@ -198,8 +200,58 @@ pub fn Sequence.release(
     }
   }
 
+  // Each subject is either advanced once or left alone, so all of `advance`'s claims carry over.
+  claim every subject: Text { @members.has(subject) == (old @members).has(subject) }
+  claim every subject, was in old @members {
+    identical(@members[subject].enrollment, was.enrollment)
+      or identical(@members[subject].enrollment, after_advance(was.enrollment, @plan, now))
+  }
+
+  // Each release is of a step on the subject's branch whose time has come, and has the right
+  // details.
+  claim every release in result {
+    @members.get(release.subject) is some(member) and member.is_right(release, @plan, now)
+  }
+
+  // A subject gets at most one reminder, before the appointment, and no closer one was owed.
+  claim every subject, was in old @members {
+    is_closest_only(was.enrollment, @members[subject].enrollment, @plan, now)
+  }
+
+  // Unless the batch is full, everyone gets what they were owed.
+  claim if result.size < batch_size {
+    every subject, was in old @members {
+      is_paid_up(was.enrollment, @members[subject].enrollment, @plan, now)
+    }
+  }
+
   var releases = List<Release>()
   while releases.size < batch_size and @queue.first() is some(first) and first.key.0 <= now {
+    invariant @plan == old @plan
+    invariant every subject: Text { @members.has(subject) == (old @members).has(subject) }
+    invariant every subject, was in old @members {
+      @members.get(subject) is some(member)
+        and member.number == was.number
+        and (identical(member, was)
+          or (not member.is_due(now)
+            and identical(member.enrollment, after_advance(was.enrollment, @plan, now))))
+    }
+
+    invariant every subject, was in old @members {
+      is_closest_only(was.enrollment, @members[subject].enrollment, @plan, now)
+    }
+
+    invariant every subject, was in old @members {
+      (identical(@members[subject], was) and was.is_due(now))
+        or is_paid_up(was.enrollment, @members[subject].enrollment, @plan, now)
+    }
+
+    invariant every release in releases {
+      @members.get(release.subject) is some(member)
+        and member.is_right(release, @plan, now)
+        and not member.is_due(now)
+    }
+
     decreases count_due(@members, now)
 
     subject = copy first.value
@@ -213,9 +265,19 @@ fn Sequence.release_to(edit self, subject: Str, now: Moment) -> List<Release> {
   require @members.has(subject)
 
   claim remembers(old @members, @members)
-  claim if (old @members)[subject].queued_at is some(due) and due <= now {
+  claim if (old @members)[subject].is_due(now) {
     count_due(@members, now) < count_due(old @members, now)
   }
+
+  claim keeps_others(old @members, @members, subject) and @members.has(subject)
+  claim not @members[subject].is_due(now)
+  claim (old @members).get(subject) is some(was)
+    and @members.get(subject) is some(member)
+    and member.number == was.number
+    and identical(member.enrollment, after_advance(was.enrollment, @plan, now))
+    and is_closest_only(was.enrollment, member.enrollment, @plan, now)
+    and is_paid_up(was.enrollment, member.enrollment, @plan, now)
+  claim every release in result { @members[subject].is_right(release, @plan, now) }
 
   claim every other: Text {
     every step: Text {
@@ -235,15 +297,44 @@ fn Sequence.release_to(edit self, subject: Str, now: Moment) -> List<Release> {
   }
 
   edit member = @members[subject]
-  steps = member.enrollment.advance(@plan, now)
+  releases = member.advance(subject, @plan, now)
   requeue(edit @queue, subject, edit member, @plan)
-  steps.map(step => Release {
+  releases
+}
+
+fn Member.advance(edit self, subject: Str, plan: Plan, now: Moment) -> List<Release> {
+  claim @number == old @number and @queued_at == old @queued_at
+  claim identical(@enrollment, after_advance(old @enrollment, plan, now))
+  claim is_closest_only(old @enrollment, @enrollment, plan, now)
+  claim is_paid_up(old @enrollment, @enrollment, plan, now)
+  claim if @enrollment.next_due(plan) is some(due) { now < due }
+  claim every release in result { release.subject == subject and @is_right(release, plan, now) }
+  claim every other: Text {
+    every step: Text {
+      result.count(it => it.subject == other and it.step == step)
+        == if other == subject {
+          @enrollment.times_received(step) - (old @enrollment).times_received(step)
+        } else {
+          0
+        }
+    }
+  }
+
+  steps = @enrollment.advance(plan, now)
+  releases = steps.map(step => Release {
     subject,
-    enrollment: member.number,
+    enrollment: @number,
     step: step.id,
     due: step.due,
-    appointment: member.enrollment.appointment,
+    appointment: @enrollment.appointment,
   })
+
+  prove every id: Text {
+    releases.count(it => it.subject == subject and it.step == id)
+      == steps.count(step => step.id == id)
+  }
+
+  releases
 }
 
 // What `revise` would do, given the same arguments. It compares each subject's forecast under the
@@ -392,6 +483,11 @@ fn after_move(take enrollment: Enrollment, appointment: Moment?) -> Enrollment {
   enrollment
 }
 
+fn after_advance(take enrollment: Enrollment, plan: Plan, now: Moment) -> Enrollment {
+  _ = enrollment.advance(plan, now)
+  enrollment
+}
+
 fn after_revise(
   take enrollment: Enrollment,
   current: Plan,
@@ -447,5 +543,19 @@ spec fn times_received(members: Map<Text, Member>, subject: Str, step: Str) -> I
 }
 
 spec fn count_due(members: Map<Text, Member>, now: Moment) -> Int {
-  members.values().count(member => member.queued_at is some(due) and due <= now)
+  members.values().count(member => member.is_due(now))
+}
+
+spec fn Member.is_due(self, now: Moment) -> Bool { @queued_at is some(due) and due <= now }
+
+// Whether a release has this member's details, and is of a step on its branch whose time has come.
+spec fn Member.is_right(self, release: Release, plan: Plan, now: Moment) -> Bool {
+  release.enrollment == @number
+    and release.appointment == @enrollment.appointment
+    and release.due <= now
+    and any index, step in plan.steps {
+      step.id == release.step
+        and @enrollment.time_of(plan, index) == release.due
+        and @enrollment.is_meant_for(step)
+    }
 }
