@@ -433,6 +433,9 @@ pub Sequence is Bytes
 
 pub Sequence is StandIn {
   fn stand_in(self) -> SavedSequence {
+    claim result.plan == @plan and result.last_number == @last_number
+    claim is_list_of(result.members, @members) and are_distinct(result.members, @last_number)
+
     members = @members.map((subject, member) => {
       SavedMember { subject, number: member.number, enrollment: member.enrollment }
     })
@@ -443,9 +446,25 @@ pub Sequence is StandIn {
   rejection = "must have each subject once, under a number of its own that has been given out"
 
   fn from_stand_in(take saved: SavedSequence) -> Sequence? {
+    claim (result is not none) == are_distinct((old saved).members, (old saved).last_number)
+    claim if result is some(sequence) {
+      sequence.plan == (old saved).plan
+        and sequence.last_number == (old saved).last_number
+        and is_list_of((old saved).members, sequence.members)
+    }
+
     SavedSequence { plan, members: saved_members, last_number } = take saved
     var members = Map<Text, Member>(), queue = Queue.new(), numbers = Set<Int>()
+    spec all = saved_members
+    spec var done = 0
     for saved_member in take saved_members {
+      invariant done == members.size and done <= all.size
+      invariant is_list_of(all[..done], members) and are_distinct(all[..done], last_number)
+      invariant every number in numbers {
+        any i in 0..done { all[i].number == number }
+      }
+
+      invariant every i in 0..done { numbers.has(all[i].number) }
       invariant is_queue_of(queue, members) and are_numbered(members, last_number)
       invariant every _, member in members {
         numbers.has(member.number) and member.queued_at == member.enrollment.next_due(plan)
@@ -456,9 +475,27 @@ pub Sequence is StandIn {
       var member = Member { number, enrollment }
       requeue(edit queue, subject, edit member, plan)
       members[subject] = member
+      spec done += 1
     }
 
     Sequence { plan, members, queue, last_number }
+  }
+}
+
+// What's saved of a sequence is always accepted, and gives the same plan, numbers and enrollments,
+// so it knows who has received what, and who has exited. Its type's claims cover the queue, and
+// proved.stet has the laws on the bytes of a plan and of an enrollment.
+pub proof fn a_sequence_reads_back(sequence: Sequence) {
+  claim if Sequence.from_stand_in(sequence.stand_in()) returns found {
+    found is some(restored)
+      and restored.plan == sequence.plan
+      and restored.last_number == sequence.last_number
+      and (every subject, _ in restored.members { sequence.members.has(subject) })
+      and every subject, was in sequence.members {
+        restored.members.get(subject) is some(member)
+          and member.number == was.number
+          and identical(member.enrollment, was.enrollment)
+      }
   }
 }
 
@@ -558,4 +595,24 @@ spec fn Member.is_right(self, release: Release, plan: Plan, now: Moment) -> Bool
         and @enrollment.time_of(plan, index) == release.due
         and @enrollment.is_meant_for(step)
     }
+}
+
+// Whether the list and the Map have the same subjects, with the same numbers and enrollments.
+spec fn is_list_of(saved: [SavedMember], members: Map<Text, Member>) -> Bool {
+  (every entry in saved {
+    members.get(entry.subject) is some(member)
+      and member.number == entry.number
+      and identical(member.enrollment, entry.enrollment)
+  })
+    and every subject, _ in members {
+      any entry in saved { entry.subject == subject }
+    }
+}
+
+spec fn are_distinct(saved: [SavedMember], last_number: Int) -> Bool {
+  every j in 0..saved.size {
+    saved[j].number <= last_number and every i in 0..j {
+      saved[i].subject != saved[j].subject and saved[i].number != saved[j].number
+    }
+  }
 }

@@ -1,3 +1,5 @@
+import codec
+
 import ./helpers { day, days_before, days_later, on_day }
 
 fn Sequence.sent_at(edit self, now: Moment, batch_size: Int = 100) -> List<Text> {
@@ -208,4 +210,23 @@ test "a saved sequence is refused if two enrollments could be confused" {
   members: List<SavedMember> = [ann, SavedMember { ..ann, subject, number }]
   restored = Sequence.from_stand_in(SavedSequence { plan: Plan([]), members, last_number: 2 })
   expect (restored is not none) == (subject == "bo" and number == 2)
+}
+
+// The package's first version saved this, so don't regenerate it.
+const first_save: List<Text> = [
+  "g38Q2XDyfwOCAZ1N2qME2F1MehynGLRHd2VsY29tZWBgwXNKAEVudWRnZWFHcmVwbGllZGFGb3BlbmVk",
+  "wUebHAAghlk8SHRvbW9ycm93YGDBgWwcAGDXHRRhRGxlZnSiA3ZrU3f5gAFDYW5uhdEvW7ZayFzxvf4c",
+  "AGCSDLXgAGFGb3BlbmVkYkd3ZWxjb21lg61CCIEE+xwAYNcdFMD6sgACQmJvhdEvW7ZayFzxvf4cAGCS",
+  "DLVEbGVmdABhRGxlZnRiR3dlbGNvbWWDrUIIgQT7HABg1x0UwPqyAA==",
+]
+
+test "a sequence that the first version saved still carries on, and is saved the same way" {
+  saved = try codec.from_base64(first_save.join(""))
+  var sequence = try bytes.try_decode<Sequence>(saved)
+  expect bytes.encode(sequence) == saved
+  expect (try sequence.get("bo")).exit_event == "left"
+
+  sequence.enroll("cy", day(8))
+  expect sequence.release(day(8)).map(it => "{it.subject} {it.enrollment} {it.step}")
+    == ["ann 1 nudge", "ann 1 tomorrow", "cy 4 welcome"]
 }

@@ -42,6 +42,7 @@ pub type Plan { pub readonly steps: List<Step>, pub readonly exit_events: List<T
   claim every j in 0..@steps.size {
     every i in 0..j { @steps[i].id != @steps[j].id }
   }
+  claim every step in @steps { is_sound(step, @exit_events) }
 
 // A plan that's read back goes through `Plan.new`, like any other.
 data SavedPlan { steps: List<Step>, exit_events: List<Text> }
@@ -58,9 +59,22 @@ pub Plan is StandIn {
 
 // Any one of the exit events cancels every step that the subject hasn't been given yet.
 pub fn Plan.new(take steps: List<Step>, take exit_events: List<Text> = []) -> Plan fails PlanError {
+  // It refuses just the plans that are at fault, and changes nothing in the others.
+  claim succeeds
+    == ((every j in 0..(old steps).size {
+      every i in 0..j { (old steps)[i].id != (old steps)[j].id }
+    }) and every step in old steps { is_sound(step, old exit_events) })
+
+  claim if succeeds {
+    result.steps == old steps and result.exit_events == old exit_events
+  }
+
   var ids = Set<Text>()
   for index, step in steps {
     invariant every i in 0..index { ids.has(steps[i].id) }
+    invariant every id in ids {
+      any i in 0..index { steps[i].id == id }
+    }
 
     if not ids.add(step.id) { fail :duplicate_id(step.id) }
     check_timing(step)
@@ -82,4 +96,15 @@ fn check_timing(step: Step) fails PlanError {
     // Reminders stop when the appointment begins, so this one would always be missed.
     :before_appointment(lead) => if lead <= 0s { fail :no_lead_time(step.id) }
   }
+}
+
+// Whether a step has a time that can come, and a branch that somebody could be on.
+spec fn is_sound(step: Step, exit_events: [Text]) -> Bool {
+  is_timed = match step.timing {
+    :after_enrollment(wait) | :after_previous(wait) => wait >= 0s
+    :before_appointment(lead) => lead > 0s
+  }
+
+  is_timed
+    and every event in step.only_if { not step.unless.has(event) and not exit_events.has(event) }
 }

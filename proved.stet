@@ -1,5 +1,7 @@
 // Laws about whole histories. This file is only here for its proofs, and users can't import it.
 
+import bytes
+
 import ./enrollments { Enrollment }
 import ./plans { Plan }
 
@@ -46,4 +48,15 @@ pub fn live_through(
   }
 
   given
+}
+
+pub proof fn a_plan_reads_back(plan: Plan) {
+  claim bytes.try_decode<Plan>(bytes.encode(plan)) == plan
+}
+
+// The `returns` leave out only the calls that run out of memory.
+pub proof fn an_enrollment_reads_back(enrollment: Enrollment) {
+  claim if bytes.encode(enrollment) returns saved {
+    if bytes.try_decode<Enrollment>(saved) returns restored { restored == enrollment }
+  }
 }
