@@ -2,7 +2,7 @@
 // version of them to drift.
 
 import ./enrollments { Enrollment, Outcome }
-import ./plans { Plan }
+import ./plans { Plan, Step }
 
 pub type Fate =
   | decided(outcome: Outcome, at: Moment)
@@ -25,14 +25,18 @@ Fate is Shown {
 // The fate of each of the plan's steps, by id and in the plan's order. It supposes that from `now`
 // on every step is decided on time, no event arrives and the appointment stays where it is.
 pub fn forecast(enrollment: Enrollment, plan: Plan, now: Moment) -> Map<Text, Fate> {
-  var future = copy enrollment
-
-  // Each pass decides at least one step.
-  for _ in plan.steps {
-    due = future.next_due(plan) else break
-    _ = future.advance(plan, max(due, now))
+  claim result.keys() == plan.steps.map(step => step.id)
+  claim every step in plan.steps {
+    result.get(step.id) is some(fate)
+      and fate.describes(step, enrollment, play_out(enrollment, plan, now))
   }
 
+  // However long the plan, nobody who has an appointment is said to need one.
+  claim every _, fate in result {
+    if fate is :needs_appointment { enrollment.appointment is none }
+  }
+
+  future = play_out(enrollment, plan, now)
   Map.of(plan.steps, step => {
     fate: Fate = if enrollment.decision_on(step) is some(decision) {
       :decided(decision.outcome, decision.at)
@@ -46,6 +50,40 @@ pub fn forecast(enrollment: Enrollment, plan: Plan, now: Moment) -> Map<Text, Fa
 
     (step.id, fate)
   })
+}
+
+// The enrollment once nothing is left to come due.
+pub fn play_out(enrollment: Enrollment, plan: Plan, now: Moment) -> Enrollment {
+  claim result.next_due(plan) is none
+  claim result.appointment == enrollment.appointment and result.exit_event == enrollment.exit_event
+
+  // What was decided stays, and the rest is decided at its time, or now if that has gone by.
+  claim every index, step in plan.steps {
+    if enrollment.stands(step) {
+      result.decision_on(step) == enrollment.decision_on(step)
+    } else if result.decision_on(step) is some(decision) {
+      result.time_of(plan, index) == decision.due and decision.at == max(decision.due, now)
+    }
+  }
+
+  var future = copy enrollment
+  while future.next_due(plan) is some(due) {
+    invariant future.appointment == enrollment.appointment
+      and future.exit_event == enrollment.exit_event
+    invariant every index, step in plan.steps {
+      if enrollment.stands(step) {
+        future.decision_on(step) == enrollment.decision_on(step)
+      } else if future.decision_on(step) is some(decision) {
+        future.time_of(plan, index) == decision.due and decision.at == max(decision.due, now)
+      }
+    }
+
+    decreases plan.steps.count(step => not future.stands(step))
+
+    _ = future.advance(plan, max(due, now))
+  }
+
+  future
 }
 
 // How a revision changes the fate of a step. A fate is none if that plan doesn't have the step.
@@ -68,4 +106,21 @@ pub fn changes(before: Map<Text, Fate>, after: Map<Text, Fate>) -> List<Change> 
   }
 
   found
+}
+
+// Whether this is the fate of a step, for an enrollment as it is today and as it ends up.
+pub spec fn Fate.describes(self, step: Step, today: Enrollment, at_last: Enrollment) -> Bool {
+  match self {
+    :decided(outcome, at) => today.decision_on(step) is some(decision)
+      and decision.outcome == outcome
+      and decision.at == at
+    :expected(outcome, at) => not today.stands(step)
+      and at_last.decision_on(step) is some(decision)
+      and decision.outcome == outcome
+      and decision.at == at
+    :needs_appointment =>
+      not today.stands(step) and not at_last.stands(step) and today.exit_event is none
+    :canceled =>
+      not today.stands(step) and not at_last.stands(step) and today.exit_event is not none
+  }
 }
