@@ -340,8 +340,35 @@ fn Member.advance(edit self, subject: Str, plan: Plan, now: Moment) -> List<Rele
 // What `revise` would do, given the same arguments. It compares each subject's forecast under the
 // two plans, and leaves out the subjects for whom nothing changes.
 pub fn Sequence.preview(self, revised: Plan, now: Moment, catch_up: Bool = false) -> List<Impact> {
+  // It leaves out those who have exited, and shows of the others what `revise` makes of them.
+  claim every impact in result {
+    @members.get(impact.subject) is some(member) and member.enrollment.exit_event is none
+  }
+
+  claim every subject, member in @members {
+    if member.enrollment.exit_event is none {
+      moved = after_revise(member.enrollment, @plan, revised, now, catch_up)
+      before = forecasts.forecast(member.enrollment, @plan, now)
+      shows(result, subject, moved.exit_event, before, forecasts.forecast(moved, revised, now))
+    }
+  }
+
   var impacts = List<Impact>()
   for subject, member in @members {
+    invariant every impact in impacts {
+      @members.get(impact.subject) is some(other)
+        and other.enrollment.exit_event is none
+        and not _rest.has(impact.subject)
+    }
+
+    invariant every done, other in @members {
+      if other.enrollment.exit_event is none and not _rest.has(done) {
+        moved = after_revise(other.enrollment, @plan, revised, now, catch_up)
+        before = forecasts.forecast(other.enrollment, @plan, now)
+        shows(impacts, done, moved.exit_event, before, forecasts.forecast(moved, revised, now))
+      }
+    }
+
     if member.enrollment.exit_event is not none { continue }
     var moved = copy member.enrollment
     moved.revise(@plan, revised, now, catch_up)
@@ -363,24 +390,26 @@ pub fn Sequence.revise(edit self, take revised: Plan, now: Moment, catch_up: Boo
   claim @plan == old revised
   claim every subject: Text { @members.has(subject) == (old @members).has(subject) }
   claim every subject, was in old @members {
-    identical(
-      @members[subject].enrollment,
-      after_revise(was.enrollment, old @plan, @plan, now, catch_up),
-    )
+    after_revise(was.enrollment, old @plan, old revised, now, catch_up) returns _
+      and identical(
+        @members[subject].enrollment,
+        after_revise(was.enrollment, old @plan, old revised, now, catch_up),
+      )
   }
 
   for subject, edit member in @members {
     invariant every other, member in @members {
       (old @members).get(other) is some(was)
         and member.number == was.number
-        and identical(
-          member.enrollment,
-          if _rest.has(other) {
-            was.enrollment
-          } else {
-            after_revise(was.enrollment, @plan, revised, now, catch_up)
-          },
-        )
+        and if _rest.has(other) {
+          identical(member.enrollment, was.enrollment)
+        } else {
+          after_revise(was.enrollment, @plan, revised, now, catch_up) returns _
+            and identical(
+              member.enrollment,
+              after_revise(was.enrollment, @plan, revised, now, catch_up),
+            )
+        }
     }
 
     invariant is_queue_of(@queue, @members) and are_numbered(@members, @last_number)
@@ -419,6 +448,11 @@ pub fn Sequence.get(self, subject: Str) -> read Enrollment? {
 // What has become of each of a subject's steps, or will if no event arrives, the appointment stays
 // where it is and `release` is called on time. It's by step id, in the plan's order.
 pub fn Sequence.forecast(self, subject: Str, now: Moment) -> Map<Text, Fate>? {
+  claim (result is not none) == @members.has(subject)
+  claim if result is some(fates) {
+    identical(fates, forecasts.forecast(@members[subject].enrollment, @plan, now))
+  }
+
   forecasts.forecast(try @get(subject), @plan, now)
 }
 
@@ -615,4 +649,22 @@ spec fn are_distinct(saved: [SavedMember], last_number: Int) -> Bool {
       saved[i].subject != saved[j].subject and saved[i].number != saved[j].number
     }
   }
+}
+
+// Whether a preview lists a subject just if it exits or a step's fate changes, and then once and
+// with just those facts.
+spec fn shows(
+  impacts: [Impact],
+  subject: Str,
+  exit_event: Text?,
+  before: Map<Text, Fate>,
+  after: Map<Text, Fate>,
+) -> Bool {
+  is_affected = exit_event is not none or not forecasts.lists_changes([], before, after)
+  impacts.count(impact => impact.subject == subject) == Int(is_affected)
+    and every impact in impacts {
+      if impact.subject == subject {
+        impact.exits_by == exit_event and forecasts.lists_changes(impact.changes, before, after)
+      }
+    }
 }

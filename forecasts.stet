@@ -92,14 +92,26 @@ pub data Change { step: Text, before: Fate?, after: Fate? }
 // The steps whose forecasts differ: those in the revised plan, and then those that it drops. To
 // drop a step that has been decided changes nothing for the subject, so that isn't listed.
 pub fn changes(before: Map<Text, Fate>, after: Map<Text, Fate>) -> List<Change> {
+  claim lists_changes(result, before, after)
+
   var found = List<Change>()
   for step, fate in after {
+    invariant every id: Text {
+      found.count(change => change.step == id)
+        == Int(has_changed(id, before, after) and after.has(id) and not _rest.has(id))
+    }
+
     if before.get(step) != fate {
       found.push(Change { step, before: before.get(step), after: fate })
     }
   }
 
   for step, fate in before {
+    invariant every id: Text {
+      found.count(change => change.step == id)
+        == Int(has_changed(id, before, after) and (after.has(id) or not _rest.has(id)))
+    }
+
     if not after.has(step) and fate is not :decided(_, _) {
       found.push(Change { step, before: fate, after: none })
     }
@@ -123,4 +135,19 @@ pub spec fn Fate.describes(self, step: Step, today: Enrollment, at_last: Enrollm
     :canceled =>
       not today.stands(step) and not at_last.stands(step) and today.exit_event is not none
   }
+}
+
+// Whether the list has just the steps whose fates differ, each once and with both of its fates.
+pub spec fn lists_changes(list: [Change], before: Map<Text, Fate>, after: Map<Text, Fate>) -> Bool {
+  (every change in list {
+    change.before == before.get(change.step) and change.after == after.get(change.step)
+  })
+    and every step: Text {
+      list.count(change => change.step == step) == Int(has_changed(step, before, after))
+    }
+}
+
+pub spec fn has_changed(step: Str, before: Map<Text, Fate>, after: Map<Text, Fate>) -> Bool {
+  is_history = before.get(step) is some(:decided(_, _)) and not after.has(step)
+  before.get(step) != after.get(step) and not is_history
 }

@@ -3,6 +3,8 @@
 import bytes
 
 import ./enrollments { Enrollment }
+import ./followups { Impact, Sequence }
+import ./forecasts { lists_changes }
 import ./plans { Plan }
 
 pub type Action =
@@ -48,6 +50,40 @@ pub fn live_through(
   }
 
   given
+}
+
+// Previews a revision and then makes it, as a user would.
+pub fn preview_and_revise(
+  edit sequence: Sequence,
+  plan: Plan,
+  now: Moment,
+  catch_up: Bool,
+) -> List<Impact> {
+  // What was shown is what happened: the change to each step's forecast, and the exit.
+  claim every impact in result {
+    (old sequence).forecast(impact.subject, now) is some(before)
+      and sequence.forecast(impact.subject, now) is some(after)
+      and lists_changes(impact.changes, before, after)
+      and sequence.get(impact.subject) is some(enrollment)
+      and impact.exits_by == enrollment.exit_event
+  }
+
+  // Nothing happened to anyone else who was still in the sequence.
+  claim every subject: Text {
+    if (old sequence).get(subject) is some(was)
+        and was.exit_event is none
+        and not result.any(impact => impact.subject == subject) {
+      (old sequence).forecast(subject, now) is some(before)
+        and sequence.forecast(subject, now) is some(after)
+        and lists_changes([], before, after)
+        and sequence.get(subject) is some(enrollment)
+        and enrollment.exit_event is none
+    }
+  }
+
+  impacts = sequence.preview(plan, now, catch_up)
+  sequence.revise(plan, now, catch_up)
+  impacts
 }
 
 pub proof fn a_plan_reads_back(plan: Plan) {
