@@ -56,13 +56,15 @@ pub fn forecast(enrollment: Enrollment, plan: Plan, now: Moment) -> Map<Text, Fa
 pub fn play_out(enrollment: Enrollment, plan: Plan, now: Moment) -> Enrollment {
   claim result.next_due(plan) is none
   claim result.appointment == enrollment.appointment and result.exit_event == enrollment.exit_event
+  claim result.enrolled_at == enrollment.enrolled_at and identical(result.events, enrollment.events)
 
-  // What was decided stays, and the rest is decided at its time, or now if that has gone by.
+  // What was decided stays, and the rest is decided at its time, or now if that has gone by, and
+  // for a true reason.
   claim every index, step in plan.steps {
     if enrollment.stands(step) {
       result.decision_on(step) == enrollment.decision_on(step)
     } else if result.decision_on(step) is some(decision) {
-      result.time_of(plan, index) == decision.due and decision.at == max(decision.due, now)
+      decision.at == max(decision.due, now) and result.is_fairly_decided(plan, index, decision.at)
     }
   }
 
@@ -74,7 +76,7 @@ pub fn play_out(enrollment: Enrollment, plan: Plan, now: Moment) -> Enrollment {
       if enrollment.stands(step) {
         future.decision_on(step) == enrollment.decision_on(step)
       } else if future.decision_on(step) is some(decision) {
-        future.time_of(plan, index) == decision.due and decision.at == max(decision.due, now)
+        decision.at == max(decision.due, now) and future.is_fairly_decided(plan, index, decision.at)
       }
     }
 
