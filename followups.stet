@@ -75,6 +75,10 @@ pub type Sequence {
   claim is_queue_of(@queue, @members)
   // Only removing a subject forgets what it has received, or that it has exited.
   claim every pub method except [remove] { remembers(old @members, @members) }
+  // Nobody who has had one of the plan's exit events stays in, whether that or the plan came first.
+  claim every pub method {
+    if heeds_exits(old @members, old @plan) { heeds_exits(@members, @plan) }
+  }
   claim every pub method except [revise] { @plan == old @plan }
   // An enrollment keeps its number, and one that has been given out is never given again.
   claim every pub method {
@@ -596,6 +600,13 @@ spec fn is_queue_of(queue: Queue, members: Map<Text, Member>) -> Bool {
 spec fn keeps_others(before: Map<Text, Member>, after: Map<Text, Member>, subject: Str) -> Bool {
   every other: Text {
     other == subject or identical(after.get(other), before.get(other))
+  }
+}
+
+spec fn heeds_exits(members: Map<Text, Member>, plan: Plan) -> Bool {
+  every _, member in members {
+    member.enrollment.exit_event is not none
+      or every event in plan.exit_events { not member.enrollment.events.has(event) }
   }
 }
 
