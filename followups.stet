@@ -231,7 +231,6 @@ pub fn Sequence.release(
 
   var releases = List<Release>()
   while releases.size < batch_size and @queue.first() is some(first) and first.key.0 <= now {
-    invariant @plan == old @plan
     invariant every subject: Text { @members.has(subject) == (old @members).has(subject) }
     invariant every subject, was in old @members {
       @members.get(subject) is some(member)

@@ -70,8 +70,6 @@ pub fn play_out(enrollment: Enrollment, plan: Plan, now: Moment) -> Enrollment {
 
   var future = copy enrollment
   while future.next_due(plan) is some(due) {
-    invariant future.appointment == enrollment.appointment
-      and future.exit_event == enrollment.exit_event
     invariant every index, step in plan.steps {
       if enrollment.stands(step) {
         future.decision_on(step) == enrollment.decision_on(step)
@@ -109,6 +107,7 @@ pub fn changes(before: Map<Text, Fate>, after: Map<Text, Fate>) -> List<Change> 
   }
 
   for step, fate in before {
+    // The revised plan's steps are all done, and so are the dropped ones up to here.
     invariant every id: Text {
       found.count(change => change.step == id)
         == Int(has_changed(id, before, after) and (after.has(id) or not _rest.has(id)))

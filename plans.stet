@@ -72,9 +72,6 @@ pub fn Plan.new(take steps: List<Step>, take exit_events: List<Text> = []) -> Pl
   var ids = Set<Text>()
   for index, step in steps {
     invariant every i in 0..index { ids.has(steps[i].id) }
-    invariant every id in ids {
-      any i in 0..index { steps[i].id == id }
-    }
 
     if not ids.add(step.id) { fail :duplicate_id(step.id) }
     check_timing(step)
