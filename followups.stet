@@ -377,9 +377,16 @@ pub fn Sequence.preview(self, revised: Plan, now: Moment, catch_up: Bool = false
     moved.revise(@plan, revised, now, catch_up)
     before = forecasts.forecast(member.enrollment, @plan, now)
     changes = forecasts.changes(before, forecasts.forecast(moved, revised, now))
+    spec after = forecasts.forecast(moved, revised, now)
+    spec exit_event = moved.exit_event
+    prove identical(moved, after_revise(member.enrollment, @plan, revised, now, catch_up))
+    prove changes.is_empty() == forecasts.lists_changes([], before, after)
+    prove impacts.count(impact => impact.subject == subject) == 0
     if moved.exit_event is not none or not changes.is_empty() {
       impacts.push(Impact { subject, exits_by: moved.exit_event, changes })
     }
+
+    prove shows(impacts, subject, exit_event, before, after)
   }
 
   impacts
@@ -538,6 +545,21 @@ pub proof fn a_sequence_reads_back(sequence: Sequence) {
 
 // This has to follow every change to an enrollment or to the plan.
 fn requeue(edit queue: Queue, subject: Str, edit member: Member, plan: Plan) {
+  claim identical(member, Member { ..old member, queued_at: member.enrollment.next_due(plan) })
+  claim if (old queue).is_valid() {
+    queue.is_valid() and every key: (Moment, Int) {
+      if key.1 != member.number or member.queued_at == (old member).queued_at {
+        queue.get(key) == (old queue).get(key)
+      } else if member.queued_at == key.0 {
+        queue.get(key) == subject
+      } else if (old member).queued_at == key.0 {
+        queue.get(key) is none
+      } else {
+        queue.get(key) == (old queue).get(key)
+      }
+    }
+  }
+
   next = member.enrollment.next_due(plan)
   if next == member.queued_at { return }
   if member.queued_at is some(due) { _ = queue.remove((due, member.number)) }
