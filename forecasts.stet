@@ -69,7 +69,10 @@ pub fn play_out(enrollment: Enrollment, plan: Plan, now: Moment) -> Enrollment {
   }
 
   var future = copy enrollment
-  while future.next_due(plan) is some(due) {
+
+  // Each pass decides at least one step. `stet add` would warn users that a `while` may not end.
+  for pass in 0..plan.steps.size {
+    invariant plan.steps.count(step => future.stands(step)) >= pass
     invariant every index, step in plan.steps {
       if enrollment.stands(step) {
         future.decision_on(step) == enrollment.decision_on(step)
@@ -78,8 +81,7 @@ pub fn play_out(enrollment: Enrollment, plan: Plan, now: Moment) -> Enrollment {
       }
     }
 
-    decreases plan.steps.count(step => not future.stands(step))
-
+    due = future.next_due(plan) else break
     _ = future.advance(plan, max(due, now))
   }
 
