@@ -467,7 +467,13 @@ pub fn Sequence.forecast(self, subject: Str, now: Moment) -> Map<Text, Fate>? {
 }
 
 // Everyone who's enrolled, including those who have finished or exited.
-pub fn Sequence.subjects(self) -> List<Text> { @members.keys() }
+pub fn Sequence.subjects(self) -> List<Text> {
+  claim every subject: Text {
+    result.count(it => it == subject) == Int(@get(subject) is not none)
+  }
+
+  @members.keys()
+}
 
 // A sequence is saved without its queue, which is rebuilt when it's read.
 data SavedSequence { plan: Plan, members: List<SavedMember>, last_number: Int }

@@ -85,7 +85,11 @@ pub fn Plan.new(take steps: List<Step>, take exit_events: List<Text> = []) -> Pl
   Plan { steps, exit_events }
 }
 
-pub fn Plan.has_step(self, id: Str) -> Bool { @steps.any(step => step.id == id) }
+pub fn Plan.has_step(self, id: Str) -> Bool {
+  claim result == any step in @steps { step.id == id }
+
+  @steps.any(step => step.id == id)
+}
 
 fn check_timing(step: Step) fails PlanError {
   match step.timing {

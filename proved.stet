@@ -59,6 +59,8 @@ pub fn preview_and_revise(
   now: Moment,
   catch_up: Bool,
 ) -> List<Impact> {
+  claim sequence.plan == plan
+
   // What was shown is what happened: the change to each step's forecast, and the exit.
   claim every impact in result {
     (old sequence).forecast(impact.subject, now) is some(before)
