@@ -549,6 +549,27 @@ pub proof fn a_sequence_reads_back(sequence: Sequence) {
   }
 }
 
+// The same holds by way of the saved form's bytes. The prover can't follow a call of `encode` on
+// the Sequence itself, which holds a SortedMap, so this makes the calls that std would.
+pub proof fn a_sequence_reads_back_from_bytes(sequence: Sequence) {
+  claim if bytes.encode(sequence.stand_in()) returns saved {
+    if bytes.try_decode<SavedSequence>(saved) returns decoded {
+      decoded is some(stand_in)
+        and if Sequence.from_stand_in(stand_in) returns found {
+          found is some(restored)
+            and restored.plan == sequence.plan
+            and restored.last_number == sequence.last_number
+            and (every subject, _ in restored.members { sequence.members.has(subject) })
+            and every subject, was in sequence.members {
+              restored.members.get(subject) is some(member)
+                and member.number == was.number
+                and member.enrollment == was.enrollment
+            }
+        }
+    }
+  }
+}
+
 // This has to follow every change to an enrollment or to the plan.
 fn requeue(edit queue: Queue, subject: Str, edit member: Member, plan: Plan) {
   claim identical(member, Member { ..old member, queued_at: member.enrollment.next_due(plan) })
