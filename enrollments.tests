@@ -189,3 +189,11 @@ test "a revision names the first of its exit events that the subject has had" {
   ann.revise(plan, Plan(plan.steps, exit_events: ["bounced", "bought", "moved"]), day(1))
   expect ann.exit_event == "bought"
 }
+
+test "a revision doesn't catch up unless it's asked to" {
+  var ann = Enrollment(day(0))
+  revised = Plan([on_day("tips", 2)])
+  ann.revise(Plan([]), revised, day(365))
+  expect ann.ids_at(revised, day(365)) == []
+  expect ann.decisions["tips"] == Decision { outcome: :added_late, due: day(2), at: day(365) }
+}

@@ -36,6 +36,7 @@ test "a forecast says why a step has no time" {
   ann.record(visit_plan(), "left")
   expect forecast(ann, visit_plan(), day(1)).values()
     == [:decided(:released, day(0)), :canceled, :canceled, :canceled]
+  expect "{Fate.canceled}" == "canceled"
 }
 
 test "a forecast reaches the end of a long plan" {
