@@ -65,15 +65,39 @@ To keep a database row for each subject instead, use `Enrollment` by itself. It 
 `release` only visits the subjects that are due, while `preview`, `revise` and saving visit everyone. With a million subjects and eight steps, test/scale.stet releases about 500,000 steps a second, previews in 4 s, revises in 0.5 s and peaks at about 1 GB.
 
 ## What's proved
+**Releasing.** These hold of `Sequence.release`, and of `Enrollment.advance` for one subject.
 - Nobody gets a step twice in one enrollment, through any events, moves and revisions.
-- Recording an exit event ends the enrollment, and nothing is released to it afterward.
-- A `release` that doesn't fill its batch leaves nobody with a step that's due and undecided.
-- `Enrollment.advance`, which `release` calls for each subject:
-  - releases no step early, or from another branch
-  - releases at most one reminder, only before the appointment, and never while a closer one is owed
-  - releases every step that's owed, apart from a reminder when one at least as close has gone out since its time.
+- Recording an exit event ends the enrollment, as does a revision that makes an exit of an event that the subject has had. Nothing is released to it afterward.
+- No step goes early, or from another branch. Each `Release` has its step's due time, and its subject's enrollment number and appointment. No number is given out twice.
+- A subject gets at most one reminder from a call, only before the appointment, and never while a closer one is owed.
+- Unless the batch is full, nobody is left with a step that's due, and every step that was owed has been released, apart from a reminder when one at least as close has gone out since its time.
+- A step is only passed over once its time has come, and the reason that's recorded is true. Only a reminder that was passed over can be owed again, and just when NOTES.md says.
+- `next_due` is the earliest time at which anyone has a step to decide. `is_finished` is true just if the subject has exited or has no step left to decide, counting reminders that have come back.
 
-The rest is only tested, by examples and against a plain model on long random histories. That includes previews and forecasts, which new steps a revision passes over, when a passed-over reminder is owed again, the order and the times in a batch, that a Sequence hands each call on to the right Enrollment unchanged, and saving. Plans are checked at run time as they're made or read.
+**Changing.**
+- `enroll`, `record`, `set_appointment` and `remove` do what they're asked to the subject that's named, and touch no other. The first three fail just as the table above says, and then change nothing.
+- `revise` installs the plan and revises everyone by it. It passes over just the new steps whose time has gone by, or none with `catch_up`. Of several exit events that a subject has had, it names the plan's first.
+
+**Looking ahead.**
+- A preview changes nothing. Of those who haven't exited, it lists just the subjects whom `revise` would make exit or whose forecast it would change, once each, with that exit and each changed step's fate before and after. It leaves out the dropping of a step that has been decided.
+- A forecast has every step of the plan, however long that is. It puts each expected step at its time, or now if that has gone by, with a true reason. Nobody who has an appointment is said to need one.
+
+**Plans and saving.**
+- `Plan(…)` refuses just the plans that NOTES.md says it does, and leaves the others as they were given.
+- A Plan or an Enrollment that's saved reads back equal.
+- A Sequence's saved form reads back with the same plan, subjects, numbers and enrollments, so it knows who has received what, and who has exited.
+
+**Where the proofs stop.** They take the times that you pass as true, and end at the list that `release` returns, so saving and sending that is up to you. If you use an Enrollment by itself, they go by the plan that you pass to each call. They also assume the claims of Stet's own libraries.
+
+## What's only tested
+These are tested by examples, and most of them also against a plain model on long random histories:
+- who is in a batch that fills up, and the order of a batch
+- which of two reminders with the same lead time goes
+- that later calls of `release` bear a forecast out, and the order of a preview's changes
+- that `bytes.encode` and `bytes.try_decode` take a Sequence through its saved form, and that a save from the first version still reads
+- which error a bad plan gets, and that `catch_up` is off unless you pass it.
+
+A Plan is checked at run time as it's made or read, and so are a saved Sequence's subjects and numbers. A save that has been edited can still lie about who has received what.
 
 ## What can panic
 Every loop is proved to end, and every index and lookup to be in range. A `batch_size` under 1 panics. `stet add` also warns of two panics that real use can't reach:
