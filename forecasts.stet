@@ -98,6 +98,7 @@ pub fn changes(before: Map<Text, Fate>, after: Map<Text, Fate>) -> List<Change> 
 
   var found = List<Change>()
   for step, fate in after {
+    // Of the revised plan's steps up to here, each that has changed is listed once.
     invariant every id: Text {
       found.count(change => change.step == id)
         == Int(has_changed(id, before, after) and after.has(id) and not _rest.has(id))
