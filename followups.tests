@@ -107,6 +107,24 @@ test "a new step whose time is still to come keeps its place after one whose tim
   expect sequence.sent_at(day(4)) == ["ann survey"]
 }
 
+test "the wait after a reminder that's added late doesn't start before the enrollment" {
+  var sequence = onboarding()
+  sequence.enroll("ann", day(8), appointment: day(10))
+  expect sequence.sent_at(day(8)) == ["ann welcome"]
+
+  revised = Plan([on_day("welcome", 0), days_before("week", 7), days_later("nudge", 3)])
+  sequence.revise(revised, day(8) + 1h)
+  expect sequence.sent_at(day(8) + 1h) == []
+  expect sequence.next_due() == day(11)
+}
+
+test "a new step isn't passed over for someone who enrolled less than its wait ago" {
+  var sequence = Sequence(Plan([]))
+  sequence.enroll("ann", day(8), appointment: day(10))
+  sequence.revise(Plan([days_before("week", 7), days_later("forms", 1)]), day(8) + 1h)
+  expect sequence.sent_at(day(9)) == ["ann forms"]
+}
+
 test "catching up sends the new steps, with their waits between them" {
   var sequence = with_ann([on_day("welcome", 0)], until: 0)
   revised = Plan([on_day("welcome", 0), days_later("tips", 2), days_later("survey", 2)])
