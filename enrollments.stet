@@ -137,6 +137,15 @@ pub fn Enrollment.revise(
     }
   }
 
+  // Passing a step over never starts the wait for the next one before the subject enrolled.
+  claim every index in 1..revised.steps.size {
+    previous = revised.steps[index - 1]
+    if @decisions.get(previous.id) != (old @decisions).get(previous.id)
+        and revised.steps[index].timing is :after_previous(wait) {
+      @time_of(revised, index) is some(time) and time >= @enrolled_at + wait
+    }
+  }
+
   if @exit_event is none {
     @exit_event = revised.exit_events.first_where(event => @events.has(event))
   }
