@@ -23,7 +23,7 @@ SPEC.md leaves these open. Each says what the package does for now.
 - Only reminders are thinned out. Other steps that are overdue together are all released, in the order that they came due, and in the plan's order if they tie.
 - A step that was passed over stays so, even if it's retimed or a later revision has `catch_up`. Reminders are the exception: one is owed again if its time moves to after the moment when it was passed over, or for a missed one, if the appointment does.
 - A reminder is superseded if one in the plan that's at least as close was released at or after its time, which a revision can bring about.
-- The wait after a step that was added late counts from when that step would have been due.
+- The wait after a step that was added late counts from when that step would have been due, or from the enrollment if that's later. Its `Decision.due` is that time.
 - A batch never splits one subject's steps, so it may be larger than `batch_size`. Subjects who are due at the same time go in the order that they were enrolled.
 - A preview leaves out those who have already exited, and the dropping of a step that has already been decided.
 - If a revision adds several exit events that a subject has had, the first in the plan is named as its exit.

@@ -123,8 +123,9 @@ pub fn Enrollment.revise(
         and @decisions.get(step.id) is some(decision)
         and decision.outcome is :added_late
         and decision.at == now
-        and decision.due < now
-        and @time_of(revised, index) == decision.due
+        and @time_of(revised, index) is some(time)
+        and time < now
+        and decision.due == max(time, @enrolled_at)
     }
   }
 
@@ -159,7 +160,8 @@ pub fn Enrollment.revise(
 
     due = @pending_due(revised, index) else continue
     if due < now and not current.has_step(step.id) {
-      @decisions[step.id] = Decision { outcome: :added_late, due, at: now }
+      // The next wait counts from `due`, and a reminder's time can be before the subject enrolled.
+      @decisions[step.id] = Decision { outcome: :added_late, due: max(due, @enrolled_at), at: now }
     }
   }
 }

@@ -135,7 +135,8 @@ pub fn Model.revise(edit self, steps: [Step], exits: [Text], now: Moment, catch_
     for index, step in steps {
       is_new = @steps.all(it => it.id != step.id)
       if is_new and not catch_up and person.due(steps, index) is some(due) and due < now {
-        person.diary.push(Entry { step: step.id, outcome: :added_late, due, at: now })
+        start = if due < person.joined { person.joined } else { due }
+        person.diary.push(Entry { step: step.id, outcome: :added_late, due: start, at: now })
       }
     }
   }
