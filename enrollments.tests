@@ -89,6 +89,18 @@ test "an exit event cancels every step that hasn't been released" {
   expect ann.next_due(plan) is none and ann.ids_at(plan, day(99)) == []
 }
 
+test "an exit event cancels the steps even if it was recorded under a plan that didn't have it" {
+  first = Plan([on_day("tips", 5)])
+  revised = Plan(first.steps, exit_events: ["bought", "unsubscribed"])
+  var ann = Enrollment(day(0))
+  if each(true, false) { ann.revise(first, revised, day(1)) }
+
+  // A worker that still has the first plan records this.
+  ann.record(first, "unsubscribed")
+  expect ann.ids_at(revised, day(5)) == []
+  expect ann.exit_event == "unsubscribed" and ann.next_due(revised) is none
+}
+
 fn countdown() -> Plan {
   Plan([days_before("week", 7), days_before("tomorrow", 1), days_before("three_days", 3)])
 }
