@@ -175,6 +175,9 @@ pub fn Enrollment.advance(edit self, plan: Plan, now: Moment) -> List<DueStep> {
 
   claim if old @exit_event is not none { result.is_empty() }
 
+  // Nobody who has had one of this plan's exit events gets a step, whichever plan recorded it.
+  claim if @has_had_exit(plan) { result.is_empty() }
+
   claim identical(self, Enrollment { ..old self, decisions: @decisions })
 
   // Each step comes with the time that it was due, and in the order of those times.
@@ -418,6 +421,10 @@ pub spec fn Enrollment.times_received(self, step_id: Str) -> Int {
 
 pub spec fn is_new(before: Enrollment, after: Enrollment, step_id: Str) -> Bool {
   after.has_received(step_id) and not before.has_received(step_id)
+}
+
+pub spec fn Enrollment.has_had_exit(self, plan: Plan) -> Bool {
+  any event in plan.exit_events { @events.has(event) }
 }
 
 pub spec fn Enrollment.is_meant_for(self, step: Step) -> Bool {

@@ -192,9 +192,11 @@ pub fn Sequence.release(
     }
   }
 
-  // Nobody who has exited gets anything.
+  // Nobody who has exited, or has had one of the plan's exit events, gets anything.
   claim every release in result {
-    (old self).get(release.subject) is some(enrollment) and enrollment.exit_event is none
+    (old self).get(release.subject) is some(enrollment)
+      and enrollment.exit_event is none
+      and not enrollment.has_had_exit(@plan)
   }
 
   // Unless the batch is full, nobody is left with a step that's due.
