@@ -26,6 +26,6 @@ SPEC.md leaves these open. Each says what the package does for now.
 - The wait after a step that was added late counts from when that step would have been due, or from the enrollment if that's later. Its `Decision.due` is that time.
 - A batch never splits one subject's steps, so it may be larger than `batch_size`. Subjects who are due at the same time go in the order that they were enrolled.
 - A preview leaves out those who have already exited, and the dropping of a step that has already been decided.
-- If a revision adds several exit events that a subject has had, the first in the plan is named as its exit.
+- If a revision adds several exit events that a subject has had, the first in the plan is named as its exit. `Enrollment.advance` ends an enrollment in the same way, if its plan has an exit event that was recorded under another.
 - Removing an exit event from the plan brings nobody back.
 - A wait is elapsed time. There are no time zones, so "24h" isn't "the same time tomorrow" when the clocks change.

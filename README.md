@@ -67,7 +67,7 @@ To keep a database row for each subject instead, use `Enrollment` by itself. It 
 ## What's proved
 **Releasing.** These hold of `Sequence.release`, and of `Enrollment.advance` for one subject.
 - Nobody gets a step twice in one enrollment, through any events, moves and revisions.
-- Recording an exit event ends the enrollment, as does a revision that makes an exit of an event that the subject has had. Nothing is released to it afterward.
+- Recording an exit event ends the enrollment, as does a revision that makes an exit of an event that the subject has had. Nothing is released to it afterward, nor to anyone who has had one of the plan's exit events, whichever plan that was recorded under.
 - No step goes early, or from another branch. Each `Release` has its step's due time, and its subject's enrollment number and appointment. No number is given out twice.
 - A subject gets at most one reminder from a call, only before the appointment, and never while a closer one is owed.
 - Unless the batch is full, nobody is left with a step that's due, and every step that was owed has been released, apart from a reminder when one at least as close has gone out since its time.

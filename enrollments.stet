@@ -102,13 +102,7 @@ pub fn Enrollment.revise(
   claim identical(self, Enrollment { ..old self, exit_event: @exit_event, decisions: @decisions })
 
   // The exit that it names is the first in the plan that the subject has had.
-  claim if old @exit_event is none and @exit_event is some(exit) {
-    any index, event in revised.exit_events {
-      event == exit
-        and @events.has(exit)
-        and every earlier in 0..index { not @events.has(revised.exit_events[earlier]) }
-    }
-  }
+  claim if old @exit_event is none and @exit_event is some(exit) { @is_first_exit(revised, exit) }
 
   // It only passes over a step that's new, and whose time has gone by.
   claim every id: Text {
@@ -147,10 +141,7 @@ pub fn Enrollment.revise(
     }
   }
 
-  if @exit_event is none {
-    @exit_event = revised.exit_events.first_where(event => @events.has(event))
-  }
-
+  @note_exit(revised)
   if catch_up { return }
 
   for index, step in revised.steps {
@@ -177,8 +168,10 @@ pub fn Enrollment.advance(edit self, plan: Plan, now: Moment) -> List<DueStep> {
 
   // Nobody who has had one of this plan's exit events gets a step, whichever plan recorded it.
   claim if @has_had_exit(plan) { result.is_empty() }
+  claim (@exit_event is not none) == (old @exit_event is not none or @has_had_exit(plan))
+  claim if old @exit_event is none and @exit_event is some(exit) { @is_first_exit(plan, exit) }
 
-  claim identical(self, Enrollment { ..old self, decisions: @decisions })
+  claim identical(self, Enrollment { ..old self, exit_event: @exit_event, decisions: @decisions })
 
   // Each step comes with the time that it was due, and in the order of those times.
   claim every step in result {
@@ -225,6 +218,9 @@ pub fn Enrollment.advance(edit self, plan: Plan, now: Moment) -> List<DueStep> {
 
   // Every step that's owed is released, apart from a reminder that's superseded.
   claim is_paid_up(old self, self, plan, now)
+
+  @note_exit(plan)
+  if @exit_event is not none { return [] }
 
   closest = @closest_reminder(plan, now)
   var released = List<DueStep>()
@@ -312,6 +308,14 @@ pub fn Enrollment.next_due(self, plan: Plan) -> Moment? {
   }
 
   earliest
+}
+
+// Ends the enrollment if it has had one of the plan's exit events, which may have been recorded
+// under another plan.
+fn Enrollment.note_exit(edit self, plan: Plan) {
+  if @exit_event is none {
+    @exit_event = plan.exit_events.first_where(event => @events.has(event))
+  }
 }
 
 // When a step comes due, or none if it has been decided or canceled, or its time isn't known yet.
@@ -427,6 +431,14 @@ pub spec fn Enrollment.has_had_exit(self, plan: Plan) -> Bool {
   any event in plan.exit_events { @events.has(event) }
 }
 
+spec fn Enrollment.is_first_exit(self, plan: Plan, exit: Str) -> Bool {
+  any index, event in plan.exit_events {
+    event == exit
+      and @events.has(exit)
+      and every earlier in 0..index { not @events.has(plan.exit_events[earlier]) }
+  }
+}
+
 pub spec fn Enrollment.is_meant_for(self, step: Step) -> Bool {
   (every event in step.only_if { @events.has(event) })
     and every event in step.unless { not @events.has(event) }
@@ -497,11 +509,11 @@ pub spec fn is_closest_only(
   }
 }
 
-// Whether each step that was owed has been released, unless it's a reminder and one as close has
-// gone since its time.
+// Whether each step that was owed has been released, unless an exit event canceled it, or it's a
+// reminder and one as close has gone since its time.
 pub spec fn is_paid_up(before: Enrollment, after: Enrollment, plan: Plan, now: Moment) -> Bool {
   every index, step in plan.steps {
-    if before.is_owed(plan, index, now) {
+    if before.is_owed(plan, index, now) and not before.has_had_exit(plan) {
       if step.timing is :before_appointment(lead) {
         after.is_reminded(plan, lead)
       } else {

@@ -292,13 +292,10 @@ fn Sequence.release_to(edit self, subject: Str, now: Moment) -> List<Release> {
     }
   }
 
-  claim every other, member in @members {
-    (old @members).get(other) is some(was)
-      and was.enrollment.exit_event == member.enrollment.exit_event
-  }
-
   claim every release in result {
-    release.subject == subject and @members[subject].enrollment.exit_event is none
+    release.subject == subject
+      and (old @members)[subject].enrollment.exit_event is none
+      and not (old @members)[subject].enrollment.has_had_exit(@plan)
   }
 
   edit member = @members[subject]

@@ -42,7 +42,7 @@ pub fn forecast(enrollment: Enrollment, plan: Plan, now: Moment) -> Map<Text, Fa
       :decided(decision.outcome, decision.at)
     } else if future.decision_on(step) is some(decision) {
       :expected(decision.outcome, decision.at)
-    } else if enrollment.exit_event is not none {
+    } else if future.exit_event is not none {
       :canceled
     } else {
       :needs_appointment
@@ -55,8 +55,11 @@ pub fn forecast(enrollment: Enrollment, plan: Plan, now: Moment) -> Map<Text, Fa
 // The enrollment once nothing is left to come due.
 pub fn play_out(enrollment: Enrollment, plan: Plan, now: Moment) -> Enrollment {
   claim result.next_due(plan) is none
-  claim result.appointment == enrollment.appointment and result.exit_event == enrollment.exit_event
+  claim result.appointment == enrollment.appointment
   claim result.enrolled_at == enrollment.enrolled_at and identical(result.events, enrollment.events)
+  claim if enrollment.exit_event is not none or not enrollment.has_had_exit(plan) {
+    result.exit_event == enrollment.exit_event
+  }
 
   // What was decided stays, and the rest is decided at its time, or now if that has gone by, and
   // for a true reason.
@@ -70,9 +73,10 @@ pub fn play_out(enrollment: Enrollment, plan: Plan, now: Moment) -> Enrollment {
 
   var future = copy enrollment
 
-  // Each pass decides at least one step. `stet add` would warn users that a `while` may not end.
+  // Each pass decides at least one step, or ends the enrollment. `stet add` would warn users that a
+  // `while` may not end.
   for pass in 0..plan.steps.size {
-    invariant plan.steps.count(step => future.stands(step)) >= pass
+    invariant future.exit_event is not none or plan.steps.count(step => future.stands(step)) >= pass
     invariant every index, step in plan.steps {
       if enrollment.stands(step) {
         future.decision_on(step) == enrollment.decision_on(step)
@@ -135,9 +139,9 @@ pub spec fn Fate.describes(self, step: Step, today: Enrollment, at_last: Enrollm
       and decision.outcome == outcome
       and decision.at == at
     :needs_appointment =>
-      not today.stands(step) and not at_last.stands(step) and today.exit_event is none
+      not today.stands(step) and not at_last.stands(step) and at_last.exit_event is none
     :canceled =>
-      not today.stands(step) and not at_last.stands(step) and today.exit_event is not none
+      not today.stands(step) and not at_last.stands(step) and at_last.exit_event is not none
   }
 }
 
