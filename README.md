@@ -18,7 +18,10 @@ fn main() {
   sequence.enroll("ann", start, appointment: start + 240h)
   sequence.enroll("bo", start)
   sequence.record("ann", "replied")
+  send_steps(edit sequence)
+}
 
+fn send_steps(edit sequence: Sequence) {
   // A real program would wait until each of these times.
   while sequence.next_due() is some(now) {
     for release in sequence.release(now) { Console.print("{release.step} for {release.subject}") }
