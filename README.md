@@ -4,6 +4,7 @@ A Stet package that moves many subjects through a timed sequence of steps, such 
 Add it to your project with `stet add DIR acme/followups`, where DIR is this folder.
 
 ```stet
+import clock
 import acme/followups { Plan, Sequence, Step }
 
 fn main() {
@@ -22,13 +23,16 @@ fn main() {
 }
 
 fn send_steps(edit sequence: Sequence) {
-  // A real program would wait until each of these times.
-  while sequence.next_due() is some(now) {
+  while sequence.next_due() is some(due) {
+    if clock.sleep_until(due) is not :woke { return }
+
+    // This has to be the real time, since `due` may be long past.
+    now = Clock.now()
     for release in sequence.release(now) { Console.print("{release.step} for {release.subject}") }
   }
 }
 ```
-That prints `welcome for ann`, `welcome for bo`, `nudge for bo` and `tomorrow for ann`. demo/main.stet goes further, with a moved appointment and a previewed revision: `stet run demo/main.stet`.
+Over nine days, that prints `welcome for ann`, `welcome for bo`, `nudge for bo` and `tomorrow for ann`. demo/main.stet goes further, with a moved appointment and a previewed revision: `stet run demo/main.stet`.
 
 ## Plans
 | A step's timing | Counts from |
@@ -48,7 +52,7 @@ That prints `welcome for ann`, `welcome for bo`, `nudge for bo` and `tomorrow fo
 | `record(subject, event)` | Notes an event. It fails if the subject isn't enrolled, as does `set_appointment`. |
 | `set_appointment(subject, appointment)` | Sets or moves the appointment, or with `none`, cancels it. |
 | `release(now, batch_size)` | Returns the steps that are due, which count as given from then on. `batch_size` is optional. |
-| `next_due()` | Says when to call `release` next. Ask again after any change. |
+| `next_due()` | Says when to call `release` next. Ask again after any change. It may be in the past, so **don't pass it as `now`,** or every overdue reminder will go out. |
 | `preview(plan, now, catch_up)` | Lists each subject that `revise` would affect, with each changed step's fate before and after. |
 | `revise(plan, now, catch_up)` | Replaces the plan for everyone. |
 | `forecast(subject, now)` | Says what has or will become of each of a subject's steps. |

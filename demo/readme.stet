@@ -1,5 +1,6 @@
 // The example in README.md, which callers copy.
 
+import clock
 import followups { Plan, Sequence, Step }
 
 fn main() {
@@ -18,8 +19,11 @@ fn main() {
 }
 
 fn send_steps(edit sequence: Sequence) {
-  // A real program would wait until each of these times.
-  while sequence.next_due() is some(now) {
+  while sequence.next_due() is some(due) {
+    if clock.sleep_until(due) is not :woke { return }
+
+    // This has to be the real time, since `due` may be long past.
+    now = Clock.now()
     for release in sequence.release(now) { Console.print("{release.step} for {release.subject}") }
   }
 }
