@@ -76,7 +76,7 @@ To keep a database row for each subject instead, use `Enrollment` by itself. It 
 - Nobody gets a step twice in one enrollment, through any events, moves and revisions.
 - Recording an exit event ends the enrollment, as does a revision that makes an exit of an event that the subject has had. Nothing is released to it afterward, nor to anyone who has had one of the plan's exit events, whichever plan that was recorded under.
 - No step goes early, or from another branch. Each `Release` has its step's due time, and its subject's enrollment number and appointment. No number is given out twice.
-- A subject gets at most one reminder from a call, only before the appointment, and never while a closer one is owed.
+- A subject gets at most one reminder from a call, only before the appointment, and never while a closer one is owed, or an equally close one that's above it in the plan.
 - Unless the batch is full, nobody is left with a step that's due, and every step that was owed has been released, apart from a reminder when one at least as close has gone out since its time.
 - A step is only passed over once its time has come, and the reason that's recorded is true. Only a reminder that was passed over can be owed again, and just when NOTES.md says.
 - `next_due` is the earliest time at which anyone has a step to decide. `is_finished` is true just if the subject has exited or has no step left to decide, counting reminders that have come back.
@@ -99,7 +99,6 @@ To keep a database row for each subject instead, use `Enrollment` by itself. It 
 ## What's only tested
 These are tested by examples, and most of them also against a plain model on long random histories:
 - who is in a batch that fills up, and the order of a batch
-- which of two reminders with the same lead time goes
 - that later calls of `release` bear a forecast out, and the order of a preview's changes
 - that `bytes.encode` and `bytes.try_decode` take a Sequence through its saved form, and that a save from the first version still reads
 - which error a bad plan gets, and that `catch_up` is off unless you pass it.

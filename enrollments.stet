@@ -376,15 +376,17 @@ fn Enrollment.outcome_for(self, step: Step, is_closest: Bool, now: Moment) -> Ou
 fn Enrollment.closest_reminder(self, plan: Plan, now: Moment) -> Int? {
   claim if result is some(index) { @is_candidate(plan, index, now) }
   claim every index in 0..plan.steps.size {
-    if @is_candidate(plan, index, now) {
-      result is some(best) and lead_at(plan, best) <= lead_at(plan, index)
-    }
+    if @is_candidate(plan, index, now) { result is some(best) and is_preferred(plan, best, index) }
   }
 
   var closest: Int? = none, shortest = 0s
   for index, step in plan.steps {
     invariant if closest is some(best) {
-      @is_candidate(plan, best, now) and shortest == lead_at(plan, best)
+      @is_candidate(plan, best, now) and shortest == lead_at(plan, best) and best < index
+    }
+
+    invariant every i in 0..index {
+      if @is_candidate(plan, i, now) { closest is some(best) and is_preferred(plan, best, i) }
     }
 
     :before_appointment(lead) = step.timing else continue
@@ -488,21 +490,21 @@ pub spec fn Enrollment.is_owed(self, plan: Plan, index: Int, now: Moment) -> Boo
 }
 
 // Whether at most one reminder has gone between the two, before the appointment, and while no
-// closer one was owed.
+// closer one was owed, nor an equally close one above it in the plan.
 pub spec fn is_closest_only(
   before: Enrollment,
   after: Enrollment,
   plan: Plan,
   now: Moment,
 ) -> Bool {
-  every a in plan.steps {
-    if a.timing is :before_appointment(lead) and is_new(before, after, a.id) {
+  every position, a in plan.steps {
+    if a.timing is :before_appointment(_) and is_new(before, after, a.id) {
       after.appointment is some(appointment)
         and now < appointment
         and every index, b in plan.steps {
-          if b.timing is :before_appointment(other_lead) {
+          if b.timing is :before_appointment(_) {
             (a.id == b.id or not is_new(before, after, b.id))
-              and (lead <= other_lead or not before.is_owed(plan, index, now))
+              and (is_preferred(plan, position, index) or not before.is_owed(plan, index, now))
           }
         }
     }
@@ -559,6 +561,11 @@ spec fn lead_at(plan: Plan, index: Int) -> Duration {
   } else {
     0s
   }
+}
+
+// Whether the reminder at `a` is closer than the one at `b`, or as close and no lower in the plan.
+spec fn is_preferred(plan: Plan, a: Int, b: Int) -> Bool {
+  lead_at(plan, a) < lead_at(plan, b) or (lead_at(plan, a) == lead_at(plan, b) and a <= b)
 }
 
 spec fn Enrollment.is_candidate(self, plan: Plan, index: Int, now: Moment) -> Bool {
