@@ -78,6 +78,7 @@ To keep a database row for each subject instead, use `Enrollment` by itself. It 
 - No step goes early, or from another branch. Each `Release` has its step's due time, and its subject's enrollment number and appointment. No number is given out twice.
 - A subject gets at most one reminder from a call, only before the appointment, and never while a closer one is owed, or an equally close one that's above it in the plan.
 - Unless the batch is full, nobody is left with a step that's due, and every step that was owed has been released, apart from a reminder when one at least as close has gone out since its time.
+- A batch only runs over `batch_size` to finish one subject. Everyone in it came due before anyone who's left waiting, or at the same time and was enrolled first.
 - A step is only passed over once its time has come, and the reason that's recorded is true. Only a reminder that was passed over can be owed again, and just when NOTES.md says.
 - `next_due` is the earliest time at which anyone has a step to decide. `is_finished` is true just if the subject has exited or has no step left to decide, counting reminders that have come back.
 
@@ -98,7 +99,7 @@ To keep a database row for each subject instead, use `Enrollment` by itself. It 
 
 ## What's only tested
 These are tested by examples, and most of them also against a plain model on long random histories:
-- who is in a batch that fills up, and the order of a batch
+- the order within a batch
 - that later calls of `release` bear a forecast out, and the order of a preview's changes
 - that `bytes.encode` and `bytes.try_decode` take a Sequence through its saved form, and that a save from the first version still reads
 - which error a bad plan gets, and that `catch_up` is off unless you pass it.

@@ -206,6 +206,18 @@ pub fn Sequence.release(
     }
   }
 
+  // A batch only runs over to finish the subject who filled it.
+  claim every index in batch_size..result.size {
+    result[index].subject == result[batch_size - 1].subject
+  }
+
+  // Nobody is left waiting while someone who came due after them is served.
+  claim every release in result {
+    every _, waiting in @members {
+      if waiting.is_due(now) { (old @members)[release.subject].is_ahead_of(waiting) }
+    }
+  }
+
   // Each subject is either advanced once or left alone, so all of `advance`'s claims carry over.
   claim every subject: Text { @members.has(subject) == (old @members).has(subject) }
   claim every subject, was in old @members {
@@ -257,9 +269,25 @@ pub fn Sequence.release(
         and not member.is_due(now)
     }
 
+    invariant every index in batch_size..releases.size {
+      releases[index].subject == releases[batch_size - 1].subject
+    }
+
+    invariant every release in releases {
+      every _, waiting in @members {
+        if waiting.is_due(now) { (old @members)[release.subject].is_ahead_of(waiting) }
+      }
+    }
+
     decreases count_due(@members, now)
 
     subject = copy first.value
+
+    // Whoever is first in the queue is ahead of all the others who are due.
+    prove every other, waiting in @members {
+      if other != subject and waiting.is_due(now) { (old @members)[subject].is_ahead_of(waiting) }
+    }
+
     releases += @release_to(subject, now)
   }
 
@@ -676,6 +704,13 @@ spec fn count_due(members: Map<Text, Member>, now: Moment) -> Int {
 }
 
 spec fn Member.is_due(self, now: Moment) -> Bool { @queued_at is some(due) and due <= now }
+
+// Whether this member came due before the other, or at the same time and was enrolled first.
+spec fn Member.is_ahead_of(self, other: Member) -> Bool {
+  @queued_at is some(due)
+    and other.queued_at is some(other_due)
+    and (due < other_due or (due == other_due and @number < other.number))
+}
 
 // Whether a release has this member's details, and is of a step on its branch whose time has come.
 spec fn Member.is_right(self, release: Release, plan: Plan, now: Moment) -> Bool {
