@@ -8,11 +8,17 @@ SPEC.md leaves these open. Each says what the package does for now.
 - **Does a moved appointment repeat its reminders?** No, since a step goes at most once per enrollment. But a reminder that was passed over gets another chance if its time comes round again.
 - **Does a revision's new step go to those who are already past its time?** Only if the caller asks for that. Otherwise one new step would message everyone who ever finished.
 - **Does "from the previous step" count from when that was due, or from when it was released?** From its release, so that an outage doesn't bunch the steps together.
+- **Should a step that's timed from a reminder go if that reminder was superseded or missed?** It does, even after the appointment. So a text message that follows each reminder isn't thinned out with them.
+- **Should reminders wait for an enrollment that begins in the future?** They don't, and go by the appointment alone. So a late enrollee's reminder is also due before they enrolled, and comes ahead of their welcome. To change that takes a new version of the saved form.
+- **If a revision adds a closer reminder late, while an older one is overdue, which goes?** The older one, since without `catch_up` the new one is passed over. So "next week" can go although "tomorrow" is in the plan and its time has come.
+- **Should a reminder that has left the plan still hold back farther ones?** It doesn't. If a revision drops "tomorrow" after it has gone, and catches up with "in three days", that goes too.
+- **Should a reminder that a postponement brought back go on waiting if the appointment is then canceled?** It doesn't. It counts as passed over again, so the subject may have finished, and a step that's timed from it may be due at once.
+- **Should a damaged save be refused?** There's no checksum, so one that still parses is believed, and may repeat a step.
 
 ## Rules that must always hold
 1. Nobody gets the same step twice in one enrollment, however the plan is revised or the appointment moves.
 2. Nobody gets anything after their exit event.
-3. Of the countdown reminders that are overdue together, a subject gets only the one closest to the appointment, and gets none once it has begun.
+3. Of the countdown reminders that it's owed and that are overdue together, a subject gets only the one closest to the appointment, and gets none once it has begun.
 4. Nobody gets a step early, or from a branch that they aren't on.
 5. Nobody is forgotten: a step that's due is released, or else passed over for a recorded reason.
 6. A preview changes nothing, and what it shows is what the revision then does.

@@ -43,7 +43,7 @@ Over nine days, that prints `welcome for ann`, `welcome for bo`, `nudge for bo` 
 
 - **Branches.** When a step is due, it's skipped unless the subject has had all of its `only_if` events and none of its `unless` events.
 - **Exits.** An exit event cancels every step that hasn't been released, for good.
-- **Reminders.** Of those that are overdue together and on the subject's branch, only the closest to the appointment is released. None is released once the appointment has begun. A postponement never repeats a reminder, but can bring back one that was passed over.
+- **Reminders.** Of those that are overdue together, on the subject's branch and not already passed over, only the closest to the appointment is released. None is released once the appointment has begun. A postponement never repeats a reminder, but can bring back one that was passed over.
 
 ## A Sequence's calls
 | Call | What it does |
@@ -69,7 +69,7 @@ Steps are matched by `id`, so keep a step's id when you retime or move it. Steps
 
 To keep a database row for each subject instead, use `Enrollment` by itself. It and `Plan` can be saved in the same way. Its `advance`, `record`, `set_appointment`, `revise` and `next_due` do for one subject what a Sequence does for all.
 
-`release` only visits the subjects that are due, while `preview`, `revise` and saving visit everyone. With a million subjects and eight steps, test/scale.stet releases about 500,000 steps a second, previews in 4 s, revises in 0.5 s and peaks at about 1 GB.
+`release` only visits the subjects that are due, while `preview`, `revise` and saving visit everyone. With a million subjects and eight steps, test/scale.stet releases 300,000 to 500,000 steps a second, depending on the machine, previews in 4 to 7 s, revises in under 1 s and peaks at about 1 GB. A preview or a forecast grows with the square of the plan's length: for each subject, a preview takes about 1 ms with 100 steps and 18 ms with 400.
 
 ## What's proved
 **Releasing.** These hold of `Sequence.release`, and of `Enrollment.advance` for one subject.
@@ -84,7 +84,7 @@ To keep a database row for each subject instead, use `Enrollment` by itself. It 
 
 **Changing.**
 - `enroll`, `record`, `set_appointment` and `remove` do what they're asked to the subject that's named, and touch no other. The first three fail just as the table above says, and then change nothing.
-- `revise` installs the plan and revises everyone by it. It passes over just the new steps whose time has gone by, or none with `catch_up`. Of several exit events that a subject has had, it names the plan's first.
+- `revise` installs the plan and revises everyone by it. It passes over just the new steps whose time has gone by, or none with `catch_up`. Passing one over never starts the next step's wait before the enrollment. Of several exit events that a subject has had, it names the plan's first.
 
 **Looking ahead.**
 - A preview changes nothing. Of those who haven't exited, it lists just the subjects whom `revise` would make exit or whose forecast it would change, once each, with that exit and each changed step's fate before and after. It leaves out the dropping of a step that has been decided.
@@ -104,7 +104,7 @@ These are tested by examples, and most of them also against a plain model on lon
 - that `bytes.encode` and `bytes.try_decode` take a Sequence through its saved form, and that a save from the first version still reads
 - which error a bad plan gets, and that `catch_up` is off unless you pass it.
 
-A Plan is checked at run time as it's made or read, and so are a saved Sequence's subjects and numbers. A save that has been edited can still lie about who has received what.
+A Plan is checked at run time as it's made or read, and so are a saved Sequence's subjects and numbers. A save has no checksum, so one that has been edited or damaged can still lie about who has received what.
 
 ## What can panic
 Every loop is proved to end, and every index and lookup to be in range. A `batch_size` under 1 panics. `stet add` also warns of two panics that real use can't reach:

@@ -172,6 +172,28 @@ test "an appointment that's brought forward makes the closest reminder due" {
   expect ann.ids_at(countdown(), day(3)) == ["tomorrow"]
 }
 
+test "reminders don't wait for an enrollment that begins in the future" {
+  var ann = Enrollment(day(8), appointment: day(10))
+  expect ann.ids_at(countdown(), day(3)) == ["week"]
+}
+
+test "a step that's timed from a reminder goes even if that was superseded or missed" {
+  plan = Plan([days_before("week", 7), days_later("forms", 0), days_before("tomorrow", 1)])
+  var ann = Enrollment(day(9), appointment: day(10)), bo = Enrollment(day(9), appointment: day(9))
+  expect ann.ids_at(plan, day(9)) == ["forms", "tomorrow"]
+  expect bo.ids_at(plan, day(9)) == ["forms"]
+}
+
+test "a reminder that came back counts as passed over again once the appointment is canceled" {
+  plan = Plan([days_before("tomorrow", 1), days_later("survey", 2)])
+  var ann = Enrollment(day(0), appointment: day(10))
+  expect ann.ids_at(plan, day(10)) == []
+  ann.set_appointment(day(40))
+  expect ann.ids_at(plan, day(20)) == []
+  ann.set_appointment(none)
+  expect ann.ids_at(plan, day(20)) == ["survey"]
+}
+
 test "a subject who is waiting for an appointment hasn't finished" {
   plan = Plan([days_before("tomorrow", 1)], exit_events: ["left"])
   var ann = Enrollment(day(0))

@@ -146,6 +146,20 @@ test "a new reminder never follows a closer one" {
   expect sequence.sent_at(day(9) + 1h) == []
 }
 
+test "a reminder that has left the plan holds back no other" {
+  var sequence = with_ann([days_before("tomorrow", 1)], until: 9)
+  sequence.revise(Plan([days_before("three_days", 3)]), day(9) + 1h, catch_up: true)
+  expect sequence.sent_at(day(9) + 1h) == ["ann three_days"]
+}
+
+test "a reminder that's added late only takes an overdue one's place by catching up" {
+  var sequence = with_ann([days_before("week", 7)], until: 0)
+  (catch_up, sent) = each((false, "ann week"), (true, "ann tomorrow"))
+  revised = Plan([days_before("week", 7), days_before("tomorrow", 1)])
+  sequence.revise(revised, day(9) + 1h, catch_up)
+  expect sequence.sent_at(day(9) + 1h) == [sent]
+}
+
 test "a new exit event ends the enrollments that have had it, and dropping it revives none" {
   var sequence = with_ann([on_day("tips", 5)], until: 0)
   sequence.record("ann", "bought")
