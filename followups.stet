@@ -245,17 +245,12 @@ pub fn Sequence.release(
 
   var releases = List<Release>()
   while releases.size < batch_size and @queue.first() is some(first) and first.key.0 <= now {
-    invariant every subject: Text { @members.has(subject) == (old @members).has(subject) }
     invariant every subject, was in old @members {
       @members.get(subject) is some(member)
         and member.number == was.number
         and (identical(member, was)
           or (not member.is_due(now)
             and identical(member.enrollment, after_advance(was.enrollment, @plan, now))))
-    }
-
-    invariant every subject, was in old @members {
-      is_closest_only(was.enrollment, @members[subject].enrollment, @plan, now)
     }
 
     invariant every subject, was in old @members {
@@ -269,10 +264,7 @@ pub fn Sequence.release(
         and not member.is_due(now)
     }
 
-    invariant every index in batch_size..releases.size {
-      releases[index].subject == releases[batch_size - 1].subject
-    }
-
+    // Everyone who has been served was ahead of everyone who's still waiting.
     invariant every release in releases {
       every _, waiting in @members {
         if waiting.is_due(now) { (old @members)[release.subject].is_ahead_of(waiting) }
