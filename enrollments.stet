@@ -208,6 +208,11 @@ pub fn Enrollment.advance(edit self, plan: Plan, now: Moment) -> List<DueStep> {
     if is_new(old self, self, step.id) { @has_come(plan, index, now) and @is_meant_for(step) }
   }
 
+  // Nobody gets a step that's timed from one which stands superseded or missed.
+  claim every index, step in plan.steps {
+    if is_new(old self, self, step.id) { not @is_stale(plan, index) }
+  }
+
   // At most one reminder goes, only before the appointment, and no closer one is overdue with it.
   claim is_closest_only(old self, self, plan, now)
 
@@ -475,6 +480,15 @@ pub spec fn Enrollment.time_of(self, plan: Plan, index: Int) -> Moment? {
 // Whether the time of the step at `index` has come.
 pub spec fn Enrollment.has_come(self, plan: Plan, index: Int, now: Moment) -> Bool {
   @time_of(plan, index) is some(time) and time <= now
+}
+
+// Whether the step at `index` is timed from one that stands superseded or missed.
+pub spec fn Enrollment.is_stale(self, plan: Plan, index: Int) -> Bool {
+  step = plan.steps.get(index) else return false
+  previous = plan.steps.get(index - 1) else return false
+  step.timing is :after_previous(_)
+    and @decision_on(previous) is some(decision)
+    and decision.outcome is :superseded | :missed
 }
 
 // Whether the subject is waiting for a step that's theirs, and whose time has come.
