@@ -44,6 +44,7 @@ Over nine days, that prints `welcome for ann`, `welcome for bo`, `nudge for bo` 
 - **Branches.** When a step is due, it's skipped unless the subject has had all of its `only_if` events and none of its `unless` events.
 - **Exits.** An exit event cancels every step that hasn't been released, for good.
 - **Reminders.** Of those that are overdue together, on the subject's branch and not already passed over, only the closest to the appointment is released. None is released once the appointment has begun. A postponement never repeats a reminder, but can bring back one that was passed over.
+- **Steps that follow a reminder.** If a reminder is superseded or missed, so is the run of `:after_previous` steps below it, each when its wait is up. They come back if it does.
 
 ## A Sequence's calls
 | Call | What it does |
@@ -67,7 +68,7 @@ Steps are matched by `id`, so keep a step's id when you retime or move it. Steps
 ## Saving
 `bytes.encode(sequence)` saves everything, and `bytes.try_decode<Sequence>(saved)` reads it back. **Save after `release` and before you send,** or a crash will bring the same steps round again. To lose none either, save the releases with it. Each one's `enrollment` and `step` make an idempotency key.
 
-To keep a database row for each subject instead, use `Enrollment` by itself. It and `Plan` can be saved in the same way. Its `advance`, `record`, `set_appointment`, `revise` and `next_due` do for one subject what a Sequence does for all.
+To keep a database row for each subject instead, use `Enrollment` by itself. It and `Plan` can be saved in the same way. Its `advance`, `record`, `set_appointment`, `revise` and `next_due` do for one subject what a Sequence does for all. Call `revise` whenever its plan changes.
 
 `release` only visits the subjects that are due, while `preview`, `revise` and saving visit everyone. With a million subjects and eight steps, test/scale.stet releases 300,000 to 500,000 steps a second, depending on the machine, previews in 4 to 7 s, revises in under 1 s and peaks at about 1 GB. A preview or a forecast grows with the square of the plan's length: for each subject, a preview takes about 1 ms with 100 steps and 18 ms with 400.
 
@@ -77,10 +78,11 @@ To keep a database row for each subject instead, use `Enrollment` by itself. It 
 - Recording an exit event ends the enrollment, as does a revision that makes an exit of an event that the subject has had. Nothing is released to it afterward, nor to anyone who has had one of the plan's exit events, whichever plan that was recorded under.
 - No step goes early, or from another branch. Each `Release` has its step's due time, and its subject's enrollment number and appointment. No number is given out twice.
 - A subject gets at most one reminder from a call, only before the appointment, and never while a closer one is owed, or an equally close one that's above it in the plan.
-- Unless the batch is full, nobody is left with a step that's due, and every step that was owed has been released, apart from a reminder when one at least as close has gone out since its time.
+- Unless the batch is full, nobody is left with a step that's due, and every step that was owed has been released, apart from a reminder when one at least as close has gone out since its time. A step that's timed from a superseded or missed one isn't owed.
 - A batch only runs over `batch_size` to finish one subject. Everyone in it came due before anyone who's left waiting, or at the same time and was enrolled first.
-- A step is only passed over once its time has come, and the reason that's recorded is true. Only a reminder that was passed over can be owed again, and just when NOTES.md says.
-- `next_due` is the earliest time at which anyone has a step to decide. `is_finished` is true just if the subject has exited or has no step left to decide, counting reminders that have come back.
+- Nobody gets a step that's timed from one which stands superseded or missed. It's passed over for the same reason, and until the plan is revised, any move of the appointment brings back both or neither.
+- A step is only passed over once its time has come, and the reason that's recorded is true. A reminder that was passed over is owed again just when NOTES.md says. No other step is, unless it was passed over with a reminder.
+- `next_due` is the earliest time at which anyone has a step to decide. `is_finished` is true just if the subject has exited or has no step left to decide, counting those that have come back.
 
 **Changing.**
 - `enroll`, `record`, `set_appointment` and `remove` do what they're asked to the subject that's named, and touch no other. The first three fail just as the table above says, and then change nothing.
@@ -100,6 +102,7 @@ To keep a database row for each subject instead, use `Enrollment` by itself. It 
 ## What's only tested
 These are tested by examples, and most of them also against a plain model on long random histories:
 - the order within a batch
+- which steps still come back with their reminder after a revision, and that they stay open once it has been decided afresh
 - that later calls of `release` bear a forecast out, and the order of a preview's changes
 - that `bytes.encode` and `bytes.try_decode` take a Sequence through its saved form, and that a save from the first version still reads
 - which error a bad plan gets, and that `catch_up` is off unless you pass it.

@@ -9,9 +9,9 @@ pub type Outcome =
   | released
   // The subject wasn't on the step's branch.
   | skipped
-  // A reminder that's closer to the appointment went in its place.
+  // A closer reminder went in place of this one, or of the one that this step is timed from.
   | superseded
-  // The appointment began before this reminder could go.
+  // The appointment began before this reminder could go, or the one that this step is timed from.
   | missed
   // A revision added the step when its time had already gone by.
   | added_late
@@ -22,6 +22,18 @@ pub data Decision { outcome: Outcome, due: Moment, at: Moment }
 // send the steps that were added after it to everyone who ever finished.
 fn Decision.start_of_next_wait(self) -> Moment {
   if @outcome is :added_late { @due } else { @at }
+}
+
+// Whether the step that's timed from this one is passed over too, for the same reason.
+fn Decision.carries_on(self) -> Bool { @outcome is :superseded | :missed }
+
+// The reminder that a step was passed over with, and the decision on that reminder. The step comes
+// back whenever that decision is reopened.
+data Tie {
+  reminder: Text,
+  decision: Decision,
+  // The reminder's lead time, or none while the plan no longer has the step waiting on it.
+  lead: Duration?,
 }
 
 // A step for the caller to carry out.
@@ -35,6 +47,8 @@ pub type Enrollment {
   pub readonly exit_event: Text?,
   // By step id. It keeps the steps that have left the plan too, since they may come back.
   pub readonly decisions: Map<Text, Decision>,
+  // By step id, for the steps that were passed over with a reminder.
+  ties: Map<Text, Tie> = Map(),
 }
   // Nothing makes an enrollment forget that a step was released, or that the subject exited.
   claim every pub method {
@@ -47,6 +61,8 @@ pub type Enrollment {
   }
 
 pub Enrollment is Bytes
+
+pub Enrollment is Equal
 
 pub fn Enrollment.new(enrolled_at: Moment, appointment: Moment? = none) -> Enrollment {
   Enrollment { enrolled_at, appointment, events: Set(), exit_event: none, decisions: Map() }
@@ -99,7 +115,7 @@ pub fn Enrollment.revise(
   claim every id: Text { @has_received(id) == (old self).has_received(id) }
   claim (@exit_event is not none)
     == (old @exit_event is not none or revised.exit_events.any(event => @events.has(event)))
-  claim identical(self, Enrollment { ..old self, exit_event: @exit_event, decisions: @decisions })
+  claim @has_same_facts(old self)
 
   // The exit that it names is the first in the plan that the subject has had.
   claim if old @exit_event is none and @exit_event is some(exit) { @is_first_exit(revised, exit) }
@@ -113,13 +129,7 @@ pub fn Enrollment.revise(
 
   claim every index, step in revised.steps {
     if @decisions.get(step.id) != (old @decisions).get(step.id) {
-      not (old self).stands(step)
-        and @decisions.get(step.id) is some(decision)
-        and decision.outcome is :added_late
-        and decision.at == now
-        and @time_of(revised, index) is some(time)
-        and time < now
-        and decision.due == max(time, @enrolled_at)
+      not (old self).stands(step) and @is_added_late(revised, index, now)
     }
   }
 
@@ -142,17 +152,29 @@ pub fn Enrollment.revise(
   }
 
   @note_exit(revised)
-  if catch_up { return }
 
   for index, step in revised.steps {
-    invariant every i in index..revised.steps.size {
-      @decisions.get(revised.steps[i].id) == (old @decisions).get(revised.steps[i].id)
+    invariant every i in index..revised.steps.size { @agrees_on(revised.steps[i].id, old self) }
+    invariant every i in 0..index {
+      if not catch_up
+          and not current.has_step(revised.steps[i].id)
+          and @pending_due(revised, i) is some(due) {
+        now <= due
+      }
     }
 
+    invariant every i in 0..index {
+      if @decisions.get(revised.steps[i].id) != (old @decisions).get(revised.steps[i].id) {
+        not (old self).stands(revised.steps[i]) and @is_added_late(revised, i, now)
+      }
+    }
+
+    @retie(revised, index)
+    if catch_up { continue }
     due = @pending_due(revised, index) else continue
     if due < now and not current.has_step(step.id) {
       // The next wait counts from `due`, and a reminder's time can be before the subject enrolled.
-      @decisions[step.id] = Decision { outcome: :added_late, due: max(due, @enrolled_at), at: now }
+      @decide(step, Decision { outcome: :added_late, due: max(due, @enrolled_at), at: now })
     }
   }
 }
@@ -171,7 +193,7 @@ pub fn Enrollment.advance(edit self, plan: Plan, now: Moment) -> List<DueStep> {
   claim (@exit_event is not none) == (old @exit_event is not none or @has_had_exit(plan))
   claim if old @exit_event is none and @exit_event is some(exit) { @is_first_exit(plan, exit) }
 
-  claim identical(self, Enrollment { ..old self, exit_event: @exit_event, decisions: @decisions })
+  claim @has_same_facts(old self)
 
   // Each step comes with the time that it was due, and in the order of those times.
   claim every step in result {
@@ -183,14 +205,24 @@ pub fn Enrollment.advance(edit self, plan: Plan, now: Moment) -> List<DueStep> {
   }
 
   // It only decides the plan's open steps whose time has come, and the reason that it records is
-  // true.
+  // true. A step that came back with its reminder may be left with no decision.
   claim every id: Text {
     plan.has_step(id) or @decisions.get(id) == (old @decisions).get(id)
   }
 
   claim every index, step in plan.steps {
     if @decisions.get(step.id) != (old @decisions).get(step.id) {
-      @exit_event is none and not (old self).stands(step) and @is_fairly_decided(plan, index, now)
+      @exit_event is none
+        and not (old self).stands(step)
+        and (@is_fairly_decided(plan, index, now) or not @decisions.has(step.id))
+    }
+  }
+
+  claim every index, step in plan.steps {
+    if (old self).stands(step) {
+      @decision_on(step) == (old self).decision_on(step)
+    } else if @stands(step) {
+      @is_fairly_decided(plan, index, now)
     }
   }
 
@@ -213,6 +245,16 @@ pub fn Enrollment.advance(edit self, plan: Plan, now: Moment) -> List<DueStep> {
     if is_new(old self, self, step.id) { not @is_stale(plan, index) }
   }
 
+  // A step that's passed over with the one above it comes back just when that one does.
+  claim every index, step in plan.steps {
+    if not (old self).stands(step) and @stands(step) and @is_stale(plan, index) {
+      every appointment: Moment? {
+        moved = Enrollment { ..self, appointment }
+        moved.stands(step) == moved.stands(plan.steps[index - 1])
+      }
+    }
+  }
+
   // At most one reminder goes, only before the appointment, and no closer one is overdue with it.
   claim is_closest_only(old self, self, plan, now)
 
@@ -232,14 +274,11 @@ pub fn Enrollment.advance(edit self, plan: Plan, now: Moment) -> List<DueStep> {
 
   // One pass is enough, since a step only ever waits for the one above it.
   for index, step in plan.steps {
-    invariant every i in index..plan.steps.size {
-      @decisions.get(plan.steps[i].id) == (old @decisions).get(plan.steps[i].id)
-    }
-
+    invariant @has_same_facts(old self) and @exit_event is none
+    invariant every id: Text { plan.has_step(id) or @agrees_on(id, old self) }
+    invariant every i in index..plan.steps.size { @agrees_on(plan.steps[i].id, old self) }
     invariant every other in plan.steps {
-      if (old self).decision_on(other) is not none {
-        @decisions.get(other.id) == (old @decisions).get(other.id)
-      }
+      if (old self).stands(other) { @agrees_on(other.id, old self) }
     }
 
     invariant every i in 0..index {
@@ -268,22 +307,11 @@ pub fn Enrollment.advance(edit self, plan: Plan, now: Moment) -> List<DueStep> {
         and decision.outcome is :released
     }
 
-    invariant every i in 0..index {
-      if @decisions.get(plan.steps[i].id) != (old @decisions).get(plan.steps[i].id) {
-        @exit_event is none
-          and @decisions.get(plan.steps[i].id) is some(decision)
-          and @time_of(plan, i) == decision.due
-          and decision.due <= now
-          and decision.at == now
-          and decision.outcome == (old self).outcome_for(plan.steps[i], closest == i, now)
-      }
-    }
+    invariant every i in 0..index { @is_advanced(old self, plan, i, closest == i, now) }
 
-    due = @pending_due(plan, index) else continue
-    if due > now { continue }
-    outcome = @outcome_for(step, closest == index, now)
-    @decisions[step.id] = Decision { outcome, due, at: now }
-    if outcome is :released { released.push(DueStep { id: step.id, due }) }
+    if @advance_step(plan, index, closest == index, now) is some(due) {
+      released.push(DueStep { id: step.id, due })
+    }
   }
 
   released.sort_by(step => step.due)
@@ -323,6 +351,100 @@ fn Enrollment.note_exit(edit self, plan: Plan) {
   }
 }
 
+// Decides the step at `index` if it's due. If it's released, this returns when it was due.
+fn Enrollment.advance_step(
+  edit self,
+  plan: Plan,
+  index: Size,
+  is_closest: Bool,
+  now: Moment,
+) -> Moment? {
+  require index < plan.steps.size
+
+  spec id = plan.steps[index].id
+  claim @has_same_facts(old self) and @exit_event == old @exit_event
+  claim every other: Text { other == id or @agrees_on(other, old self) }
+  claim if (old self).stands(plan.steps[index]) { @agrees_on(id, old self) }
+  claim @is_advanced(old self, plan, index, is_closest, now)
+  claim if @pending_due(plan, index) is some(due) { now < due }
+  claim (result is not none) == is_new(old self, self, id)
+  claim if result is some(due) { @decisions.get(id) is some(decision) and decision.due == due }
+
+  step = plan.steps[index]
+  @untie_if_due(step, now)
+  due = try @pending_due(plan, index)
+  if due > now { return none }
+  if @carried_outcome(plan, index) is some(outcome) {
+    @decide(step, Decision { outcome, due, at: now }, @tie_after(plan.steps[index - 1]))
+    return none
+  }
+
+  outcome = @outcome_for(step, is_closest, now)
+  @decide(step, Decision { outcome, due, at: now })
+  if outcome is :released { due } else { none }
+}
+
+fn Enrollment.decide(edit self, step: Step, decision: Decision, take tie: Tie? = none) {
+  @decisions[step.id] = decision
+  if tie is some(known) { @ties[step.id] = known } else { _ = @ties.swap_remove(step.id) }
+}
+
+// A step's tie, if it's timed from the previous step and was passed over with a reminder.
+fn Enrollment.tie_of(self, step: Step) -> read Tie? {
+  if step.timing is not :after_previous(_) { return none }
+  tie = try @ties.get(step.id)
+  if (try @decisions.get(step.id)).carries_on() { tie } else { none }
+}
+
+// The tie for a step that's passed over because `previous` was.
+fn Enrollment.tie_after(self, previous: Step) -> Tie? {
+  :before_appointment(lead) = previous.timing else return @tie_of(previous)
+  Tie { reminder: previous.id, decision: try @decisions.get(previous.id), lead }
+}
+
+// Brings a step's tie up to date with a revised plan, once that's done for the steps above it.
+fn Enrollment.retie(edit self, plan: Plan, index: Size) {
+  require index < plan.steps.size
+
+  claim identical(self, Enrollment { ..old self, ties: @ties })
+  claim every id: Text {
+    id == plan.steps[index].id or @ties.get(id) == (old @ties).get(id)
+  }
+
+  // A step that this brings back has to wait for the one above it.
+  claim if (old self).stands(plan.steps[index]) { @pending_due(plan, index) is none }
+
+  step = plan.steps[index]
+  tie = @tie_of(step) else return
+
+  // A step that's still to be decided may have been put between it and its reminder.
+  above = plan.steps[..index].find_last_where(other => {
+    other.timing is not :after_previous(_) or @decisions.has(other.id)
+  })
+
+  var lead: Duration? = none
+  if above is some(position)
+      and @tie_after(plan.steps[position]) is some(fresh)
+      and fresh.reminder == tie.reminder
+      and fresh.decision == tie.decision {
+    lead = fresh.lead
+  }
+
+  @ties[step.id] = Tie { ..tie, lead }
+}
+
+// Once a reminder that came back is due, it's decided afresh, and the steps that came back with it
+// start over. Until then they keep their decisions, since canceling the appointment restores them.
+fn Enrollment.untie_if_due(edit self, step: Step, now: Moment) {
+  tie = @tie_of(step) else return
+  lead = tie.lead else return
+  appointment = @appointment else return
+  if @is_reopened(lead, tie.decision) and appointment - lead <= now {
+    _ = @decisions.swap_remove(step.id)
+    _ = @ties.swap_remove(step.id)
+  }
+}
+
 // When a step comes due, or none if it has been decided or canceled, or its time isn't known yet.
 fn Enrollment.pending_due(self, plan: Plan, index: Size) -> Moment? {
   require index < plan.steps.size
@@ -348,18 +470,26 @@ fn Enrollment.pending_due(self, plan: Plan, index: Size) -> Moment? {
 pub fn Enrollment.decision_on(self, step: Step) -> Decision? {
   claim (result is not none) == @stands(step)
 
-  // Only a reminder that was passed over can be open again.
+  // Only a reminder that was passed over can be open again, or a step that was passed over with
+  // one.
   claim result == @decisions.get(step.id)
-    or (result is none and step.timing is :before_appointment(_) and not @has_received(step.id))
+    or (result is none
+      and (step.timing is :before_appointment(_) or @ties.has(step.id))
+      and not @has_received(step.id))
 
   decision = try @decisions.get(step.id)
-  if @is_reopened(step, decision) { none } else { decision }
+  is_open = if step.timing is :before_appointment(lead) {
+    @is_reopened(lead, decision)
+  } else {
+    @tie_of(step) is some(tie) and tie.lead is some(lead) and @is_reopened(lead, tie.decision)
+  }
+
+  if is_open { none } else { decision }
 }
 
 // A reminder that was passed over gets another chance if the reason has since moved into what was
 // then the future. One that was released never does.
-fn Enrollment.is_reopened(self, step: Step, decision: Decision) -> Bool {
-  :before_appointment(lead) = step.timing else return false
+fn Enrollment.is_reopened(self, lead: Duration, decision: Decision) -> Bool {
   appointment = @appointment else return false
   match decision.outcome {
     :released => false
@@ -368,7 +498,16 @@ fn Enrollment.is_reopened(self, step: Step, decision: Decision) -> Bool {
   }
 }
 
-// What to do with a step that's due.
+// Why the step at `index` is passed over with the one that it's timed from, if it is.
+fn Enrollment.carried_outcome(self, plan: Plan, index: Size) -> Outcome? {
+  require index < plan.steps.size
+
+  if index == 0 or plan.steps[index].timing is not :after_previous(_) { return none }
+  previous = try @decision_on(plan.steps[index - 1])
+  if previous.carries_on() { previous.outcome } else { none }
+}
+
+// What to do with any other step that's due.
 fn Enrollment.outcome_for(self, step: Step, is_closest: Bool, now: Moment) -> Outcome {
   is_reminder = step.timing is :before_appointment(_)
   if is_reminder and @appointment is some(appointment) and appointment <= now { return :missed }
@@ -434,6 +573,58 @@ pub spec fn is_new(before: Enrollment, after: Enrollment, step_id: Str) -> Bool 
   after.has_received(step_id) and not before.has_received(step_id)
 }
 
+// Whether the two have the same start, appointment and events.
+spec fn Enrollment.has_same_facts(self, other: Enrollment) -> Bool {
+  identical(self, Enrollment {
+    ..other,
+    exit_event: @exit_event,
+    decisions: @decisions,
+    ties: @ties,
+  })
+}
+
+// Whether the two have the same record of a step.
+spec fn Enrollment.agrees_on(self, id: Str, other: Enrollment) -> Bool {
+  @decisions.get(id) == other.decisions.get(id) and @ties.get(id) == other.ties.get(id)
+}
+
+// Whether the step at `index` is as it was before, or has been untied, or was decided just now.
+spec fn Enrollment.is_advanced(
+  self,
+  before: Enrollment,
+  plan: Plan,
+  index: Int,
+  is_closest: Bool,
+  now: Moment,
+) -> Bool {
+  step = plan.steps.get(index) else return false
+  if @agrees_on(step.id, before) { return true }
+  if before.stands(step) { return false }
+  decision = @decisions.get(step.id) else return step.timing is :after_previous(_)
+  @stands(step)
+    and @time_of(plan, index) == decision.due
+    and decision.due <= now
+    and decision.at == now
+    and if @is_stale(plan, index) {
+      @decisions.get(plan.steps[index - 1].id) is some(previous)
+        and decision.outcome == previous.outcome
+        and @ties.get(step.id) == @tie_after(plan.steps[index - 1])
+    } else {
+      decision.outcome == before.outcome_for(step, is_closest, now)
+    }
+}
+
+// Whether the step at `index` was passed over just now as a late addition, with its time gone by.
+spec fn Enrollment.is_added_late(self, plan: Plan, index: Int, now: Moment) -> Bool {
+  step = plan.steps.get(index) else return false
+  @decisions.get(step.id) is some(decision)
+    and decision.outcome is :added_late
+    and decision.at == now
+    and @time_of(plan, index) is some(time)
+    and time < now
+    and decision.due == max(time, @enrolled_at)
+}
+
 pub spec fn Enrollment.has_had_exit(self, plan: Plan) -> Bool {
   any event in plan.exit_events { @events.has(event) }
 }
@@ -451,16 +642,27 @@ pub spec fn Enrollment.is_meant_for(self, step: Step) -> Bool {
     and every event in step.unless { not @events.has(event) }
 }
 
-// Whether a step has a decision, and isn't a reminder that was passed over at a time which is now
-// before its own, or if it was missed, before the appointment.
+// Whether a step has a decision, and isn't a reminder that has come back, nor tied to one.
 pub spec fn Enrollment.stands(self, step: Step) -> Bool {
   decision = @decisions.get(step.id) else return false
-  if step.timing is :before_appointment(lead) and @appointment is some(start) {
-    decision.outcome is :released
-      or decision.at >= if decision.outcome is :missed { start } else { start - lead }
+  if step.timing is :before_appointment(lead) {
+    @still_holds(decision, lead)
+  } else if step.timing is :after_previous(_)
+      and decision.outcome is :superseded | :missed
+      and @ties.get(step.id) is some(tie)
+      and tie.lead is some(lead) {
+    @still_holds(tie.decision, lead)
   } else {
     true
   }
+}
+
+// A decision on a reminder holds unless it was passed over at a time which is now before its own,
+// or if it was missed, before the appointment.
+spec fn Enrollment.still_holds(self, decision: Decision, lead: Duration) -> Bool {
+  start = @appointment else return true
+  decision.outcome is :released
+    or decision.at >= if decision.outcome is :missed { start } else { start - lead }
 }
 
 // The time of the step at `index`, if that's known yet.
@@ -500,6 +702,7 @@ pub spec fn Enrollment.is_owed(self, plan: Plan, index: Int, now: Moment) -> Boo
     and @decision_on(step) is none
     and @is_meant_for(step)
     and @has_come(plan, index, now)
+    and not @is_stale(plan, index)
     and is_in_time
 }
 
@@ -546,12 +749,17 @@ pub spec fn Enrollment.is_fairly_decided(self, plan: Plan, index: Int, now: Mome
   decision = @decisions.get(step.id) else return false
   is_too_late =
     step.timing is :before_appointment(_) and @appointment is some(start) and start <= now
-  is_true = match decision.outcome {
-    :released => @is_meant_for(step) and not is_too_late
-    :skipped => not @is_meant_for(step)
-    :superseded => step.timing is :before_appointment(lead) and @is_reminded(plan, lead)
-    :missed => is_too_late
-    :added_late => false
+  is_true = if @is_stale(plan, index) {
+    @decisions.get(plan.steps[index - 1].id) is some(previous)
+      and decision.outcome == previous.outcome
+  } else {
+    match decision.outcome {
+      :released => @is_meant_for(step) and not is_too_late
+      :skipped => not @is_meant_for(step)
+      :superseded => step.timing is :before_appointment(lead) and @is_reminded(plan, lead)
+      :missed => is_too_late
+      :added_late => false
+    }
   }
 
   is_true and @time_of(plan, index) == decision.due and decision.due <= now and decision.at == now

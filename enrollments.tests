@@ -177,11 +177,13 @@ test "reminders don't wait for an enrollment that begins in the future" {
   expect ann.ids_at(countdown(), day(3)) == ["week"]
 }
 
-test "a step that's timed from a reminder goes even if that was superseded or missed" {
-  plan = Plan([days_before("week", 7), days_later("forms", 0), days_before("tomorrow", 1)])
+test "a step that's timed from a superseded or missed reminder is too, whatever its branch" {
+  forms = Step { ..days_later("forms", 0), only_if: each([], ["asked"]) }
+  plan = Plan([days_before("week", 7), forms, days_before("tomorrow", 1)])
   var ann = Enrollment(day(9), appointment: day(10)), bo = Enrollment(day(9), appointment: day(9))
-  expect ann.ids_at(plan, day(9)) == ["forms", "tomorrow"]
-  expect bo.ids_at(plan, day(9)) == ["forms"]
+  expect ann.ids_at(plan, day(9)) == ["tomorrow"]
+  expect bo.ids_at(plan, day(9)) == []
+  expect ann.decisions["forms"].outcome == :superseded and bo.decisions["forms"].outcome == :missed
 }
 
 test "a reminder that came back counts as passed over again once the appointment is canceled" {
@@ -191,7 +193,8 @@ test "a reminder that came back counts as passed over again once the appointment
   ann.set_appointment(day(40))
   expect ann.ids_at(plan, day(20)) == []
   ann.set_appointment(none)
-  expect ann.ids_at(plan, day(20)) == ["survey"]
+  expect ann.ids_at(plan, day(20)) == []
+  expect ann.decisions["survey"] == Decision { outcome: :missed, due: day(12), at: day(20) }
 }
 
 test "a subject who is waiting for an appointment hasn't finished" {

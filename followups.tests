@@ -252,10 +252,13 @@ const first_save: List<Text> = [
   "DLVEbGVmdABhRGxlZnRiR3dlbGNvbWWDrUIIgQT7HABg1x0UwPqyAA==",
 ]
 
-test "a sequence that the first version saved still carries on, and is saved the same way" {
+test "a sequence that the first version saved still carries on" {
   saved = try codec.from_base64(first_save.join(""))
   var sequence = try bytes.try_decode<Sequence>(saved)
-  expect bytes.encode(sequence) == saved
+  if each(false, true) {
+    sequence = try bytes.try_decode<Sequence>(bytes.encode(sequence))
+  }
+
   expect (try sequence.get("bo")).exit_event == "left"
 
   sequence.enroll("cy", day(8))

@@ -62,11 +62,33 @@ fn World.any_step(edit self, id: Str) -> Step {
   Step { id, timing, only_if, unless }
 }
 
-fn World.any_plan(edit self) -> Plan {
+fn World.shuffled_steps(edit self) -> List<Step> {
   var ids = copy step_ids
   @rng.shuffle(edit ids)
   ids.truncate(1 + @rng.below(ids.size))
-  steps = ids.map(id => @any_step(id))
+  ids.map(id => @any_step(id))
+}
+
+// Drops, adds, moves or changes a step or two, so most stay below the one that they're timed from.
+fn World.edited_steps(edit self) -> List<Step> {
+  var steps = copy @model.steps
+  for _ in 0..1 + @rng.below(2) {
+    step = @any_step(@pick(step_ids))
+    place = steps.find_where(it => it.id == step.id)
+    steps.retain(it => it.id != step.id)
+    anywhere = @rng.below(steps.size + 1)
+    match @rng.below(4) {
+      0 => {}
+      1 => steps.insert(anywhere, step)
+      else => steps.insert(place else anywhere, step)
+    }
+  }
+
+  steps
+}
+
+fn World.any_plan(edit self) -> Plan {
+  steps = if @rng.below(2) == 0 { @shuffled_steps() } else { @edited_steps() }
   unneeded = events.filter(event => not steps.any(step => step.only_if.has(event)))
   Plan(steps, @some_of(unneeded, odds: 3))
 }
@@ -139,8 +161,8 @@ test "a sequence agrees with the model" (seed: u32) {
       enrollment = try world.sequence.get(person.name)
       expect enrollment.exit_event == person.left_by
       var has_step_left = false
-      for step in world.model.steps {
-        entry = person.entry_for(step)
+      for index, step in world.model.steps {
+        entry = person.entry_for(world.model.steps, index)
         expect enrollment.decision_on(step)
           == entry.map(it => Decision { outcome: it.outcome, due: it.due, at: it.at })
         if entry is none and person.left_by is none { has_step_left = true }
@@ -155,8 +177,8 @@ test "a sequence agrees with the model" (seed: u32) {
 fn World.play_out(take self) -> Map<(Text, Text), Fate> {
   var fates = Map<(Text, Text), Fate>()
   for person in @model.people {
-    for step in @model.steps {
-      fates[(person.name, step.id)] = match person.entry_for(step) {
+    for index, step in @model.steps {
+      fates[(person.name, step.id)] = match person.entry_for(@model.steps, index) {
         some(entry) => :decided(entry.outcome, entry.at)
         none => if person.left_by is not none { :canceled } else { :needs_appointment }
       }
@@ -169,9 +191,9 @@ fn World.play_out(take self) -> Map<(Text, Text), Fate> {
   }
 
   for person in @model.people {
-    for step in @model.steps {
+    for index, step in @model.steps {
       edit fate = fates[(person.name, step.id)]
-      if fate is not :decided(_, _) and person.entry_for(step) is some(entry) {
+      if fate is not :decided(_, _) and person.entry_for(@model.steps, index) is some(entry) {
         fate = :expected(entry.outcome, entry.at)
       }
     }

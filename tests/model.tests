@@ -3,7 +3,15 @@
 
 import ../followups { Outcome, Release, Step }
 
-pub data Entry { step: Text, outcome: Outcome, due: Moment, at: Moment }
+pub data Entry {
+  step: Text,
+  outcome: Outcome,
+  due: Moment,
+  at: Moment,
+  // Where the diary has the reminder that this step was passed over with.
+  cause: Int? = none,
+  is_struck_out: Bool = false,
+}
 
 pub data Person {
   name: Text,
@@ -27,8 +35,32 @@ fn lead_of(step: Step) -> Duration? {
   if step.timing is :before_appointment(lead) { lead } else { none }
 }
 
-pub fn Person.entry_for(self, step: Step) -> Entry? {
+fn Person.last_entry(self, step: Step) -> Entry? {
   entry = try @diary.last_where(it => it.step == step.id)
+  if entry.is_struck_out { none } else { entry }
+}
+
+// The position of the reminder that a step was passed over with, if the step is still timed from
+// it, through none but steps that are undecided or were passed over with it too.
+fn Person.leader(self, steps: [Step], index: Int) -> Int? {
+  cause = @diary[try (try @last_entry(steps[index])).cause]
+  for above in reverse 0..index {
+    if steps[above + 1].timing is not :after_previous(_) { return none }
+    entry = @last_entry(steps[above])
+    if lead_of(steps[above]) is not none {
+      return if entry == cause { above } else { none }
+    }
+
+    if entry is some(between) and between.cause.map(it => @diary[it]) != cause { return none }
+  }
+
+  none
+}
+
+pub fn Person.entry_for(self, steps: [Step], index: Int) -> Entry? {
+  step = steps[index]
+  entry = try @last_entry(step)
+  if @leader(steps, index) is some(above) and @entry_for(steps, above) is none { return none }
   if entry.outcome != :released and lead_of(step) is some(lead) and @appointment is some(start) {
     limit = if entry.outcome == :missed { start } else { start - lead }
     if entry.at < limit { return none }
@@ -38,13 +70,13 @@ pub fn Person.entry_for(self, step: Step) -> Entry? {
 }
 
 fn Person.due(self, steps: [Step], index: Int) -> Moment? {
-  if @left_by is not none or @entry_for(steps[index]) is not none { return none }
+  if @left_by is not none or @entry_for(steps, index) is not none { return none }
   match steps[index].timing {
     :after_enrollment(wait) => @joined + wait
     :before_appointment(lead) => (try @appointment) - lead
     :after_previous(wait) => {
       if index == 0 { return @joined + wait }
-      previous = try @entry_for(steps[index - 1])
+      previous = try @entry_for(steps, index - 1)
       wait + if previous.outcome == :added_late { previous.due } else { previous.at }
     }
   }
@@ -73,7 +105,26 @@ fn Person.decide_one(edit self, steps: [Step], now: Moment) -> Entry? {
     if now >= try @appointment { outcome = :missed }
   }
 
-  entry = Entry { step: step.id, outcome, due, at: now }
+  var cause: Int? = none
+  if step.timing is :after_previous(_) and index > 0 {
+    previous = try @entry_for(steps, index - 1)
+    if previous.outcome == :superseded or previous.outcome == :missed {
+      outcome = previous.outcome
+      cause = match steps[index - 1].timing {
+        :before_appointment(_) => @diary.find_last_where(it => it == previous)
+        :after_previous(_) => previous.cause
+        :after_enrollment(_) => none
+      }
+    }
+  }
+
+  // The steps that came back with a reminder wait on it afresh.
+  followers = positions.filter(other => @leader(steps, other) == index)
+  for edit earlier in @diary {
+    if followers.any(other => steps[other].id == earlier.step) { earlier.is_struck_out = true }
+  }
+
+  entry = Entry { step: step.id, outcome, due, at: now, cause }
   @diary.push(entry)
   entry
 }

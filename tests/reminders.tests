@@ -1,5 +1,7 @@
 // Reminders and the steps that are timed from them, through the package's public calls.
 
+import bytes
+
 import ../followups { Fate, Plan, Sequence, Step }
 import ../helpers { days_before, hour, hours_later }
 
@@ -69,4 +71,82 @@ test "a step that's timed from a skipped reminder still goes" {
   expect sent(edit sequence, 32) == []
   expect fates(sequence, 32)[0] == :decided(:skipped, hour(32))
   expect sent(edit sequence, 37) == [("nudge", 37)]
+}
+
+// Ann has missed all three steps, by hour 25.
+fn missed_run() -> Sequence {
+  var sequence = with_ann([tomorrow(), hours_later("text", 0), hours_later("call", 5)], 10)
+  for at in [20, 25] { _ = sequence.release(hour(at)) }
+  sequence
+}
+
+test "canceling the appointment closes the steps that came back with a reminder" {
+  var sequence = missed_run()
+  before = fates(sequence, 30)
+  sequence.set_appointment("ann", hour(100))
+  expect sent(edit sequence, 30) == [] and not has_finished(sequence)
+  sequence.set_appointment("ann", none)
+  expect fates(sequence, 30) == before and has_finished(sequence)
+}
+
+test "once the reminder has gone, its steps follow it, through a restart or a cancellation" {
+  var sequence = missed_run()
+  sequence.set_appointment("ann", hour(100))
+  if each(false, true) {
+    sequence = try bytes.try_decode<Sequence>(bytes.encode(sequence))
+  }
+
+  expect sent(edit sequence, 76) == [("tomorrow", 76), ("text", 76)]
+  if each(false, true) { sequence.set_appointment("ann", none) }
+  expect sequence.next_due() == hour(81)
+  expect sent(edit sequence, 81) == [("call", 81)]
+}
+
+test "a step comes back with its reminder, though it was passed over after the new appointment" {
+  var sequence = missed_run()
+  sequence.set_appointment("ann", hour(23))
+  expect sent(edit sequence, 26) == []
+  expect fates(sequence, 26)[1..] == [:decided(:missed, hour(26)), :expected(:missed, hour(31))]
+}
+
+test "a revision that retimes a reminder brings its step back too" {
+  var sequence = with_ann(with_texts(), appointment: 200)
+  _ = sequence.release(hour(190))
+  retimed = Step { ..week(), timing: :before_appointment(2h) }
+  sequence.revise(Plan([retimed] + with_texts()[1..]), hour(191))
+  expect sent(edit sequence, 198) == [("week", 198), ("week_text", 198)]
+}
+
+test "a step that's no longer timed from its reminder stays passed over" {
+  var sequence = with_ann(with_texts(), appointment: 200)
+  _ = sequence.release(hour(190))
+  sequence.revise(Plan([week(), tomorrow(), hours_later("week_text", 0)]), hour(191))
+  sequence.set_appointment("ann", hour(1000))
+  expect sent(edit sequence, 832) == [("week", 832)] and has_finished(sequence)
+}
+
+test "a step comes back with a reminder that was dropped and then put back" {
+  var sequence = with_ann(with_texts(), appointment: 200)
+  _ = sequence.release(hour(190))
+  sequence.revise(Plan(with_texts()[1..]), hour(191))
+  sequence.set_appointment("ann", hour(1000))
+  expect has_finished(sequence)
+  sequence.revise(Plan(with_texts()), hour(192))
+  expect sent(edit sequence, 832) == [("week", 832), ("week_text", 832)]
+}
+
+test "a step that has come back waits for one that's put above it" {
+  var sequence = missed_run()
+  sequence.set_appointment("ann", hour(100))
+  sequence.revise(Plan([tomorrow(), hours_later("map", 2), hours_later("text", 0)]), hour(30))
+  expect sent(edit sequence, 76) == [("tomorrow", 76)]
+  expect sent(edit sequence, 78) == [("map", 78), ("text", 78)]
+}
+
+test "a new step is added late below a missed reminder too, and the next one then goes" {
+  var sequence = with_ann([tomorrow()], appointment: 10)
+  _ = sequence.release(hour(20))
+  sequence.revise(Plan([tomorrow(), hours_later("text", 0), hours_later("call", 5)]), hour(22))
+  expect fates(sequence, 22)[1..]
+    == [:decided(:added_late, hour(22)), :expected(:released, hour(25))]
 }
