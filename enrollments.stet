@@ -188,6 +188,9 @@ pub fn Enrollment.advance(edit self, plan: Plan, now: Moment) -> List<DueStep> {
 
   claim if old @exit_event is not none { result.is_empty() }
 
+  // Nobody gets anything before their enrollment begins, or is told that it was due before then.
+  claim every step in result { @enrolled_at <= step.due <= now }
+
   // Nobody who has had one of this plan's exit events gets a step, whichever plan recorded it.
   claim if @has_had_exit(plan) { result.is_empty() }
   claim (@exit_event is not none) == (old @exit_event is not none or @has_had_exit(plan))
@@ -320,6 +323,7 @@ pub fn Enrollment.advance(edit self, plan: Plan, now: Moment) -> List<DueStep> {
 
 // The earliest time at which `advance` has something to decide, which may be in the past.
 pub fn Enrollment.next_due(self, plan: Plan) -> Moment? {
+  claim if result is some(earliest) { @enrolled_at <= earliest }
   claim every index in 0..plan.steps.size {
     if @pending_due(plan, index) is some(due) { result is some(earliest) and earliest <= due }
   }

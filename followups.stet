@@ -709,7 +709,7 @@ spec fn Member.is_ahead_of(self, other: Member) -> Bool {
 spec fn Member.is_right(self, release: Release, plan: Plan, now: Moment) -> Bool {
   release.enrollment == @number
     and release.appointment == @enrollment.appointment
-    and release.due <= now
+    and @enrollment.enrolled_at <= release.due <= now
     and any index, step in plan.steps {
       step.id == release.step
         and @enrollment.time_of(plan, index) == release.due
