@@ -8,7 +8,6 @@ SPEC.md leaves these open. Each says what the package does for now.
 - **Does a moved appointment repeat its reminders?** No, since a step goes at most once per enrollment. But a reminder that was passed over gets another chance if its time comes round again.
 - **Does a revision's new step go to those who are already past its time?** Only if the caller asks for that. Otherwise one new step would message everyone who ever finished.
 - **Does "from the previous step" count from when that was due, or from when it was released?** From its release, so that an outage doesn't bunch the steps together.
-- **Should reminders wait for an enrollment that begins in the future?** They don't, and go by the appointment alone. So a late enrollee's reminder is also due before they enrolled, and comes ahead of their welcome. To change that takes a new version of the saved form.
 - **If a revision adds a closer reminder late, while an older one is overdue, which goes?** The older one, since without `catch_up` the new one is passed over. So "next week" can go although "tomorrow" is in the plan and its time has come.
 - **Should a reminder that has left the plan still hold back farther ones?** It doesn't. If a revision drops "tomorrow" after it has gone, and catches up with "in three days", that goes too.
 - **Should a reminder that a postponement brought back go on waiting if the appointment is then canceled?** It doesn't. It counts as passed over again, as do the steps that came back with it, so the subject may have finished.
@@ -22,9 +21,12 @@ SPEC.md leaves these open. Each says what the package does for now.
 5. Nobody is forgotten: a step that's due is released, or else passed over for a recorded reason.
 6. A preview changes nothing, and what it shows is what the revision then does.
 7. Nobody gets a step that's timed from a reminder which stands superseded or missed.
+8. Nobody gets anything before their enrollment begins.
 
 ## Other rules
 - A plan is refused if two steps share an id, a wait is negative, a reminder's lead time isn't positive, or a step needs an event that would skip or cancel it.
+- A reminder is due at its time or at the enrollment, whichever is later. That's the due time that's reported, that sets the order, and that says whether a new one is late.
+- What an old save decided before an enrollment began stands. The steps that are timed from it wait for the enrollment.
 - A branch is judged when `release` reaches the step, by the events recorded up to then. Events have no times, and are never forgotten within an enrollment.
 - A step that's timed from a superseded or missed step is passed over for the same reason when its wait is up, whatever its branch, and so on down a run of them. After a step that was released, skipped or added late, the next one goes.
 - Only reminders, and the steps that are timed from them, are thinned out. Other steps that are overdue together are all released, in the order that they came due, and in the plan's order if they tie.
@@ -32,7 +34,7 @@ SPEC.md leaves these open. Each says what the package does for now.
 - The steps that were passed over with a reminder come back with it, and wait on it afresh. One stays passed over while a revision has it timed from something else, or below a step that was decided apart from that reminder, such as one that was added late.
 - A new step whose time has gone by is added late even below a superseded or missed step, so the step after it can go.
 - A reminder is superseded if one in the plan that's at least as close was released at or after its time, which a revision can bring about.
-- The wait after a step that was added late counts from when that step would have been due, or from the enrollment if that's later. Its `Decision.due` is that time.
+- The wait after a step that was added late counts from when that step would have been due. Its `Decision.due` is that time.
 - A batch never splits one subject's steps, so it may be larger than `batch_size`. Subjects who are due at the same time go in the order that they were enrolled.
 - A preview leaves out those who have already exited, and the dropping of a step that has already been decided.
 - If a revision adds several exit events that a subject has had, the first in the plan is named as its exit. `Enrollment.advance` ends an enrollment in the same way, if its plan has an exit event that was recorded under another.

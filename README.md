@@ -39,7 +39,7 @@ Over nine days, that prints `welcome for ann`, `welcome for bo`, `nudge for bo` 
 |-|-|
 | `:after_enrollment(wait)` | The enrollment. |
 | `:after_previous(wait)` | When the step above it was released or passed over. For a first step, the enrollment. |
-| `:before_appointment(lead)` | The appointment, backward. This is a *reminder*, and it waits while there's no appointment. |
+| `:before_appointment(lead)` | The appointment, backward. This is a *reminder*, and it waits while there's no appointment. If its time is before the enrollment, it's due at the enrollment. |
 
 - **Branches.** When a step is due, it's skipped unless the subject has had all of its `only_if` events and none of its `unless` events.
 - **Exits.** An exit event cancels every step that hasn't been released, for good.
@@ -66,7 +66,7 @@ A forecast or a preview supposes that no more events arrive, appointments stay p
 Steps are matched by `id`, so keep a step's id when you retime or move it. Steps that a subject still has to come follow the new plan, and are due at once if their new time has passed. A *new* step whose time has already gone by for a subject is passed over as `:added_late`, unless you pass `catch_up: true`. One whose time is still ahead reaches even those who had finished. A new exit event ends the enrollments that have already had it.
 
 ## Saving
-`bytes.encode(sequence)` saves everything, and `bytes.try_decode<Sequence>(saved)` reads it back. **Save after `release` and before you send,** or a crash will bring the same steps round again. To lose none either, save the releases with it. Each one's `enrollment` and `step` make an idempotency key.
+`bytes.encode(sequence)` saves everything, and `bytes.try_decode<Sequence>(saved)` reads it back. Saves from earlier versions still open, but earlier versions can't read today's. **Save after `release` and before you send,** or a crash will bring the same steps round again. To lose none either, save the releases with it. Each one's `enrollment` and `step` make an idempotency key.
 
 To keep a database row for each subject instead, use `Enrollment` by itself. It and `Plan` can be saved in the same way. Its `advance`, `record`, `set_appointment`, `revise` and `next_due` do for one subject what a Sequence does for all. Call `revise` whenever its plan changes.
 
@@ -76,7 +76,7 @@ To keep a database row for each subject instead, use `Enrollment` by itself. It 
 **Releasing.** These hold of `Sequence.release`, and of `Enrollment.advance` for one subject.
 - Nobody gets a step twice in one enrollment, through any events, moves and revisions.
 - Recording an exit event ends the enrollment, as does a revision that makes an exit of an event that the subject has had. Nothing is released to it afterward, nor to anyone who has had one of the plan's exit events, whichever plan that was recorded under.
-- No step goes early, or from another branch. Each `Release` has its step's due time, and its subject's enrollment number and appointment. No number is given out twice.
+- No step goes early, before the enrollment begins, or from another branch. Each `Release` has its step's due time, and its subject's enrollment number and appointment. No number is given out twice.
 - A subject gets at most one reminder from a call, only before the appointment, and never while a closer one is owed, or an equally close one that's above it in the plan.
 - Unless the batch is full, nobody is left with a step that's due, and every step that was owed has been released, apart from a reminder when one at least as close has gone out since its time. A step that's timed from a superseded or missed one isn't owed.
 - A batch only runs over `batch_size` to finish one subject. Everyone in it came due before anyone who's left waiting, or at the same time and was enrolled first.

@@ -173,8 +173,7 @@ pub fn Enrollment.revise(
     if catch_up { continue }
     due = @pending_due(revised, index) else continue
     if due < now and not current.has_step(step.id) {
-      // The next wait counts from `due`, and a reminder's time can be before the subject enrolled.
-      @decide(step, Decision { outcome: :added_late, due: max(due, @enrolled_at), at: now })
+      @decide(step, Decision { outcome: :added_late, due, at: now })
     }
   }
 }
@@ -443,7 +442,7 @@ fn Enrollment.untie_if_due(edit self, step: Step, now: Moment) {
   tie = @tie_of(step) else return
   lead = tie.lead else return
   appointment = @appointment else return
-  if @is_reopened(lead, tie.decision) and appointment - lead <= now {
+  if @is_reopened(lead, tie.decision) and max(appointment - lead, @enrolled_at) <= now {
     _ = @decisions.swap_remove(step.id)
     _ = @ties.swap_remove(step.id)
   }
@@ -462,12 +461,15 @@ fn Enrollment.pending_due(self, plan: Plan, index: Size) -> Moment? {
 
   step = plan.steps[index]
   if @exit_event is not none or @decision_on(step) is not none { return none }
-  match step.timing {
+  time = match step.timing {
     :after_enrollment(wait) => @enrolled_at + wait
     :after_previous(wait) if index == 0 => @enrolled_at + wait
     :after_previous(wait) => (try @decision_on(plan.steps[index - 1])).start_of_next_wait() + wait
     :before_appointment(lead) => (try @appointment) - lead
   }
+
+  // This holds back more than reminders, since an old save may have released one too early.
+  max(time, @enrolled_at)
 }
 
 // The decision on a step, if there's one that still stands.
@@ -539,7 +541,7 @@ fn Enrollment.closest_reminder(self, plan: Plan, now: Moment) -> Int? {
 
     :before_appointment(lead) = step.timing else continue
     due = @pending_due(plan, index) else continue
-    if due > now or not @is_on_branch(step) or @has_had_closer(plan, lead, due) { continue }
+    if due > now or not @is_on_branch(step) or @has_had_closer(plan, lead) { continue }
     if closest is none or lead < shortest {
       closest = index
       shortest = lead
@@ -551,15 +553,14 @@ fn Enrollment.closest_reminder(self, plan: Plan, now: Moment) -> Int? {
 
 // Whether a reminder that's at least as close has gone since this one's time. A revision can bring
 // that about, and "in three days" mustn't follow "tomorrow".
-fn Enrollment.has_had_closer(self, plan: Plan, lead: Duration, due: Moment) -> Bool {
-  claim if @appointment is some(appointment) and due == appointment - lead {
-    result == @is_reminded(plan, lead)
-  }
+fn Enrollment.has_had_closer(self, plan: Plan, lead: Duration) -> Bool {
+  claim result == @is_reminded(plan, lead)
 
+  appointment = @appointment else return false
   plan.steps.any(other => {
     :before_appointment(other_lead) = other.timing else return false
     decision = @decisions.get(other.id) else return false
-    decision.outcome is :released and other_lead <= lead and decision.at >= due
+    decision.outcome is :released and other_lead <= lead and decision.at >= appointment - lead
   })
 }
 
@@ -626,7 +627,7 @@ spec fn Enrollment.is_added_late(self, plan: Plan, index: Int, now: Moment) -> B
     and decision.at == now
     and @time_of(plan, index) is some(time)
     and time < now
-    and decision.due == max(time, @enrolled_at)
+    and decision.due == time
 }
 
 pub spec fn Enrollment.has_had_exit(self, plan: Plan) -> Bool {
@@ -669,8 +670,14 @@ spec fn Enrollment.still_holds(self, decision: Decision, lead: Duration) -> Bool
     or decision.at >= if decision.outcome is :missed { start } else { start - lead }
 }
 
-// The time of the step at `index`, if that's known yet.
+// When the step at `index` is due, if that's known yet: at its own time or at the enrollment,
+// whichever is later.
 pub spec fn Enrollment.time_of(self, plan: Plan, index: Int) -> Moment? {
+  time = try @own_time_of(plan, index)
+  if time < @enrolled_at { @enrolled_at } else { time }
+}
+
+spec fn Enrollment.own_time_of(self, plan: Plan, index: Int) -> Moment? {
   step = try plan.steps.get(index)
   match step.timing {
     :after_enrollment(wait) => @enrolled_at + wait

@@ -172,9 +172,10 @@ test "an appointment that's brought forward makes the closest reminder due" {
   expect ann.ids_at(countdown(), day(3)) == ["tomorrow"]
 }
 
-test "reminders don't wait for an enrollment that begins in the future" {
+test "reminders wait for an enrollment that begins in the future" {
   var ann = Enrollment(day(8), appointment: day(10))
-  expect ann.ids_at(countdown(), day(3)) == ["week"]
+  expect ann.ids_at(countdown(), day(3)) == []
+  expect ann.advance(countdown(), day(8)) == [DueStep { id: "three_days", due: day(8) }]
 }
 
 test "a step that's timed from a superseded or missed reminder is too, whatever its branch" {

@@ -73,7 +73,7 @@ fn Person.due(self, steps: [Step], index: Int) -> Moment? {
   if @left_by is not none or @entry_for(steps, index) is not none { return none }
   match steps[index].timing {
     :after_enrollment(wait) => @joined + wait
-    :before_appointment(lead) => (try @appointment) - lead
+    :before_appointment(lead) => max((try @appointment) - lead, @joined)
     :after_previous(wait) => {
       if index == 0 { return @joined + wait }
       previous = try @entry_for(steps, index - 1)
@@ -186,8 +186,7 @@ pub fn Model.revise(edit self, steps: [Step], exits: [Text], now: Moment, catch_
     for index, step in steps {
       is_new = @steps.all(it => it.id != step.id)
       if is_new and not catch_up and person.due(steps, index) is some(due) and due < now {
-        start = if due < person.joined { person.joined } else { due }
-        person.diary.push(Entry { step: step.id, outcome: :added_late, due: start, at: now })
+        person.diary.push(Entry { step: step.id, outcome: :added_late, due, at: now })
       }
     }
   }
