@@ -3,7 +3,7 @@
 import bytes
 import codec
 
-import ../followups { Fate, Plan, Sequence, Step }
+import ../followups { Change, Enrollment, Fate, Impact, Plan, Sequence, Step }
 import ../helpers { days_before, hour, hours_later, on_day }
 
 fn week() -> Step { days_before("week", 7) }
@@ -203,4 +203,40 @@ test "a reminder that's added before the enrollment begins isn't late" {
 test "a reminder is missed as the enrollment begins, if the appointment came first" {
   sequence = with_ann([week()], appointment: 50, enrolled_at: 100)
   expect fates(sequence, 0) == [:expected(:missed, hour(100))]
+}
+
+test "a closer reminder that's added late takes an overdue one's place, and reaches nobody else" {
+  var sequence = Sequence(Plan([week()]))
+  sequence.enroll("bo", hour(0), hour(200))
+  expect sent(edit sequence, 32) == [("week", 32)]
+  sequence.enroll("ann", hour(33), hour(200))
+
+  revised = Plan([week(), tomorrow()])
+  going = Fate.expected(:released, hour(180))
+  for_bo: List<Change> = [
+    Change { step: "tomorrow", before: none, after: :decided(:added_late, hour(180)) },
+  ]
+
+  for_ann: List<Change> = [
+    Change { step: "week", before: going, after: :expected(:superseded, hour(180)) },
+    Change { step: "tomorrow", before: none, after: going },
+  ]
+
+  expect sequence.preview(revised, hour(180)) == [
+    Impact { subject: "bo", exits_by: none, changes: for_bo },
+    Impact { subject: "ann", exits_by: none, changes: for_ann },
+  ]
+
+  sequence.revise(revised, hour(180))
+  expect sequence.release(hour(180)).map(it => (it.subject, it.step, it.due))
+    == [("ann", "tomorrow", hour(176))]
+}
+
+test "an enrollment by itself gets the closer reminder too, and only that one's text" {
+  current = Plan(with_texts()[..2])
+  revised = Plan(with_texts())
+  var ann = Enrollment(hour(0), hour(200))
+  ann.revise(current, revised, hour(180))
+  expect ann.advance(revised, hour(180)).map(it => it.id) == ["tomorrow", "tomorrow_text"]
+  expect ann.is_finished(revised)
 }
