@@ -16,7 +16,7 @@ SPEC.md leaves these open. Each says what the package does for now.
 ## Rules that must always hold
 1. Nobody gets the same step twice in one enrollment, however the plan is revised or the appointment moves.
 2. Nobody gets anything after their exit event.
-3. Of the countdown reminders that it's owed and that are overdue together, a subject gets only the one closest to the appointment, and gets none once it has begun.
+3. Of the countdown reminders that are overdue together, a subject gets only the one closest to the appointment, and gets none once it has begun.
 4. Nobody gets a step early, or from a branch that they aren't on.
 5. Nobody is forgotten: a step that's due is released, or else passed over for a recorded reason.
 6. A preview changes nothing, and what it shows is what the revision then does.

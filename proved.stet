@@ -2,7 +2,7 @@
 
 import bytes
 
-import ./enrollments { Enrollment }
+import ./enrollments { Enrollment, is_new }
 import ./followups { Impact, Sequence }
 import ./forecasts { lists_changes }
 import ./plans { Plan }
@@ -50,6 +50,29 @@ pub fn live_through(
   }
 
   given
+}
+
+// Makes a revision, and then releases what's due at that moment.
+pub fn revise_and_advance(
+  edit enrollment: Enrollment,
+  current: Plan,
+  revised: Plan,
+  now: Moment,
+  catch_up: Bool,
+) {
+  // No reminder goes while the plan has a closer one that's overdue, whether that's old or new.
+  claim every step in revised.steps {
+    if step.timing is :before_appointment(lead) and is_new(old enrollment, enrollment, step.id) {
+      every index, other in revised.steps {
+        if other.timing is :before_appointment(other_lead) and other_lead < lead {
+          not (old enrollment).is_owed(revised, index, now)
+        }
+      }
+    }
+  }
+
+  enrollment.revise(current, revised, now, catch_up)
+  _ = enrollment.advance(revised, now)
 }
 
 // Previews a revision and then makes it, as a user would.
