@@ -8,7 +8,6 @@ SPEC.md leaves these open. Each says what the package does for now.
 - **Does a moved appointment repeat its reminders?** No, since a step goes at most once per enrollment. But a reminder that was passed over gets another chance if its time comes round again.
 - **Does a revision's new step go to those who are already past its time?** Only if the caller asks for that. Otherwise one new step would message everyone who ever finished.
 - **Does "from the previous step" count from when that was due, or from when it was released?** From its release, so that an outage doesn't bunch the steps together.
-- **If a revision adds a closer reminder late, while an older one is overdue, which goes?** The older one, since without `catch_up` the new one is passed over. So "next week" can go although "tomorrow" is in the plan and its time has come.
 - **Should a reminder that has left the plan still hold back farther ones?** It doesn't. If a revision drops "tomorrow" after it has gone, and catches up with "in three days", that goes too.
 - **Should a reminder that a postponement brought back go on waiting if the appointment is then canceled?** It doesn't. It counts as passed over again, as do the steps that came back with it, so the subject may have finished.
 - **Should a damaged save be refused?** There's no checksum, so one that still parses is believed, and may repeat a step.
@@ -16,7 +15,7 @@ SPEC.md leaves these open. Each says what the package does for now.
 ## Rules that must always hold
 1. Nobody gets the same step twice in one enrollment, however the plan is revised or the appointment moves.
 2. Nobody gets anything after their exit event.
-3. Of the countdown reminders that are overdue together, a subject gets only the one closest to the appointment, and gets none once it has begun.
+3. Of the countdown reminders that are overdue together, a subject gets only the one closest to the appointment, and gets none once it has begun. That holds even if a revision has just added the closest.
 4. Nobody gets a step early, or from a branch that they aren't on.
 5. Nobody is forgotten: a step that's due is released, or else passed over for a recorded reason.
 6. A preview changes nothing, and what it shows is what the revision then does.
@@ -32,6 +31,7 @@ SPEC.md leaves these open. Each says what the package does for now.
 - Only reminders, and the steps that are timed from them, are thinned out. Other steps that are overdue together are all released, in the order that they came due, and in the plan's order if they tie.
 - A step that was passed over stays so, even if it's retimed or a later revision has `catch_up`. Reminders are the exception: one is owed again if its time moves to after the moment when it was passed over, or for a missed one, if the appointment does.
 - The steps that were passed over with a reminder come back with it, and wait on it afresh. One stays passed over while a revision has it timed from something else, or below a step that was decided apart from that reminder, such as one that was added late.
+- A new reminder isn't added late if it's closer than the old one that would otherwise go to the subject now. That's judged as the revision is made, by the revised plan's timings and branches, among the steps that both plans have. One that's only as close is added late.
 - A new step whose time has gone by is added late even below a superseded or missed step, so the step after it can go.
 - A reminder is superseded if one in the plan that's at least as close was released at or after its time, which a revision can bring about.
 - The wait after a step that was added late counts from when that step would have been due. Its `Decision.due` is that time.

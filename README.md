@@ -63,7 +63,7 @@ Over nine days, that prints `welcome for ann`, `welcome for bo`, `nudge for bo` 
 A forecast or a preview supposes that no more events arrive, appointments stay put and `release` is called on time.
 
 ## Revising a plan
-Steps are matched by `id`, so keep a step's id when you retime or move it. Steps that a subject still has to come follow the new plan, and are due at once if their new time has passed. A *new* step whose time has already gone by for a subject is passed over as `:added_late`, unless you pass `catch_up: true`. One whose time is still ahead reaches even those who had finished. A new exit event ends the enrollments that have already had it.
+Steps are matched by `id`, so keep a step's id when you retime or move it. Steps that a subject still has to come follow the new plan, and are due at once if their new time has passed. A *new* step whose time has already gone by for a subject is passed over as `:added_late`, unless you pass `catch_up: true`. The exception is a new reminder that's closer than an old one which would otherwise go to that subject now. It stays due, so that "next week" doesn't go in place of "tomorrow". A new step whose time is still ahead reaches even those who had finished. A new exit event ends the enrollments that have already had it.
 
 ## Saving
 `bytes.encode(sequence)` saves everything, and `bytes.try_decode<Sequence>(saved)` reads it back. Saves from earlier versions still open, but earlier versions can't read today's. **Save after `release` and before you send,** or a crash will bring the same steps round again. To lose none either, save the releases with it. Each one's `enrollment` and `step` make an idempotency key.
@@ -86,7 +86,8 @@ To keep a database row for each subject instead, use `Enrollment` by itself. It 
 
 **Changing.**
 - `enroll`, `record`, `set_appointment` and `remove` do what they're asked to the subject that's named, and touch no other. The first three fail just as the table above says, and then change nothing.
-- `revise` installs the plan and revises everyone by it. It passes over just the new steps whose time has gone by, or none with `catch_up`. Passing one over never starts the next step's wait before the enrollment. Of several exit events that a subject has had, it names the plan's first.
+- `revise` installs the plan and revises everyone by it. It passes over just the new steps whose time has gone by, apart from a reminder that's closer than the old one that would otherwise go, and none with `catch_up`. Passing one over never starts the next step's wait before the enrollment. Of several exit events that a subject has had, it names the plan's first.
+- A release at the moment of a revision gives no reminder while a closer one is owed, even one that the revision has just added.
 
 **Looking ahead.**
 - A preview changes nothing. Of those who haven't exited, it lists just the subjects whom `revise` would make exit or whose forecast it would change, once each, with that exit and each changed step's fate before and after. It leaves out the dropping of a step that has been decided.

@@ -104,7 +104,8 @@ pub fn Enrollment.set_appointment(edit self, appointment: Moment?) {
 }
 
 // Moves the enrollment from one plan to another. What has been decided stands, and the other steps
-// follow the revised plan. A new step whose time has gone by is passed over, unless `catch_up`.
+// follow the revised plan. A new step whose time has gone by is passed over, unless `catch_up` is
+// true or it's a closer reminder than one that would otherwise go now.
 pub fn Enrollment.revise(
   edit self,
   current: Plan,
@@ -129,16 +130,18 @@ pub fn Enrollment.revise(
 
   claim every index, step in revised.steps {
     if @decisions.get(step.id) != (old @decisions).get(step.id) {
-      not (old self).stands(step) and @is_added_late(revised, index, now)
+      not (old self).stands(step)
+        and @is_added_late(revised, index, now)
+        and not @takes_over(step, current, revised, now)
     }
   }
 
-  // Without `catch_up`, it leaves no such step to be sent.
+  // Without `catch_up`, it leaves no such step to be sent, except in place of a farther reminder.
   claim every index, step in revised.steps {
     if not catch_up
         and not current.has_step(step.id)
         and @pending_due(revised, index) is some(due) {
-      now <= due
+      now <= due or @takes_over(step, current, revised, now)
     }
   }
 
@@ -152,6 +155,8 @@ pub fn Enrollment.revise(
   }
 
   @note_exit(revised)
+  lead_to_beat = @overdue_lead(current, revised, now)
+  spec before = self
 
   for index, step in revised.steps {
     invariant every i in index..revised.steps.size { @agrees_on(revised.steps[i].id, old self) }
@@ -159,18 +164,20 @@ pub fn Enrollment.revise(
       if not catch_up
           and not current.has_step(revised.steps[i].id)
           and @pending_due(revised, i) is some(due) {
-        now <= due
+        now <= due or before.takes_over(revised.steps[i], current, revised, now)
       }
     }
 
     invariant every i in 0..index {
       if @decisions.get(revised.steps[i].id) != (old @decisions).get(revised.steps[i].id) {
-        not (old self).stands(revised.steps[i]) and @is_added_late(revised, i, now)
+        not (old self).stands(revised.steps[i])
+          and @is_added_late(revised, i, now)
+          and not before.takes_over(revised.steps[i], current, revised, now)
       }
     }
 
     @retie(revised, index)
-    if catch_up { continue }
+    if catch_up or is_closer(step, lead_to_beat) { continue }
     due = @pending_due(revised, index) else continue
     if due < now and not current.has_step(step.id) {
       @decide(step, Decision { outcome: :added_late, due, at: now })
@@ -259,6 +266,13 @@ pub fn Enrollment.advance(edit self, plan: Plan, now: Moment) -> List<DueStep> {
 
   // At most one reminder goes, only before the appointment, and no closer one is overdue with it.
   claim is_closest_only(old self, self, plan, now)
+
+  // Nor has one that's at least as close gone since its time.
+  claim every index, step in plan.steps {
+    if step.timing is :before_appointment(_) and is_new(old self, self, step.id) {
+      (old self).is_candidate(plan, index, now)
+    }
+  }
 
   // Nothing that's due is left undecided.
   claim every index in 0..plan.steps.size {
@@ -522,7 +536,6 @@ fn Enrollment.outcome_for(self, step: Step, is_closest: Bool, now: Moment) -> Ou
 }
 
 // The position of the due reminder that has the shortest lead time, and the first such if they tie.
-// One on another branch doesn't count, or it would leave the subject with no reminder at all.
 fn Enrollment.closest_reminder(self, plan: Plan, now: Moment) -> Int? {
   claim if result is some(index) { @is_candidate(plan, index, now) }
   claim every index in 0..plan.steps.size {
@@ -530,7 +543,7 @@ fn Enrollment.closest_reminder(self, plan: Plan, now: Moment) -> Int? {
   }
 
   var closest: Int? = none, shortest = 0s
-  for index, step in plan.steps {
+  for index in 0..plan.steps.size {
     invariant if closest is some(best) {
       @is_candidate(plan, best, now) and shortest == lead_at(plan, best) and best < index
     }
@@ -539,9 +552,7 @@ fn Enrollment.closest_reminder(self, plan: Plan, now: Moment) -> Int? {
       if @is_candidate(plan, i, now) { closest is some(best) and is_preferred(plan, best, i) }
     }
 
-    :before_appointment(lead) = step.timing else continue
-    due = @pending_due(plan, index) else continue
-    if due > now or not @is_on_branch(step) or @has_had_closer(plan, lead) { continue }
+    lead = @candidate_lead(plan, index, now) else continue
     if closest is none or lead < shortest {
       closest = index
       shortest = lead
@@ -549,6 +560,54 @@ fn Enrollment.closest_reminder(self, plan: Plan, now: Moment) -> Int? {
   }
 
   closest
+}
+
+// The lead time of the reminder that would go now under the revised plan, but for its new steps.
+fn Enrollment.overdue_lead(self, current: Plan, revised: Plan, now: Moment) -> Duration? {
+  claim every step in revised.steps {
+    is_closer(step, result) == @takes_over(step, current, revised, now)
+  }
+
+  if (try @appointment) <= now { return none }
+  var shortest: Duration? = none
+  for index, step in revised.steps {
+    invariant if shortest is some(best) {
+      any i in 0..index {
+        current.has_step(revised.steps[i].id)
+          and @is_candidate(revised, i, now)
+          and best == lead_at(revised, i)
+      }
+    }
+
+    invariant every i in 0..index {
+      if current.has_step(revised.steps[i].id) and @is_candidate(revised, i, now) {
+        shortest is some(best) and best <= lead_at(revised, i)
+      }
+    }
+
+    lead = @candidate_lead(revised, index, now) else continue
+    if current.has_step(step.id) { shortest = min(shortest else lead, lead) }
+  }
+
+  shortest
+}
+
+fn is_closer(step: Step, lead: Duration?) -> Bool {
+  step.timing is :before_appointment(own) and lead is some(other) and own < other
+}
+
+// The lead time of the step at `index`, if it's a due reminder that could be the one to go. One on
+// another branch doesn't count, or it would leave the subject with no reminder at all.
+fn Enrollment.candidate_lead(self, plan: Plan, index: Size, now: Moment) -> Duration? {
+  require index < plan.steps.size
+
+  claim (result is not none) == @is_candidate(plan, index, now)
+  claim if result is some(lead) { lead == lead_at(plan, index) }
+
+  step = plan.steps[index]
+  :before_appointment(lead) = step.timing else return none
+  due = try @pending_due(plan, index)
+  if due > now or not @is_on_branch(step) or @has_had_closer(plan, lead) { none } else { lead }
 }
 
 // Whether a reminder that's at least as close has gone since this one's time. A revision can bring
@@ -628,6 +687,28 @@ spec fn Enrollment.is_added_late(self, plan: Plan, index: Int, now: Moment) -> B
     and @time_of(plan, index) is some(time)
     and time < now
     and decision.due == time
+}
+
+// Whether a reminder that both plans have could go now, and this step is closer than all that
+// could.
+pub spec fn Enrollment.takes_over(
+  self,
+  step: Step,
+  current: Plan,
+  revised: Plan,
+  now: Moment,
+) -> Bool {
+  :before_appointment(lead) = step.timing else return false
+  start = @appointment else return false
+  now < start
+    and (any index, kept in revised.steps {
+      current.has_step(kept.id) and @is_candidate(revised, index, now)
+    })
+    and every index, kept in revised.steps {
+      if current.has_step(kept.id) and @is_candidate(revised, index, now) {
+        lead < lead_at(revised, index)
+      }
+    }
 }
 
 pub spec fn Enrollment.has_had_exit(self, plan: Plan) -> Bool {
@@ -801,7 +882,7 @@ spec fn is_preferred(plan: Plan, a: Int, b: Int) -> Bool {
   lead_at(plan, a) < lead_at(plan, b) or (lead_at(plan, a) == lead_at(plan, b) and a <= b)
 }
 
-spec fn Enrollment.is_candidate(self, plan: Plan, index: Int, now: Moment) -> Bool {
+pub spec fn Enrollment.is_candidate(self, plan: Plan, index: Int, now: Moment) -> Bool {
   step = plan.steps.get(index) else return false
   step.timing is :before_appointment(lead)
     and @exit_event is none

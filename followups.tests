@@ -152,12 +152,11 @@ test "a reminder that has left the plan holds back no other" {
   expect sequence.sent_at(day(9) + 1h) == ["ann three_days"]
 }
 
-test "a reminder that's added late only takes an overdue one's place by catching up" {
+test "a reminder that's added late takes an overdue one's place, with or without catching up" {
   var sequence = with_ann([days_before("week", 7)], until: 0)
-  (catch_up, sent) = each((false, "ann week"), (true, "ann tomorrow"))
   revised = Plan([days_before("week", 7), days_before("tomorrow", 1)])
-  sequence.revise(revised, day(9) + 1h, catch_up)
-  expect sequence.sent_at(day(9) + 1h) == [sent]
+  sequence.revise(revised, day(9) + 1h, catch_up: each(false, true))
+  expect sequence.sent_at(day(9) + 1h) == ["ann tomorrow"]
 }
 
 test "a new exit event ends the enrollments that have had it, and dropping it revives none" {

@@ -72,6 +72,25 @@ pub fn revise_and_advance(
   }
 
   enrollment.revise(current, revised, now, catch_up)
+  spec moved = enrollment
+
+  // Whichever reminder could go, a closer one that was owed leaves some closer one still owed.
+  prove every position, step in revised.steps {
+    if step.timing is :before_appointment(lead) and moved.is_candidate(revised, position, now) {
+      every index, other in revised.steps {
+        if other.timing is :before_appointment(other_lead)
+            and other_lead < lead
+            and (old enrollment).is_owed(revised, index, now) {
+          any i, closer in revised.steps {
+            closer.timing is :before_appointment(closer_lead)
+              and closer_lead < lead
+              and moved.is_owed(revised, i, now)
+          }
+        }
+      }
+    }
+  }
+
   _ = enrollment.advance(revised, now)
 }
 

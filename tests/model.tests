@@ -183,7 +183,18 @@ pub fn Model.revise(edit self, steps: [Step], exits: [Text], now: Moment, catch_
       if person.left_by is none and person.events.has(event) { person.left_by = event }
     }
 
+    // A trial release of just the old reminders shows which would otherwise go. One that has gone
+    // and is put back counts too, since it holds back others.
+    reminders = steps.filter(step => lead_of(step) is not none)
+    kept = reminders.filter(step => {
+      @steps.any(it => it.id == step.id) or person.last_entry(step)?.outcome == :released
+    })
+
+    var trial = copy person
+    going = trial.release(kept, now).map(it => it.step)
+    old_leads = kept.filter(it => going.has(it.id)).filter_map(it => lead_of(it))
     for index, step in steps {
+      if lead_of(step) is some(lead) and old_leads.any(it => lead < it) { continue }
       is_new = @steps.all(it => it.id != step.id)
       if is_new and not catch_up and person.due(steps, index) is some(due) and due < now {
         person.diary.push(Entry { step: step.id, outcome: :added_late, due, at: now })

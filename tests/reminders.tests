@@ -3,7 +3,7 @@
 import bytes
 import codec
 
-import ../followups { Change, Enrollment, Fate, Impact, Plan, Sequence, Step }
+import ../followups { Change, Enrollment, Fate, Impact, Outcome, Plan, Sequence, Step }
 import ../helpers { days_before, hour, hours_later, on_day }
 
 fn week() -> Step { days_before("week", 7) }
@@ -239,4 +239,41 @@ test "an enrollment by itself gets the closer reminder too, and only that one's 
   ann.revise(current, revised, hour(180))
   expect ann.advance(revised, hour(180)).map(it => it.id) == ["tomorrow", "tomorrow_text"]
   expect ann.is_finished(revised)
+}
+
+// What became of "tomorrow" when a revision at `at` left Ann's plan with it and the given steps.
+fn add_tomorrow(edit sequence: Sequence, take others: List<Step>, at: Int = 180) -> Fate {
+  sequence.revise(Plan([tomorrow()] + others), hour(at))
+  fates(sequence, at)[0]
+}
+
+test "a closer reminder is still added late if the old one wouldn't have gone" {
+  var sequence = with_ann([week()], appointment: 200)
+  sequence.record("ann", "confirmed")
+  (others, at): (List<Step>, Int) = each(
+    ([], 180),
+    ([Step { ..week(), unless: ["confirmed"] }], 180),
+    ([Step { ..week(), timing: :before_appointment(2h) }], 180),
+    ([week()], 200),
+  )
+
+  expect add_tomorrow(edit sequence, others, at) == :decided(:added_late, hour(at))
+  expect sent(edit sequence, at) == []
+}
+
+test "a new reminder is still added late if it's no closer than the one that would go" {
+  last_call = Step { id: "last_call", timing: :before_appointment(each(22h, 24h)) }
+  var sequence = with_ann([week(), last_call], appointment: 200)
+  expect add_tomorrow(edit sequence, [week(), last_call]) == :decided(:added_late, hour(180))
+  expect sent(edit sequence, 180).map(it => it.0) == ["last_call"]
+}
+
+test "release chooses as usual among the closer reminders that a revision adds" {
+  var sequence = with_ann([week()], appointment: 200)
+  sequence.record("ann", "confirmed")
+  soon = Step { id: "soon", timing: :before_appointment(22h), unless: ["confirmed"] }
+  _ = add_tomorrow(edit sequence, [soon, days_before("three_days", 3), week()], at: 180)
+  expect sent(edit sequence, 180) == [("tomorrow", 176)]
+  expect fates(sequence, 180)[1..]
+    == [Outcome.skipped, :superseded, :superseded].map(it => Fate.decided(it, hour(180)))
 }
