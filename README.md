@@ -44,7 +44,15 @@ Over nine days, that prints `welcome for ann`, `welcome for bo`, `nudge for bo` 
 - **Branches.** When a step is due, it's skipped unless the subject has had all of its `only_if` events and none of its `unless` events.
 - **Exits.** An exit event cancels every step that hasn't been released, for good.
 - **Reminders.** Of those that are overdue together, on the subject's branch and not already passed over, only the closest to the appointment is released. None is released once the appointment has begun. A postponement never repeats a reminder, but can bring back one that was passed over.
-- **Steps that follow a reminder.** If a reminder is superseded or missed, so is the run of `:after_previous` steps below it, each when its wait is up. They come back if it does.
+- **Steps that follow a reminder.** If a reminder is superseded or missed, so is the run of `:after_previous` steps below it, each when its wait is up. They come back if it does, and canceling the appointment closes them all again.
+
+Of two reminders with the same lead time, only the first goes. So to send an e-mail and a text message together, time the text from the previous step:
+```stet
+steps: List<Step> = [
+  Step { id: "email", timing: :before_appointment(24h) },
+  Step { id: "text", timing: :after_previous(0s) },
+]
+```
 
 ## A Sequence's calls
 | Call | What it does |
@@ -65,12 +73,14 @@ A forecast or a preview supposes that no more events arrive, appointments stay p
 ## Revising a plan
 Steps are matched by `id`, so keep a step's id when you retime or move it. Steps that a subject still has to come follow the new plan, and are due at once if their new time has passed. A *new* step whose time has already gone by for a subject is passed over as `:added_late`, unless you pass `catch_up: true`. The exception is a new reminder that's closer than an old one which would otherwise go to that subject now. It stays due, so that "next week" doesn't go in place of "tomorrow". A new step whose time is still ahead reaches even those who had finished. A new exit event ends the enrollments that have already had it.
 
+A reminder that has left the plan holds nothing back. If a revision drops "tomorrow" after it has gone, and catches up with "in three days", that goes too.
+
 ## Saving
 `bytes.encode(sequence)` saves everything, and `bytes.try_decode<Sequence>(saved)` reads it back. Saves from earlier versions still open, but earlier versions can't read today's. **Save after `release` and before you send,** or a crash will bring the same steps round again. To lose none either, save the releases with it. Each one's `enrollment` and `step` make an idempotency key.
 
 To keep a database row for each subject instead, use `Enrollment` by itself. It and `Plan` can be saved in the same way. Its `advance`, `record`, `set_appointment`, `revise` and `next_due` do for one subject what a Sequence does for all. Call `revise` whenever its plan changes.
 
-`release` only visits the subjects that are due, while `preview`, `revise` and saving visit everyone. With a million subjects and eight steps, test/scale.stet releases 300,000 to 500,000 steps a second, depending on the machine, previews in 4 to 7 s, revises in under 1 s and peaks at about 1 GB. A preview or a forecast grows with the square of the plan's length: for each subject, a preview takes about 1 ms with 100 steps and 18 ms with 400.
+`release` only visits the subjects that are due, while `preview`, `revise` and saving visit everyone. With a million subjects and eight steps, test/scale.stet releases 300,000 to 500,000 steps a second, depending on the machine, previews in 4 to 7 s, revises in under 1 s and peaks at about 1.2 GB. A preview or a forecast grows with the square of the plan's length: for each subject, a preview takes about 1 ms with 100 steps and 18 ms with 400.
 
 ## What's proved
 **Releasing.** These hold of `Sequence.release`, and of `Enrollment.advance` for one subject.
@@ -105,10 +115,10 @@ These are tested by examples, and most of them also against a plain model on lon
 - the order within a batch
 - which steps still come back with their reminder after a revision, and that they stay open once it has been decided afresh
 - that later calls of `release` bear a forecast out, and the order of a preview's changes
-- that `bytes.encode` and `bytes.try_decode` take a Sequence through its saved form, and that a save from the first version still reads
+- that `bytes.encode` and `bytes.try_decode` take a Sequence through its saved form, and that saves from the first version still read, and carry on by today's rules
 - which error a bad plan gets, and that `catch_up` is off unless you pass it.
 
-A Plan is checked at run time as it's made or read, and so are a saved Sequence's subjects and numbers. A save has no checksum, so one that has been edited or damaged can still lie about who has received what.
+A Plan is checked at run time as it's made or read, and so are a saved Sequence's subjects and numbers. A save has no checksum, so one that has been edited or damaged can still lie about who has received what. Guarding it is your storage's job.
 
 ## What can panic
 Every loop is proved to end, and every index and lookup to be in range. A `batch_size` under 1 panics. `stet add` also warns of two panics that real use can't reach:

@@ -29,3 +29,17 @@ test "after an outage it sends only the closest reminder, and none once the appo
   with Console = edit stdout { send_steps(edit sequence) }
   expect stdout.out.utf8_lossy().lines() == ["tomorrow for ann"]
 }
+
+test "an e-mail and a text that's timed from it go together, or not at all" {
+  steps: List<Step> = [
+    Step { id: "email", timing: :before_appointment(24h) },
+    Step { id: "text", timing: :after_previous(0s) },
+  ]
+
+  var sequence = Sequence(Plan(steps))
+  now = Clock.now()
+  sequence.enroll("ann", now - 240h, appointment: now + 12h)
+  sequence.enroll("bo", now - 240h, appointment: now - 1h)
+  expect sequence.release(now).map(it => "{it.step} for {it.subject}")
+    == ["email for ann", "text for ann"]
+}
