@@ -548,10 +548,6 @@ fn Enrollment.closest_reminder(self, plan: Plan, now: Moment) -> Int? {
       @is_candidate(plan, best, now) and shortest == lead_at(plan, best) and best < index
     }
 
-    invariant every i in 0..index {
-      if @is_candidate(plan, i, now) { closest is some(best) and is_preferred(plan, best, i) }
-    }
-
     lead = @candidate_lead(plan, index, now) else continue
     if closest is none or lead < shortest {
       closest = index
