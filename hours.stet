@@ -1,0 +1,98 @@
+// When a plan may send, by the clock in any time zone.
+
+import tzdata
+import zone { Zone }
+
+// One day's opening and closing, as the clock shows them: 08:30 is `8h + 30m`.
+pub data Window { opens: Duration, closes: Duration }
+
+// A day that has no window is closed.
+pub data Hours {
+  // The home time zone, such as America/New_York, for the subjects that have none of their own.
+  zone: Text,
+  monday: Window? = none,
+  tuesday: Window? = none,
+  wednesday: Window? = none,
+  thursday: Window? = none,
+  friday: Window? = none,
+  saturday: Window? = none,
+  sunday: Window? = none,
+}
+
+// Every zone is parsed as the package is built, so a subject only has to keep a name.
+const zones: Map<Text, Zone> =
+  Map.of(tzdata.names(), name => (name, tzdata.load(name) else panic("tzdata lists this zone")))
+
+pub fn is_zone(name: Str) -> Bool { zones.has(name) }
+
+// Arithmetic on Moments stops at these. The last counts as open, so there's always a next opening.
+const start_of_time = Moment.epoch() - Duration.from_seconds(Int.max_value())
+const end_of_time = Moment.epoch() + Duration.from_seconds(Int.max_value())
+
+// The windows from Monday to Sunday.
+pub fn Hours.week(self) -> [Window?; 7] {
+  [@monday, @tuesday, @wednesday, @thursday, @friday, @saturday, @sunday]
+}
+
+// Whether the zone's clock shows a time from that day's opening up to, but not including, its
+// closing.
+pub fn Hours.is_open(self, zone: Str, time: Moment) -> Bool {
+  require is_zone(zone)
+
+  time == end_of_time or @read_clock(zones[zone], time).is_open()
+}
+
+// The first moment from `time` on at which it's open.
+pub fn Hours.next_opening(self, zone: Str, time: Moment) -> Moment {
+  require is_zone(zone)
+
+  claim time <= result and @is_open(zone, result)
+  claim every other: Moment {
+    if time <= other < result { not @is_open(zone, other) }
+  }
+
+  rules = zones[zone]
+  var next = time
+  while next < end_of_time {
+    invariant time <= next
+    invariant every other: Moment {
+      if time <= other < next { not @is_open(zone, other) }
+    }
+
+    decreases end_of_time.micros() - next.micros()
+
+    reading = @read_clock(rules, next)
+    if reading.is_open() { break }
+
+    // The clock has to be read again if it changes on the way.
+    later = next + reading.closed_for()
+    next = min(later, rules.next_change(next) else later)
+  }
+
+  next
+}
+
+// What a clock shows, with that day's window.
+data Reading { time: Duration, window: Window? }
+
+fn Hours.read_clock(self, rules: Zone, time: Moment) -> Reading {
+  day = Duration.micros(24h)
+  shown = time.micros() + 1_000_000 * rules.offset_at(time).seconds
+
+  // 1970 began on a Thursday.
+  weekday = (shown.floor_div(day) + 3).floor_mod(7)
+  Reading { time: 1us * shown.floor_mod(day), window: @week()[weekday] }
+}
+
+fn Reading.is_open(self) -> Bool {
+  @window is some(window) and window.opens <= @time < window.closes
+}
+
+// If it's closed, how long the clock has to run to the day's opening, or else to midnight.
+fn Reading.closed_for(self) -> Duration {
+  if @window is some(window) and @time < window.opens < 24h {
+    window.opens - @time
+  } else {
+    24h - @time
+  }
+}
