@@ -13,7 +13,11 @@ import sorted
 
 import ./enrollments { is_closest_only, is_paid_up }
 import ./forecasts
+import ./hours
 import ./plans
+
+pub type Hours = hours.Hours
+pub type Window = hours.Window
 
 pub type Plan = plans.Plan
 pub type PlanError = plans.PlanError

@@ -2,6 +2,8 @@
 
 import bytes { Bytes }
 
+import ./hours { Hours, Window, is_zone }
+
 pub type Timing =
   | after_enrollment(Duration)
   // Counts from when the step above this one was released or passed over. For a plan's first step,
@@ -20,12 +22,17 @@ pub data Step {
   unless: List<Text> = [],
 }
 
-// Each case has the id of the step that's at fault.
 pub type PlanError =
+  // These have the id of the step that's at fault.
   | duplicate_id(Text)
   | negative_wait(Text)
   | no_lead_time(Text)
   | unreachable(Text)
+  // These are faults in the sending hours.
+  | unknown_zone(Text)
+  | never_open
+  | not_a_time_of_day(Duration)
+  | closes_too_soon(Window)
 
 PlanError is Shown {
   fn text(self) -> Text {
@@ -34,39 +41,59 @@ PlanError is Shown {
       :negative_wait(id) => "step \"{id}\" has a negative wait"
       :no_lead_time(id) => "step \"{id}\" has to be some time before the appointment"
       :unreachable(id) => "step \"{id}\" needs an event that would skip or cancel it"
+      :unknown_zone(name) => "there's no time zone called \"{name}\""
+      :never_open => "the sending hours have no open day"
+      :not_a_time_of_day(time) => "{time} isn't a whole minute from 00:00 to 24:00"
+      :closes_too_soon(_) => "a day's closing has to be after its opening"
     }
   }
 }
 
-pub type Plan { pub readonly steps: List<Step>, pub readonly exit_events: List<Text> }
+pub type Plan {
+  pub readonly steps: List<Step>,
+  pub readonly exit_events: List<Text>,
+  // With none, it's always open.
+  pub readonly hours: Hours?,
+}
   claim every j in 0..@steps.size {
     every i in 0..j { @steps[i].id != @steps[j].id }
   }
   claim every step in @steps { is_sound(step, @exit_events) }
+  claim if @hours is some(hours) { are_sound(hours) }
 
 // A plan that's read back goes through `Plan.new`, like any other.
-data SavedPlan { steps: List<Step>, exit_events: List<Text> }
+data SavedPlan { steps: List<Step>, exit_events: List<Text>, hours: Hours? = none }
 
 pub Plan is Bytes
 
 pub Plan is StandIn {
-  fn stand_in(self) -> SavedPlan { SavedPlan { steps: @steps, exit_events: @exit_events } }
+  fn stand_in(self) -> SavedPlan {
+    SavedPlan { steps: @steps, exit_events: @exit_events, hours: @hours }
+  }
 
   fn from_stand_in(take saved: SavedPlan) -> Plan? {
-    Plan(saved.steps, saved.exit_events) catch _ { return none }
+    Plan(saved.steps, saved.exit_events, saved.hours) catch _ { return none }
   }
 }
 
 // Any one of the exit events cancels every step that the subject hasn't been given yet.
-pub fn Plan.new(take steps: List<Step>, take exit_events: List<Text> = []) -> Plan fails PlanError {
+pub fn Plan.new(
+  take steps: List<Step>,
+  take exit_events: List<Text> = [],
+  take hours: Hours? = none,
+) -> Plan fails PlanError {
   // It refuses just the plans that are at fault, and changes nothing in the others.
   claim succeeds
     == ((every j in 0..(old steps).size {
       every i in 0..j { (old steps)[i].id != (old steps)[j].id }
-    }) and every step in old steps { is_sound(step, old exit_events) })
+    })
+      and (every step in old steps { is_sound(step, old exit_events) })
+      and if old hours is some(given) { are_sound(given) })
 
   claim if succeeds {
-    result.steps == old steps and result.exit_events == old exit_events
+    result.steps == old steps
+      and result.exit_events == old exit_events
+      and result.hours == old hours
   }
 
   var ids = Set<Text>()
@@ -82,7 +109,8 @@ pub fn Plan.new(take steps: List<Step>, take exit_events: List<Text> = []) -> Pl
     }
   }
 
-  Plan { steps, exit_events }
+  if hours is some(given) { check_hours(given) }
+  Plan { steps, exit_events, hours }
 }
 
 pub fn Plan.has_step(self, id: Str) -> Bool {
@@ -97,6 +125,38 @@ fn check_timing(step: Step) fails PlanError {
     // Reminders stop when the appointment begins, so this one would always be missed.
     :before_appointment(lead) => if lead <= 0s { fail :no_lead_time(step.id) }
   }
+}
+
+fn check_hours(hours: Hours) fails PlanError {
+  claim succeeds == are_sound(hours)
+
+  if not is_zone(hours.zone) { fail :unknown_zone(hours.zone) }
+  week = hours.week()
+  if week.all(day => day is none) { fail :never_open }
+  for day in week {
+    window = day else continue
+    check_time_of_day(window.opens)
+    check_time_of_day(window.closes)
+    if window.closes <= window.opens { fail :closes_too_soon(window) }
+  }
+}
+
+fn check_time_of_day(time: Duration) fails PlanError {
+  if time < 0s or time > 24h or time % 1m != 0s { fail :not_a_time_of_day(time) }
+}
+
+// Whether the hours have a known zone and an open day, and each day opens and then closes on the
+// minute.
+spec fn are_sound(hours: Hours) -> Bool {
+  is_zone(hours.zone)
+    and (any day in hours.week() { day is not none })
+    and every day in hours.week() {
+      if day is some(window) {
+        0s <= window.opens < window.closes <= 24h
+          and window.opens % 1m == 0s
+          and window.closes % 1m == 0s
+      }
+    }
 }
 
 // Whether a step has a time that can come, and a branch that somebody could be on.

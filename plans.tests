@@ -1,3 +1,5 @@
+import ./helpers { weekdays }
+
 test "a plan keeps its steps in order" {
   plan = Plan([
     Step { id: "welcome", timing: :after_enrollment(0s) },
@@ -36,4 +38,28 @@ test "a saved plan is checked as it's read" {
   step = Step { id: "tips", timing: :after_enrollment(1h) }
   expect bytes.try_decode<Plan>(bytes.encode(Plan([step], ["left"]))) == Plan([step], ["left"])
   expect Plan.from_stand_in(SavedPlan { steps: [step, step], exit_events: [] }) is none
+}
+
+test "hours need a known zone and an open day" {
+  mars = Hours { ..weekdays(8h, 20h), zone: "Mars/Olympus" }
+  expect Plan([], hours: mars) fails :unknown_zone("Mars/Olympus")
+  expect Plan([], hours: Hours { zone: "UTC" }) fails :never_open
+}
+
+test "a day closes after it opens" {
+  sunday = Window { opens: 8h, closes: each(8h, 2h) }
+  expect Plan([], hours: Hours { ..weekdays(8h, 20h), sunday }) fails :closes_too_soon(sunday)
+}
+
+test "times are whole minutes, from 00:00 to 24:00" {
+  time = each(-1m, 24h + 1m, 8h + 30s)
+  hours = each(weekdays(time, 24h), weekdays(0h, time))
+  expect Plan([], hours: hours) fails :not_a_time_of_day(time)
+}
+
+test "a saved plan keeps its hours, which are checked as it's read" {
+  hours = each(weekdays(0h, 24h), weekdays(23h + 59m, 24h))
+  expect (try bytes.try_decode<Plan>(bytes.encode(Plan([], hours: hours)))).hours == hours
+  closed = SavedPlan { steps: [], exit_events: [], hours: Hours { zone: "UTC" } }
+  expect Plan.from_stand_in(closed) is none
 }
