@@ -388,7 +388,7 @@ fn Enrollment.advance_step(
   claim if result is some(due) { @decisions.get(id) is some(decision) and decision.due == due }
 
   step = plan.steps[index]
-  @untie_if_due(step, now)
+  @untie_if_redecided(step)
   due = try @pending_due(plan, index)
   if due > now { return none }
   if @carried_outcome(plan, index) is some(outcome) {
@@ -450,13 +450,12 @@ fn Enrollment.retie(edit self, plan: Plan, index: Size) {
   @ties[step.id] = Tie { ..tie, lead }
 }
 
-// Once a reminder that came back is due, it's decided afresh, and the steps that came back with it
-// start over. Until then they keep their decisions, since canceling the appointment restores them.
-fn Enrollment.untie_if_due(edit self, step: Step, now: Moment) {
+// Once a reminder that came back has been decided afresh, the steps that came back with it start
+// over. Until then they keep their decisions, since canceling the appointment restores them.
+fn Enrollment.untie_if_redecided(edit self, step: Step) {
   tie = @tie_of(step) else return
   lead = tie.lead else return
-  appointment = @appointment else return
-  if @is_reopened(lead, tie.decision) and max(appointment - lead, @enrolled_at) <= now {
+  if @is_reopened(lead, tie.decision) and @decisions.get(tie.reminder) != tie.decision {
     _ = @decisions.swap_remove(step.id)
     _ = @ties.swap_remove(step.id)
   }
@@ -483,7 +482,9 @@ fn Enrollment.pending_due(self, plan: Plan, index: Size) -> Moment? {
   }
 
   // This holds back more than reminders, since an old save may have released one too early.
-  max(time, @enrolled_at)
+  own_time = max(time, @enrolled_at)
+  hours = plan.hours_for(step) else return own_time
+  hours.next_opening(hours.zone, own_time)
 }
 
 // The decision on a step, if there's one that still stands.

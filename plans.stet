@@ -20,6 +20,8 @@ pub data Step {
   // `only_if` events and none of the `unless` events since enrolling.
   only_if: List<Text> = [],
   unless: List<Text> = [],
+  // Whether it ignores the sending hours, as a booking confirmation would. A reminder can't.
+  any_time: Bool = false,
 }
 
 pub type PlanError =
@@ -28,6 +30,7 @@ pub type PlanError =
   | negative_wait(Text)
   | no_lead_time(Text)
   | unreachable(Text)
+  | misplaced_mark(Text)
   // These are faults in the sending hours.
   | unknown_zone(Text)
   | never_open
@@ -41,6 +44,7 @@ PlanError is Shown {
       :negative_wait(id) => "step \"{id}\" has a negative wait"
       :no_lead_time(id) => "step \"{id}\" has to be some time before the appointment"
       :unreachable(id) => "step \"{id}\" needs an event that would skip or cancel it"
+      :misplaced_mark(id) => "step \"{id}\" has a mark that's for the other kind of step"
       :unknown_zone(name) => "there's no time zone called \"{name}\""
       :never_open => "the sending hours have no open day"
       :not_a_time_of_day(time) => "{time} isn't a whole minute from 00:00 to 24:00"
@@ -102,6 +106,7 @@ pub fn Plan.new(
 
     if not ids.add(step.id) { fail :duplicate_id(step.id) }
     check_timing(step)
+    check_marks(step)
 
     // Nobody could ever get such a step, and nothing else would tell the plan's author.
     if step.only_if.any(event => step.unless.has(event) or exit_events.has(event)) {
@@ -119,12 +124,21 @@ pub fn Plan.has_step(self, id: Str) -> Bool {
   @steps.any(step => step.id == id)
 }
 
+// The sending hours that a step has to keep to, if there are any.
+pub fn Plan.hours_for(self, step: Step) -> read Hours? {
+  if step.any_time { none } else { @hours }
+}
+
 fn check_timing(step: Step) fails PlanError {
   match step.timing {
     :after_enrollment(wait) | :after_previous(wait) => if wait < 0s { fail :negative_wait(step.id) }
     // Reminders stop when the appointment begins, so this one would always be missed.
     :before_appointment(lead) => if lead <= 0s { fail :no_lead_time(step.id) }
   }
+}
+
+fn check_marks(step: Step) fails PlanError {
+  if step.timing is :before_appointment(_) and step.any_time { fail :misplaced_mark(step.id) }
 }
 
 fn check_hours(hours: Hours) fails PlanError {
@@ -159,11 +173,12 @@ spec fn are_sound(hours: Hours) -> Bool {
     }
 }
 
-// Whether a step has a time that can come, and a branch that somebody could be on.
+// Whether a step has a time that can come, only the marks for its kind, and a branch that somebody
+// could be on.
 spec fn is_sound(step: Step, exit_events: [Text]) -> Bool {
   is_timed = match step.timing {
     :after_enrollment(wait) | :after_previous(wait) => wait >= 0s
-    :before_appointment(lead) => lead > 0s
+    :before_appointment(lead) => lead > 0s and not step.any_time
   }
 
   is_timed

@@ -63,3 +63,8 @@ test "a saved plan keeps its hours, which are checked as it's read" {
   closed = SavedPlan { steps: [], exit_events: [], hours: Hours { zone: "UTC" } }
   expect Plan.from_stand_in(closed) is none
 }
+
+test "a reminder can't be marked any time, even with no hours" {
+  soon = Step { id: "soon", timing: :before_appointment(2h), any_time: true }
+  expect Plan([soon], hours: each(none, some(weekdays(8h, 20h)))) fails :misplaced_mark("soon")
+}

@@ -3,8 +3,63 @@
 import bytes
 import codec
 
-import ../followups { Enrollment, Plan, Sequence }
-import ../helpers { march }
+import ../followups { Change, Enrollment, Impact, Plan, Sequence, Step }
+import ../helpers { days_before, hours_later, march, weekdays }
+
+fn in_office_hours(take steps: List<Step>) -> Plan { Plan(steps, ["left"], weekdays(8h, 20h)) }
+
+fn tips(wait: Duration) -> Step { Step { id: "tips", timing: :after_enrollment(wait) } }
+
+// Each step that's released, with its subject and when it was due.
+fn sent(edit sequence: Sequence, now: Moment) -> List<(Text, Moment)> {
+  sequence.release(now).map(it => ("{it.subject} {it.step}", it.due))
+}
+
+test "steps wait for the opening unless they're marked any time, and a reply overnight counts" {
+  steps: List<Step> = [
+    Step { id: "welcome", timing: :after_enrollment(0s), any_time: true },
+    Step { ..hours_later("forms", 0), unless: ["done"] },
+    hours_later("nudge", 12),
+  ]
+
+  var sequence = Sequence(in_office_hours(steps))
+  for subject in ["ann", "bo"] { sequence.enroll(subject, march(1, 22h)) }
+  expect sent(edit sequence, march(1, 22h))
+    == [("ann welcome", march(1, 22h)), ("bo welcome", march(1, 22h))]
+  expect sequence.next_due() == march(2, 8h)
+
+  sequence.record("bo", "done")
+  expect sent(edit sequence, march(2, 8h)) == [("ann forms", march(2, 8h))]
+  expect (try sequence.get("bo")).decisions["forms"].outcome == :skipped
+  expect sequence.next_due() == march(3, 8h)
+}
+
+test "steps that are due at one opening tie, whatever their own times" {
+  var sequence = Sequence(in_office_hours([tips(2h), Step { ..tips(1h), id: "forms" }]))
+  sequence.enroll("ann", march(7, 12h))
+  sequence.enroll("bo", march(6, 12h))
+  expect sent(edit sequence, march(8, 8h)).map(it => it.0)
+    == ["ann tips", "ann forms", "bo tips", "bo forms"]
+}
+
+test "a new step is only late if its due time has gone by" {
+  var sequence = Sequence(in_office_hours([]))
+  sequence.enroll("ann", march(5, 9h))
+  sequence.revise(in_office_hours([tips(12h), Step { ..tips(10h), id: "forms" }]), march(6, 12h))
+  expect sent(edit sequence, march(8, 8h)) == [("ann tips", march(8, 8h))]
+}
+
+test "steps that came back with a reminder can be closed again while it waits for the opening" {
+  welcome = Step { id: "welcome", timing: :after_enrollment(120h), any_time: true }
+  var sequence =
+    Sequence(in_office_hours([days_before("tomorrow", 1), hours_later("text", 0), welcome]))
+  sequence.enroll("ann", march(1, 9h), appointment: march(1, 10h))
+  expect sent(edit sequence, march(1, 11h)) == []
+  sequence.set_appointment("ann", march(7, 8h))
+  expect sent(edit sequence, march(6, 9h)) == [("ann welcome", march(6, 9h))]
+  sequence.set_appointment("ann", none)
+  expect (try sequence.get("ann")).is_finished(sequence.plan)
+}
 
 // The last version without hours saved these, so don't regenerate them. In the sequence, `tips` is
 // 12 hours after the enrollment, and Ann enrolled on Monday the 1st at 10:00.
@@ -22,9 +77,21 @@ const old_enrollment: List<Text> = [
   "BkR0ZXh0g61CCIEE+x4AJKXyp2gGwBezHgAkpfKnaAY=",
 ]
 
-test "a sequence that was saved before there were hours still opens" {
-  sequence = try bytes.try_decode<Sequence>(try codec.from_base64(old_sequence.join("")))
+test "a sequence that was saved before there were hours opens, and a revision can add them" {
+  var sequence = try bytes.try_decode<Sequence>(try codec.from_base64(old_sequence.join("")))
   expect sequence.plan.hours is none and sequence.next_due() == march(1, 22h)
+
+  revised = in_office_hours([tips(12h)])
+  moved = Change {
+    step: "tips",
+    before: :expected(:released, march(1, 22h)),
+    after: :expected(:released, march(2, 8h)),
+  }
+
+  expect sequence.preview(revised, march(1, 12h))
+    == [Impact { subject: "ann", exits_by: none, changes: [moved] }]
+  sequence.revise(revised, march(1, 12h))
+  expect sequence.next_due() == march(2, 8h)
 }
 
 test "a plan and an enrollment that were saved before there were hours still carry on" {
