@@ -49,6 +49,9 @@ pub type Enrollment {
   pub readonly decisions: Map<Text, Decision>,
   // By step id, for the steps that were passed over with a reminder.
   ties: Map<Text, Tie> = Map(),
+  // By step id, when a release found the step overdue out of hours. The opening that it waits for
+  // isn't kept, since the hours may change first.
+  held_at: Map<Text, Moment> = Map(),
 }
   // Nothing makes an enrollment forget that a step was released, or that the subject exited.
   claim every pub method {
@@ -186,6 +189,7 @@ pub fn Enrollment.revise(
 }
 
 // Decides every step that's due, and returns those to carry out, in the order that they came due.
+// Out of hours, a step that has to keep to them becomes due at the next opening instead.
 pub fn Enrollment.advance(edit self, plan: Plan, now: Moment) -> List<DueStep> {
   // It returns just the steps that it newly counts as received, and each of them once.
   claim every id: Text {
@@ -368,7 +372,8 @@ fn Enrollment.note_exit(edit self, plan: Plan) {
   }
 }
 
-// Decides the step at `index` if it's due. If it's released, this returns when it was due.
+// Decides the step at `index` if it's due, or holds it if that's out of hours. If it's released,
+// this returns when it was due.
 fn Enrollment.advance_step(
   edit self,
   plan: Plan,
@@ -391,6 +396,11 @@ fn Enrollment.advance_step(
   @untie_if_redecided(step)
   due = try @pending_due(plan, index)
   if due > now { return none }
+  if plan.hours_for(step) is some(hours) and not hours.is_open(hours.zone, now) {
+    @held_at[step.id] = now
+    return none
+  }
+
   if @carried_outcome(plan, index) is some(outcome) {
     @decide(step, Decision { outcome, due, at: now }, @tie_after(plan.steps[index - 1]))
     return none
@@ -403,6 +413,7 @@ fn Enrollment.advance_step(
 
 fn Enrollment.decide(edit self, step: Step, decision: Decision, take tie: Tie? = none) {
   @decisions[step.id] = decision
+  _ = @held_at.swap_remove(step.id)
   if tie is some(known) { @ties[step.id] = known } else { _ = @ties.swap_remove(step.id) }
 }
 
@@ -484,7 +495,12 @@ fn Enrollment.pending_due(self, plan: Plan, index: Size) -> Moment? {
   // This holds back more than reminders, since an old save may have released one too early.
   own_time = max(time, @enrolled_at)
   hours = plan.hours_for(step) else return own_time
-  hours.next_opening(hours.zone, own_time)
+  due = hours.next_opening(hours.zone, own_time)
+  if @held_at.get(step.id) is some(held) and due <= held and not hours.is_open(hours.zone, held) {
+    return hours.next_opening(hours.zone, held)
+  }
+
+  due
 }
 
 // The decision on a step, if there's one that still stands.

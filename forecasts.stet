@@ -73,10 +73,11 @@ pub fn play_out(enrollment: Enrollment, plan: Plan, now: Moment) -> Enrollment {
 
   var future = copy enrollment
 
-  // Each pass decides at least one step, or ends the enrollment. `stet add` would warn users that a
-  // `while` may not end.
-  for pass in 0..plan.steps.size {
-    invariant future.exit_event is not none or plan.steps.count(step => future.stands(step)) >= pass
+  // The first pass may be out of hours. Each of the others decides at least one step, or ends the
+  // enrollment. `stet add` would warn users that a `while` may not end.
+  for pass in 0..plan.steps.size + 1 {
+    invariant future.exit_event is not none
+      or plan.steps.count(step => future.stands(step)) >= pass - 1
     invariant every index, step in plan.steps {
       if enrollment.stands(step) {
         future.decision_on(step) == enrollment.decision_on(step)

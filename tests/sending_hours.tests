@@ -3,7 +3,7 @@
 import bytes
 import codec
 
-import ../followups { Change, Enrollment, Impact, Plan, Sequence, Step }
+import ../followups { Change, Enrollment, Fate, Hours, Impact, Plan, Sequence, Step }
 import ../helpers { days_before, hours_later, march, weekdays }
 
 fn in_office_hours(take steps: List<Step>) -> Plan { Plan(steps, ["left"], weekdays(8h, 20h)) }
@@ -59,6 +59,69 @@ test "steps that came back with a reminder can be closed again while it waits fo
   expect sent(edit sequence, march(6, 9h)) == [("ann welcome", march(6, 9h))]
   sequence.set_appointment("ann", none)
   expect (try sequence.get("ann")).is_finished(sequence.plan)
+}
+
+fn fates(sequence: Sequence, subject: Str, now: Moment) -> List<Fate> {
+  (sequence.forecast(subject, now) else panic("not enrolled")).values()
+}
+
+fn read_back(sequence: Sequence) -> Sequence {
+  bytes.try_decode<Sequence>(bytes.encode(sequence)) else panic("it was just saved")
+}
+
+// Ann's `tips` were due on Friday at 19:00.
+fn with_overdue_tips() -> Sequence {
+  var sequence = Sequence(in_office_hours([tips(10h)]))
+  sequence.enroll("ann", march(5, 9h))
+  sequence
+}
+
+test "a release out of hours makes an overdue step wait for the next opening" {
+  var sequence = with_overdue_tips()
+  expect sequence.next_due() == march(5, 19h)
+  expect fates(sequence, "ann", march(5, 23h)) == [:expected(:released, march(8, 8h))]
+  expect sent(edit sequence, march(5, 23h)) == []
+
+  if each(false, true) { sequence = read_back(sequence) }
+  expect sequence.next_due() == march(8, 8h)
+  expect fates(sequence, "ann", march(5, 23h)) == [:expected(:released, march(8, 8h))]
+  expect not (try sequence.get("ann")).is_finished(sequence.plan)
+  expect sent(edit sequence, march(8, 8h)) == [("ann tips", march(8, 8h))]
+}
+
+test "a step waits again if the next release is out of hours too" {
+  var sequence = with_overdue_tips()
+  for now in [march(5, 20h), march(8, 20h)] { expect sent(edit sequence, now) == [] }
+  expect sent(edit sequence, march(9, 12h)) == [("ann tips", march(9, 8h))]
+}
+
+test "an exit overnight cancels a step that's waiting" {
+  var sequence = with_overdue_tips()
+  _ = sequence.release(march(5, 23h))
+  sequence.record("ann", "left")
+  expect sequence.next_due() is none and sent(edit sequence, march(8, 8h)) == []
+}
+
+test "a reminder that's waiting is missed at the opening if the appointment has begun by then" {
+  plan = in_office_hours([days_before("tomorrow", 1)])
+  var ann = Enrollment(march(1, 9h), appointment: march(6, 9h))
+  expect ann.advance(plan, each(march(5, 23h), march(6, 10h))) == [] and ann.decisions.is_empty()
+  expect ann.next_due(plan) == march(8, 8h)
+  expect ann.advance(plan, march(8, 8h)) == [] and ann.decisions["tomorrow"].outcome == :missed
+}
+
+test "a revision retimes a step that's waiting" {
+  var sequence = with_overdue_tips()
+  _ = sequence.release(march(5, 23h))
+  (hours, due) = each<(Hours?, Moment)>(
+    (weekdays(8h, 20h), march(8, 8h)),
+    (weekdays(7h, 21h), march(8, 7h)),
+    (weekdays(8h, 24h), march(5, 19h)),
+    (none, march(5, 19h)),
+  )
+
+  sequence.revise(Plan([tips(10h)], hours: hours), march(6, 12h))
+  expect sequence.next_due() == due
 }
 
 // The last version without hours saved these, so don't regenerate them. In the sequence, `tips` is
