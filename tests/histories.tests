@@ -1,22 +1,25 @@
 // Long, random histories, through the package's public calls. There are few subjects, steps and
-// events, and times are whole hours, so that they often collide.
+// events, and times are whole or half hours, so that they often collide.
 
 import bytes
 import random
 
-import ../followups { Change, Decision, Fate, Impact, Plan, Sequence, Step, Timing }
-import ./model { Model }
+import ../followups { Change, Decision, Fate, Hours, Impact, Plan, Sequence, Step, Timing, Window }
+import ../helpers { march }
+import ./model { Model, zone_names }
 
 const names: List<Text> = ["ann", "bo", "cy"]
 const step_ids: List<Text> = ["a", "b", "c", "d", "e", "f", "g", "h", "i"]
 const events: List<Text> = ["replied", "paid", "clicked", "left", "bounced"]
 
-type World { rng: random.Rng, now: Moment, sequence: Sequence, model: Model }
+type World { rng: random.Rng, has_hours: Bool, now: Moment, sequence: Sequence, model: Model }
 
-fn World.new(seed: u32) -> World {
+// It starts on the day before American clocks go forward.
+fn World.new(seed: u32, has_hours: Bool) -> World {
   World {
     rng: random.new(seed),
-    now: Moment.epoch(),
+    has_hours,
+    now: march(13, 0h),
     sequence: Sequence(Plan([])),
     model: Model {},
   }
@@ -35,12 +38,14 @@ fn World.some_of(edit self, choices: [Text], odds: Int) -> List<Text> {
   chosen
 }
 
-fn World.hours(edit self, low: Int, high: Int) -> Duration {
-  1h * (low + @rng.below(high - low + 1))
+// With sending hours, time goes faster, so that a history has several nights in it.
+fn World.span(edit self, low: Int, high: Int) -> Duration {
+  unit = if @has_hours { 2h + 30m } else { 1h }
+  unit * (low + @rng.below(high - low + 1))
 }
 
 fn World.any_appointment(edit self) -> Moment? {
-  offset = @hours(-2, 12)
+  offset = @span(-2, 12)
   if @rng.below(6) == 0 { none } else { @now + offset }
 }
 
@@ -51,15 +56,17 @@ fn World.any_step(edit self, id: Str) -> Step {
   }
 
   timing: Timing = match @rng.below(4) {
-    0 => :after_enrollment(@hours(0, 12))
-    1 => :after_previous(@hours(0, 3))
-    else => :before_appointment(@hours(1, 6))
+    0 => :after_enrollment(@span(0, 12))
+    1 => :after_previous(@span(0, 3))
+    else => :before_appointment(@span(1, 6))
   }
 
-  if @rng.below(2) == 0 { return Step { id, timing } }
+  is_marked = @has_hours and @rng.below(3) == 0
+  step = Step { id, timing, any_time: is_marked and timing is not :before_appointment(_) }
+  if @rng.below(2) == 0 { return step }
   only_if = @some_of(events[..3], odds: 3)
   unless = @some_of(events.filter(event => not only_if.has(event)), odds: 3)
-  Step { id, timing, only_if, unless }
+  Step { ..step, only_if, unless }
 }
 
 fn World.shuffled_steps(edit self) -> List<Step> {
@@ -87,10 +94,33 @@ fn World.edited_steps(edit self) -> List<Step> {
   steps
 }
 
+// Some days are closed, some are open for a short while and some run up to midnight.
+fn World.any_window(edit self) -> Window? {
+  if @rng.below(8) == 0 { return none }
+  opens = max(30m * (@rng.below(32) - 8), 0h)
+  length = 30m * (1 + @rng.below(if @rng.below(5) == 0 { 3 } else { 48 }))
+  Window { opens, closes: min(opens + length, 24h) }
+}
+
+fn World.any_hours(edit self) -> Hours? {
+  if not @has_hours or @rng.below(10) == 0 { return none }
+  if @rng.below(2) == 0 and @model.hours is some(kept) { return kept }
+  Hours {
+    zone: @pick(zone_names),
+    monday: @any_window(),
+    tuesday: @any_window(),
+    wednesday: @any_window(),
+    thursday: @any_window(),
+    friday: @any_window() else Window { opens: 8h, closes: 20h },
+    saturday: @any_window(),
+    sunday: @any_window(),
+  }
+}
+
 fn World.any_plan(edit self) -> Plan {
   steps = if @rng.below(2) == 0 { @shuffled_steps() } else { @edited_steps() }
   unneeded = events.filter(event => not steps.any(step => step.only_if.has(event)))
-  Plan(steps, @some_of(unneeded, odds: 3))
+  Plan(steps, @some_of(unneeded, odds: 3), @any_hours())
 }
 
 // Releases one batch of any size, so other calls come between a batch and the next.
@@ -101,7 +131,7 @@ fn World.release(edit self) {
 
 fn World.revise(edit self, plan: Plan, catch_up: Bool) {
   @sequence.revise(plan, @now, catch_up)
-  @model.revise(plan.steps, plan.exit_events, @now, catch_up)
+  @model.revise(plan.steps, plan.exit_events, plan.hours, @now, catch_up)
 }
 
 fn World.remove(edit self, name: Str) {
@@ -116,7 +146,7 @@ fn World.act(edit self) {
     0 | 1 => {
       @remove(name)
       appointment = @any_appointment()
-      joined = @now + @hours(-2, 2)
+      joined = @now + @span(-2, 2)
       @sequence.enroll(name, joined, appointment)
       @model.enroll(name, joined, appointment)
     }
@@ -146,13 +176,13 @@ fn World.act(edit self) {
     }
     11 => @sequence = bytes.try_decode<Sequence>(bytes.encode(@sequence)) else panic("unreadable")
     // A clock can be set back.
-    12 | 13 | 14 => @now += @hours(-1, 4)
+    12 | 13 | 14 => @now += @span(-1, 4)
     else => @release()
   }
 }
 
 test "a sequence agrees with the model" (seed: u32) {
-  var world = World(seed)
+  var world = World(seed, has_hours: each(false, true))
   for _ in 0..200 {
     world.act()
     expect world.sequence.next_due() == world.model.next_due()
@@ -203,7 +233,7 @@ fn World.play_out(take self) -> Map<(Text, Text), Fate> {
 }
 
 test "a preview is the difference between living with the revision and without it" (seed: u32) {
-  var world = World(seed)
+  var world = World(seed, has_hours: each(false, true))
   for _ in 0..10 {
     for _ in 0..10 { world.act() }
     plan = world.any_plan()

@@ -1,7 +1,19 @@
 // A slow, plain version of the rules in SPEC.md and README.md, which calls none of the package's
 // code. It keeps a diary for each subject, and works everything out from that each time.
 
-import ../followups { Outcome, Release, Step }
+import tzdata
+import zone { Zone }
+
+import ../followups { Hours, Outcome, Release, Step }
+
+pub const zone_names: List<Text> = [
+  "America/New_York", "America/Los_Angeles", "Europe/London", "Asia/Kolkata",
+]
+
+const zones: List<Zone> = zone_names.map(name => tzdata.load(name) else panic("no such zone"))
+
+// Every time in a history is a multiple of this, as is every zone's offset.
+const tick = 30m
 
 pub data Entry {
   step: Text,
@@ -21,11 +33,16 @@ pub data Person {
   events: List<Text> = [],
   left_by: Text? = none,
   diary: List<Entry> = [],
+  // A copy of the model's.
+  hours: Hours?,
+  // Each step that a release found overdue out of hours, and when, until the step is decided.
+  found_overdue: List<(Text, Moment)> = [],
 }
 
 pub data Model {
   steps: List<Step> = [],
   exits: List<Text> = [],
+  hours: Hours? = none,
   // In the order that they were enrolled.
   people: List<Person> = [],
   enrollments: Int = 0,
@@ -69,7 +86,37 @@ pub fn Person.entry_for(self, steps: [Step], index: Int) -> Entry? {
   entry
 }
 
+pub fn Person.may_get(self, step: Step, time: Moment) -> Bool {
+  hours = @hours else return true
+  wall = zones[zone_names.find(hours.zone) else panic("no such zone")].to_local(time)
+  window = match wall.date.weekday() {
+    1 => hours.monday
+    2 => hours.tuesday
+    3 => hours.wednesday
+    4 => hours.thursday
+    5 => hours.friday
+    6 => hours.saturday
+    else => hours.sunday
+  }
+
+  shown = 1h * wall.time.hour + 1m * wall.time.minute
+  step.any_time or (window is some(open) and open.opens <= shown < open.closes)
+}
+
+fn Person.first_chance(self, step: Step, from: Moment) -> Moment {
+  var time = from
+  while not @may_get(step, time) { time += tick }
+  time
+}
+
 fn Person.due(self, steps: [Step], index: Int) -> Moment? {
+  step = steps[index]
+  due = @first_chance(step, try @own_time(steps, index))
+  (_, found) = @found_overdue.last_where(it => it.0 == step.id) else return due
+  if @may_get(step, found) { due } else { max(due, @first_chance(step, found)) }
+}
+
+fn Person.own_time(self, steps: [Step], index: Int) -> Moment? {
   if @left_by is not none or @entry_for(steps, index) is not none { return none }
   match steps[index].timing {
     :after_enrollment(wait) => @joined + wait
@@ -90,14 +137,18 @@ fn Person.wants(self, step: Step) -> Bool {
 // already.
 fn Person.decide_one(edit self, steps: [Step], now: Moment) -> Entry? {
   positions = List.filled_by(steps.size, index => index)
-  overdue = positions.filter(index => @due(steps, index) is some(due) and due <= now)
+  overdue = positions.filter(index => {
+    @due(steps, index) is some(due) and due <= now and @may_get(steps[index], now)
+  })
+
   index = try overdue.min_by(it => lead_of(steps[it]) else 0s)
   step = steps[index]
   due = try @due(steps, index)
+  own = try @own_time(steps, index)
   var outcome: Outcome = if @wants(step) { :released } else { :skipped }
   if lead_of(step) is some(lead) {
     closer = steps.filter(other => lead_of(other) is some(other_lead) and other_lead <= lead)
-    gone = @diary.filter(entry => entry.outcome == :released and entry.at >= due)
+    gone = @diary.filter(entry => entry.outcome == :released and entry.at >= own)
     if outcome == :released and gone.any(entry => closer.any(other => other.id == entry.step)) {
       outcome = :superseded
     }
@@ -125,8 +176,13 @@ fn Person.decide_one(edit self, steps: [Step], now: Moment) -> Entry? {
   }
 
   entry = Entry { step: step.id, outcome, due, at: now, cause }
-  @diary.push(entry)
+  @write(entry)
   entry
+}
+
+fn Person.write(edit self, entry: Entry) {
+  @diary.push(entry)
+  @found_overdue.retain(it => it.0 != entry.step)
 }
 
 fn Person.next_due(self, steps: [Step]) -> Moment? {
@@ -145,6 +201,10 @@ fn Person.release(edit self, steps: [Step], now: Moment) -> List<Release> {
       due: entry.due,
       appointment: @appointment,
     })
+  }
+
+  for index, step in steps {
+    if @due(steps, index) is some(due) and due <= now { @found_overdue.push((step.id, now)) }
   }
 
   sent.sorted_by(it => (it.due, steps.find_where(step => step.id == it.step) else panic("no step")))
@@ -168,7 +228,7 @@ pub fn Model.next_due(self) -> Moment? { @people.filter_map(it => it.next_due(@s
 
 pub fn Model.enroll(edit self, name: Str, joined: Moment, appointment: Moment?) {
   @enrollments += 1
-  @people.push(Person { name, number: @enrollments, joined, appointment })
+  @people.push(Person { name, number: @enrollments, joined, appointment, hours: @hours })
 }
 
 pub fn Model.record(edit self, name: Str, event: Str) {
@@ -177,8 +237,16 @@ pub fn Model.record(edit self, name: Str, event: Str) {
   if person.left_by is none and @exits.has(event) { person.left_by = event }
 }
 
-pub fn Model.revise(edit self, steps: [Step], exits: [Text], now: Moment, catch_up: Bool) {
+pub fn Model.revise(
+  edit self,
+  steps: [Step],
+  exits: [Text],
+  hours: Hours?,
+  now: Moment,
+  catch_up: Bool,
+) {
   for edit person in @people {
+    person.hours = hours
     for event in exits {
       if person.left_by is none and person.events.has(event) { person.left_by = event }
     }
@@ -197,11 +265,12 @@ pub fn Model.revise(edit self, steps: [Step], exits: [Text], now: Moment, catch_
       if lead_of(step) is some(lead) and old_leads.any(it => lead < it) { continue }
       is_new = @steps.all(it => it.id != step.id)
       if is_new and not catch_up and person.due(steps, index) is some(due) and due < now {
-        person.diary.push(Entry { step: step.id, outcome: :added_late, due, at: now })
+        person.write(Entry { step: step.id, outcome: :added_late, due, at: now })
       }
     }
   }
 
   @steps = copy steps
   @exits = copy exits
+  @hours = hours
 }
