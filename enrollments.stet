@@ -2,6 +2,7 @@
 
 import bytes { Bytes }
 
+import ./hours { Hours, is_zone }
 import ./plans { Plan, Step }
 
 // What became of a step.
@@ -39,9 +40,23 @@ data Tie {
 // A step for the caller to carry out.
 pub data DueStep { id: Text, due: Moment }
 
+pub type SubjectError = already_enrolled | not_enrolled | unknown_zone(Text)
+
+SubjectError is Shown {
+  fn text(self) -> Text {
+    match self {
+      :already_enrolled => "the subject is already enrolled, and has to be removed to start again"
+      :not_enrolled => "the subject isn't enrolled"
+      :unknown_zone(name) => "there's no time zone called \"{name}\""
+    }
+  }
+}
+
 pub type Enrollment {
   pub readonly enrolled_at: Moment,
   pub readonly appointment: Moment?,
+  // The subject's own time zone. With none, it has the plan's.
+  pub readonly zone: Text? = none,
   // All of them are kept, since a revised plan may branch on any.
   pub readonly events: Set<Text>,
   pub readonly exit_event: Text?,
@@ -53,6 +68,7 @@ pub type Enrollment {
   // isn't kept, since the hours may change first.
   held_at: Map<Text, Moment> = Map(),
 }
+  claim if @zone is some(name) { is_zone(name) }
   // Nothing makes an enrollment forget that a step was released, or that the subject exited.
   claim every pub method {
     every id: Text {
@@ -104,6 +120,16 @@ pub fn Enrollment.set_appointment(edit self, appointment: Moment?) {
   claim identical(self, Enrollment { ..old self, appointment })
 
   @appointment = appointment
+}
+
+// Gives the subject its own time zone, such as Europe/London, or with none, the plan's.
+pub fn Enrollment.set_zone(edit self, zone: Str?) fails SubjectError {
+  claim fails == (zone is some(name) and not is_zone(name))
+  claim identical(self, Enrollment { ..old self, zone: @zone })
+  claim if succeeds { @zone == zone } else { @zone == old @zone }
+
+  if zone is some(name) and not is_zone(name) { fail :unknown_zone(name) }
+  @zone = zone
 }
 
 // Moves the enrollment from one plan to another. What has been decided stands, and the other steps
@@ -396,7 +422,7 @@ fn Enrollment.advance_step(
   @untie_if_redecided(step)
   due = try @pending_due(plan, index)
   if due > now { return none }
-  if plan.hours_for(step) is some(hours) and not hours.is_open(hours.zone, now) {
+  if plan.hours_for(step) is some(hours) and not hours.is_open(@zone_under(hours), now) {
     @held_at[step.id] = now
     return none
   }
@@ -495,13 +521,17 @@ fn Enrollment.pending_due(self, plan: Plan, index: Size) -> Moment? {
   // This holds back more than reminders, since an old save may have released one too early.
   own_time = max(time, @enrolled_at)
   hours = plan.hours_for(step) else return own_time
-  due = hours.next_opening(hours.zone, own_time)
-  if @held_at.get(step.id) is some(held) and due <= held and not hours.is_open(hours.zone, held) {
-    return hours.next_opening(hours.zone, held)
+  zone = @zone_under(hours)
+  due = hours.next_opening(zone, own_time)
+  if @held_at.get(step.id) is some(held) and due <= held and not hours.is_open(zone, held) {
+    return hours.next_opening(zone, held)
   }
 
   due
 }
+
+// The zone that the subject's clock is in.
+fn Enrollment.zone_under(self, hours: Hours) -> Str { @zone else hours.zone }
 
 // The decision on a step, if there's one that still stands.
 pub fn Enrollment.decision_on(self, step: Step) -> Decision? {

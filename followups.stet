@@ -13,7 +13,7 @@ import sorted
 
 import ./enrollments { is_closest_only, is_paid_up }
 import ./forecasts
-import ./hours
+import ./hours { is_zone }
 import ./plans
 
 pub type Hours = hours.Hours
@@ -28,6 +28,7 @@ pub type Decision = enrollments.Decision
 pub type DueStep = enrollments.DueStep
 pub type Enrollment = enrollments.Enrollment
 pub type Outcome = enrollments.Outcome
+pub type SubjectError = enrollments.SubjectError
 
 pub type Change = forecasts.Change
 pub type Fate = forecasts.Fate
@@ -48,17 +49,6 @@ pub data Impact {
   // An event that the subject has had, and that the revision makes an exit event.
   exits_by: Text?,
   changes: List<Change>,
-}
-
-pub type SubjectError = already_enrolled | not_enrolled
-
-SubjectError is Shown {
-  fn text(self) -> Text {
-    match self {
-      :already_enrolled => "the subject is already enrolled, and has to be removed to start again"
-      :not_enrolled => "the subject isn't enrolled"
-    }
-  }
 }
 
 type Member { number: Int, enrollment: Enrollment, queued_at: Moment? = none }
@@ -102,27 +92,35 @@ pub fn Sequence.new(take plan: Plan) -> Sequence {
 }
 
 // A subject who has finished or exited stays enrolled until it's removed, so that a request that
-// arrives twice can't start its steps again.
-pub fn Sequence.enroll(edit self, subject: Str, at: Moment, appointment: Moment? = none)
-    fails SubjectError {
-  claim fails == (old @members).has(subject)
+// arrives twice can't start its steps again. One with no `zone` of its own has the plan's.
+pub fn Sequence.enroll(
+  edit self,
+  subject: Str,
+  at: Moment,
+  appointment: Moment? = none,
+  zone: Str? = none,
+) fails SubjectError {
+  claim fails == ((old @members).has(subject) or (zone is some(name) and not is_zone(name)))
   claim if fails { identical(self, old self) }
   claim keeps_others(old @members, @members, subject)
   claim if succeeds {
     @get(subject) is some(enrollment)
       and enrollment.enrolled_at == at
       and enrollment.appointment == appointment
+      and enrollment.zone == zone
       and enrollment.events.is_empty()
       and enrollment.exit_event is none
       and enrollment.decisions.is_empty()
   }
 
   if @members.has(subject) { fail :already_enrolled }
+  var enrollment = Enrollment(at, appointment)
+  enrollment.set_zone(zone)
 
   // This could only overflow after 2^63 enrollments, and a panic is then better than a number
   // that's used twice.
   @last_number += 1
-  var member = Member { number: @last_number, enrollment: Enrollment(at, appointment) }
+  var member = Member { number: @last_number, enrollment }
   requeue(edit @queue, subject, edit member, @plan)
   @members[subject] = member
 }
@@ -158,6 +156,23 @@ pub fn Sequence.set_appointment(edit self, subject: Str, appointment: Moment?) f
 
   edit member = @members.get(subject) else fail :not_enrolled
   member.enrollment.set_appointment(appointment)
+  requeue(edit @queue, subject, edit member, @plan)
+}
+
+// Gives a subject its own time zone, such as Europe/London, or with none, the plan's. That retimes
+// the steps that it has to come.
+pub fn Sequence.set_zone(edit self, subject: Str, zone: Str?) fails SubjectError {
+  claim fails == (not (old @members).has(subject) or (zone is some(name) and not is_zone(name)))
+  claim if fails { identical(self, old self) }
+  claim keeps_others(old @members, @members, subject)
+  claim if succeeds and (old self).get(subject) is some(was) {
+    @get(subject) is some(enrollment)
+      and enrollment.zone == zone
+      and identical(enrollment, after_set_zone(was, zone))
+  }
+
+  edit member = @members.get(subject) else fail :not_enrolled
+  member.enrollment.set_zone(zone)
   requeue(edit @queue, subject, edit member, @plan)
 }
 
@@ -627,6 +642,11 @@ fn after_record(take enrollment: Enrollment, plan: Plan, event: Str) -> Enrollme
 
 fn after_move(take enrollment: Enrollment, appointment: Moment?) -> Enrollment {
   enrollment.set_appointment(appointment)
+  enrollment
+}
+
+fn after_set_zone(take enrollment: Enrollment, zone: Str?) -> Enrollment {
+  enrollment.set_zone(zone)
   enrollment
 }
 

@@ -49,6 +49,10 @@ fn World.any_appointment(edit self) -> Moment? {
   if @rng.below(6) == 0 { none } else { @now + offset }
 }
 
+fn World.any_zone(edit self) -> Text? {
+  if @rng.below(3) == 0 { none } else { @pick(zone_names) }
+}
+
 // Often keeps a step as the current plan has it, as a real revision does.
 fn World.any_step(edit self, id: Str) -> Step {
   if @rng.below(2) == 0 and @model.steps.first_where(it => it.id == id) is some(kept) {
@@ -142,13 +146,14 @@ fn World.remove(edit self, name: Str) {
 fn World.act(edit self) {
   name = @pick(names)
   is_enrolled = @model.people.any(it => it.name == name)
-  match @rng.below(20) {
+  match @rng.below(21) {
     0 | 1 => {
       @remove(name)
       appointment = @any_appointment()
       joined = @now + @span(-2, 2)
-      @sequence.enroll(name, joined, appointment)
-      @model.enroll(name, joined, appointment)
+      zone = @any_zone()
+      @sequence.enroll(name, joined, appointment, zone)
+      @model.enroll(name, joined, appointment, zone)
     }
     2 => if is_enrolled and @rng.below(2) == 0 {
       expect @sequence.enroll(name, @now) fails :already_enrolled
@@ -177,6 +182,12 @@ fn World.act(edit self) {
     11 => @sequence = bytes.try_decode<Sequence>(bytes.encode(@sequence)) else panic("unreadable")
     // A clock can be set back.
     12 | 13 | 14 => @now += @span(-1, 4)
+    15 => {
+      zone = @any_zone()
+      edit person = @model.people.first_where(it => it.name == name) else return
+      person.zone = zone
+      @sequence.set_zone(name, zone)
+    }
     else => @release()
   }
 }

@@ -30,6 +30,7 @@ pub data Person {
   number: Int,
   joined: Moment,
   appointment: Moment?,
+  zone: Text?,
   events: List<Text> = [],
   left_by: Text? = none,
   diary: List<Entry> = [],
@@ -88,7 +89,7 @@ pub fn Person.entry_for(self, steps: [Step], index: Int) -> Entry? {
 
 pub fn Person.may_get(self, step: Step, time: Moment) -> Bool {
   hours = @hours else return true
-  wall = zones[zone_names.find(hours.zone) else panic("no such zone")].to_local(time)
+  wall = zones[zone_names.find(@zone else hours.zone) else panic("no such zone")].to_local(time)
   window = match wall.date.weekday() {
     1 => hours.monday
     2 => hours.tuesday
@@ -226,9 +227,9 @@ pub fn Model.release(edit self, now: Moment, batch_size: Int) -> List<Release> {
 
 pub fn Model.next_due(self) -> Moment? { @people.filter_map(it => it.next_due(@steps)).min() }
 
-pub fn Model.enroll(edit self, name: Str, joined: Moment, appointment: Moment?) {
+pub fn Model.enroll(edit self, name: Str, joined: Moment, appointment: Moment?, zone: Text?) {
   @enrollments += 1
-  @people.push(Person { name, number: @enrollments, joined, appointment, hours: @hours })
+  @people.push(Person { name, number: @enrollments, joined, appointment, zone, hours: @hours })
 }
 
 pub fn Model.record(edit self, name: Str, event: Str) {

@@ -124,6 +124,57 @@ test "a revision retimes a step that's waiting" {
   expect sequence.next_due() == due
 }
 
+fn across_zones() -> Sequence {
+  var sequence = Sequence(in_office_hours([tips(0s)]))
+  sequence.enroll("ann", march(13, 12h, "UTC"))
+  sequence.enroll("bo", march(13, 12h, "UTC"), zone: "America/Los_Angeles")
+  sequence.enroll("cy", march(13, 12h, "UTC"), zone: "Europe/London")
+  sequence
+}
+
+test "each subject's steps go by its own clock" {
+  var sequence = across_zones()
+  if each(false, true) { sequence = read_back(sequence) }
+  expect ["ann", "bo", "cy"].flat_map(subject => fates(sequence, subject, march(13, 12h, "UTC")))
+    == [12h, 15h, 8h].map(time => Fate.expected(:released, march(15, time, "UTC")))
+
+  sequence.set_zone("ann", "Asia/Kolkata")
+  expect sequence.next_due() == march(15, 2h + 30m, "UTC")
+  sequence.set_zone("ann", none)
+  expect sent(edit sequence, march(15, 14h, "UTC"))
+    == [("cy tips", march(15, 8h, "UTC")), ("ann tips", march(15, 12h, "UTC"))]
+}
+
+test "an unknown zone is refused, and changes nothing" {
+  var sequence = across_zones()
+  before = bytes.encode(sequence)
+  mars = "Mars/Olympus"
+  expect sequence.set_zone(each("ann", "bo"), mars) fails :unknown_zone("Mars/Olympus")
+  expect sequence.enroll("di", march(13, 12h), zone: mars) fails :unknown_zone("Mars/Olympus")
+  expect sequence.set_zone("di", "UTC") fails :not_enrolled
+  expect bytes.encode(sequence) == before
+}
+
+test "a saved enrollment is refused if its zone is unknown" {
+  var ann = Enrollment(march(1, 9h))
+  ann.set_zone("Asia/Kolkata")
+  saved = bytes.encode(ann)
+  expect bytes.try_decode<Enrollment>(saved) == ann
+  expect bytes.try_decode<Enrollment>(saved.replace("Asia/Kolkata", "Mars/Olympus")) is none
+}
+
+test "a change of zone retimes a step that's waiting, and doesn't repeat it" {
+  var sequence = with_overdue_tips()
+  _ = sequence.release(march(5, 23h))
+  zone = each("Europe/London", "America/Los_Angeles")
+  sequence.set_zone("ann", zone)
+  opening = march(8, 8h, zone)
+  expect sequence.next_due() == opening
+  expect sent(edit sequence, opening) == [("ann tips", opening)]
+  sequence.set_zone("ann", "Pacific/Honolulu")
+  expect sequence.next_due() is none
+}
+
 // The last version without hours saved these, so don't regenerate them. In the sequence, `tips` is
 // 12 hours after the enrollment, and Ann enrolled on Monday the 1st at 10:00.
 const old_sequence: List<Text> = [
