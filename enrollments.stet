@@ -17,7 +17,18 @@ pub type Outcome =
   // A revision added the step when its time had already gone by.
   | added_late
 
-pub data Decision { outcome: Outcome, due: Moment, at: Moment }
+pub data Decision {
+  outcome: Outcome,
+  due: Moment,
+  at: Moment,
+  // A reminder's own time, if it was brought forward and decided ahead of that.
+  ahead_of: Moment? = none,
+}
+
+// When it counts as made, for the rules on superseding and coming back. By the real moment, a
+// reminder that was brought forward would hold no farther one back, and come back at once if it was
+// passed over.
+fn Decision.counts_at(self) -> Moment { @ahead_of else @at }
 
 // What the wait for the next step counts from. Counting a late addition from the revision would
 // send the steps that were added after it to everyone who ever finished.
@@ -134,7 +145,7 @@ pub fn Enrollment.set_zone(edit self, zone: Str?) fails SubjectError {
 
 // Moves the enrollment from one plan to another. What has been decided stands, and the other steps
 // follow the revised plan. A new step whose time has gone by is passed over, unless `catch_up` is
-// true or it's a closer reminder than one that would otherwise go now.
+// true or it's a closer reminder than one that would otherwise go, now or at the next opening.
 pub fn Enrollment.revise(
   edit self,
   current: Plan,
@@ -209,7 +220,12 @@ pub fn Enrollment.revise(
     if catch_up or is_closer(step, lead_to_beat) { continue }
     due = @pending_due(revised, index) else continue
     if due < now and not current.has_step(step.id) {
-      @decide(step, Decision { outcome: :added_late, due, at: now })
+      @decide(step, Decision {
+        outcome: :added_late,
+        due,
+        at: now,
+        ahead_of: @time_ahead(step, now),
+      })
     }
   }
 }
@@ -433,8 +449,15 @@ fn Enrollment.advance_step(
   }
 
   outcome = @outcome_for(step, is_closest, now)
-  @decide(step, Decision { outcome, due, at: now })
+  @decide(step, Decision { outcome, due, at: now, ahead_of: @time_ahead(step, now) })
   if outcome is :released { due } else { none }
+}
+
+// A reminder's own time, if that's still ahead.
+fn Enrollment.time_ahead(self, step: Step, now: Moment) -> Moment? {
+  :before_appointment(lead) = step.timing else return none
+  time = (try @appointment) - lead
+  if now < time { time } else { none }
 }
 
 fn Enrollment.decide(edit self, step: Step, decision: Decision, take tie: Tie? = none) {
@@ -510,6 +533,22 @@ fn Enrollment.pending_due(self, plan: Plan, index: Size) -> Moment? {
   }
 
   step = plan.steps[index]
+  own_time = try @pending_time(plan, index)
+  hours = plan.hours_for(step) else return own_time
+  zone = @zone_under(hours)
+  due = @fit_to_hours(hours, step, own_time)
+  if @held_at.get(step.id) is some(held) and due <= held and not hours.is_open(zone, held) {
+    return hours.next_opening(zone, held)
+  }
+
+  due
+}
+
+// The same step's own time, which is when it would be due if there were no sending hours.
+fn Enrollment.pending_time(self, plan: Plan, index: Size) -> Moment? {
+  require index < plan.steps.size
+
+  step = plan.steps[index]
   if @exit_event is not none or @decision_on(step) is not none { return none }
   time = match step.timing {
     :after_enrollment(wait) => @enrolled_at + wait
@@ -519,15 +558,15 @@ fn Enrollment.pending_due(self, plan: Plan, index: Size) -> Moment? {
   }
 
   // This holds back more than reminders, since an old save may have released one too early.
-  own_time = max(time, @enrolled_at)
-  hours = plan.hours_for(step) else return own_time
-  zone = @zone_under(hours)
-  due = hours.next_opening(zone, own_time)
-  if @held_at.get(step.id) is some(held) and due <= held and not hours.is_open(zone, held) {
-    return hours.next_opening(zone, held)
-  }
+  max(time, @enrolled_at)
+}
 
-  due
+// When a step that keeps to these hours is due, unless a release has held it.
+fn Enrollment.fit_to_hours(self, hours: Hours, step: Step, own_time: Moment) -> Moment {
+  zone = @zone_under(hours)
+  is_brought_forward = step.early and not hours.is_open(zone, own_time)
+  start = if is_brought_forward { hours.last_closing(zone, own_time) - 1h } else { own_time }
+  hours.next_opening(zone, max(start, @enrolled_at))
 }
 
 // The zone that the subject's clock is in.
@@ -560,7 +599,7 @@ fn Enrollment.is_reopened(self, lead: Duration, decision: Decision) -> Bool {
   appointment = @appointment else return false
   match decision.outcome {
     :released => false
-    :skipped | :superseded | :added_late => appointment - lead > decision.at
+    :skipped | :superseded | :added_late => appointment - lead > decision.counts_at()
     :missed => appointment > decision.at
   }
 }
@@ -605,7 +644,8 @@ fn Enrollment.closest_reminder(self, plan: Plan, now: Moment) -> Int? {
   closest
 }
 
-// The lead time of the reminder that would go now under the revised plan, but for its new steps.
+// The lead time of the reminder that would go under the revised plan, but for its new steps, either
+// now or at the opening that it's waiting for.
 fn Enrollment.overdue_lead(self, current: Plan, revised: Plan, now: Moment) -> Duration? {
   claim every step in revised.steps {
     is_closer(step, result) == @takes_over(step, current, revised, now)
@@ -628,7 +668,7 @@ fn Enrollment.overdue_lead(self, current: Plan, revised: Plan, now: Moment) -> D
       }
     }
 
-    lead = @candidate_lead(revised, index, now) else continue
+    lead = @ready_lead(revised, index, now) else continue
     if current.has_step(step.id) { shortest = min(shortest else lead, lead) }
   }
 
@@ -639,8 +679,7 @@ fn is_closer(step: Step, lead: Duration?) -> Bool {
   step.timing is :before_appointment(own) and lead is some(other) and own < other
 }
 
-// The lead time of the step at `index`, if it's a due reminder that could be the one to go. One on
-// another branch doesn't count, or it would leave the subject with no reminder at all.
+// The lead time of the step at `index`, if it's a due reminder that could be the one to go.
 fn Enrollment.candidate_lead(self, plan: Plan, index: Size, now: Moment) -> Duration? {
   require index < plan.steps.size
 
@@ -650,7 +689,24 @@ fn Enrollment.candidate_lead(self, plan: Plan, index: Size, now: Moment) -> Dura
   step = plan.steps[index]
   :before_appointment(lead) = step.timing else return none
   due = try @pending_due(plan, index)
-  if due > now or not @is_on_branch(step) or @has_had_closer(plan, lead) { none } else { lead }
+  if due <= now and @could_go(plan, step, lead) { lead } else { none }
+}
+
+// The same, but it also counts a reminder that's only waiting for an opening.
+fn Enrollment.ready_lead(self, plan: Plan, index: Size, now: Moment) -> Duration? {
+  require index < plan.steps.size
+
+  step = plan.steps[index]
+  :before_appointment(lead) = step.timing else return none
+  own_time = try @pending_time(plan, index)
+  has_come =
+    own_time <= now or (plan.hours is some(hours) and @fit_to_hours(hours, step, own_time) <= now)
+  if has_come and @could_go(plan, step, lead) { lead } else { none }
+}
+
+// A reminder on another branch doesn't count, or it would leave the subject with none at all.
+fn Enrollment.could_go(self, plan: Plan, step: Step, lead: Duration) -> Bool {
+  @is_on_branch(step) and not @has_had_closer(plan, lead)
 }
 
 // Whether a reminder that's at least as close has gone since this one's time. A revision can bring
@@ -662,7 +718,9 @@ fn Enrollment.has_had_closer(self, plan: Plan, lead: Duration) -> Bool {
   plan.steps.any(other => {
     :before_appointment(other_lead) = other.timing else return false
     decision = @decisions.get(other.id) else return false
-    decision.outcome is :released and other_lead <= lead and decision.at >= appointment - lead
+    decision.outcome is :released
+      and other_lead <= lead
+      and decision.counts_at() >= appointment - lead
   })
 }
 

@@ -433,8 +433,8 @@ pub fn Sequence.preview(self, revised: Plan, now: Moment, catch_up: Bool = false
 // Replaces the plan, for everyone. Steps are matched by id, so nobody gets one again.
 //
 // A new step whose time has gone by for a subject is passed over, unless `catch_up` is true or it's
-// a closer reminder than one that would otherwise go to them now. A new exit event applies to those
-// who have already had it.
+// a closer reminder than one that would otherwise go to them, now or at the next opening. A new
+// exit event applies to those who have already had it.
 pub fn Sequence.revise(edit self, take revised: Plan, now: Moment, catch_up: Bool = false) {
   claim @plan == old revised
   claim every subject: Text { @members.has(subject) == (old @members).has(subject) }

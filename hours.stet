@@ -72,6 +72,53 @@ pub fn Hours.next_opening(self, zone: Str, time: Moment) -> Moment {
   next
 }
 
+// If it's closed at `time`, the moment since which it has been.
+pub fn Hours.last_closing(self, zone: Str, time: Moment) -> Moment {
+  require is_zone(zone)
+
+  claim result <= time and (result == start_of_time or @is_open(zone, result - 1us))
+  claim every other: Moment {
+    if result <= other < time { not @is_open(zone, other) }
+  }
+
+  rules = zones[zone]
+  var closing = time
+  while closing > start_of_time {
+    invariant closing <= time
+    invariant every other: Moment {
+      if closing <= other < time { not @is_open(zone, other) }
+    }
+
+    decreases closing.micros() - start_of_time.micros()
+
+    before = closing - 1us
+    reading = @read_clock(rules, before)
+    if reading.is_open() { break }
+    closing = steady_since(rules, before - reading.closed_since(), before)
+  }
+
+  closing
+}
+
+// The earliest moment from `start` on after which the clocks don't change, up to `end`.
+fn steady_since(rules: Zone, start: Moment, end: Moment) -> Moment {
+  require start <= end
+
+  claim start <= result <= end
+  claim every other: Moment {
+    if result <= other <= end { rules.offset_at(other) == rules.offset_at(end) }
+  }
+
+  var since = start
+  while rules.next_change(since) is some(change) and change <= end {
+    decreases end.micros() - since.micros()
+
+    since = change
+  }
+
+  since
+}
+
 // What a clock shows, with that day's window.
 data Reading { time: Duration, window: Window? }
 
@@ -94,5 +141,14 @@ fn Reading.closed_for(self) -> Duration {
     window.opens - @time
   } else {
     24h - @time
+  }
+}
+
+// If it's closed, how long the clock has run from the day's closing, or else from midnight.
+fn Reading.closed_since(self) -> Duration {
+  if @window is some(window) and 0s < window.closes <= @time {
+    @time - window.closes
+  } else {
+    @time
   }
 }

@@ -41,6 +41,10 @@ test "a stretch that the clocks repeat is open both times" {
   expect brief.next_opening(new_york, midnight + 5h + 30m) == midnight + 6h
 }
 
+test "a closing that the clocks skip comes at the jump" {
+  expect sundays(1h, 2h + 30m).last_closing(new_york, march(16, 0h)) == march(14, 3h)
+}
+
 test "there's an opening after any time, however far off" {
   office = weekdays(8h, 20h)
   time = each(start_of_time, end_of_time - 1us, end_of_time)
@@ -90,8 +94,14 @@ test "the hours agree with a calendar across a clock change" (
   [monday, tuesday, wednesday, thursday, friday, saturday, sunday] = arrays.map(days, window_of)
   zone = odd_zones[place % odd_zones.size]
   hours = Hours { zone, monday, tuesday, wednesday, thursday, friday, saturday, sunday }
-  var opening: Moment? = none
-  for (time, is_open) in reverse calendar(hours, changes % 20) {
+  quarters = calendar(hours, changes % 20)
+  var opening: Moment? = none, closing: Moment? = none
+  for (time, is_open) in quarters {
+    if closing is not none { expect hours.last_closing(zone, time) == closing }
+    if is_open { closing = time + 15m }
+  }
+
+  for (time, is_open) in reverse quarters {
     expect hours.is_open(zone, time) == is_open
     if is_open { opening = time }
     if opening is not none { expect hours.next_opening(zone, time) == opening }

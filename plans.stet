@@ -22,6 +22,9 @@ pub data Step {
   unless: List<Text> = [],
   // Whether it ignores the sending hours, as a booking confirmation would. A reminder can't.
   any_time: Bool = false,
+  // Whether a reminder whose time is out of hours is brought forward, to an hour before the last
+  // closing, and not put off to the next opening. No other step can be.
+  early: Bool = false,
 }
 
 pub type PlanError =
@@ -138,7 +141,8 @@ fn check_timing(step: Step) fails PlanError {
 }
 
 fn check_marks(step: Step) fails PlanError {
-  if step.timing is :before_appointment(_) and step.any_time { fail :misplaced_mark(step.id) }
+  is_misplaced = if step.timing is :before_appointment(_) { step.any_time } else { step.early }
+  if is_misplaced { fail :misplaced_mark(step.id) }
 }
 
 fn check_hours(hours: Hours) fails PlanError {
@@ -177,7 +181,7 @@ spec fn are_sound(hours: Hours) -> Bool {
 // could be on.
 spec fn is_sound(step: Step, exit_events: [Text]) -> Bool {
   is_timed = match step.timing {
-    :after_enrollment(wait) | :after_previous(wait) => wait >= 0s
+    :after_enrollment(wait) | :after_previous(wait) => wait >= 0s and not step.early
     :before_appointment(lead) => lead > 0s and not step.any_time
   }
 

@@ -64,7 +64,12 @@ test "a saved plan keeps its hours, which are checked as it's read" {
   expect Plan.from_stand_in(closed) is none
 }
 
-test "a reminder can't be marked any time, even with no hours" {
-  soon = Step { id: "soon", timing: :before_appointment(2h), any_time: true }
+test "a mark can't be on the other kind of step, even with no hours" {
+  soon = each(
+    Step { id: "soon", timing: :before_appointment(2h), any_time: true },
+    Step { id: "soon", timing: :after_enrollment(2h), early: true },
+    Step { id: "soon", timing: :after_previous(2h), early: true },
+  )
+
   expect Plan([soon], hours: each(none, some(weekdays(8h, 20h)))) fails :misplaced_mark("soon")
 }

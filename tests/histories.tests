@@ -65,8 +65,15 @@ fn World.any_step(edit self, id: Str) -> Step {
     else => :before_appointment(@span(1, 6))
   }
 
-  is_marked = @has_hours and @rng.below(3) == 0
-  step = Step { id, timing, any_time: is_marked and timing is not :before_appointment(_) }
+  is_marked = @has_hours and @rng.below(5) < 2
+  is_reminder = timing is :before_appointment(_)
+  step = Step {
+    id,
+    timing,
+    any_time: is_marked and not is_reminder,
+    early: is_marked and is_reminder,
+  }
+
   if @rng.below(2) == 0 { return step }
   only_if = @some_of(events[..3], odds: 3)
   unless = @some_of(events.filter(event => not only_if.has(event)), odds: 3)
@@ -204,8 +211,13 @@ test "a sequence agrees with the model" (seed: u32) {
       var has_step_left = false
       for index, step in world.model.steps {
         entry = person.entry_for(world.model.steps, index)
-        expect enrollment.decision_on(step)
-          == entry.map(it => Decision { outcome: it.outcome, due: it.due, at: it.at })
+        expect enrollment.decision_on(step) == entry.map(it => Decision {
+          outcome: it.outcome,
+          due: it.due,
+          at: it.at,
+          ahead_of: if it.counted > it.at { it.counted } else { none },
+        })
+
         if entry is none and person.left_by is none { has_step_left = true }
       }
 

@@ -20,6 +20,8 @@ pub data Entry {
   outcome: Outcome,
   due: Moment,
   at: Moment,
+  // For a reminder, its own time if that's later, and otherwise `at`.
+  counted: Moment,
   // Where the diary has the reminder that this step was passed over with.
   cause: Int? = none,
   is_struck_out: Bool = false,
@@ -81,7 +83,7 @@ pub fn Person.entry_for(self, steps: [Step], index: Int) -> Entry? {
   if @leader(steps, index) is some(above) and @entry_for(steps, above) is none { return none }
   if entry.outcome != :released and lead_of(step) is some(lead) and @appointment is some(start) {
     limit = if entry.outcome == :missed { start } else { start - lead }
-    if entry.at < limit { return none }
+    if entry.counted < limit { return none }
   }
 
   entry
@@ -110,9 +112,18 @@ fn Person.first_chance(self, step: Step, from: Moment) -> Moment {
   time
 }
 
+// When a step with this own time is due, if no release has found it overdue.
+fn Person.planned(self, step: Step, own: Moment) -> Moment {
+  if @may_get(step, own) or not step.early { return @first_chance(step, own) }
+  var closing = own
+  while not @may_get(step, closing - tick) { closing -= tick }
+  forward = @first_chance(step, closing - 1h)
+  if forward < @joined { @first_chance(step, @joined) } else { forward }
+}
+
 fn Person.due(self, steps: [Step], index: Int) -> Moment? {
   step = steps[index]
-  due = @first_chance(step, try @own_time(steps, index))
+  due = @planned(step, try @own_time(steps, index))
   (_, found) = @found_overdue.last_where(it => it.0 == step.id) else return due
   if @may_get(step, found) { due } else { max(due, @first_chance(step, found)) }
 }
@@ -149,7 +160,7 @@ fn Person.decide_one(edit self, steps: [Step], now: Moment) -> Entry? {
   var outcome: Outcome = if @wants(step) { :released } else { :skipped }
   if lead_of(step) is some(lead) {
     closer = steps.filter(other => lead_of(other) is some(other_lead) and other_lead <= lead)
-    gone = @diary.filter(entry => entry.outcome == :released and entry.at >= own)
+    gone = @diary.filter(entry => entry.outcome == :released and entry.counted >= own)
     if outcome == :released and gone.any(entry => closer.any(other => other.id == entry.step)) {
       outcome = :superseded
     }
@@ -176,7 +187,7 @@ fn Person.decide_one(edit self, steps: [Step], now: Moment) -> Entry? {
     if followers.any(other => steps[other].id == earlier.step) { earlier.is_struck_out = true }
   }
 
-  entry = Entry { step: step.id, outcome, due, at: now, cause }
+  entry = Entry { step: step.id, outcome, due, at: now, counted: max(now, own), cause }
   @write(entry)
   entry
 }
@@ -209,6 +220,24 @@ fn Person.release(edit self, steps: [Step], now: Moment) -> List<Release> {
   }
 
   sent.sorted_by(it => (it.due, steps.find_where(step => step.id == it.step) else panic("no step")))
+}
+
+// The lead times of those that would go if there were no hours, of the reminders that are due or
+// only waiting for an opening.
+fn Person.leads_going(self, reminders: [Step], now: Moment) -> List<Duration> {
+  var tried = List<Step>(), last = now
+  for index, step in reminders {
+    if @own_time(reminders, index) is some(own) {
+      if own > now and @planned(step, own) > now { continue }
+      last = max(last, own)
+    }
+
+    tried.push(step)
+  }
+
+  var trial = Person { ..self, hours: none }
+  going = trial.release(tried, last).map(it => it.step)
+  tried.filter(it => going.has(it.id)).filter_map(it => lead_of(it))
 }
 
 // Serves whoever has waited longest, one whole person at a time, until the batch is full.
@@ -259,14 +288,13 @@ pub fn Model.revise(
       @steps.any(it => it.id == step.id) or person.last_entry(step)?.outcome == :released
     })
 
-    var trial = copy person
-    going = trial.release(kept, now).map(it => it.step)
-    old_leads = kept.filter(it => going.has(it.id)).filter_map(it => lead_of(it))
+    old_leads = person.leads_going(kept, now)
     for index, step in steps {
       if lead_of(step) is some(lead) and old_leads.any(it => lead < it) { continue }
       is_new = @steps.all(it => it.id != step.id)
       if is_new and not catch_up and person.due(steps, index) is some(due) and due < now {
-        person.write(Entry { step: step.id, outcome: :added_late, due, at: now })
+        counted = max(now, person.own_time(steps, index) else panic("it has a due time"))
+        person.write(Entry { step: step.id, outcome: :added_late, due, at: now, counted })
       }
     }
   }

@@ -3,7 +3,7 @@
 import bytes
 import codec
 
-import ../followups { Change, Enrollment, Fate, Hours, Impact, Plan, Sequence, Step }
+import ../followups { Change, Enrollment, Fate, Hours, Impact, Outcome, Plan, Sequence, Step }
 import ../helpers { days_before, hours_later, march, weekdays }
 
 fn in_office_hours(take steps: List<Step>) -> Plan { Plan(steps, ["left"], weekdays(8h, 20h)) }
@@ -147,12 +147,12 @@ test "each subject's steps go by its own clock" {
 
 test "an unknown zone is refused, and changes nothing" {
   var sequence = across_zones()
-  before = bytes.encode(sequence)
+  saved = bytes.encode(sequence)
   mars = "Mars/Olympus"
   expect sequence.set_zone(each("ann", "bo"), mars) fails :unknown_zone("Mars/Olympus")
   expect sequence.enroll("di", march(13, 12h), zone: mars) fails :unknown_zone("Mars/Olympus")
   expect sequence.set_zone("di", "UTC") fails :not_enrolled
-  expect bytes.encode(sequence) == before
+  expect bytes.encode(sequence) == saved
 }
 
 test "a saved enrollment is refused if its zone is unknown" {
@@ -173,6 +173,103 @@ test "a change of zone retimes a step that's waiting, and doesn't repeat it" {
   expect sent(edit sequence, opening) == [("ann tips", opening)]
   sequence.set_zone("ann", "Pacific/Honolulu")
   expect sequence.next_due() is none
+}
+
+fn before(id: Str, lead: Duration) -> Step { Step { id, timing: :before_appointment(lead) } }
+
+fn early(id: Str, lead: Duration) -> Step { Step { ..before(id, lead), early: true } }
+
+fn outcomes(sequence: Sequence, subject: Str) -> List<Outcome?> {
+  enrollment = sequence.get(subject) else panic("not enrolled")
+  sequence.plan.steps.map(step => enrollment.decision_on(step)?.outcome)
+}
+
+test "an early reminder goes before the last closing, but not before the enrollment" {
+  steps: List<Step> = [early("tomorrow", 24h), hours_later("text", 0), before("soon", 2h)]
+  var sequence = Sequence(in_office_hours(steps))
+  sequence.enroll("ann", march(1, 9h), appointment: march(8, 9h))
+  sequence.enroll("bo", march(1, 9h), appointment: march(8, 8h))
+  expect sent(edit sequence, march(5, 19h))
+    == ["ann tomorrow", "ann text", "bo tomorrow", "bo text"].map(it => ("{it}", march(5, 19h)))
+
+  sequence.enroll("cy", march(6, 12h), appointment: march(8, 9h))
+  expect sequence.next_due() == march(8, 8h)
+  expect sent(edit sequence, march(8, 8h))
+    == [("ann soon", march(8, 8h)), ("cy soon", march(8, 8h))]
+  expect outcomes(sequence, "bo") == [:released, :released, :missed]
+  expect outcomes(sequence, "cy") == [:superseded, :superseded, :released]
+}
+
+test "an early reminder is due at the first open moment from an hour before the closing" {
+  (hours, enrolled_at, due) = each<(Hours?, Moment, Moment)>(
+    (weekdays(8h, 8h + 30m), march(1, 9h), march(5, 8h)),
+    (weekdays(0h, 24h), march(1, 9h), march(5, 23h)),
+    (weekdays(8h, 20h), march(5, 19h + 30m), march(5, 19h + 30m)),
+    (none, march(1, 9h), march(7, 9h)),
+  )
+
+  plan = Plan([early("tomorrow", 24h)], hours: hours)
+  expect Enrollment(enrolled_at, appointment: march(8, 9h)).next_due(plan) == due
+}
+
+test "a farther reminder doesn't follow one that was brought forward, unless it's postponed" {
+  var sequence = Sequence(in_office_hours([before("three_days", 72h), early("two_days", 48h)]))
+  sequence.enroll("ann", march(1, 9h), appointment: march(9, 9h))
+  expect sent(edit sequence, march(5, 19h)) == [("ann two_days", march(5, 19h))]
+
+  if each(false, true) { sequence = read_back(sequence) }
+  expect sent(edit sequence, march(8, 8h)) == []
+  expect outcomes(sequence, "ann") == [:superseded, :released]
+
+  sequence.set_appointment("ann", march(19, 9h))
+  expect sequence.next_due() == march(16, 9h)
+  expect sent(edit sequence, march(16, 9h)) == [("ann three_days", march(16, 9h))]
+}
+
+test "a reminder that's skipped ahead of its own time only comes back if that time moves later" {
+  var sequence =
+    Sequence(in_office_hours([Step { ..early("tomorrow", 24h), unless: ["confirmed"] }]))
+  sequence.enroll("ann", march(1, 9h), appointment: march(8, 9h))
+  sequence.record("ann", "confirmed")
+  expect sent(edit sequence, march(5, 19h)) == []
+  expect fates(sequence, "ann", march(5, 19h)) == [:decided(:skipped, march(5, 19h))]
+  expect sequence.next_due() is none and (try sequence.get("ann")).is_finished(sequence.plan)
+
+  sequence.set_appointment("ann", march(8, 10h))
+  expect outcomes(sequence, "ann") == [none]
+}
+
+test "of two reminders with the same lead time, only one goes if the second is brought forward" {
+  var sequence = Sequence(in_office_hours([before("email", 24h), early("text", 24h)]))
+  sequence.enroll("ann", march(1, 9h), appointment: march(8, 9h))
+  for now in [march(5, 19h), march(8, 8h)] { _ = sequence.release(now) }
+  expect outcomes(sequence, "ann") == [:superseded, :released]
+}
+
+test "a new reminder takes the place of a farther one that's only waiting for an opening" {
+  var sequence = Sequence(in_office_hours([before("week", 168h)]))
+  sequence.enroll("ann", march(1, 9h))
+  sequence.set_appointment("ann", march(8, 15h))
+  if each(true, false) { expect sent(edit sequence, march(6, 10h)) == [] }
+  sequence.revise(in_office_hours([before("week", 168h), early("tomorrow", 24h)]), march(6, 12h))
+  expect sent(edit sequence, march(8, 8h)) == [("ann tomorrow", march(5, 19h))]
+  expect outcomes(sequence, "ann") == [:superseded, :released]
+}
+
+test "a reminder is only waiting once its own time has come, or the time it's brought forward to" {
+  // Its own time is Saturday at 09:00.
+  (three_days, now, expected) = each<(Step, Moment, List<Outcome?>)>(
+    (before("three_days", 72h), march(6, 9h), [:superseded, :released]),
+    (early("three_days", 72h), march(6, 8h), [:superseded, :released]),
+    (before("three_days", 72h), march(6, 8h), [:released, :added_late]),
+  )
+
+  var sequence = Sequence(in_office_hours([three_days]))
+  sequence.enroll("ann", march(1, 9h), appointment: march(9, 9h))
+  _ = sequence.release(now)
+  sequence.revise(in_office_hours([three_days, early("two_days", 48h)]), now)
+  _ = sequence.release(march(8, 8h))
+  expect outcomes(sequence, "ann") == expected
 }
 
 // The last version without hours saved these, so don't regenerate them. In the sequence, `tips` is
