@@ -39,7 +39,7 @@
 - Canceling the appointment closes a reopened reminder again, and the steps that came back with it, so the subject may have finished.
 - A new step whose time has gone by needs `catch_up`, or one new step would message everyone who ever finished.
 - The exception is a new reminder that's closer than the old one that would otherwise go to the subject now. That's judged as the revision is made, by the revised plan's timings, branches and hours, among the steps that both plans have. One that's only as close is added late.
-- A reminder that's only waiting for an opening counts as one that would otherwise go. That's one whose own time has come, or the time that it was brought forward to. If no old one would go, the new ones that aren't late are judged in the same way.
+- A reminder that's only waiting for the next opening counts as one that would otherwise go. That's one whose own time has come, or the time that it was brought forward to. If no old one would go, the new ones that aren't late are judged in the same way.
 - A new step whose time has gone by is added late even below a superseded or missed step, so the step after it can go.
 - A reminder is superseded if one in the plan that's at least as close was released at or after its own time, which a revision can bring about. A reminder that has left the plan holds nothing back.
 - The wait after a step that was added late counts from when that step would have been due. Its `Decision.due` is that time.

@@ -195,7 +195,7 @@ pub fn Enrollment.revise(
   }
 
   @note_exit(revised)
-  lead_to_beat = @overdue_lead(current, revised, now)
+  lead_to_beat = @lead_to_beat(current, revised, now)
   spec before = self
 
   for index, step in revised.steps {
@@ -644,35 +644,26 @@ fn Enrollment.closest_reminder(self, plan: Plan, now: Moment) -> Int? {
   closest
 }
 
-// The lead time of the reminder that would go under the revised plan, but for its new steps, either
-// now or at the opening that it's waiting for.
-fn Enrollment.overdue_lead(self, current: Plan, revised: Plan, now: Moment) -> Duration? {
+// The lead time of the reminder that would go under the revised plan, now or at the opening that
+// it's waiting for. That's an old one, or else a new one that isn't late, since a closer one that's
+// brought forward can be late when it isn't.
+fn Enrollment.lead_to_beat(self, current: Plan, revised: Plan, now: Moment) -> Duration? {
   claim every step in revised.steps {
     is_closer(step, result) == @takes_over(step, current, revised, now)
   }
 
   if (try @appointment) <= now { return none }
-  var shortest: Duration? = none
+  var shortest_old: Duration? = none, shortest_new: Duration? = none
   for index, step in revised.steps {
-    invariant if shortest is some(best) {
-      any i in 0..index {
-        current.has_step(revised.steps[i].id)
-          and @is_candidate(revised, i, now)
-          and best == lead_at(revised, i)
-      }
-    }
-
-    invariant every i in 0..index {
-      if current.has_step(revised.steps[i].id) and @is_candidate(revised, i, now) {
-        shortest is some(best) and best <= lead_at(revised, i)
-      }
-    }
-
     lead = @ready_lead(revised, index, now) else continue
-    if current.has_step(step.id) { shortest = min(shortest else lead, lead) }
+    if current.has_step(step.id) {
+      shortest_old = min(shortest_old else lead, lead)
+    } else if @pending_due(revised, index) is some(due) and now <= due {
+      shortest_new = min(shortest_new else lead, lead)
+    }
   }
 
-  shortest
+  shortest_old else shortest_new
 }
 
 fn is_closer(step: Step, lead: Duration?) -> Bool {
@@ -692,16 +683,20 @@ fn Enrollment.candidate_lead(self, plan: Plan, index: Size, now: Moment) -> Dura
   if due <= now and @could_go(plan, step, lead) { lead } else { none }
 }
 
-// The same, but it also counts a reminder that's only waiting for an opening.
+// The same, but it also counts a reminder that's only waiting for the next opening.
 fn Enrollment.ready_lead(self, plan: Plan, index: Size, now: Moment) -> Duration? {
   require index < plan.steps.size
 
   step = plan.steps[index]
   :before_appointment(lead) = step.timing else return none
+  hours = plan.hours else return @candidate_lead(plan, index, now)
   own_time = try @pending_time(plan, index)
-  has_come =
-    own_time <= now or (plan.hours is some(hours) and @fit_to_hours(hours, step, own_time) <= now)
-  if has_come and @could_go(plan, step, lead) { lead } else { none }
+  if own_time > now and @fit_to_hours(hours, step, own_time) > now { return none }
+
+  // It may be held for a later opening, if the caller's clock has been set back.
+  due = try @pending_due(plan, index)
+  if due > hours.next_opening(@zone_under(hours), now) { return none }
+  if @could_go(plan, step, lead) { lead } else { none }
 }
 
 // A reminder on another branch doesn't count, or it would leave the subject with none at all.

@@ -223,12 +223,13 @@ fn Person.release(edit self, steps: [Step], now: Moment) -> List<Release> {
 }
 
 // The lead times of those that would go if there were no hours, of the reminders that are due or
-// only waiting for an opening.
+// only waiting for the next opening.
 fn Person.leads_going(self, reminders: [Step], now: Moment) -> List<Duration> {
   var tried = List<Step>(), last = now
   for index, step in reminders {
     if @own_time(reminders, index) is some(own) {
       if own > now and @planned(step, own) > now { continue }
+      if (@due(reminders, index) else now) > @first_chance(step, now) { continue }
       last = max(last, own)
     }
 
@@ -282,15 +283,21 @@ pub fn Model.revise(
     }
 
     // A trial release of just the old reminders shows which would otherwise go. One that has gone
-    // and is put back counts too, since it holds back others.
+    // and is put back counts too, since it holds back others. If none would, the new ones get a
+    // turn.
     reminders = steps.filter(step => lead_of(step) is not none)
     kept = reminders.filter(step => {
       @steps.any(it => it.id == step.id) or person.last_entry(step)?.outcome == :released
     })
 
-    old_leads = person.leads_going(kept, now)
+    var leads = person.leads_going(kept, now)
+    if leads.is_empty() {
+      not_late = reminders.filter(step => not (person.due([step], 0) is some(due) and due < now))
+      leads = person.leads_going(not_late, now)
+    }
+
     for index, step in steps {
-      if lead_of(step) is some(lead) and old_leads.any(it => lead < it) { continue }
+      if lead_of(step) is some(lead) and leads.any(it => lead < it) { continue }
       is_new = @steps.all(it => it.id != step.id)
       if is_new and not catch_up and person.due(steps, index) is some(due) and due < now {
         counted = max(now, person.own_time(steps, index) else panic("it has a due time"))

@@ -272,6 +272,26 @@ test "a reminder is only waiting once its own time has come, or the time it's br
   expect outcomes(sequence, "ann") == expected
 }
 
+test "of two new reminders, the farther doesn't go because the closer was brought forward" {
+  var sequence = Sequence(in_office_hours([]))
+  sequence.enroll("ann", march(1, 9h), appointment: march(9, 9h))
+  revised = in_office_hours([before("three_days", 72h), early("two_days", 48h)])
+  sequence.revise(revised, each(march(7, 12h), march(8, 8h)))
+  expect sent(edit sequence, march(8, 8h)) == [("ann two_days", march(5, 19h))]
+  expect outcomes(sequence, "ann") == [:superseded, :released]
+}
+
+test "a reminder that's held for a later opening keeps no new one out if the clock is set back" {
+  var sequence = Sequence(in_office_hours([before("tomorrow", 24h)]))
+  sequence.enroll("ann", march(2, 19h), appointment: march(3, 18h))
+  expect sent(edit sequence, march(2, 20h)) == []
+
+  steps: List<Step> = [before("tomorrow", 24h), before("two_days", 48h), before("week", 168h)]
+  sequence.revise(in_office_hours([steps[0], steps[2]]), march(2, 19h))
+  sequence.revise(in_office_hours(steps), march(2, 19h + 59m))
+  expect sent(edit sequence, march(2, 19h + 59m)) == [("ann two_days", march(2, 19h))]
+}
+
 // The last version without hours saved these, so don't regenerate them. In the sequence, `tips` is
 // 12 hours after the enrollment, and Ann enrolled on Monday the 1st at 10:00.
 const old_sequence: List<Text> = [
