@@ -1,6 +1,7 @@
 // One subject's way through a plan. Every rule about what's released, and when, is here.
 
 import bytes { Bytes }
+import hint
 
 import ./hours { Hours, is_zone }
 import ./plans { Plan, Step }
@@ -535,17 +536,11 @@ fn Enrollment.pending_due(self, plan: Plan, index: Size) -> Moment? {
   step = plan.steps[index]
   own_time = try @pending_time(plan, index)
   hours = plan.hours_for(step) else return own_time
-  zone = @zone_under(hours)
-  due = @fit_to_hours(hours, step, own_time)
-  if @held_at.get(step.id) is some(held) and due <= held and not hours.is_open(zone, held) {
-    return hours.next_opening(zone, held)
-  }
-
-  due
+  @due_within(hours, step, own_time)
 }
 
 // The same step's own time, which is when it would be due if there were no sending hours.
-fn Enrollment.pending_time(self, plan: Plan, index: Size) -> Moment? {
+inline fn Enrollment.pending_time(self, plan: Plan, index: Size) -> Moment? {
   require index < plan.steps.size
 
   step = plan.steps[index]
@@ -561,7 +556,20 @@ fn Enrollment.pending_time(self, plan: Plan, index: Size) -> Moment? {
   max(time, @enrolled_at)
 }
 
-// When a step that keeps to these hours is due, unless a release has held it.
+// When a step that keeps to these hours is due.
+fn Enrollment.due_within(self, hours: Hours, step: Step, own_time: Moment) -> Moment {
+  // Inlining this would slow down the plans that have no hours.
+  hint.no_inline()
+  zone = @zone_under(hours)
+  due = @fit_to_hours(hours, step, own_time)
+  if @held_at.get(step.id) is some(held) and due <= held and not hours.is_open(zone, held) {
+    return hours.next_opening(zone, held)
+  }
+
+  due
+}
+
+// The same, supposing that no release has held it.
 fn Enrollment.fit_to_hours(self, hours: Hours, step: Step, own_time: Moment) -> Moment {
   zone = @zone_under(hours)
   is_brought_forward = step.early and not hours.is_open(zone, own_time)
