@@ -1,25 +1,46 @@
 // Takes many subjects through a plan of eight steps, with a revision and a restart on the way, and
-// prints how long each part took. An argument sets the number of subjects.
+// prints how long each part took. It does that with no sending hours, and then with office hours in
+// every zone. An argument sets the number of subjects, and a second, `plain` or `hours`, picks one.
 
 import bytes
-import followups { Plan, Sequence, Step }
+import followups { Hours, Plan, Sequence, Step, Window }
+import tzdata
 
-fn plan_with_tips_after(wait: Duration) -> Plan {
+fn office_hours() -> Hours {
+  open = Window { opens: 8h, closes: 20h }
+  Hours {
+    zone: "America/New_York",
+    monday: open,
+    tuesday: open,
+    wednesday: open,
+    thursday: open,
+    friday: open,
+  }
+}
+
+fn plan_with_tips_after(wait: Duration, hours: Hours?) -> Plan {
   steps: List<Step> = [
-    Step { id: "welcome", timing: :after_enrollment(0s) },
+    Step { id: "welcome", timing: :after_enrollment(0s), any_time: true },
     Step { id: "nudge", timing: :after_previous(72h), unless: ["replied"] },
     Step { id: "thanks", timing: :after_previous(0s), only_if: ["replied"] },
     Step { id: "tips", timing: :after_previous(wait) },
     Step { id: "survey", timing: :after_previous(48h) },
     Step { id: "next_week", timing: :before_appointment(168h) },
-    Step { id: "tomorrow", timing: :before_appointment(24h) },
+    Step { id: "tomorrow", timing: :before_appointment(24h), early: true },
     Step { id: "soon", timing: :before_appointment(2h) },
   ]
 
-  Plan(steps, exit_events: ["unsubscribed"])
+  Plan(steps, exit_events: ["unsubscribed"], hours: hours)
 }
 
-fn day(number: Int) -> Moment { Moment.epoch() + 24h * number }
+// Day 0 is Wednesday, 3 March 2027, so that many zones change their clocks on the way.
+fn day(number: Int) -> Moment { Moment.epoch() + 24h * (20_880 + number) }
+
+// On a Monday, `tomorrow` is brought forward, and from 10:00 to 18:00 no reminder is missed.
+fn monday_at_ten(zone: Str) -> Moment {
+  shown = day(19) + 10h
+  shown - 1s * (tzdata.load(zone) else panic("no such zone")).offset_at(shown).seconds
+}
 
 // Polls every hour, and returns the number of releases.
 fn run(edit sequence: Sequence, first_day: Int, last_day: Int) -> Int {
@@ -37,17 +58,27 @@ fn lap(edit started: MonotonicTime, what: Str, found: Int, expected: Int) {
 }
 
 fn main() {
-  count = if Env.args() is [argument] {
-    argument.to_int() else panic("not a number")
-  } else {
-    100_000
-  }
+  arguments = Env.args()
+  count = arguments.first().map(it => it.to_int() else panic("not a number")) else 100_000
+  if arguments is not [_, "hours"] { measure(count, none) }
+  if arguments is not [_, "plain"] { measure(count, office_hours()) }
+}
 
-  var sequence = Sequence(plan_with_tips_after(48h)), started = Clock.monotonic()
+fn measure(count: Int, hours: Hours?) {
+  zones = if hours is none { List<Text>() } else { tzdata.names() }
+  mondays = zones.map(name => monday_at_ten(name))
+  Console.print("{count} subjects, with hours in {zones.size} zones:")
+  var sequence = Sequence(plan_with_tips_after(48h, hours)), started = Clock.monotonic()
   for number in 0..count {
     subject = "subject-{number}"
     at = day(0) + 1s * (number * 7919 % 86_400)
-    sequence.enroll(subject, at, appointment: at + 24h * 20)
+    if zones.is_empty() {
+      sequence.enroll(subject, at, appointment: at + 24h * 20)
+    } else {
+      place = number % zones.size
+      sequence.enroll(subject, at, mondays[place] + 1m * (number % 480), zones[place])
+    }
+
     if number % 4 == 0 { sequence.record(subject, "replied") }
     if number % 10 == 0 { sequence.record(subject, "unsubscribed") }
   }
@@ -56,7 +87,7 @@ fn main() {
   lap(edit started, "enrolled", sequence.subjects().size, count)
   lap(edit started, "released", run(edit sequence, 0, 2), staying)
 
-  revised = plan_with_tips_after(96h)
+  revised = plan_with_tips_after(96h, hours)
   lap(edit started, "previewed", sequence.preview(revised, day(2)).size, staying)
   sequence.revise(revised, day(2))
   lap(edit started, "revised", sequence.subjects().size, count)
