@@ -4,7 +4,7 @@ import bytes { Bytes }
 import hint
 
 import ./hours { Hours, is_zone }
-import ./plans { Plan, Step }
+import ./plans { Plan, Step, is_open_for, opening_for, planned_for }
 
 // What became of a step.
 pub type Outcome =
@@ -169,11 +169,16 @@ pub fn Enrollment.revise(
     }
   }
 
+  // The steps that it doesn't pass over go on waiting.
+  claim every id: Text {
+    @held_at.get(id) == (old @held_at).get(id) or @decisions.get(id) != (old @decisions).get(id)
+  }
+
   claim every index, step in revised.steps {
     if @decisions.get(step.id) != (old @decisions).get(step.id) {
       not (old self).stands(step)
-        and @is_added_late(revised, index, now)
-        and not @takes_over(step, current, revised, now)
+        and @is_added_late(old self, revised, index, now)
+        and not (old self).takes_over(step, current, revised, now)
     }
   }
 
@@ -182,7 +187,7 @@ pub fn Enrollment.revise(
     if not catch_up
         and not current.has_step(step.id)
         and @pending_due(revised, index) is some(due) {
-      now <= due or @takes_over(step, current, revised, now)
+      now <= due or (old self).takes_over(step, current, revised, now)
     }
   }
 
@@ -212,7 +217,7 @@ pub fn Enrollment.revise(
     invariant every i in 0..index {
       if @decisions.get(revised.steps[i].id) != (old @decisions).get(revised.steps[i].id) {
         not (old self).stands(revised.steps[i])
-          and @is_added_late(revised, i, now)
+          and @is_added_late(old self, revised, i, now)
           and not before.takes_over(revised.steps[i], current, revised, now)
       }
     }
@@ -282,6 +287,34 @@ pub fn Enrollment.advance(edit self, plan: Plan, now: Moment) -> List<DueStep> {
     }
   }
 
+  // It's decided as due at the time that its timing, the hours and any earlier hold give.
+  claim every index, step in plan.steps {
+    if not (old self).stands(step) and @decision_on(step) is some(decision) {
+      @time_if_held(plan, index, (old @held_at).get(step.id)) == decision.due
+    }
+  }
+
+  // Nobody gets a step out of hours, unless it's marked any time, and nor is one passed over.
+  claim every step in plan.steps {
+    if not @is_open_for(plan, step, now) {
+      not is_new(old self, self, step.id) and @decision_on(step) == (old self).decision_on(step)
+    }
+  }
+
+  // Waiting loses no step. One that isn't decided keeps its due time, or if that has come and it's
+  // out of hours, is due at the next opening.
+  claim every index, step in plan.steps {
+    if @exit_event is none and (old self).pending_due(plan, index) is some(due) {
+      if now < due {
+        @pending_due(plan, index) == due
+      } else if @is_open_for(plan, step, now) {
+        @stands(step)
+      } else {
+        @pending_due(plan, index) == opening_for(plan, step, @zone, now)
+      }
+    }
+  }
+
   // Later waits count from these times, so each new decision has the real one.
   claim every id, decision in @decisions {
     (old @decisions).get(id) == decision or decision.at == now
@@ -293,7 +326,11 @@ pub fn Enrollment.advance(edit self, plan: Plan, now: Moment) -> List<DueStep> {
   }
 
   claim every index, step in plan.steps {
-    if is_new(old self, self, step.id) { @has_come(plan, index, now) and @is_meant_for(step) }
+    if is_new(old self, self, step.id) {
+      @time_if_held(plan, index, (old @held_at).get(step.id)) is some(due)
+        and due <= now
+        and @is_meant_for(step)
+    }
   }
 
   // Nobody gets a step that's timed from one which stands superseded or missed.
@@ -321,7 +358,18 @@ pub fn Enrollment.advance(edit self, plan: Plan, now: Moment) -> List<DueStep> {
     }
   }
 
-  // Nothing that's due is left undecided.
+  // A reminder that goes holds back every farther one, even if it goes ahead of their times.
+  claim every step in plan.steps {
+    if step.timing is :before_appointment(lead) and is_new(old self, self, step.id) {
+      every other in plan.steps {
+        if other.timing is :before_appointment(farther) and lead <= farther {
+          @is_reminded(plan, farther)
+        }
+      }
+    }
+  }
+
+  // Nothing is left due.
   claim every index in 0..plan.steps.size {
     if @pending_due(plan, index) is some(due) { now < due }
   }
@@ -363,6 +411,8 @@ pub fn Enrollment.advance(edit self, plan: Plan, now: Moment) -> List<DueStep> {
           and decision.at == now
       }
     }
+
+    invariant every i in 0..index { @has_waited(old self, plan, i, now) }
 
     invariant every step in released {
       @decisions.get(step.id) is some(decision)
@@ -431,6 +481,7 @@ fn Enrollment.advance_step(
   claim every other: Text { other == id or @agrees_on(other, old self) }
   claim if (old self).stands(plan.steps[index]) { @agrees_on(id, old self) }
   claim @is_advanced(old self, plan, index, is_closest, now)
+  claim @has_waited(old self, plan, index, now)
   claim if @pending_due(plan, index) is some(due) { now < due }
   claim (result is not none) == is_new(old self, self, id)
   claim if result is some(due) { @decisions.get(id) is some(decision) and decision.due == due }
@@ -526,12 +577,12 @@ fn Enrollment.untie_if_redecided(edit self, step: Step) {
 fn Enrollment.pending_due(self, plan: Plan, index: Size) -> Moment? {
   require index < plan.steps.size
 
-  claim every now: Moment {
-    (result is some(due) and due <= now)
-      == (@exit_event is none
-        and @decision_on(plan.steps[index]) is none
-        and @has_come(plan, index, now))
-  }
+  claim result
+    == if @exit_event is none and not @stands(plan.steps[index]) {
+      @time_of(plan, index)
+    } else {
+      none
+    }
 
   step = plan.steps[index]
   own_time = try @pending_time(plan, index)
@@ -558,6 +609,8 @@ inline fn Enrollment.pending_time(self, plan: Plan, index: Size) -> Moment? {
 
 // When a step that keeps to these hours is due.
 fn Enrollment.due_within(self, hours: Hours, step: Step, own_time: Moment) -> Moment {
+  require is_zone(hours.zone)
+
   // Inlining this would slow down the plans that have no hours.
   hint.no_inline()
   zone = @zone_under(hours)
@@ -571,6 +624,8 @@ fn Enrollment.due_within(self, hours: Hours, step: Step, own_time: Moment) -> Mo
 
 // The same, supposing that no release has held it.
 fn Enrollment.fit_to_hours(self, hours: Hours, step: Step, own_time: Moment) -> Moment {
+  require is_zone(hours.zone)
+
   zone = @zone_under(hours)
   is_brought_forward = step.early and not hours.is_open(zone, own_time)
   start = if is_brought_forward { hours.last_closing(zone, own_time) - 1h } else { own_time }
@@ -663,6 +718,30 @@ fn Enrollment.lead_to_beat(self, current: Plan, revised: Plan, now: Moment) -> D
   if (try @appointment) <= now { return none }
   var shortest_old: Duration? = none, shortest_new: Duration? = none
   for index, step in revised.steps {
+    invariant if shortest_old is some(best) {
+      any i in 0..index {
+        @is_old_rival(current, revised, i, now) and best == lead_at(revised, i)
+      }
+    }
+
+    invariant if shortest_new is some(best) {
+      any i in 0..index {
+        @is_new_rival(current, revised, i, now) and best == lead_at(revised, i)
+      }
+    }
+
+    invariant every i in 0..index {
+      if @is_old_rival(current, revised, i, now) {
+        shortest_old is some(best) and best <= lead_at(revised, i)
+      }
+    }
+
+    invariant every i in 0..index {
+      if @is_new_rival(current, revised, i, now) {
+        shortest_new is some(best) and best <= lead_at(revised, i)
+      }
+    }
+
     lead = @ready_lead(revised, index, now) else continue
     if current.has_step(step.id) {
       shortest_old = min(shortest_old else lead, lead)
@@ -694,6 +773,9 @@ fn Enrollment.candidate_lead(self, plan: Plan, index: Size, now: Moment) -> Dura
 // The same, but it also counts a reminder that's only waiting for the next opening.
 fn Enrollment.ready_lead(self, plan: Plan, index: Size, now: Moment) -> Duration? {
   require index < plan.steps.size
+
+  claim (result is not none) == @is_ready(plan, index, now)
+  claim if result is some(lead) { lead == lead_at(plan, index) }
 
   step = plan.steps[index]
   :before_appointment(lead) = step.timing else return none
@@ -741,22 +823,45 @@ pub spec fn is_new(before: Enrollment, after: Enrollment, step_id: Str) -> Bool 
   after.has_received(step_id) and not before.has_received(step_id)
 }
 
-// Whether the two have the same start, appointment and events.
+// Whether the two have the same start, appointment, zone and events.
 spec fn Enrollment.has_same_facts(self, other: Enrollment) -> Bool {
   identical(self, Enrollment {
     ..other,
     exit_event: @exit_event,
     decisions: @decisions,
     ties: @ties,
+    held_at: @held_at,
   })
 }
 
 // Whether the two have the same record of a step.
 spec fn Enrollment.agrees_on(self, id: Str, other: Enrollment) -> Bool {
-  @decisions.get(id) == other.decisions.get(id) and @ties.get(id) == other.ties.get(id)
+  @decisions.get(id) == other.decisions.get(id)
+    and @ties.get(id) == other.ties.get(id)
+    and @held_at.get(id) == other.held_at.get(id)
 }
 
-// Whether the step at `index` is as it was before, or has been untied, or was decided just now.
+// Whether the step at `index` is held just if it's undecided and was found overdue out of hours, or
+// was held already.
+spec fn Enrollment.has_waited(
+  self,
+  before: Enrollment,
+  plan: Plan,
+  index: Int,
+  now: Moment,
+) -> Bool {
+  step = plan.steps.get(index) else return false
+  held = before.held_at.get(step.id)
+  if @stands(step) { return true }
+  if @time_if_held(plan, index, held) is some(due) and due <= now and @exit_event is none {
+    not @is_open_for(plan, step, now) and @held_at.get(step.id) == now
+  } else {
+    @held_at.get(step.id) == held
+  }
+}
+
+// Whether the step at `index` has the decision that it had, or has been untied, or was decided just
+// now.
 spec fn Enrollment.is_advanced(
   self,
   before: Enrollment,
@@ -766,13 +871,18 @@ spec fn Enrollment.is_advanced(
   now: Moment,
 ) -> Bool {
   step = plan.steps.get(index) else return false
-  if @agrees_on(step.id, before) { return true }
+  if @decisions.get(step.id) == before.decisions.get(step.id)
+      and @ties.get(step.id) == before.ties.get(step.id) {
+    return true
+  }
+
   if before.stands(step) { return false }
   decision = @decisions.get(step.id) else return step.timing is :after_previous(_)
   @stands(step)
-    and @time_of(plan, index) == decision.due
+    and @time_if_held(plan, index, before.held_at.get(step.id)) == decision.due
     and decision.due <= now
-    and decision.at == now
+    and @is_open_for(plan, step, now)
+    and @is_made_at(decision, step, now)
     and if @is_stale(plan, index) {
       @decisions.get(plan.steps[index - 1].id) is some(previous)
         and decision.outcome == previous.outcome
@@ -783,18 +893,36 @@ spec fn Enrollment.is_advanced(
 }
 
 // Whether the step at `index` was passed over just now as a late addition, with its time gone by.
-spec fn Enrollment.is_added_late(self, plan: Plan, index: Int, now: Moment) -> Bool {
+spec fn Enrollment.is_added_late(
+  self,
+  before: Enrollment,
+  plan: Plan,
+  index: Int,
+  now: Moment,
+) -> Bool {
   step = plan.steps.get(index) else return false
   @decisions.get(step.id) is some(decision)
     and decision.outcome is :added_late
-    and decision.at == now
-    and @time_of(plan, index) is some(time)
+    and @is_made_at(decision, step, now)
+    and @time_if_held(plan, index, before.held_at.get(step.id)) is some(time)
     and time < now
     and decision.due == time
 }
 
-// Whether a reminder that both plans have could go now, and this step is closer than all that
-// could.
+// Whether a decision has this real moment, and a reminder's own time if that's later.
+spec fn Enrollment.is_made_at(self, decision: Decision, step: Step, now: Moment) -> Bool {
+  decision.at == now
+    and if step.timing is :before_appointment(lead)
+        and @appointment is some(start)
+        and now < start - lead {
+          decision.ahead_of == start - lead
+        } else {
+          decision.ahead_of is none
+        }
+}
+
+// Whether a reminder that both plans have is ready to go, and this step is closer than all that
+// are. If none is, the same goes for the new ones that aren't late.
 pub spec fn Enrollment.takes_over(
   self,
   step: Step,
@@ -804,15 +932,52 @@ pub spec fn Enrollment.takes_over(
 ) -> Bool {
   :before_appointment(lead) = step.timing else return false
   start = @appointment else return false
+  size = revised.steps.size
   now < start
-    and (any index, kept in revised.steps {
-      current.has_step(kept.id) and @is_candidate(revised, index, now)
-    })
-    and every index, kept in revised.steps {
-      if current.has_step(kept.id) and @is_candidate(revised, index, now) {
-        lead < lead_at(revised, index)
+    and if any index in 0..size { @is_old_rival(current, revised, index, now) } {
+      every index in 0..size {
+        if @is_old_rival(current, revised, index, now) { lead < lead_at(revised, index) }
       }
+    } else {
+      (any index in 0..size { @is_new_rival(current, revised, index, now) })
+        and every index in 0..size {
+          if @is_new_rival(current, revised, index, now) { lead < lead_at(revised, index) }
+        }
     }
+}
+
+pub spec fn Enrollment.is_old_rival(
+  self,
+  current: Plan,
+  revised: Plan,
+  index: Int,
+  now: Moment,
+) -> Bool {
+  step = revised.steps.get(index) else return false
+  current.has_step(step.id) and @is_ready(revised, index, now)
+}
+
+pub spec fn Enrollment.is_new_rival(
+  self,
+  current: Plan,
+  revised: Plan,
+  index: Int,
+  now: Moment,
+) -> Bool {
+  step = revised.steps.get(index) else return false
+  not current.has_step(step.id)
+    and @is_ready(revised, index, now)
+    and @time_of(revised, index) is some(due)
+    and now <= due
+}
+
+// Whether the step at `index` is a reminder that could be the one to go, and is due or is only
+// waiting for the next opening.
+spec fn Enrollment.is_ready(self, plan: Plan, index: Int, now: Moment) -> Bool {
+  step = plan.steps.get(index) else return false
+  own_time = @own_time_of(plan, index) else return false
+  @is_candidate(plan, index, opening_for(plan, step, @zone, now))
+    and (own_time <= now or planned_for(plan, step, @zone, @enrolled_at, own_time) <= now)
 }
 
 pub spec fn Enrollment.has_had_exit(self, plan: Plan) -> Bool {
@@ -848,21 +1013,56 @@ pub spec fn Enrollment.stands(self, step: Step) -> Bool {
 }
 
 // A decision on a reminder holds unless it was passed over at a time which is now before its own,
-// or if it was missed, before the appointment.
+// or if it was missed, before the appointment. One that was made ahead counts as made on time.
 spec fn Enrollment.still_holds(self, decision: Decision, lead: Duration) -> Bool {
   start = @appointment else return true
   decision.outcome is :released
-    or decision.at >= if decision.outcome is :missed { start } else { start - lead }
+    or if decision.outcome is :missed {
+      decision.at >= start
+    } else {
+      (decision.ahead_of else decision.at) >= start - lead
+    }
 }
 
-// When the step at `index` is due, if that's known yet: at its own time or at the enrollment,
-// whichever is later.
+// When the step at `index` is due, if that's known yet.
 pub spec fn Enrollment.time_of(self, plan: Plan, index: Int) -> Moment? {
-  time = try @own_time_of(plan, index)
+  @time_if_held(plan, index, @held_at.get((try plan.steps.get(index)).id))
+}
+
+// When it's due if a release found it overdue at `held`, or with none, if no release did.
+spec fn Enrollment.time_if_held(self, plan: Plan, index: Int, held: Moment?) -> Moment? {
+  step = try plan.steps.get(index)
+  planned = planned_for(plan, step, @zone, @enrolled_at, try @own_time_of(plan, index))
+  if held is some(at) and planned <= at and not @is_open_for(plan, step, at) {
+    opening_for(plan, step, @zone, at)
+  } else {
+    planned
+  }
+}
+
+// Whether a step that has been decided could have been due then. Its hold is forgotten by now, so
+// if it keeps to hours, this allows any later time that's open.
+pub spec fn Enrollment.was_due_at(self, plan: Plan, index: Int, due: Moment) -> Bool {
+  step = plan.steps.get(index) else return false
+  planned = @time_if_held(plan, index, none) else return false
+  due == planned
+    or (plan.hours is not none
+      and not step.any_time
+      and planned < due
+      and @is_open_for(plan, step, due))
+}
+
+pub spec fn Enrollment.is_open_for(self, plan: Plan, step: Step, time: Moment) -> Bool {
+  is_open_for(plan, step, @zone, time)
+}
+
+// The time that its timing gives or the enrollment, whichever is later.
+spec fn Enrollment.own_time_of(self, plan: Plan, index: Int) -> Moment? {
+  time = try @timing_of(plan, index)
   if time < @enrolled_at { @enrolled_at } else { time }
 }
 
-spec fn Enrollment.own_time_of(self, plan: Plan, index: Int) -> Moment? {
+spec fn Enrollment.timing_of(self, plan: Plan, index: Int) -> Moment? {
   step = try plan.steps.get(index)
   match step.timing {
     :after_enrollment(wait) => @enrolled_at + wait
@@ -889,7 +1089,8 @@ pub spec fn Enrollment.is_stale(self, plan: Plan, index: Int) -> Bool {
     and decision.outcome is :superseded | :missed
 }
 
-// Whether the subject is waiting for a step that's theirs, and whose time has come.
+// Whether the subject is waiting for a step that's theirs, whose time has come and which may go
+// now.
 pub spec fn Enrollment.is_owed(self, plan: Plan, index: Int, now: Moment) -> Bool {
   step = plan.steps.get(index) else return false
   is_in_time =
@@ -898,6 +1099,7 @@ pub spec fn Enrollment.is_owed(self, plan: Plan, index: Int, now: Moment) -> Boo
     and @decision_on(step) is none
     and @is_meant_for(step)
     and @has_come(plan, index, now)
+    and @is_open_for(plan, step, now)
     and not @is_stale(plan, index)
     and is_in_time
 }
@@ -938,8 +1140,8 @@ pub spec fn is_paid_up(before: Enrollment, after: Enrollment, plan: Plan, now: M
   }
 }
 
-// Whether the step at `index` was decided just now, no earlier than its time, and for a true
-// reason.
+// Whether the step at `index` was decided just now, no earlier than its time, in hours and for a
+// true reason.
 pub spec fn Enrollment.is_fairly_decided(self, plan: Plan, index: Int, now: Moment) -> Bool {
   step = plan.steps.get(index) else return false
   decision = @decisions.get(step.id) else return false
@@ -958,10 +1160,15 @@ pub spec fn Enrollment.is_fairly_decided(self, plan: Plan, index: Int, now: Mome
     }
   }
 
-  is_true and @time_of(plan, index) == decision.due and decision.due <= now and decision.at == now
+  is_true
+    and @was_due_at(plan, index, decision.due)
+    and decision.due <= now
+    and @is_open_for(plan, step, now)
+    and @is_made_at(decision, step, now)
 }
 
-// Whether a reminder with at most this lead time has gone out within that time of the appointment.
+// Whether a reminder with at most this lead time has gone out within that time of the appointment,
+// or was brought forward from within it.
 pub spec fn Enrollment.is_reminded(self, plan: Plan, lead: Duration) -> Bool {
   appointment = @appointment else return false
   any step in plan.steps {
@@ -969,7 +1176,7 @@ pub spec fn Enrollment.is_reminded(self, plan: Plan, lead: Duration) -> Bool {
       and other_lead <= lead
       and @decisions.get(step.id) is some(decision)
       and decision.outcome is :released
-      and decision.at >= appointment - lead
+      and (decision.ahead_of else decision.at) >= appointment - lead
   }
 }
 

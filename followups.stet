@@ -244,8 +244,8 @@ pub fn Sequence.release(
       or identical(@members[subject].enrollment, after_advance(was.enrollment, @plan, now))
   }
 
-  // Each release is of a step on the subject's branch whose time has come, isn't timed from one
-  // that was superseded or missed, and has the right details.
+  // Each release is of a step on the subject's branch whose time has come, is in hours, isn't
+  // timed from one that was superseded or missed, and has the right details.
   claim every release in result {
     @members.get(release.subject) is some(member) and member.is_right(release, @plan, now)
   }
@@ -730,14 +730,15 @@ spec fn Member.is_ahead_of(self, other: Member) -> Bool {
 }
 
 // Whether a release has this member's details, and is of a step on its branch whose time has come,
-// and that isn't stale.
+// that may go now and that isn't stale.
 spec fn Member.is_right(self, release: Release, plan: Plan, now: Moment) -> Bool {
   release.enrollment == @number
     and release.appointment == @enrollment.appointment
     and @enrollment.enrolled_at <= release.due <= now
     and any index, step in plan.steps {
       step.id == release.step
-        and @enrollment.time_of(plan, index) == release.due
+        and @enrollment.was_due_at(plan, index, release.due)
+        and @enrollment.is_open_for(plan, step, now)
         and @enrollment.is_meant_for(step)
         and not @enrollment.is_stale(plan, index)
     }

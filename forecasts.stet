@@ -78,6 +78,7 @@ pub fn play_out(enrollment: Enrollment, plan: Plan, now: Moment) -> Enrollment {
   for pass in 0..plan.steps.size + 1 {
     invariant future.exit_event is not none
       or plan.steps.count(step => future.stands(step)) >= pass - 1
+    invariant if pass > 0 and future.next_due(plan) is some(due) { now < due }
     invariant every index, step in plan.steps {
       if enrollment.stands(step) {
         future.decision_on(step) == enrollment.decision_on(step)

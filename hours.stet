@@ -30,20 +30,20 @@ const start_of_time = Moment.epoch() - Duration.from_seconds(Int.max_value())
 const end_of_time = Moment.epoch() + Duration.from_seconds(Int.max_value())
 
 // The windows from Monday to Sunday.
-pub fn Hours.week(self) -> [Window?; 7] {
+internal fn Hours.week(self) -> [Window?; 7] {
   [@monday, @tuesday, @wednesday, @thursday, @friday, @saturday, @sunday]
 }
 
 // Whether the zone's clock shows a time from that day's opening up to, but not including, its
 // closing.
-pub fn Hours.is_open(self, zone: Str, time: Moment) -> Bool {
+internal fn Hours.is_open(self, zone: Str, time: Moment) -> Bool {
   require is_zone(zone)
 
   time == end_of_time or @read_clock(zones[zone], time).is_open()
 }
 
 // The first moment from `time` on at which it's open.
-pub fn Hours.next_opening(self, zone: Str, time: Moment) -> Moment {
+internal fn Hours.next_opening(self, zone: Str, time: Moment) -> Moment {
   require is_zone(zone)
 
   claim time <= result and @is_open(zone, result)
@@ -73,7 +73,7 @@ pub fn Hours.next_opening(self, zone: Str, time: Moment) -> Moment {
 }
 
 // If it's closed at `time`, the moment since which it has been.
-pub fn Hours.last_closing(self, zone: Str, time: Moment) -> Moment {
+internal fn Hours.last_closing(self, zone: Str, time: Moment) -> Moment {
   require is_zone(zone)
 
   claim result <= time and (result == start_of_time or @is_open(zone, result - 1us))

@@ -128,7 +128,7 @@ pub fn Plan.has_step(self, id: Str) -> Bool {
 }
 
 // The sending hours that a step has to keep to, if there are any.
-pub fn Plan.hours_for(self, step: Step) -> read Hours? {
+internal fn Plan.hours_for(self, step: Step) -> read Hours? {
   if step.any_time { none } else { @hours }
 }
 
@@ -187,4 +187,52 @@ spec fn is_sound(step: Step, exit_events: [Text]) -> Bool {
 
   is_timed
     and every event in step.only_if { not step.unless.has(event) and not exit_events.has(event) }
+}
+
+// These say what the plan's hours mean for a step, and a subject who may have a zone of its own.
+
+// Whether the step may go at this time.
+pub spec fn is_open_for(plan: Plan, step: Step, zone: Text?, time: Moment) -> Bool {
+  require if zone is some(name) { is_zone(name) }
+
+  hours = plan.hours else return true
+  step.any_time or hours.is_open(zone else hours.zone, time)
+}
+
+// The first moment from `time` on at which it may.
+pub spec fn opening_for(plan: Plan, step: Step, zone: Text?, time: Moment) -> Moment {
+  opaque
+
+  require if zone is some(name) { is_zone(name) }
+
+  claim time <= result and is_open_for(plan, step, zone, result)
+  claim if is_open_for(plan, step, zone, time) { result == time }
+
+  hours = plan.hours else return time
+  if step.any_time { time } else { hours.next_opening(zone else hours.zone, time) }
+}
+
+// When the step is due, going by its own time alone.
+pub spec fn planned_for(
+  plan: Plan,
+  step: Step,
+  zone: Text?,
+  enrolled_at: Moment,
+  own_time: Moment,
+) -> Moment {
+  opaque
+
+  require if zone is some(name) { is_zone(name) }
+  require enrolled_at <= own_time
+
+  claim enrolled_at <= result and is_open_for(plan, step, zone, result)
+  claim if is_open_for(plan, step, zone, own_time) { result == own_time }
+  claim step.early or own_time <= result
+
+  hours = plan.hours else return own_time
+  if is_open_for(plan, step, zone, own_time) { return own_time }
+  if not step.early { return opening_for(plan, step, zone, own_time) }
+  closing = hours.last_closing(zone else hours.zone, own_time)
+  forward = opening_for(plan, step, zone, closing - 1h)
+  if forward < enrolled_at { opening_for(plan, step, zone, enrolled_at) } else { forward }
 }

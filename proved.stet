@@ -2,7 +2,7 @@
 
 import bytes
 
-import ./enrollments { Enrollment, is_new }
+import ./enrollments { DueStep, Enrollment, is_new }
 import ./followups { Impact, Sequence }
 import ./forecasts { lists_changes }
 import ./plans { Plan }
@@ -10,6 +10,7 @@ import ./plans { Plan }
 pub type Action =
   | record(Text)
   | set_appointment(Moment?)
+  | set_zone(Text?)
   | revise(Plan, Moment, Bool)
   | advance(Moment)
 
@@ -41,6 +42,7 @@ pub fn live_through(
     match action {
       :record(event) => enrollment.record(plan, event)
       :set_appointment(appointment) => enrollment.set_appointment(appointment)
+      :set_zone(zone) => enrollment.set_zone(zone) catch _ {}
       :revise(revised, now, catch_up) => {
         enrollment.revise(plan, revised, now, catch_up)
         plan = revised
@@ -92,6 +94,44 @@ pub fn revise_and_advance(
   }
 
   _ = enrollment.advance(revised, now)
+}
+
+// Releases what's due, and then lives on with the same plan and appointment.
+pub fn advance_and_live_on(
+  edit enrollment: Enrollment,
+  plan: Plan,
+  now: Moment,
+  actions: [Action],
+) -> List<DueStep> {
+  // No reminder goes with or after a closer one, however far that was brought forward.
+  claim every step in plan.steps {
+    if step.timing is :before_appointment(lead) and result.any(it => it.id == step.id) {
+      every other in plan.steps {
+        if other.timing is :before_appointment(farther) and lead < farther {
+          not is_new(old enrollment, enrollment, other.id)
+        }
+      }
+    }
+  }
+
+  released = enrollment.advance(plan, now)
+  spec first = enrollment
+  for action in actions {
+    invariant every other in plan.steps {
+      if other.timing is :before_appointment(farther) and first.is_reminded(plan, farther) {
+        enrollment.is_reminded(plan, farther) and not is_new(first, enrollment, other.id)
+      }
+    }
+
+    match action {
+      :record(event) => enrollment.record(plan, event)
+      :set_zone(zone) => enrollment.set_zone(zone) catch _ {}
+      :advance(later) => _ = enrollment.advance(plan, later)
+      :set_appointment(_) | :revise(_, _, _) => {}
+    }
+  }
+
+  released
 }
 
 // Previews a revision and then makes it, as a user would.
