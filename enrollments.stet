@@ -138,7 +138,7 @@ pub fn Enrollment.set_appointment(edit self, appointment: Moment?) {
 pub fn Enrollment.set_zone(edit self, zone: Str?) fails SubjectError {
   claim fails == (zone is some(name) and not is_zone(name))
   claim identical(self, Enrollment { ..old self, zone: @zone })
-  claim if succeeds { @zone == zone } else { @zone == old @zone }
+  claim if succeeds { @zone == zone } else { identical(self, old self) }
 
   if zone is some(name) and not is_zone(name) { fail :unknown_zone(name) }
   @zone = zone

@@ -173,6 +173,8 @@ pub fn Sequence.set_zone(edit self, subject: Str, zone: Str?) fails SubjectError
 
   edit member = @members.get(subject) else fail :not_enrolled
   member.enrollment.set_zone(zone)
+  prove member.number == (old @members)[subject].number
+    and member.queued_at == (old @members)[subject].queued_at
   requeue(edit @queue, subject, edit member, @plan)
 }
 

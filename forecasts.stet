@@ -88,7 +88,11 @@ pub fn play_out(enrollment: Enrollment, plan: Plan, now: Moment) -> Enrollment {
     }
 
     due = future.next_due(plan) else break
+    spec before = future
     _ = future.advance(plan, max(due, now))
+    prove if pass > 0 and future.exit_event is none {
+      any step in plan.steps { future.stands(step) and not before.stands(step) }
+    }
   }
 
   future

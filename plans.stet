@@ -103,9 +103,13 @@ pub fn Plan.new(
       and result.hours == old hours
   }
 
+  if hours is some(given) { check_hours(given) }
   var ids = Set<Text>()
   for index, step in steps {
     invariant every i in 0..index { ids.has(steps[i].id) }
+    invariant every id in ids {
+      any i in 0..index { steps[i].id == id }
+    }
 
     if not ids.add(step.id) { fail :duplicate_id(step.id) }
     check_timing(step)
@@ -117,7 +121,6 @@ pub fn Plan.new(
     }
   }
 
-  if hours is some(given) { check_hours(given) }
   Plan { steps, exit_events, hours }
 }
 

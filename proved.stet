@@ -76,6 +76,19 @@ pub fn revise_and_advance(
   enrollment.revise(current, revised, now, catch_up)
   spec moved = enrollment
 
+  // In hours, the reminders that a new one had to beat can go, and any other that can has beaten
+  // them.
+  prove every index, step in revised.steps {
+    if moved.exit_event is none and moved.is_open_for(revised, step, now) {
+      is_rival = (old enrollment).is_old_rival(current, revised, index, now)
+        or (old enrollment).is_new_rival(current, revised, index, now)
+      (if is_rival { moved.is_candidate(revised, index, now) })
+        and if not catch_up and moved.is_candidate(revised, index, now) {
+          is_rival or (old enrollment).takes_over(step, current, revised, now)
+        }
+    }
+  }
+
   // Whichever reminder could go, a closer one that was owed leaves some closer one still owed.
   prove every position, step in revised.steps {
     if step.timing is :before_appointment(lead) and moved.is_candidate(revised, position, now) {
