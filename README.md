@@ -54,12 +54,74 @@ steps: List<Step> = [
 ]
 ```
 
+## Sending hours
+A plan can keep to sending hours, by each subject's own clock.
+```stet
+import acme/followups { Hours, Plan, Sequence, Step, Window }
+import time
+
+fn main() {
+  steps: List<Step> = [
+    Step { id: "booked", timing: :after_enrollment(0s), any_time: true },
+    Step { id: "forms", timing: :after_previous(0s) },
+    Step { id: "tomorrow", timing: :before_appointment(24h), early: true },
+  ]
+
+  office = Window { opens: 8h, closes: 20h }
+  hours = Hours {
+    zone: "America/New_York",
+    monday: office,
+    tuesday: office,
+    wednesday: office,
+    thursday: office,
+    friday: office,
+  }
+
+  // On a Monday night, Ann in New York and Bo in Los Angeles book for the Monday after.
+  booked = time.parse("2027-03-01T23:00:00-05:00") else panic("not a time")
+  var sequence = Sequence(Plan(steps, hours: hours))
+  sequence.enroll("ann", booked, appointment: booked + 159h)
+  sequence.enroll("bo", booked, appointment: booked + 159h, zone: "America/Los_Angeles")
+
+  for subject in sequence.subjects() {
+    fates = sequence.forecast(subject, booked) else panic("not enrolled")
+    for step, fate in fates { Console.print("{subject}: {step} is {fate}") }
+  }
+}
+```
+Each gets `booked` at once, `forms` on Tuesday at 08:00 and `tomorrow` on Friday at 19:00, by their own clock. It prints those times in UTC:
+```
+ann: booked is to be released at 2027-03-02T04:00:00.000Z
+ann: forms is to be released at 2027-03-02T13:00:00.000Z
+ann: tomorrow is to be released at 2027-03-06T00:00:00.000Z
+bo: booked is to be released at 2027-03-02T04:00:00.000Z
+bo: forms is to be released at 2027-03-02T16:00:00.000Z
+bo: tomorrow is to be released at 2027-03-06T03:00:00.000Z
+```
+It's *open* for a subject while its clock shows a time from that day's `opens` up to, but not including, its `closes`. Those are whole minutes from `0h` to `24h`, and a day that's left out is closed. A subject with no zone of its own has the plan's.
+
+A step's *own time* is the one in the table above, so waits and leads are still elapsed time. If it isn't open then, the step's mark says when it's due:
+
+| Mark | For | It's due |
+|-|-|-|
+| None | Any step | At the next opening. |
+| `any_time` | A step that isn't a reminder | At its own time, since it ignores the hours. |
+| `early` | A reminder | An hour before the last closing, or at the first open moment after that and from the enrollment on. |
+
+- **A late release.** If `release` finds a step overdue out of hours, it decides nothing about it. The step becomes due at the next opening, and `next_due` moves there too.
+- **A step that waits** is judged when it's finally decided, so a reply or an exit overnight counts. A reminder whose appointment has begun by then is missed.
+- **A reminder that's decided ahead of its own time** has that time in its `Decision.ahead_of`. It counts as decided then, so no farther reminder follows it. The wait after it counts from the real moment.
+- **A change** of hours, marks or zone retimes the steps that are still to come, and repeats none. Without hours, marks and zones do nothing.
+
+The zones are Stet's copy of IANA's database, which adds about 0.6 MB to a program. **It goes stale,** so if a country changes its clocks, build again with a Stet that knows of that.
+
 ## A Sequence's calls
 | Call | What it does |
 |-|-|
-| `enroll(subject, at, appointment)` | Starts a subject off. It fails if the subject is enrolled, even if it has finished or exited. |
-| `record(subject, event)` | Notes an event. It fails if the subject isn't enrolled, as does `set_appointment`. |
+| `enroll(subject, at, appointment, zone)` | Starts a subject off. It fails if the subject is enrolled, even if it has finished or exited, or if the zone is unknown. The last two are optional. |
+| `record(subject, event)` | Notes an event. It fails if the subject isn't enrolled, as do `set_appointment` and `set_zone`. |
 | `set_appointment(subject, appointment)` | Sets or moves the appointment, or with `none`, cancels it. |
+| `set_zone(subject, zone)` | Gives a subject its own time zone, or with `none`, the plan's. It fails if the zone is unknown. |
 | `release(now, batch_size)` | Returns the steps that are due, which count as given from then on. `batch_size` is optional. |
 | `next_due()` | Says when to call `release` next. Ask again after any change. It may be in the past, so **don't pass it as `now`,** or every overdue reminder will go out. |
 | `preview(plan, now, catch_up)` | Lists each subject that `revise` would affect, with each changed step's fate before and after. |
@@ -71,51 +133,69 @@ steps: List<Step> = [
 A forecast or a preview supposes that no more events arrive, appointments stay put and `release` is called on time.
 
 ## Revising a plan
-Steps are matched by `id`, so keep a step's id when you retime or move it. Steps that a subject still has to come follow the new plan, and are due at once if their new time has passed. A *new* step whose time has already gone by for a subject is passed over as `:added_late`, unless you pass `catch_up: true`. The exception is a new reminder that's closer than an old one which would otherwise go to that subject now. It stays due, so that "next week" doesn't go in place of "tomorrow". A new step whose time is still ahead reaches even those who had finished. A new exit event ends the enrollments that have already had it.
+Steps are matched by `id`, so keep a step's id when you retime or move it. Steps that a subject still has to come follow the new plan, and are due at once if their new time has passed. A *new* step whose time has already gone by for a subject is passed over as `:added_late`, unless you pass `catch_up: true`. The exception is a new reminder that's closer than an old one which would otherwise go to that subject now, or is only waiting for the next opening. It stays due, so that "next week" doesn't go in place of "tomorrow". If no old one would go, the same holds against a new one that isn't late. A new step whose time is still ahead reaches even those who had finished. A new exit event ends the enrollments that have already had it.
 
 A reminder that has left the plan holds nothing back. If a revision drops "tomorrow" after it has gone, and catches up with "in three days", that goes too.
 
 ## Saving
-`bytes.encode(sequence)` saves everything, and `bytes.try_decode<Sequence>(saved)` reads it back. Saves from earlier versions still open, but earlier versions can't read today's. **Save after `release` and before you send,** or a crash will bring the same steps round again. To lose none either, save the releases with it. Each one's `enrollment` and `step` make an idempotency key.
+`bytes.encode(sequence)` saves everything, including hours, zones and who's waiting, and `bytes.try_decode<Sequence>(saved)` reads it back. Saves from earlier versions still open, but earlier versions can't read today's. **Save after `release` and before you send,** or a crash will bring the same steps round again. To lose none either, save the releases with it. Each one's `enrollment` and `step` make an idempotency key.
 
-To keep a database row for each subject instead, use `Enrollment` by itself. It and `Plan` can be saved in the same way. Its `advance`, `record`, `set_appointment`, `revise` and `next_due` do for one subject what a Sequence does for all. Call `revise` whenever its plan changes.
+To keep a database row for each subject instead, use `Enrollment` by itself. It and `Plan` can be saved in the same way. Its `advance`, `record`, `set_appointment`, `set_zone`, `revise` and `next_due` do for one subject what a Sequence does for all. To start one in its own zone, call `set_zone` once it's made. Call `revise` whenever its plan changes.
 
-`release` only visits the subjects that are due, while `preview`, `revise` and saving visit everyone. With a million subjects and eight steps, test/scale.stet releases 300,000 to 500,000 steps a second, depending on the machine, previews in 4 to 7 s, revises in under 1 s and peaks at about 1.2 GB. A preview or a forecast grows with the square of the plan's length: for each subject, a preview takes about 1 ms with 100 steps and 18 ms with 400.
+`release` only visits the subjects that are due, while `preview`, `revise` and saving visit everyone. These are test/scale.stet's figures for a million subjects and eight steps, which vary with the machine's load:
+
+| | No hours | Office hours, across 598 zones |
+|-|-|-|
+| Enrolling | 1 to 3 s | 2 to 4 s |
+| Steps released a second | 300,000 to 500,000 | 150,000 to 300,000 |
+| A preview | 6 to 10 s | 18 to 34 s |
+| A revision | under 1 s | 2 to 3 s |
+| Saving and reading back | 2 to 3 s | 2 to 5 s |
+| Peak memory | 1.5 GB | 1.6 GB |
+
+A preview or a forecast grows with the square of the plan's length: for each subject and with no hours, a preview takes about 1 ms with 100 steps and 18 ms with 400.
 
 ## What's proved
 **Releasing.** These hold of `Sequence.release`, and of `Enrollment.advance` for one subject.
-- Nobody gets a step twice in one enrollment, through any events, moves and revisions.
+- Nobody gets a step twice in one enrollment, through any events, moves, changes of zone and revisions.
 - Recording an exit event ends the enrollment, as does a revision that makes an exit of an event that the subject has had. Nothing is released to it afterward, nor to anyone who has had one of the plan's exit events, whichever plan that was recorded under.
-- No step goes early, before the enrollment begins, or from another branch. Each `Release` has its step's due time, and its subject's enrollment number and appointment. No number is given out twice.
+- No step goes before it's due, before the enrollment begins, or from another branch. Each `Release` has its step's due time, and its subject's enrollment number and appointment. No number is given out twice.
 - A subject gets at most one reminder from a call, only before the appointment, and never while a closer one is owed, or an equally close one that's above it in the plan.
-- Unless the batch is full, nobody is left with a step that's due, and every step that was owed has been released, apart from a reminder when one at least as close has gone out since its time. A step that's timed from a superseded or missed one isn't owed.
+- Unless the batch is full, nobody is left with a step that's due, and every step that was owed has been released, apart from a reminder when one at least as close counts as gone since its time. A step that's timed from a superseded or missed one isn't owed, and nor is one that has to wait for an opening.
 - A batch only runs over `batch_size` to finish one subject. Everyone in it came due before anyone who's left waiting, or at the same time and was enrolled first.
 - Nobody gets a step that's timed from one which stands superseded or missed. It's passed over for the same reason, and until the plan is revised, any move of the appointment brings back both or neither.
 - A step is only passed over once its time has come, and the reason that's recorded is true. A reminder that was passed over is owed again just when NOTES.md says. No other step is, unless it was passed over with a reminder.
 - `next_due` is the earliest time at which anyone has a step to decide. `is_finished` is true just if the subject has exited or has no step left to decide, counting those that have come back.
 
+**Sending hours.** These take it as given whether it's open at a moment. Working that out from a zone's clock is only tested.
+- Nobody gets a step while it's closed for them, and none is passed over by a release then, unless it's marked any time.
+- A step is due just when the table of marks says, or if a release found it overdue out of hours, at the next opening. An opening is the first open moment, and a closing follows the last.
+- Waiting loses no step. Unless the subject exits, a release decides each step that has a due time, leaves that time alone if it's still ahead, or moves it to the next opening.
+- While the plan and the appointment stay as they are, no reminder goes with or after a closer one, even one that was brought forward, and whatever becomes of the zone.
+
 **Changing.**
-- `enroll`, `record`, `set_appointment` and `remove` do what they're asked to the subject that's named, and touch no other. The first three fail just as the table above says, and then change nothing.
-- `revise` installs the plan and revises everyone by it. It passes over just the new steps whose time has gone by, apart from a reminder that's closer than the old one that would otherwise go, and none with `catch_up`. Passing one over never starts the next step's wait before the enrollment. Of several exit events that a subject has had, it names the plan's first.
+- `enroll`, `record`, `set_appointment`, `set_zone` and `remove` do what they're asked to the subject that's named, and touch no other. The first four fail just as the table above says, and then change nothing.
+- `revise` installs the plan and revises everyone by it. It passes over just the new steps whose due time has gone by, apart from a reminder that's closer than the one that would otherwise go, and none with `catch_up`. Passing one over never starts the next step's wait before the enrollment. Of several exit events that a subject has had, it names the plan's first.
 - A release at the moment of a revision gives no reminder while a closer one is owed, even one that the revision has just added.
 
 **Looking ahead.**
 - A preview changes nothing. Of those who haven't exited, it lists just the subjects whom `revise` would make exit or whose forecast it would change, once each, with that exit and each changed step's fate before and after. It leaves out the dropping of a step that has been decided.
-- A forecast has every step of the plan, however long that is. It puts each expected step at its time, or now if that has gone by, with a true reason. Nobody who has an appointment is said to need one.
+- A forecast has every step of the plan, however long that is. It puts each expected step at its time, or now if that has gone by, with a true reason. If the step keeps to hours, it's at an open moment no sooner than that, and which one is only tested. Nobody who has an appointment is said to need one.
 
 **Plans and saving.**
 - `Plan(…)` refuses just the plans that NOTES.md says it does, and leaves the others as they were given.
 - A Plan or an Enrollment that's saved reads back equal.
 - A Sequence's saved form reads back with the same plan, subjects, numbers and enrollments, so it knows who has received what, and who has exited.
 
-**Where the proofs stop.** They take the times that you pass as true, and end at the list that `release` returns, so saving and sending that is up to you. If you use an Enrollment by itself, they go by the plan that you pass to each call. They also assume the claims of Stet's own libraries.
+**Where the proofs stop.** They take the times that you pass as true, and end at the list that `release` returns, so saving and sending that is up to you. If you use an Enrollment by itself, they go by the plan that you pass to each call. They also assume the claims of Stet's own libraries, and count the last moment that a Moment can hold as open.
 
 ## What's only tested
 These are tested by examples, and most of them also against a plain model on long random histories:
+- whether it's open at a moment, which is also compared with a calendar across clock changes in six zones
 - the order within a batch
 - which steps still come back with their reminder after a revision, and that they stay open once it has been decided afresh
 - that later calls of `release` bear a forecast out, and the order of a preview's changes
-- that `bytes.encode` and `bytes.try_decode` take a Sequence through its saved form, and that saves from the first version still read, and carry on by today's rules
+- that `bytes.encode` and `bytes.try_decode` take a Sequence through its saved form, and that saves from earlier versions still read, and carry on by today's rules
 - which error a bad plan gets, and that `catch_up` is off unless you pass it.
 
 A Plan is checked at run time as it's made or read, and so are a saved Sequence's subjects and numbers. A save has no checksum, so one that has been edited or damaged can still lie about who has received what. Guarding it is your storage's job.
