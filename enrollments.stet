@@ -1,7 +1,6 @@
 // One subject's way through a plan. Every rule about what's released, and when, is here.
 
 import bytes { Bytes }
-import hint
 
 import ./hours { Hours, is_zone }
 import ./plans { Plan, Step, is_open_for, opening_for, planned_for }
@@ -611,8 +610,6 @@ inline fn Enrollment.pending_time(self, plan: Plan, index: Size) -> Moment? {
 fn Enrollment.due_within(self, hours: Hours, step: Step, own_time: Moment) -> Moment {
   require is_zone(hours.zone)
 
-  // Inlining this would slow down the plans that have no hours.
-  hint.no_inline()
   zone = @zone_under(hours)
   due = @fit_to_hours(hours, step, own_time)
   if @held_at.get(step.id) is some(held) and due <= held and not hours.is_open(zone, held) {

@@ -1,5 +1,3 @@
-import arrays
-
 import ./helpers { march, weekdays }
 
 const new_york: Str = "America/New_York"
@@ -91,7 +89,8 @@ test "the hours agree with a calendar across a clock change" (
   place: u8,
   changes: u8,
 ) {
-  [monday, tuesday, wednesday, thursday, friday, saturday, sunday] = arrays.map(days, window_of)
+  [monday, tuesday, wednesday, thursday, friday, saturday, sunday] =
+    days.map(window_of) else panic("a week has seven days")
   zone = odd_zones[place % odd_zones.size]
   hours = Hours { zone, monday, tuesday, wednesday, thursday, friday, saturday, sunday }
   quarters = calendar(hours, changes % 20)
