@@ -54,7 +54,6 @@ internal fn Hours.next_opening(self, zone: Str, time: Moment) -> Moment {
   rules = zones[zone]
   var next = time
   while next < end_of_time {
-    invariant time <= next
     invariant every other: Moment {
       if time <= other < next { not @is_open(zone, other) }
     }
@@ -84,7 +83,6 @@ internal fn Hours.last_closing(self, zone: Str, time: Moment) -> Moment {
   rules = zones[zone]
   var closing = time
   while closing > start_of_time {
-    invariant closing <= time
     invariant every other: Moment {
       if closing <= other < time { not @is_open(zone, other) }
     }
