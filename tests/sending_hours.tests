@@ -292,6 +292,14 @@ test "a reminder that's held for a later opening keeps no new one out if the clo
   expect sent(edit sequence, march(2, 19h + 59m)) == [("ann two_days", march(2, 19h))]
 }
 
+test "an endless wait or lead time still has a due time" {
+  endless = Duration.from_seconds(Int.max_value())
+  var sequence = Sequence(in_office_hours([tips(endless), early("first", endless)]))
+  sequence.enroll("ann", march(6, 9h), appointment: march(9, 9h))
+  expect fates(sequence, "ann", march(6, 9h))
+    == [:expected(:released, march(6, 9h) + endless), :expected(:released, march(8, 8h))]
+}
+
 // The last version without hours saved these, so don't regenerate them. In the sequence, `tips` is
 // 12 hours after the enrollment, and Ann enrolled on Monday the 1st at 10:00.
 const old_sequence: List<Text> = [
