@@ -203,4 +203,6 @@ A Plan is checked at run time as it's made or read, and so are a saved Sequence'
 ## What can panic
 Every loop is proved to end, and every index and lookup to be in range. A `batch_size` under 1 panics. `stet add` also warns of two panics that real use can't reach:
 - The call of `panic` is in std's `SortedMap.put`, which holds the queue, and gives up at 2^48 entries.
-- The unproved guard is on the count of enrollments, which overflows at 2^63, before `enroll` has changed anything. Only a forged save could start that high.
+- One unproved guard is on the count of enrollments, which overflows at 2^63, before `enroll` has changed anything. Only a forged save could start that high.
+
+It counts a second guard too, which the package's claims rule out.
