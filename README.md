@@ -113,7 +113,7 @@ A step's *own time* is the one in the table above, so waits and leads are still 
 - **A reminder that's decided ahead of its own time** has that time in its `Decision.ahead_of`. It counts as decided then, so no farther reminder follows it. The wait after it counts from the real moment.
 - **A change** of hours, marks or zone retimes the steps that are still to come, and repeats none. Without hours, marks and zones do nothing.
 
-The zones are Stet's copy of IANA's database, which adds about 0.6 MB to a program. **It goes stale,** so if a country changes its clocks, build again with a Stet that knows of that.
+The zones are Stet's copy of IANA's database, which with the code for hours adds about 0.9 MB to a program. **It goes stale,** so if a country changes its clocks, build again with a Stet that knows of that.
 
 ## A Sequence's calls
 | Call | What it does |
