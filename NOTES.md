@@ -1,8 +1,7 @@
 # Notes
 
 ## Open questions
-- Should a new early reminder take the place of a farther one whose own time is still ahead? Say that "two days" (early, due on Friday at 19:00) is added on Saturday at 08:00, and the own time of "three days" is 09:00. That isn't only waiting for an opening, so for now "two days" is added late, and "three days" goes on Monday.
-- Is it right that a new reminder can take the place of another new one? The ticket only names old ones. But if a revision on Sunday adds both of those reminders, only "two days" is late, and "three days" would go in its place, against rule 3. So for now "two days" stays due.
+None.
 
 ## Rules that must always hold
 1. Nobody gets the same step twice in one enrollment, however the plan is revised or the appointment moves.
@@ -39,7 +38,8 @@
 - Canceling the appointment closes a reopened reminder again, and the steps that came back with it, so the subject may have finished.
 - A new step whose time has gone by needs `catch_up`, or one new step would message everyone who ever finished.
 - The exception is a new reminder that's closer than the old one that would otherwise go to the subject now. That's judged as the revision is made, by the revised plan's timings, branches and hours, among the steps that both plans have. One that's only as close is added late.
-- A reminder that's only waiting for the next opening counts as one that would otherwise go. That's one whose own time has come, or the time that it was brought forward to. If no old one would go, the new ones that aren't late are judged in the same way.
+- A reminder that's only waiting for the next opening counts as one that would otherwise go. That's one whose own time has come, or the time that it was brought forward to. One for which both are still ahead doesn't count, so a closer new one that's late is added late, and the farther one goes.
+- If no old reminder would go, the new ones that aren't late are judged in the same way, so a new reminder can take the place of another new one.
 - A new step whose time has gone by is added late even below a superseded or missed step, so the step after it can go.
 - A reminder is superseded if one in the plan that's at least as close was released at or after its own time, which a revision can bring about. A reminder that has left the plan holds nothing back.
 - The wait after a step that was added late counts from when that step would have been due. Its `Decision.due` is that time.
