@@ -1,20 +1,22 @@
 # Notes
 
 ## Open questions
-None.
+- Should a subject who has exited be able to start over? The ticket forgets its events and doesn't mention exits, but then someone who had unsubscribed would get the whole plan again, against rule 2. So for now it's refused, with `:exited`. To bring such a subject back on purpose, remove it and enroll it again.
 
 ## Rules that must always hold
 1. Nobody gets the same step twice in one enrollment, however the plan is revised or the appointment moves.
-2. Nobody gets anything after their exit event.
+2. Nobody gets anything after their exit event, even by starting over.
 3. Of the countdown reminders that are overdue together, a subject gets only the one closest to the appointment, and gets none once it has begun. That holds even if a revision has just added the closest.
 4. Nobody gets a step before it's due, or from a branch that they aren't on.
-5. Nobody is forgotten: a step that's due is released, or else passed over for a recorded reason.
+5. Nobody is forgotten: a step that's due is released, or else passed over for a recorded reason, unless the subject starts over first.
 6. A preview changes nothing, and what it shows is what the revision then does.
 7. Nobody gets a step that's timed from a reminder which stands superseded or missed.
 8. Nobody gets anything before their enrollment begins.
 9. Nobody gets a step outside the sending hours by their own clock, however late the release comes, unless it's marked any time.
-10. Waiting for the hours loses no step: each is still released, or passed over for a recorded reason.
+10. Waiting for the hours loses no step: each is still released, or passed over for a recorded reason, unless the subject starts over first.
 11. Bringing a reminder forward never lets a farther one follow it.
+12. Once a subject has started over, nothing goes to it under the old number.
+13. Starting one subject over changes nothing for any other.
 
 ## Other rules
 - A plan is refused if two steps share an id, a wait is negative, a reminder's lead time isn't positive, or a step needs an event that would skip or cancel it.
@@ -43,9 +45,13 @@ None.
 - A new step whose time has gone by is added late even below a superseded or missed step, so the step after it can go.
 - A reminder is superseded if one in the plan that's at least as close was released at or after its own time, which a revision can bring about. A reminder that has left the plan holds nothing back.
 - The wait after a step that was added late counts from when that step would have been due. Its `Decision.due` is that time.
-- A batch never splits one subject's steps, so it may be larger than `batch_size`. Subjects who are due at the same time go in the order that they were enrolled.
+- A batch never splits one subject's steps, so it may be larger than `batch_size`. Subjects who are due at the same time go in the order that they were enrolled, and one that starts over counts as the latest.
 - A preview leaves out those who have already exited, and the dropping of a step that has already been decided.
 - If a revision adds several exit events that a subject has had, the first in the plan is named as its exit. `Enrollment.advance` ends an enrollment in the same way, if its plan has an exit event that was recorded under another.
 - Removing an exit event from the plan brings nobody back.
+- Starting over is refused if the subject has exited, or has had one of the plan's exit events under another plan. If it also has that appointment already, that's the reason that's given.
+- A request to start over is only known as a repeat by the subject's present appointment. So it's refused after `set_appointment` has made the same move, and accepted again once the appointment has changed.
+- An event that starting over has forgotten doesn't count if a later revision makes it an exit event.
+- The old enrollment is handed back as it stood, with no decision on the steps that it had left.
 - A save has no checksum, so one that still parses is believed. Guarding it is the storage's job.
 - A wait is elapsed time. Even with sending hours, "24h" isn't "the same time tomorrow" when the clocks change.
