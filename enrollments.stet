@@ -51,7 +51,13 @@ data Tie {
 // A step for the caller to carry out.
 pub data DueStep { id: Text, due: Moment }
 
-pub type SubjectError = already_enrolled | not_enrolled | unknown_zone(Text)
+pub type SubjectError =
+  | already_enrolled
+  | not_enrolled
+  | unknown_zone(Text)
+  // These are reasons why a subject can't start over.
+  | same_appointment
+  | exited
 
 SubjectError is Shown {
   fn text(self) -> Text {
@@ -59,6 +65,8 @@ SubjectError is Shown {
       :already_enrolled => "the subject is already enrolled, and has to be removed to start again"
       :not_enrolled => "the subject isn't enrolled"
       :unknown_zone(name) => "there's no time zone called \"{name}\""
+      :same_appointment => "the subject already has that appointment"
+      :exited => "the subject has exited, so it can't start over"
     }
   }
 }
@@ -80,8 +88,8 @@ pub type Enrollment {
   held_at: Map<Text, Moment> = Map(),
 }
   claim if @zone is some(name) { is_zone(name) }
-  // Nothing makes an enrollment forget that a step was released, or that the subject exited.
-  claim every pub method {
+  // Only starting over forgets that a step was released, and nothing forgets an exit.
+  claim every pub method except [start_over] {
     every id: Text {
       if (old self).has_received(id) { @has_received(id) }
     }
@@ -141,6 +149,31 @@ pub fn Enrollment.set_zone(edit self, zone: Str?) fails SubjectError {
 
   if zone is some(name) and not is_zone(name) { fail :unknown_zone(name) }
   @zone = zone
+}
+
+// Begins a new enrollment at `at`, for a new visit, and returns the old one. The subject keeps its
+// zone, and those of its events that are in `keep`.
+//
+// It's refused if the subject already has that appointment, so that a request that arrives twice
+// does no harm. It's refused after an exit too, or someone who had unsubscribed would get it all
+// again.
+pub fn Enrollment.start_over(
+  edit self,
+  plan: Plan,
+  at: Moment,
+  appointment: Moment,
+  keep: [Text] = [],
+) -> ignorable Enrollment fails SubjectError {
+  claim succeeds == (old self).can_start_over(plan, appointment)
+  claim if fails { identical(self, old self) }
+  claim if succeeds {
+    identical(result, old self) and @is_fresh_start(old self, at, appointment, keep)
+  }
+
+  if @appointment == appointment { fail :same_appointment }
+  if @exit_event is not none or plan.exit_events.any(event => @events.has(event)) { fail :exited }
+  events = Set.of(keep.filter(event => @events.has(event)))
+  replace(edit self, Enrollment { ..Enrollment(at, appointment), zone: @zone, events })
 }
 
 // Moves the enrollment from one plan to another. What has been decided stands, and the other steps
@@ -818,6 +851,31 @@ pub spec fn Enrollment.times_received(self, step_id: Str) -> Int {
 
 pub spec fn is_new(before: Enrollment, after: Enrollment, step_id: Str) -> Bool {
   after.has_received(step_id) and not before.has_received(step_id)
+}
+
+pub spec fn Enrollment.can_start_over(self, plan: Plan, appointment: Moment) -> Bool {
+  @appointment != appointment and @exit_event is none and not @has_had_exit(plan)
+}
+
+// Whether it has this start and appointment, and nothing of `before` but its zone and the events
+// that were to be kept.
+pub spec fn Enrollment.is_fresh_start(
+  self,
+  before: Enrollment,
+  at: Moment,
+  appointment: Moment,
+  keep: [Text],
+) -> Bool {
+  @enrolled_at == at
+    and @appointment == appointment
+    and @zone == before.zone
+    and @exit_event is none
+    and @decisions.is_empty()
+    and @ties.is_empty()
+    and @held_at.is_empty()
+    and every event: Text {
+      @events.has(event) == (before.events.has(event) and keep.has(event))
+    }
 }
 
 // Whether the two have the same start, appointment, zone and events.

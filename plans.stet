@@ -17,7 +17,7 @@ pub data Step {
   id: Text,
   timing: Timing,
   // The step's branch. When its time comes, it's skipped unless the subject has had all of the
-  // `only_if` events and none of the `unless` events since enrolling.
+  // `only_if` events and none of the `unless` events in this enrollment, or kept from the last.
   only_if: List<Text> = [],
   unless: List<Text> = [],
   // Whether it ignores the sending hours, as a booking confirmation would. A reminder can't.
