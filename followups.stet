@@ -67,15 +67,17 @@ pub type Sequence {
   // The queue has just those who have a step to come, each at the time of the next.
   claim every _, member in @members { member.queued_at == member.enrollment.next_due(@plan) }
   claim is_queue_of(@queue, @members)
-  // Only removing a subject forgets what it has received, or that it has exited.
-  claim every pub method except [remove] { remembers(old @members, @members) }
+  // Only removing a subject or starting it over forgets what it has received. Only removing it
+  // forgets an exit, since `start_over` claims to refuse one who has exited.
+  claim every pub method except [remove, start_over] { remembers(old @members, @members) }
   // Nobody who has had one of the plan's exit events stays in, whether that or the plan came first.
   claim every pub method {
     if heeds_exits(old @members, old @plan) { heeds_exits(@members, @plan) }
   }
   claim every pub method except [revise] { @plan == old @plan }
   // An enrollment keeps its number, and one that has been given out is never given again.
-  claim every pub method {
+  // `start_over` has its own claims on that.
+  claim every pub method except [start_over] {
     @last_number >= old @last_number and every subject, member in @members {
       if (old @members).get(subject) is some(was) {
         member.number == was.number
@@ -176,6 +178,43 @@ pub fn Sequence.set_zone(edit self, subject: Str, zone: Str?) fails SubjectError
   prove member.number == (old @members)[subject].number
     and member.queued_at == (old @members)[subject].queued_at
   requeue(edit @queue, subject, edit member, @plan)
+}
+
+// Begins a new enrollment at `at`, with a new number, and returns the old one, for which nothing
+// more goes. The subject keeps its zone, and those of its events that are in `keep`.
+//
+// It's refused if the subject already has that appointment, so that a request that arrives twice
+// does no harm, or if it has exited.
+pub fn Sequence.start_over(
+  edit self,
+  subject: Str,
+  at: Moment,
+  appointment: Moment,
+  keep: [Text] = [],
+) -> ignorable Enrollment fails SubjectError {
+  claim succeeds
+    == ((old self).get(subject) is some(was) and was.can_start_over(@plan, appointment))
+  claim if fails { identical(self, old self) }
+  claim keeps_others(old @members, @members, subject)
+  claim if succeeds {
+    identical((old self).get(subject), result)
+      and @members.get(subject) is some(member)
+      and member.enrollment.is_fresh_start(result, at, appointment, keep)
+      and member.number == @last_number
+      and @last_number == old @last_number + 1
+  }
+
+  // This comes first so that an overflow would change nothing, as in `enroll`.
+  number = @last_number + 1
+  edit member = @members.get(subject) else fail :not_enrolled
+  ended = member.enrollment.start_over(@plan, at, appointment, keep)
+
+  // `requeue` wouldn't find the entry that's under the old number.
+  if member.queued_at.take() is some(due) { _ = @queue.remove((due, member.number)) }
+  @last_number = number
+  member.number = number
+  requeue(edit @queue, subject, edit member, @plan)
+  ended
 }
 
 // Forgets a subject, which may then enroll afresh. Returns its enrollment, if it had one.

@@ -1,7 +1,9 @@
 // Starting over for a new visit, through the package's public calls.
 
-import ../followups { Enrollment, Plan, Step }
-import ../helpers { hour, hours_later }
+import bytes
+
+import ../followups { Enrollment, Fate, Plan, Release, Sequence, Step }
+import ../helpers { hour, hours_later, march, weekdays }
 
 fn visit_plan() -> Plan {
   steps: List<Step> = [
@@ -49,4 +51,123 @@ test "an enrollment doesn't start over after an exit, whichever plan has that ev
   before = ann
   expect ann.start_over(plan, hour(10), hour(300)) fails :exited
   expect ann == before and ids_at(edit ann, 276) == []
+}
+
+// Each step that's released, with its subject and enrollment number.
+fn sent(edit sequence: Sequence, now: Int) -> List<Text> {
+  sequence.release(hour(now)).map(it => "{it.subject} {it.enrollment} {it.step}")
+}
+
+fn fates(sequence: Sequence, now: Moment) -> Map<Text, Fate> {
+  sequence.forecast("ann", now) else panic("not enrolled")
+}
+
+fn with_ann() -> Sequence {
+  var sequence = Sequence(visit_plan())
+  sequence.enroll("ann", hour(0), appointment: hour(100))
+  expect sent(edit sequence, 0) == ["ann 1 booked"]
+  sequence
+}
+
+test "a subject who has finished goes through the plan again, under a new number" {
+  var sequence = with_ann()
+  expect sent(edit sequence, 48) == ["ann 1 forms"]
+  expect sent(edit sequence, 76) == ["ann 1 tomorrow"]
+  expect (try sequence.get("ann")).is_finished(sequence.plan)
+
+  ended = sequence.start_over("ann", hour(80), hour(300))
+  expect sequence.plan.steps.all(step => ended.has_received(step.id))
+  expect not (try sequence.get("ann")).is_finished(sequence.plan)
+  for (step, due) in [("booked", hour(80)), ("forms", hour(128)), ("tomorrow", hour(276))] {
+    expect sequence.next_due() == due
+    expect sequence.release(due)
+      == [Release { subject: "ann", enrollment: 2, step, due, appointment: hour(300) }]
+  }
+}
+
+test "starting over forgets the events that aren't kept, and adds none" {
+  var sequence = with_ann()
+  for event in ["sent", "confirmed"] { sequence.record("ann", event) }
+  sequence.start_over("ann", hour(10), hour(300), keep: ["sent", "paid"])
+  expect (try sequence.get("ann")).events.keys() == ["sent"]
+  expect fates(sequence, hour(10)).values() == [
+    :expected(:released, hour(10)),
+    :expected(:skipped, hour(58)),
+    :expected(:released, hour(276)),
+  ]
+}
+
+test "the old visit's overdue steps don't go" {
+  var sequence = with_ann()
+  sequence.start_over("ann", hour(90), hour(300))
+  expect sent(edit sequence, 90) == ["ann 2 booked"]
+  expect sequence.next_due() == hour(138)
+}
+
+test "a request that arrives twice, or is for a stranger, is refused and uses up no number" {
+  var sequence = with_ann()
+  sequence.start_over("ann", hour(10), hour(300))
+  expect sent(edit sequence, 10) == ["ann 2 booked"]
+
+  saved = bytes.encode(sequence)
+  expect sequence.start_over("ann", hour(11), hour(300)) fails :same_appointment
+  expect sequence.start_over("zed", hour(11), hour(300)) fails :not_enrolled
+  expect bytes.encode(sequence) == saved and sequence.next_due() == hour(58)
+  sequence.enroll("bo", hour(11))
+  expect sent(edit sequence, 11) == ["bo 3 booked"]
+}
+
+test "a subject who starts over counts as the latest to be enrolled, even after a save" {
+  var sequence = with_ann()
+  sequence.enroll("bo", hour(10), appointment: hour(200))
+  sequence.start_over("ann", hour(10), hour(300))
+  if each(true, false) {
+    sequence = try bytes.try_decode<Sequence>(bytes.encode(sequence))
+  }
+
+  expect sent(edit sequence, 10) == ["bo 2 booked", "ann 3 booked"]
+}
+
+test "a subject loses its place in a tie even if its next due time doesn't change" {
+  var sequence = Sequence(visit_plan())
+  for subject in ["ann", "bo"] { sequence.enroll(subject, hour(0)) }
+  sequence.start_over("ann", hour(0), hour(300))
+  expect sent(edit sequence, 0) == ["bo 2 booked", "ann 3 booked"]
+}
+
+test "a step that was added late goes in the new enrollment" {
+  var sequence = with_ann()
+  tips = Step { id: "tips", timing: :after_enrollment(5h) }
+  sequence.revise(Plan(sequence.plan.steps + [tips]), hour(20))
+  expect fates(sequence, hour(20))["tips"] == :decided(:added_late, hour(20))
+  sequence.start_over("ann", hour(30), hour(300))
+  expect fates(sequence, hour(30))["tips"] == :expected(:released, hour(35))
+}
+
+test "a subject keeps its zone, and not its wait for an opening" {
+  steps: List<Step> = [
+    Step { id: "tips", timing: :after_enrollment(10h) },
+    Step { id: "tomorrow", timing: :before_appointment(24h), early: true },
+  ]
+
+  zone = "America/Los_Angeles"
+  var sequence = Sequence(Plan(steps, hours: weekdays(8h, 20h)))
+  sequence.enroll("ann", march(5, 9h, zone), march(12, 10h, zone), zone)
+  expect sequence.release(march(5, 23h, zone)) == []
+  expect sequence.next_due() == march(8, 8h, zone)
+
+  sequence.start_over("ann", march(8, 7h, zone), march(22, 9h, zone))
+  expect sequence.next_due() == march(8, 17h, zone)
+  expect fates(sequence, march(8, 7h, zone)).values()
+    == [:expected(:released, march(8, 17h, zone)), :expected(:released, march(19, 19h, zone))]
+}
+
+test "a subject who has exited can't start over, and gets nothing" {
+  var sequence = with_ann()
+  sequence.record("ann", "unsubscribed")
+  saved = bytes.encode(sequence)
+  keep = each<List<Text>>([], ["unsubscribed"])
+  expect sequence.start_over("ann", hour(10), hour(300), keep) fails :exited
+  expect sequence.start_over("ann", hour(10), hour(100), keep) fails :same_appointment
+  expect bytes.encode(sequence) == saved and sent(edit sequence, 276) == []
 }
