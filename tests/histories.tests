@@ -150,10 +150,24 @@ fn World.remove(edit self, name: Str) {
   @model.people.retain(it => it.name != name)
 }
 
+fn World.start_over(edit self, name: Str) {
+  before = copy @sequence.get(name)
+  at = @now + @span(-2, 2)
+  appointment = @any_appointment() else before?.appointment else @now
+  keep = @some_of(events, odds: 2)
+  expected = @model.start_over(name, at, appointment, keep)
+  ended = @sequence.start_over(name, at, appointment, keep) catch refusal {
+    expect refusal == expected
+    return
+  }
+
+  expect expected is none and ended == before
+}
+
 fn World.act(edit self) {
   name = @pick(names)
   is_enrolled = @model.people.any(it => it.name == name)
-  match @rng.below(21) {
+  match @rng.below(22) {
     0 | 1 => {
       @remove(name)
       appointment = @any_appointment()
@@ -195,6 +209,7 @@ fn World.act(edit self) {
       person.zone = zone
       @sequence.set_zone(name, zone)
     }
+    16 => @start_over(name)
     else => @release()
   }
 }
@@ -208,6 +223,7 @@ test "a sequence agrees with the model" (seed: u32) {
     for person in world.model.people {
       enrollment = try world.sequence.get(person.name)
       expect enrollment.exit_event == person.left_by
+      expect enrollment.events == Set.of(person.events) and enrollment.zone == person.zone
       var has_step_left = false
       for index, step in world.model.steps {
         entry = person.entry_for(world.model.steps, index)

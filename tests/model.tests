@@ -4,7 +4,7 @@
 import tzdata
 import zone { Zone }
 
-import ../followups { Hours, Outcome, Release, Step }
+import ../followups { Hours, Outcome, Release, Step, SubjectError }
 
 pub const zone_names: List<Text> = [
   "America/New_York", "America/Los_Angeles", "Europe/London", "Asia/Kolkata",
@@ -260,6 +260,26 @@ pub fn Model.next_due(self) -> Moment? { @people.filter_map(it => it.next_due(@s
 pub fn Model.enroll(edit self, name: Str, joined: Moment, appointment: Moment?, zone: Text?) {
   @enrollments += 1
   @people.push(Person { name, number: @enrollments, joined, appointment, zone, hours: @hours })
+}
+
+// Enrolls the person again, at the back, or returns the reason why not.
+pub fn Model.start_over(
+  edit self,
+  name: Str,
+  joined: Moment,
+  appointment: Moment,
+  keep: [Text],
+) -> SubjectError? {
+  place = @people.find_where(it => it.name == name) else return :not_enrolled
+  if @people[place].appointment == appointment { return :same_appointment }
+  if @people[place].left_by is not none { return :exited }
+  person = @people.remove(place)
+  @enroll(name, joined, appointment, person.zone)
+  for event in person.events {
+    if keep.has(event) { @record(name, event) }
+  }
+
+  none
 }
 
 pub fn Model.record(edit self, name: Str, event: Str) {
