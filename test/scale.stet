@@ -1,6 +1,7 @@
-// Takes many subjects through a plan of eight steps, with a revision and a restart on the way, and
-// prints how long each part took. It does that with no sending hours, and then with office hours in
-// every zone. An argument sets the number of subjects, and a second, `plain` or `hours`, picks one.
+// Takes many subjects through a plan of eight steps, with a revision and a restart on the way, then
+// starts them over, and prints how long each part took. It does that with no sending hours, and
+// then with office hours in every zone. An argument sets the number of subjects, and a second,
+// `plain` or `hours`, picks one.
 
 import bytes
 import followups { Hours, Plan, Sequence, Step, Window }
@@ -46,6 +47,17 @@ fn monday_at_ten(zone: Str) -> Moment {
 fn run(edit sequence: Sequence, first_day: Int, last_day: Int) -> Int {
   var total = 0
   for hour in first_day * 24..last_day * 24 { total += sequence.release(day(0) + 1h * hour).size }
+  total
+}
+
+// Returns the number of subjects who started over, which leaves out those who have exited.
+fn rebook(edit sequence: Sequence, at: Moment, appointment: Moment) -> Int {
+  var total = 0
+  for subject in sequence.subjects() {
+    _ = sequence.start_over(subject, at, appointment, keep: ["replied"]) catch :exited { continue }
+    total += 1
+  }
+
   total
 }
 
@@ -96,4 +108,9 @@ fn measure(count: Int, hours: Hours?) {
 
   // Everyone gets either the nudge or the thanks, and the five steps after those.
   lap(edit started, "released", run(edit sequence, 2, 22), 6 * staying)
+
+  // They rebook twice, and only the second visit's welcome goes.
+  lap(edit started, "started over", rebook(edit sequence, day(22), day(40)), staying)
+  lap(edit started, "started over again", rebook(edit sequence, day(23), day(47)), staying)
+  lap(edit started, "released", run(edit sequence, 22, 24), staying)
 }
