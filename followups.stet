@@ -205,7 +205,7 @@ pub fn Sequence.start_over(
   }
 
   // This comes first so that an overflow would change nothing, as in `enroll`.
-  number = @last_number + 1
+  number = @last_number.checked_add(1) else panic("there are fewer than 2^63 enrollments")
   edit member = @members.get(subject) else fail :not_enrolled
   ended = member.enrollment.start_over(@plan, at, appointment, keep)
 
