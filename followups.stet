@@ -709,6 +709,15 @@ fn after_revise(
 
 // The claims above are written in terms of these definitions, which are never compiled.
 
+internal spec fn Sequence.number_of(self, subject: Str) -> Int? {
+  (try @members.get(subject)).number
+}
+
+// Whether this number has been given out, and no enrollment has it any longer.
+internal spec fn Sequence.has_retired(self, number: Int) -> Bool {
+  number <= @last_number and every _, member in @members { member.number != number }
+}
+
 // No two enrollments share a number, and the next one won't either.
 spec fn are_numbered(members: Map<Text, Member>, last_number: Int) -> Bool {
   every subject, member in members {

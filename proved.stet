@@ -3,7 +3,7 @@
 import bytes
 
 import ./enrollments { DueStep, Enrollment, is_new }
-import ./followups { Impact, Sequence }
+import ./followups { Impact, Release, Sequence }
 import ./forecasts { lists_changes }
 import ./plans { Plan }
 
@@ -181,6 +181,75 @@ pub fn preview_and_revise(
   impacts = sequence.preview(plan, now, catch_up)
   sequence.revise(plan, now, catch_up)
   impacts
+}
+
+// Each of the calls that can change a Sequence.
+pub type Call =
+  | enroll(Text, Moment, Moment?, Text?)
+  | record(Text, Text)
+  | set_appointment(Text, Moment?)
+  | set_zone(Text, Text?)
+  | start_over(Text, Moment, Moment, List<Text>)
+  | remove(Text)
+  | revise(Plan, Moment, Bool)
+  | release(Moment, BatchSize)
+
+pub type BatchSize = Int where it > 0
+
+// Starts a subject over, and returns all that's released afterward, whatever else happens.
+pub fn start_over_and_live_on(
+  edit sequence: Sequence,
+  subject: Str,
+  at: Moment,
+  appointment: Moment,
+  keep: [Text],
+  calls: [Call],
+) -> List<Release> {
+  // Nothing goes under the old number, to that subject or to any other.
+  claim if succeeds {
+    (old sequence).number_of(subject) is some(number)
+      and every release in result { release.enrollment != number }
+  }
+
+  // Nobody who has exited gets back in.
+  claim if (old sequence).get(subject) is some(was) and was.exit_event is not none { fails }
+
+  sequence.start_over(subject, at, appointment, keep)
+  var released = List<Release>()
+  for call in calls {
+    invariant (old sequence).number_of(subject) is some(number)
+      and sequence.has_retired(number)
+      and every release in released { release.enrollment != number }
+
+    released += make_call(edit sequence, call) catch _ { continue }
+  }
+
+  released
+}
+
+fn make_call(edit sequence: Sequence, call: Call) -> List<Release> {
+  claim every number: Int {
+    if (old sequence).has_retired(number) {
+      sequence.has_retired(number)
+        and if succeeds {
+          every release in result { release.enrollment != number }
+        }
+    }
+  }
+
+  match call {
+    :enroll(subject, at, appointment, zone) => sequence.enroll(subject, at, appointment, zone)
+    :record(subject, event) => sequence.record(subject, event)
+    :set_appointment(subject, appointment) => sequence.set_appointment(subject, appointment)
+    :set_zone(subject, zone) => sequence.set_zone(subject, zone)
+    :start_over(subject, at, appointment, keep) =>
+      sequence.start_over(subject, at, appointment, keep)
+    :remove(subject) => sequence.remove(subject)
+    :revise(plan, now, catch_up) => sequence.revise(plan, now, catch_up)
+    :release(now, batch_size) => return sequence.release(now, batch_size)
+  }
+
+  []
 }
 
 pub proof fn a_plan_reads_back(plan: Plan) {
