@@ -1095,9 +1095,19 @@ spec fn Enrollment.time_if_held(self, plan: Plan, index: Int, held: Moment?) -> 
   }
 }
 
+// When a step that has been decided since `before` was due. Only `before` still has its hold.
+pub spec fn Enrollment.decided_time_of(
+  self,
+  before: Enrollment,
+  plan: Plan,
+  index: Int,
+) -> Moment? {
+  @time_if_held(plan, index, before.held_at.get((try plan.steps.get(index)).id))
+}
+
 // Whether a step that has been decided could have been due then. Its hold is forgotten by now, so
 // if it keeps to hours, this allows any later time that's open.
-pub spec fn Enrollment.was_due_at(self, plan: Plan, index: Int, due: Moment) -> Bool {
+spec fn Enrollment.was_due_at(self, plan: Plan, index: Int, due: Moment) -> Bool {
   step = plan.steps.get(index) else return false
   planned = @time_if_held(plan, index, none) else return false
   due == planned

@@ -288,7 +288,9 @@ pub fn Sequence.release(
   // Each release is of a step on the subject's branch whose time has come, is in hours, isn't
   // timed from one that was superseded or missed, and has the right details.
   claim every release in result {
-    @members.get(release.subject) is some(member) and member.is_right(release, @plan, now)
+    (old self).get(release.subject) is some(was)
+      and @members.get(release.subject) is some(member)
+      and member.is_right(release, was, @plan, now)
   }
 
   // A subject gets at most one reminder, before the appointment, and no closer one was owed.
@@ -319,8 +321,9 @@ pub fn Sequence.release(
     }
 
     invariant every release in releases {
-      @members.get(release.subject) is some(member)
-        and member.is_right(release, @plan, now)
+      (old self).get(release.subject) is some(was)
+        and @members.get(release.subject) is some(member)
+        and member.is_right(release, was, @plan, now)
         and not member.is_due(now)
     }
 
@@ -362,7 +365,9 @@ fn Sequence.release_to(edit self, subject: Str, now: Moment) -> List<Release> {
     and identical(member.enrollment, after_advance(was.enrollment, @plan, now))
     and is_closest_only(was.enrollment, member.enrollment, @plan, now)
     and is_paid_up(was.enrollment, member.enrollment, @plan, now)
-  claim every release in result { @members[subject].is_right(release, @plan, now) }
+  claim every release in result {
+    @members[subject].is_right(release, (old @members)[subject].enrollment, @plan, now)
+  }
 
   claim every other: Text {
     every step: Text {
@@ -390,7 +395,10 @@ fn Member.advance(edit self, subject: Str, plan: Plan, now: Moment) -> List<Rele
   claim is_closest_only(old @enrollment, @enrollment, plan, now)
   claim is_paid_up(old @enrollment, @enrollment, plan, now)
   claim if @enrollment.next_due(plan) is some(due) { now < due }
-  claim every release in result { release.subject == subject and @is_right(release, plan, now) }
+  claim every release in result {
+    release.subject == subject and @is_right(release, old @enrollment, plan, now)
+  }
+
   claim every other: Text {
     every step: Text {
       result.count(it => it.subject == other and it.step == step)
@@ -779,15 +787,21 @@ spec fn Member.is_ahead_of(self, other: Member) -> Bool {
     and (due < other_due or (due == other_due and @number < other.number))
 }
 
-// Whether a release has this member's details, and is of a step on its branch whose time has come,
-// that may go now and that isn't stale.
-spec fn Member.is_right(self, release: Release, plan: Plan, now: Moment) -> Bool {
+// Whether a release has this member's details and its step's exact due time, and is of a step on
+// its branch whose time has come, that may go now and that isn't stale.
+spec fn Member.is_right(
+  self,
+  release: Release,
+  before: Enrollment,
+  plan: Plan,
+  now: Moment,
+) -> Bool {
   release.enrollment == @number
     and release.appointment == @enrollment.appointment
     and @enrollment.enrolled_at <= release.due <= now
     and any index, step in plan.steps {
       step.id == release.step
-        and @enrollment.was_due_at(plan, index, release.due)
+        and @enrollment.decided_time_of(before, plan, index) == release.due
         and @enrollment.is_open_for(plan, step, now)
         and @enrollment.is_meant_for(step)
         and not @enrollment.is_stale(plan, index)
