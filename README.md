@@ -115,6 +115,44 @@ A step's *own time* is the one in the table above, so waits and leads are still 
 
 The zones are Stet's copy of IANA's database, which with the code for hours adds about 0.9 MB to a program. **It goes stale,** so if a country changes its clocks, build again with a Stet that knows of that.
 
+## Starting over
+A moved appointment repeats no reminder. For a new visit, `start_over` begins a new enrollment, with a new number, and takes the subject through the present plan from the top. It works partway through, or after the last step.
+```stet
+import acme/followups { Plan, Sequence, Step }
+
+fn hour(number: Int) -> Moment { Moment.epoch() + 1h * number }
+
+fn main() {
+  steps: List<Step> = [
+    Step { id: "forms", timing: :after_enrollment(48h), unless: ["sent"] },
+    Step { id: "tomorrow", timing: :before_appointment(24h) },
+  ]
+
+  var sequence = Sequence(Plan(steps))
+  sequence.enroll("ann", hour(0), appointment: hour(100))
+  sequence.record("ann", "sent")
+  send_steps(edit sequence, hour(76))
+
+  // Ann rebooks after her reminder. It does no harm if this request arrives twice.
+  _ = sequence.start_over("ann", hour(80), hour(300), keep: ["sent"]) catch :same_appointment {}
+  send_steps(edit sequence, hour(276))
+}
+
+fn send_steps(edit sequence: Sequence, now: Moment) {
+  for release in sequence.release(now) {
+    Console.print("{release.step} for {release.subject}, in enrollment {release.enrollment}")
+  }
+}
+```
+Ann is reminded of both visits, and isn't chased for the forms that she has sent:
+```
+tomorrow for ann, in enrollment 1
+tomorrow for ann, in enrollment 2
+```
+- **The old visit.** Nothing more goes for it, even a step that was overdue or waiting for an opening. The call returns the old enrollment.
+- **What's kept.** The subject keeps its own zone, and those of its events that are in `keep`. Listing one that it hasn't had does nothing. In a tie, it counts as the latest to be enrolled.
+- **Refusals.** It fails with `:not_enrolled`, with `:same_appointment` if the subject already has that appointment, or with `:exited` if it has exited. That changes nothing, and uses up no number. So **don't call `set_appointment` for the new visit first.** To bring back someone who has exited, remove them and enroll them again.
+
 ## A Sequence's calls
 | Call | What it does |
 |-|-|
@@ -122,6 +160,7 @@ The zones are Stet's copy of IANA's database, which with the code for hours adds
 | `record(subject, event)` | Notes an event. It fails if the subject isn't enrolled, as do `set_appointment` and `set_zone`. |
 | `set_appointment(subject, appointment)` | Sets or moves the appointment, or with `none`, cancels it. |
 | `set_zone(subject, zone)` | Gives a subject its own time zone, or with `none`, the plan's. It fails if the zone is unknown. |
+| `start_over(subject, at, appointment, keep)` | Begins a new enrollment for a new visit, and returns the old one. `keep` is optional. |
 | `release(now, batch_size)` | Returns the steps that are due, which count as given from then on. `batch_size` is optional. |
 | `next_due()` | Says when to call `release` next. Ask again after any change. It may be in the past, so **don't pass it as `now`,** or every overdue reminder will go out. |
 | `preview(plan, now, catch_up)` | Lists each subject that `revise` would affect, with each changed step's fate before and after. |
@@ -140,7 +179,7 @@ A reminder that has left the plan holds nothing back. If a revision drops "tomor
 ## Saving
 `bytes.encode(sequence)` saves everything, including hours, zones and who's waiting, and `bytes.try_decode<Sequence>(saved)` reads it back. Saves from earlier versions still open, but earlier versions can't read today's. **Save after `release` and before you send,** or a crash will bring the same steps round again. To lose none either, save the releases with it. Each one's `enrollment` and `step` make an idempotency key.
 
-To keep a database row for each subject instead, use `Enrollment` by itself. It and `Plan` can be saved in the same way. Its `advance`, `record`, `set_appointment`, `set_zone`, `revise` and `next_due` do for one subject what a Sequence does for all. To start one in its own zone, call `set_zone` once it's made. Call `revise` whenever its plan changes.
+To keep a database row for each subject instead, use `Enrollment` by itself. It and `Plan` can be saved in the same way. Its `advance`, `record`, `set_appointment`, `set_zone`, `start_over`, `revise` and `next_due` do for one subject what a Sequence does for all. To start one in its own zone, call `set_zone` once it's made. Call `revise` whenever its plan changes. It has no number, so if you make idempotency keys from a row's id, give it a new id when it starts over.
 
 `release` only visits the subjects that are due, while `preview`, `revise` and saving visit everyone. These are test/scale.stet's figures for a million subjects and eight steps, which vary with the machine's load:
 
@@ -151,6 +190,7 @@ To keep a database row for each subject instead, use `Enrollment` by itself. It 
 | A preview | 6 to 10 s | 18 to 34 s |
 | A revision | under 1 s | 2 to 3 s |
 | Saving and reading back | 2 to 3 s | 2 to 5 s |
+| Starting everyone over | about 1 s | about 2 s |
 | Peak memory | 1.5 GB | 1.6 GB |
 
 A preview or a forecast grows with the square of the plan's length: for each subject and with no hours, a preview takes about 1 ms with 100 steps and 18 ms with 400.
@@ -159,7 +199,7 @@ A preview or a forecast grows with the square of the plan's length: for each sub
 **Releasing.** These hold of `Sequence.release`, and of `Enrollment.advance` for one subject.
 - Nobody gets a step twice in one enrollment, through any events, moves, changes of zone and revisions.
 - Recording an exit event ends the enrollment, as does a revision that makes an exit of an event that the subject has had. Nothing is released to it afterward, nor to anyone who has had one of the plan's exit events, whichever plan that was recorded under.
-- No step goes before it's due, before the enrollment begins, or from another branch. Each `Release` has its step's due time, and its subject's enrollment number and appointment. No number is given out twice.
+- No step goes before it's due, before the enrollment begins, or from another branch. Each `Release` has its step's exact due time, with or without sending hours, and its subject's enrollment number and appointment. No number is given out twice.
 - A subject gets at most one reminder from a call, only before the appointment, and never while a closer one is owed, or an equally close one that's above it in the plan.
 - Unless the batch is full, nobody is left with a step that's due, and every step that was owed has been released, apart from a reminder when one at least as close counts as gone since its time. A step that's timed from a superseded or missed one isn't owed, and nor is one that has to wait for an opening.
 - A batch only runs over `batch_size` to finish one subject. Everyone in it came due before anyone who's left waiting, or at the same time and was enrolled first.
@@ -177,6 +217,12 @@ A preview or a forecast grows with the square of the plan's length: for each sub
 - `enroll`, `record`, `set_appointment`, `set_zone` and `remove` do what they're asked to the subject that's named, and touch no other. The first four fail just as the table above says, and then change nothing.
 - `revise` installs the plan and revises everyone by it. It passes over just the new steps whose due time has gone by, apart from a reminder that's closer than the one that would otherwise go, and none with `catch_up`. Passing one over never starts the next step's wait before the enrollment. Of several exit events that a subject has had, it names the plan's first.
 - A release at the moment of a revision gives no reminder while a closer one is owed, even one that the revision has just added.
+
+**Starting over.**
+- `start_over` fails just when its section says, and then changes nothing. So nobody who has exited gets back in by it.
+- Otherwise it returns the old enrollment as it stood. The new one has the given start and appointment, the subject's zone, just the events that it had and that were to be kept, and no record of any step that was decided or waiting for an opening. Both of these points hold of an Enrollment by itself too.
+- The new enrollment has the next number. Nothing goes under the old one again, whatever calls follow.
+- No other subject's enrollment, number or due time changes.
 
 **Looking ahead.**
 - A preview changes nothing. Of those who haven't exited, it lists just the subjects whom `revise` would make exit or whose forecast it would change, once each, with that exit and each changed step's fate before and after. It leaves out the dropping of a step that has been decided.
@@ -196,13 +242,13 @@ These are tested by examples, and most of them also against a plain model on lon
 - which steps still come back with their reminder after a revision, and that they stay open once it has been decided afresh
 - that later calls of `release` bear a forecast out, and the order of a preview's changes
 - that `bytes.encode` and `bytes.try_decode` take a Sequence through its saved form, and that saves from earlier versions still read, and carry on by today's rules
-- which error a bad plan gets, and that `catch_up` is off unless you pass it.
+- which error a bad plan or a refused `start_over` gets, and that `catch_up` is off unless you pass it.
 
 A Plan is checked at run time as it's made or read, and so are a saved Sequence's subjects and numbers. A save has no checksum, so one that has been edited or damaged can still lie about who has received what. Guarding it is your storage's job.
 
 ## What can panic
-Every loop is proved to end, and every index and lookup to be in range. A `batch_size` under 1 panics. `stet add` also warns of two panics that real use can't reach:
-- The call of `panic` is in std's `SortedMap.put`, which holds the queue, and gives up at 2^48 entries.
-- One unproved guard is on the count of enrollments, which overflows at 2^63, before `enroll` has changed anything. Only a forged save could start that high.
+Every loop is proved to end, and every index and lookup to be in range. A `batch_size` under 1 panics. `stet add` also warns of three panics that real use can't reach:
+- One call of `panic` is in std's `SortedMap.put`, which holds the queue, and gives up at 2^48 entries.
+- The other call and one unproved guard are on the count of enrollments, which overflows at 2^63, before `start_over` or `enroll` has changed anything. Only a forged save could start that high.
 
 It counts a second guard too, which the package's claims rule out.
