@@ -151,7 +151,7 @@ tomorrow for ann, in enrollment 2
 ```
 - **The old visit.** Nothing more goes for it, even a step that was overdue or waiting for an opening. The call returns the old enrollment.
 - **What's kept.** The subject keeps its own zone, and those of its events that are in `keep`. Listing one that it hasn't had does nothing. In a tie, it counts as the latest to be enrolled.
-- **Refusals.** It fails with `:not_enrolled`, with `:same_appointment` if the subject already has that appointment, or with `:exited` if it has exited. That changes nothing, and uses up no number. So **don't call `set_appointment` for the new visit first.** To bring back someone who has exited, remove them and enroll them again.
+- **Refusals.** It fails with `:not_enrolled`, with `:same_appointment` if the subject already has that appointment, or with `:exited` if it has had an exit event. A refusal changes nothing, and uses up no number. So **don't call `set_appointment` for the new visit first.** To bring back someone who has exited, remove them and enroll them again.
 
 ## A Sequence's calls
 | Call | What it does |
