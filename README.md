@@ -196,53 +196,66 @@ To keep a database row for each subject instead, use `Enrollment` by itself. It 
 A preview or a forecast grows with the square of the plan's length: for each subject and with no hours, a preview takes about 1 ms with 100 steps and 18 ms with 400.
 
 ## What's proved
+A step is *decided* once it has been released or passed over. It's *owed* if it's undecided, due and on the subject's branch, and isn't waiting for an opening or timed from a superseded or missed step. A reminder is only owed before the appointment.
+
 **Releasing.** These hold of `Sequence.release`, and of `Enrollment.advance` for one subject.
 - Nobody gets a step twice in one enrollment, through any events, moves, changes of zone and revisions.
-- Recording an exit event ends the enrollment, as does a revision that makes an exit of an event that the subject has had. Nothing is released to it afterward, nor to anyone who has had one of the plan's exit events, whichever plan that was recorded under.
-- No step goes before it's due, before the enrollment begins, or from another branch. Each `Release` has its step's exact due time, with or without sending hours, and its subject's enrollment number and appointment. No number is given out twice.
-- A subject gets at most one reminder from a call, only before the appointment, and never while a closer one is owed, or an equally close one that's above it in the plan.
-- Unless the batch is full, nobody is left with a step that's due, and every step that was owed has been released, apart from a reminder when one at least as close counts as gone since its time. A step that's timed from a superseded or missed one isn't owed, and nor is one that has to wait for an opening.
+- An exit event ends the enrollment, and nothing more is released for it. That includes an event that only became an exit in a later plan, **unless starting over had forgotten it by then.**
+- No step goes before it's due, before the enrollment begins, or from another branch.
+- Each `Release` has its step's exact due time, and its subject's enrollment number and appointment. No number is given out twice.
+- A subject gets at most one reminder from a call, and only before the appointment. It's the closest of those that are owed, or of two as close, the first in the plan.
+- Unless the batch is full, nobody is left with a step that's due, and every step that was owed has been released. The exception is a reminder that's superseded by one at least as close.
 - A batch only runs over `batch_size` to finish one subject. Everyone in it came due before anyone who's left waiting, or at the same time and was enrolled first.
-- Nobody gets a step that's timed from one which stands superseded or missed. It's passed over for the same reason, and until the plan is revised, any move of the appointment brings back both or neither.
-- A step is only passed over once its time has come, and the reason that's recorded is true. A reminder that was passed over is owed again just when NOTES.md says. No other step is, unless it was passed over with a reminder.
+- Nobody gets a step that's timed from a superseded or missed one. It's passed over for the same reason, and moving the appointment straight afterward brings back both or neither.
+- A step is only passed over once it's due, and the reason that's recorded is true.
+- A reminder that was passed over comes back just when NOTES.md says. No other step does, unless it was passed over with a reminder.
 - `next_due` is the earliest time at which anyone has a step to decide. `is_finished` is true just if the subject has exited or has no step left to decide, counting those that have come back.
 
-**Sending hours.** These take it as given whether it's open at a moment. Working that out from a zone's clock is only tested.
-- Nobody gets a step while it's closed for them, and none is passed over by a release then, unless it's marked any time.
-- A step is due just when the table of marks says, or if a release found it overdue out of hours, at the next opening. An opening is the first open moment, and a closing follows the last.
-- Waiting loses no step. Unless the subject exits, a release decides each step that has a due time, leaves that time alone if it's still ahead, or moves it to the next opening.
-- While the plan and the appointment stay as they are, no reminder goes with or after a closer one, even one that was brought forward, and whatever becomes of the zone.
+**Sending hours.**
+- While it's closed for a subject, a release neither gives them a step nor passes one over, unless it's marked any time.
+- A step is due just when the table of marks says, or if a release found it overdue out of hours, at the next opening. No earlier opening is overlooked.
+- Waiting loses no step. One that a release doesn't decide keeps its due time or moves to the next opening, unless the subject exits.
+- While the plan and the appointment stay as they are, no reminder goes with or after a closer one, even if that was brought forward or the zone changes.
 
 **Changing.**
-- `enroll`, `record`, `set_appointment`, `set_zone` and `remove` do what they're asked to the subject that's named, and touch no other. The first four fail just as the table above says, and then change nothing.
-- `revise` installs the plan and revises everyone by it. It passes over just the new steps whose due time has gone by, apart from a reminder that's closer than the one that would otherwise go, and none with `catch_up`. Passing one over never starts the next step's wait before the enrollment. Of several exit events that a subject has had, it names the plan's first.
+- `enroll`, `record`, `set_appointment`, `set_zone` and `remove` do what they're asked to the subject that's named, and touch no other. The first four fail just when the table of calls says, and then change nothing.
+- `revise` installs the plan and revises everyone by it. With `catch_up`, it passes nothing over. Otherwise it passes over just the new steps whose due time has gone by, apart from a reminder that's closer than the one that would otherwise go.
+- Passing a new step over never starts the next one's wait before the enrollment.
+- If a revision adds several exit events that a subject has had, it names the first in the plan.
 - A release at the moment of a revision gives no reminder while a closer one is owed, even one that the revision has just added.
 
-**Starting over.**
+**Starting over.** The first two hold of an Enrollment by itself too.
 - `start_over` fails just when its section says, and then changes nothing. So nobody who has exited gets back in by it.
-- Otherwise it returns the old enrollment as it stood. The new one has the given start and appointment, the subject's zone, just the events that it had and that were to be kept, and no record of any step that was decided or waiting for an opening. Both of these points hold of an Enrollment by itself too.
+- Otherwise it returns the old enrollment as it stood. The new one has the given start and appointment, the subject's zone and the events that were kept, and nothing else of the old.
 - The new enrollment has the next number. Nothing goes under the old one again, whatever calls follow.
 - No other subject's enrollment, number or due time changes.
 
 **Looking ahead.**
-- A preview changes nothing. Of those who haven't exited, it lists just the subjects whom `revise` would make exit or whose forecast it would change, once each, with that exit and each changed step's fate before and after. It leaves out the dropping of a step that has been decided.
-- A forecast has every step of the plan, however long that is. It puts each expected step at its time, or now if that has gone by, with a true reason. If the step keeps to hours, it's at an open moment no sooner than that, and which one is only tested. Nobody who has an appointment is said to need one.
+- A preview changes nothing. It lists, once each, just the subjects who would exit or whose forecast would change, with that exit and each changed step's fate before and after. It leaves out those who have already exited, and the dropping of a step that has been decided.
+- A forecast has every step of the plan, however long that is. Nobody who has an appointment is said to need one.
+- A forecast puts each step to come at its due time, or now if that has gone by, with a true reason. For a step that keeps to hours, it's only proved to be at an open moment that's no sooner.
 
 **Plans and saving.**
 - `Plan(…)` refuses just the plans that NOTES.md says it does, and leaves the others as they were given.
 - A Plan or an Enrollment that's saved reads back equal.
-- A Sequence's saved form reads back with the same plan, subjects, numbers and enrollments, so it knows who has received what, and who has exited.
+- The data that a Sequence gives for saving reads back with the same plan, subjects, numbers and enrollments. So it knows who has received what, and who has exited.
 
-**Where the proofs stop.** They take the times that you pass as true, and end at the list that `release` returns, so saving and sending that is up to you. If you use an Enrollment by itself, they go by the plan that you pass to each call. They also assume the claims of Stet's own libraries, and count the last moment that a Moment can hold as open.
+**Where the proofs stop.**
+- They take the calendar as given: which zone names are known, which window is for which day, and so whether it's open at a moment. The last moment that a Moment can hold counts as open.
+- They trust the times that you pass, and for an Enrollment by itself, the plan that you pass to each call.
+- They end at the list that `release` returns, so saving and sending are up to you. Going back to an older save forgets every release, exit and start-over since then.
+- They assume the claims of Stet's own libraries.
 
 ## What's only tested
 These are tested by examples, and most of them also against a plain model on long random histories:
-- whether it's open at a moment, which is also compared with a calendar across clock changes in six zones
+- the calendar, including clock changes in six zones
 - the order within a batch
-- which steps still come back with their reminder after a revision, and that they stay open once it has been decided afresh
-- that later calls of `release` bear a forecast out, and the order of a preview's changes
-- that `bytes.encode` and `bytes.try_decode` take a Sequence through its saved form, and that saves from earlier versions still read, and carry on by today's rules
-- which error a bad plan or a refused `start_over` gets, and that `catch_up` is off unless you pass it.
+- that a step which was passed over with a reminder goes on following it, through later releases, revisions and a canceled appointment
+- that later calls of `release` bear a forecast out, and so a preview too
+- a forecast's exact moment for a step that keeps to hours, and the order of a preview's changes
+- that `bytes.encode` and `bytes.try_decode` use the data that a Sequence gives for saving
+- that saves from earlier versions still read, and carry on by today's rules
+- which error a bad plan or a refused call gets, and that `catch_up` is off unless you pass it.
 
 A Plan is checked at run time as it's made or read, and so are a saved Sequence's subjects and numbers. A save has no checksum, so one that has been edited or damaged can still lie about who has received what. Guarding it is your storage's job.
 
