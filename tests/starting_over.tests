@@ -171,3 +171,61 @@ test "a subject who has exited can't start over, and gets nothing" {
   expect sequence.start_over("ann", hour(10), hour(100), keep) fails :same_appointment
   expect bytes.encode(sequence) == saved and sent(edit sequence, 276) == []
 }
+
+// The plan is `booked` and `tomorrow`, and Ann enrolled at 0 for an appointment at 100.
+fn without_forms() -> Sequence {
+  var sequence = Sequence(Plan(visit_plan().steps.filter(it => it.id != "forms")))
+  sequence.enroll("ann", hour(0), appointment: hour(100))
+  sequence
+}
+
+test "a late repeat of a request doesn't undo a move or a cancellation, even after a save" {
+  var sequence = without_forms()
+  sequence.start_over("ann", hour(10), hour(300))
+  expect sent(edit sequence, 10) == ["ann 2 booked"]
+  is_canceled = each(false, true)
+  sequence.set_appointment("ann", if is_canceled { none } else { hour(200) })
+
+  saved = bytes.encode(sequence)
+  sequence = try bytes.try_decode<Sequence>(saved)
+  expect sequence.start_over("ann", hour(10), hour(300)) fails _
+  expect bytes.encode(sequence) == saved
+  if is_canceled {
+    expect sequence.next_due() is none
+  } else {
+    expect sequence.next_due() == hour(176) and sent(edit sequence, 176) == ["ann 2 tomorrow"]
+  }
+}
+
+test "a request has to be later than the last one that was accepted" {
+  var sequence = without_forms()
+  sequence.start_over("ann", hour(10), hour(300))
+  sequence.start_over("ann", hour(20), hour(200))
+  expect sequence.start_over("ann", hour(10), hour(300)) fails _
+  expect sequence.start_over("ann", hour(20), hour(200)) fails :same_appointment
+  sequence.start_over("ann", hour(30), hour(300))
+  expect sent(edit sequence, 30) == ["ann 4 booked"]
+}
+
+test "a first request can have any time, and so can the first since the subject was removed" {
+  var sequence = without_forms()
+  if each(false, true) {
+    sequence.enroll("bo", hour(0))
+    sequence.start_over("bo", hour(45), hour(200))
+    sequence.remove("bo")
+  }
+
+  sequence.enroll("bo", hour(50), appointment: hour(100))
+  sequence.start_over("bo", hour(40), hour(300))
+  expect (try sequence.get("bo")).enrolled_at == hour(40)
+}
+
+test "an enrollment that's used by itself refuses a late repeat too" {
+  var ann = ann_alone()
+  ann.start_over(visit_plan(), hour(10), hour(300))
+  ann.set_appointment(hour(200))
+  before = ann
+  ann = try bytes.try_decode<Enrollment>(bytes.encode(ann))
+  expect ann.start_over(visit_plan(), hour(10), hour(300)) fails _
+  expect ann == before
+}
