@@ -227,6 +227,30 @@ pub fn start_over_and_live_on(
   released
 }
 
+// Starts a subject over, makes any calls that don't remove it, and then repeats the request.
+// Returns the sequence as it was just before that.
+pub fn start_over_and_repeat(
+  edit sequence: Sequence,
+  subject: Str,
+  at: Moment,
+  appointment: Moment,
+  keep: [Text],
+  calls: [Call],
+) -> Sequence {
+  // A request that was accepted changes nothing if it arrives again.
+  claim if succeeds { identical(sequence, result) }
+
+  sequence.start_over(subject, at, appointment, keep)
+  for call in calls {
+    if call is :remove(removed) and removed == subject { continue }
+    _ = make_call(edit sequence, call) catch _ { continue }
+  }
+
+  before = copy sequence
+  _ = sequence.start_over(subject, at, appointment, keep) catch _ {}
+  before
+}
+
 fn make_call(edit sequence: Sequence, call: Call) -> List<Release> {
   claim every number: Int {
     if (old sequence).has_retired(number) {
