@@ -17,6 +17,7 @@
 11. Bringing a reminder forward never lets a farther one follow it.
 12. Once a subject has started over, nothing goes to it under the old number.
 13. Starting one subject over changes nothing for any other.
+14. A request to start over that was accepted changes nothing if it arrives again, whatever has happened to the subject since, short of being removed.
 
 ## Other rules
 - A plan is refused if two steps share an id, a wait is negative, a reminder's lead time isn't positive, or a step needs an event that would skip or cancel it.
@@ -50,7 +51,8 @@
 - If a revision adds several exit events that a subject has had, the first in the plan is named as its exit. `Enrollment.advance` ends an enrollment in the same way, if its plan has an exit event that was recorded under another.
 - Removing an exit event from the plan brings nobody back.
 - Starting over is refused if the subject has exited, or has had one of the plan's exit events under another plan. If it also has that appointment already, that's the reason that's given.
-- A request to start over is only known as a repeat by the subject's present appointment. So it's refused after `set_appointment` has made the same move, and accepted again once the appointment has changed.
+- A request to start over is known as a repeat by its time, or by the subject's present appointment. So it's refused after `set_appointment` has made the same move, and one that's dated far ahead blocks every other until then.
+- A subject whose last start-over is in an old save, which didn't record that, counts as never having started over.
 - An event that starting over has forgotten doesn't count if a later revision makes it an exit event.
 - The old enrollment is handed back as it stood, with no decision on the steps that it had left.
 - A save has no checksum, so one that still parses is believed. Guarding it is the storage's job.

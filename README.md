@@ -133,8 +133,13 @@ fn main() {
   sequence.record("ann", "sent")
   send_steps(edit sequence, hour(76))
 
-  // Ann rebooks after her reminder. It does no harm if this request arrives twice.
-  _ = sequence.start_over("ann", hour(80), hour(300), keep: ["sent"]) catch :same_appointment {}
+  // Ann rebooks after her reminder. It does no harm if this request arrives twice, so long as it
+  // has the time when she made it.
+  requested_at = hour(80)
+  _ = sequence.start_over("ann", requested_at, hour(300), keep: ["sent"]) catch refusal {
+    if refusal is not :same_appointment | :stale_request { fail refusal }
+  }
+
   send_steps(edit sequence, hour(276))
 }
 
@@ -151,7 +156,8 @@ tomorrow for ann, in enrollment 2
 ```
 - **The old visit.** Nothing more goes for it, even a step that was overdue or waiting for an opening. The call returns the old enrollment.
 - **What's kept.** The subject keeps its own zone, and those of its events that are in `keep`. Listing one that it hasn't had does nothing. In a tie, it counts as the latest to be enrolled.
-- **Refusals.** It fails with `:not_enrolled`, with `:same_appointment` if the subject already has that appointment, or with `:exited` if it has had an exit event. A refusal changes nothing, and uses up no number. So **don't call `set_appointment` for the new visit first.** To bring back someone who has exited, remove them and enroll them again.
+- **Refusals.** It fails with `:not_enrolled`, with `:same_appointment` if the subject already has that appointment, with `:exited` if it has had an exit event, or with `:stale_request` if `at` isn't later than its last start-over. The first of those that applies is given. A refusal changes nothing, and uses up no number. So **don't call `set_appointment` for the new visit first.** To bring back someone who has exited, remove them and enroll them again.
+- **Repeats.** A repeat with a later time looks like a new request, so **pass the time when the request was first made,** and not the time when it arrives. Someone who hasn't started over since being enrolled can do so at any time, even one before the enrollment.
 
 ## A Sequence's calls
 | Call | What it does |
@@ -227,6 +233,7 @@ A step is *decided* once it has been released or passed over. It's *owed* if it'
 **Starting over.** The first two hold of an Enrollment by itself too.
 - `start_over` fails just when its section says, and then changes nothing. So nobody who has exited gets back in by it.
 - Otherwise it returns the old enrollment as it stood. The new one has the given start and appointment, the subject's zone and the events that were kept, and nothing else of the old.
+- A request that was accepted changes nothing if it arrives again, whatever calls have come between, short of removing the subject.
 - The new enrollment has the next number. Nothing goes under the old one again, whatever calls follow.
 - No other subject's enrollment, number or due time changes.
 

@@ -58,6 +58,7 @@ pub type SubjectError =
   // These are reasons why a subject can't start over.
   | same_appointment
   | exited
+  | stale_request
 
 SubjectError is Shown {
   fn text(self) -> Text {
@@ -67,6 +68,7 @@ SubjectError is Shown {
       :unknown_zone(name) => "there's no time zone called \"{name}\""
       :same_appointment => "the subject already has that appointment"
       :exited => "the subject has exited, so it can't start over"
+      :stale_request => "the subject has already started over at that time or later"
     }
   }
 }
@@ -86,6 +88,8 @@ pub type Enrollment {
   // By step id, when a release found the step overdue out of hours. The opening that it waits for
   // isn't kept, since the hours may change first.
   held_at: Map<Text, Moment> = Map(),
+  // Whether this enrollment began by starting over, so that `enrolled_at` is that request's time.
+  has_started_over: Bool = false,
 }
   claim if @zone is some(name) { is_zone(name) }
   // Only starting over forgets that a step was released, and nothing forgets an exit.
@@ -96,6 +100,10 @@ pub type Enrollment {
   }
   claim every pub method {
     if old @exit_event is not none { @exit_event == old @exit_event }
+  }
+  // A request to start over that's stale stays so.
+  claim every pub method {
+    if (old self).last_start_over() is some(last) { @has_started_over_since(last) }
   }
 
 pub Enrollment is Bytes
@@ -154,9 +162,9 @@ pub fn Enrollment.set_zone(edit self, zone: Str?) fails SubjectError {
 // Begins a new enrollment at `at`, for a new visit, and returns the old one. The subject keeps its
 // zone, and those of its events that are in `keep`.
 //
-// It's refused if the subject already has that appointment, so that a request that arrives twice
-// does no harm. It's refused after an exit too, or someone who had unsubscribed would get it all
-// again.
+// So that a request that arrives twice does no harm, it's refused if the subject already has that
+// appointment, or has started over at `at` or later. So pass the time when the request was first
+// made. It's refused after an exit too, or someone who had unsubscribed would get it all again.
 pub fn Enrollment.start_over(
   edit self,
   plan: Plan,
@@ -164,7 +172,7 @@ pub fn Enrollment.start_over(
   appointment: Moment,
   keep: [Text] = [],
 ) -> ignorable Enrollment fails SubjectError {
-  claim succeeds == (old self).can_start_over(plan, appointment)
+  claim succeeds == (old self).can_start_over(plan, at, appointment)
   claim if fails { identical(self, old self) }
   claim if succeeds {
     identical(result, old self) and @is_fresh_start(old self, at, appointment, keep)
@@ -172,8 +180,10 @@ pub fn Enrollment.start_over(
 
   if @appointment == appointment { fail :same_appointment }
   if @exit_event is not none or plan.exit_events.any(event => @events.has(event)) { fail :exited }
+  if @has_started_over and at <= @enrolled_at { fail :stale_request }
   events = Set.of(keep.filter(event => @events.has(event)))
-  replace(edit self, Enrollment { ..Enrollment(at, appointment), zone: @zone, events })
+  fresh = Enrollment { ..Enrollment(at, appointment), zone: @zone, events, has_started_over: true }
+  replace(edit self, fresh)
 }
 
 // Moves the enrollment from one plan to another. What has been decided stands, and the other steps
@@ -853,8 +863,19 @@ pub spec fn is_new(before: Enrollment, after: Enrollment, step_id: Str) -> Bool 
   after.has_received(step_id) and not before.has_received(step_id)
 }
 
-pub spec fn Enrollment.can_start_over(self, plan: Plan, appointment: Moment) -> Bool {
-  @appointment != appointment and @exit_event is none and not @has_had_exit(plan)
+pub spec fn Enrollment.last_start_over(self) -> Moment? {
+  if @has_started_over { @enrolled_at } else { none }
+}
+
+pub spec fn Enrollment.has_started_over_since(self, time: Moment) -> Bool {
+  @last_start_over() is some(last) and time <= last
+}
+
+pub spec fn Enrollment.can_start_over(self, plan: Plan, at: Moment, appointment: Moment) -> Bool {
+  @appointment != appointment
+    and @exit_event is none
+    and not @has_had_exit(plan)
+    and not @has_started_over_since(at)
 }
 
 // Whether it has this start and appointment, and nothing of `before` but its zone and the events
@@ -867,6 +888,7 @@ pub spec fn Enrollment.is_fresh_start(
   keep: [Text],
 ) -> Bool {
   @enrolled_at == at
+    and @last_start_over() == at
     and @appointment == appointment
     and @zone == before.zone
     and @exit_event is none

@@ -67,8 +67,9 @@ pub type Sequence {
   // The queue has just those who have a step to come, each at the time of the next.
   claim every _, member in @members { member.queued_at == member.enrollment.next_due(@plan) }
   claim is_queue_of(@queue, @members)
-  // Only removing a subject or starting it over forgets what it has received. Only removing it
-  // forgets an exit, since `start_over` claims to refuse one who has exited.
+  // Only removing a subject or starting it over forgets what it has received, or when it last
+  // started over. Only removing it forgets an exit, since `start_over` claims to refuse one who has
+  // exited.
   claim every pub method except [remove, start_over] { remembers(old @members, @members) }
   // Nobody who has had one of the plan's exit events stays in, whether that or the plan came first.
   claim every pub method {
@@ -113,6 +114,7 @@ pub fn Sequence.enroll(
       and enrollment.events.is_empty()
       and enrollment.exit_event is none
       and enrollment.decisions.is_empty()
+      and enrollment.last_start_over() is none
   }
 
   if @members.has(subject) { fail :already_enrolled }
@@ -183,8 +185,9 @@ pub fn Sequence.set_zone(edit self, subject: Str, zone: Str?) fails SubjectError
 // Begins a new enrollment at `at`, with a new number, and returns the old one, for which nothing
 // more goes. The subject keeps its zone, and those of its events that are in `keep`.
 //
-// It's refused if the subject already has that appointment, so that a request that arrives twice
-// does no harm, or if it has exited.
+// So that a request that arrives twice does no harm, it's refused if the subject already has that
+// appointment, or has started over at `at` or later. So pass the time when the request was first
+// made. It's refused too if the subject has exited.
 pub fn Sequence.start_over(
   edit self,
   subject: Str,
@@ -193,7 +196,7 @@ pub fn Sequence.start_over(
   keep: [Text] = [],
 ) -> ignorable Enrollment fails SubjectError {
   claim succeeds
-    == ((old self).get(subject) is some(was) and was.can_start_over(@plan, appointment))
+    == ((old self).get(subject) is some(was) and was.can_start_over(@plan, at, appointment))
   claim if fails { identical(self, old self) }
   claim keeps_others(old @members, @members, subject)
   claim if succeeds {
@@ -764,6 +767,7 @@ spec fn remembers(before: Map<Text, Member>, after: Map<Text, Member>) -> Bool {
   every subject, was in before {
     after.get(subject) is some(member)
       and (was.enrollment.exit_event is none or member.enrollment.exit_event is not none)
+      and member.enrollment.last_start_over() == was.enrollment.last_start_over()
       and every step: Text {
         if was.enrollment.has_received(step) { member.enrollment.has_received(step) }
       }

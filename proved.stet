@@ -242,6 +242,8 @@ pub fn start_over_and_repeat(
 
   sequence.start_over(subject, at, appointment, keep)
   for call in calls {
+    invariant sequence.get(subject) is some(enrollment) and enrollment.has_started_over_since(at)
+
     if call is :remove(removed) and removed == subject { continue }
     _ = make_call(edit sequence, call) catch _ { continue }
   }
@@ -258,6 +260,14 @@ fn make_call(edit sequence: Sequence, call: Call) -> List<Release> {
         and if succeeds {
           every release in result { release.enrollment != number }
         }
+    }
+  }
+
+  claim every subject: Text {
+    if (old sequence).get(subject) is some(was)
+        and was.last_start_over() is some(last)
+        and not (call is :remove(removed) and removed == subject) {
+      sequence.get(subject) is some(enrollment) and enrollment.has_started_over_since(last)
     }
   }
 

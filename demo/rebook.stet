@@ -15,8 +15,13 @@ fn main() {
   sequence.record("ann", "sent")
   send_steps(edit sequence, hour(76))
 
-  // Ann rebooks after her reminder. It does no harm if this request arrives twice.
-  _ = sequence.start_over("ann", hour(80), hour(300), keep: ["sent"]) catch :same_appointment {}
+  // Ann rebooks after her reminder. It does no harm if this request arrives twice, so long as it
+  // has the time when she made it.
+  requested_at = hour(80)
+  _ = sequence.start_over("ann", requested_at, hour(300), keep: ["sent"]) catch refusal {
+    if refusal is not :same_appointment | :stale_request { fail refusal }
+  }
+
   send_steps(edit sequence, hour(276))
 }
 

@@ -40,6 +40,8 @@ pub data Person {
   hours: Hours?,
   // Each step that a release found overdue out of hours, and when, until the step is decided.
   found_overdue: List<(Text, Moment)> = [],
+  // The time of each request to start over that has been accepted.
+  requests: List<Moment> = [],
 }
 
 pub data Model {
@@ -273,8 +275,10 @@ pub fn Model.start_over(
   place = @people.find_where(it => it.name == name) else return :not_enrolled
   if @people[place].appointment == appointment { return :same_appointment }
   if @people[place].left_by is not none { return :exited }
+  if @people[place].requests.any(earlier => joined <= earlier) { return :stale_request }
   person = @people.remove(place)
   @enroll(name, joined, appointment, person.zone)
+  @people[@people.size - 1].requests = person.requests + [joined]
   for event in person.events {
     if keep.has(event) { @record(name, event) }
   }

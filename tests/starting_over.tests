@@ -1,6 +1,7 @@
 // Starting over for a new visit, through the package's public calls.
 
 import bytes
+import codec
 
 import ../followups { Enrollment, Fate, Plan, Release, Sequence, Step }
 import ../helpers { hour, hours_later, march, weekdays }
@@ -174,7 +175,7 @@ test "a subject who has exited can't start over, and gets nothing" {
 
 // The plan is `booked` and `tomorrow`, and Ann enrolled at 0 for an appointment at 100.
 fn without_forms() -> Sequence {
-  var sequence = Sequence(Plan(visit_plan().steps.filter(it => it.id != "forms")))
+  var sequence = Sequence(Plan(visit_plan().steps.filter(it => it.id != "forms"), ["unsubscribed"]))
   sequence.enroll("ann", hour(0), appointment: hour(100))
   sequence
 }
@@ -188,7 +189,7 @@ test "a late repeat of a request doesn't undo a move or a cancellation, even aft
 
   saved = bytes.encode(sequence)
   sequence = try bytes.try_decode<Sequence>(saved)
-  expect sequence.start_over("ann", hour(10), hour(300)) fails _
+  expect sequence.start_over("ann", hour(10), hour(300)) fails :stale_request
   expect bytes.encode(sequence) == saved
   if is_canceled {
     expect sequence.next_due() is none
@@ -201,10 +202,17 @@ test "a request has to be later than the last one that was accepted" {
   var sequence = without_forms()
   sequence.start_over("ann", hour(10), hour(300))
   sequence.start_over("ann", hour(20), hour(200))
-  expect sequence.start_over("ann", hour(10), hour(300)) fails _
+  expect sequence.start_over("ann", hour(10), hour(300)) fails :stale_request
   expect sequence.start_over("ann", hour(20), hour(200)) fails :same_appointment
   sequence.start_over("ann", hour(30), hour(300))
   expect sent(edit sequence, 30) == ["ann 4 booked"]
+}
+
+test "an exit is the reason that's given for a request that's stale too" {
+  var sequence = without_forms()
+  sequence.start_over("ann", hour(10), hour(300))
+  sequence.record("ann", "unsubscribed")
+  expect sequence.start_over("ann", hour(10), hour(200)) fails :exited
 }
 
 test "a first request can have any time, and so can the first since the subject was removed" {
@@ -226,6 +234,22 @@ test "an enrollment that's used by itself refuses a late repeat too" {
   ann.set_appointment(hour(200))
   before = ann
   ann = try bytes.try_decode<Enrollment>(bytes.encode(ann))
-  expect ann.start_over(visit_plan(), hour(10), hour(300)) fails _
+  expect ann.start_over(visit_plan(), hour(10), hour(300)) fails :stale_request
   expect ann == before
+}
+
+// The last version that didn't record start-overs saved this, so don't regenerate it. The plan is
+// `booked` and `tomorrow`. Ann started over at 10, for 300, and has had `booked`.
+const old_save: List<Text> = [
+  "g38Q2XDyfwKDywUBnU3a4KIG2F2sY0x6HKcYtJnURmJvb2tlZABgYMFzSgAASHRvbW9ycm93AGBgwYFs",
+  "HABg1x0UAGChA3ZrU3f5gAJDYW5uiNEvXDBbtlrI198n6Fzxvf4cADAEdftg4BwAaMRhCOBgYGJGYm9v",
+  "a2VkhK1Cil8IgQT7HABoxGEI4MD6shwAaMRhCA==",
+]
+
+test "an old save opens, and the first start-over after that is remembered" {
+  var sequence = try bytes.try_decode<Sequence>(try codec.from_base64(old_save.join("")))
+  expect sequence.next_due() == hour(276)
+  sequence.start_over("ann", hour(10), hour(400))
+  expect sequence.start_over("ann", hour(10), hour(300)) fails :stale_request
+  expect sent(edit sequence, 10) == ["ann 3 booked"]
 }
