@@ -1,8 +1,5 @@
 # Notes
 
-## Open questions
-- Should a subject who has exited be able to start over? The ticket forgets its events and doesn't mention exits, but then someone who had unsubscribed would get the whole plan again, against rule 2. So for now it's refused, with `:exited`. To bring such a subject back on purpose, remove it and enroll it again.
-
 ## Rules that must always hold
 1. Nobody gets the same step twice in one enrollment, however the plan is revised or the appointment moves.
 2. Nobody gets anything after their exit event, even by starting over.

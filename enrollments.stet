@@ -63,7 +63,8 @@ pub type SubjectError =
 SubjectError is Shown {
   fn text(self) -> Text {
     match self {
-      :already_enrolled => "the subject is already enrolled, and has to be removed to start again"
+      :already_enrolled =>
+        "the subject is already enrolled, and can start over for a new visit unless it has exited"
       :not_enrolled => "the subject isn't enrolled"
       :unknown_zone(name) => "there's no time zone called \"{name}\""
       :same_appointment => "the subject already has that appointment"

@@ -36,7 +36,7 @@ test "a release follows the appointment, and says when that is" {
   ]
 }
 
-test "a subject can only start again once it's removed, and then has a new enrollment" {
+test "a subject can only enroll again once it's removed, and then has a new enrollment" {
   var sequence = onboarding()
   sequence.enroll("ann", day(0))
   expect sequence.sent_at(day(0)) == ["ann welcome"]
@@ -47,6 +47,11 @@ test "a subject can only start again once it's removed, and then has a new enrol
   expect sequence.next_due() is none and sequence.subjects() == []
   sequence.enroll("ann", day(1))
   expect sequence.release(day(1)).map(it => (it.enrollment, it.step)) == [(2, "welcome")]
+}
+
+test "the error for enrolling twice points to starting over" {
+  expect "{SubjectError.already_enrolled}"
+    == "the subject is already enrolled, and can start over for a new visit unless it has exited"
 }
 
 test "a subject that isn't enrolled is reported" {
