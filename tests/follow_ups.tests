@@ -1,0 +1,113 @@
+// What becomes of a reminder's follow-ups when the visit changes, through the package's public
+// calls.
+
+import bytes
+import codec
+
+import ../followups { Enrollment, Fate, Plan, Sequence, Step }
+import ../helpers { days_before, hour, hours_later, march, weekdays }
+
+fn email() -> Step { days_before("email", 1) }
+
+fn with_ann(take steps: List<Step>, appointment: Int, enrolled_at: Int = 0) -> Sequence {
+  var sequence = Sequence(Plan(steps))
+  sequence.enroll("ann", hour(enrolled_at), hour(appointment))
+  sequence
+}
+
+fn sent(edit sequence: Sequence, at: Int) -> List<Text> {
+  sequence.release(hour(at)).map(it => "{it.subject} {it.step}")
+}
+
+fn fates(sequence: Sequence, at: Int) -> List<Fate> {
+  (sequence.forecast("ann", hour(at)) else panic("Ann isn't enrolled")).values()
+}
+
+fn has_finished(sequence: Sequence) -> Bool {
+  sequence.get("ann") is some(ann) and ann.is_finished(sequence.plan)
+}
+
+test "a follow-up is missed if the visit has been canceled, and so is the step after it" {
+  var sequence = with_ann([email(), hours_later("text", 6), hours_later("survey", 48)], 100)
+  sequence.enroll("bo", hour(0), hour(100))
+  expect sent(edit sequence, 76) == ["ann email", "bo email"]
+  sequence.set_appointment("ann", none)
+  expect fates(sequence, 77)[1..] == [:expected(:missed, hour(82)), :expected(:missed, hour(130))]
+  expect sent(edit sequence, 82) == ["bo text"]
+
+  sequence.set_appointment("ann", hour(1000))
+  expect sent(edit sequence, 130) == ["bo survey"]
+  expect has_finished(sequence)
+}
+
+test "a follow-up is missed if the visit begins while it waits for the opening" {
+  var sequence = Sequence(Plan([email(), hours_later("text", 6)], hours: weekdays(8h, 20h)))
+  sequence.enroll("ann", march(1, 9h), march(6, 15h))
+  expect sequence.release(march(5, 15h)).map(it => it.step) == ["email"]
+  expect sequence.next_due() == march(8, 8h)
+  expect sequence.release(march(8, 8h)) == []
+  expect (try sequence.get("ann")).decisions["text"].outcome == :missed
+}
+
+test "a follow-up is missed, whatever its branch, if the visit begins during its wait" {
+  plan = Plan([email(), Step { ..hours_later("text", 6), only_if: each([], ["paid"]) }])
+  var bo = Enrollment(hour(97), hour(each(100, 103)))
+  expect bo.advance(plan, hour(97)).map(it => it.id) == ["email"]
+  expect bo.advance(plan, hour(103)) == []
+  expect bo.decisions["text"].outcome == :missed
+}
+
+test "a follow-up still goes after the visit if the waits add up to the lead time" {
+  (wait, expected) = each<(Duration, List<Text>)>((18h - 1us, []), (18h, ["ann survey"]))
+  survey = Step { id: "survey", timing: :after_previous(wait) }
+  var sequence = with_ann([email(), hours_later("text", 6), survey], 100)
+  expect sent(edit sequence, 76) == ["ann email"] and sent(edit sequence, 82) == ["ann text"]
+  expect sent(edit sequence, 100) == expected
+}
+
+test "a follow-up that's meant for after the visit is missed too if there's no appointment" {
+  var sequence = with_ann([email(), hours_later("survey", 48)], 100)
+  expect sent(edit sequence, 76) == ["ann email"]
+  sequence.set_appointment("ann", none)
+  expect sent(edit sequence, 124) == [] and fates(sequence, 124)[1] == :decided(:missed, hour(124))
+}
+
+test "a step that's timed from the enrollment ends the run of follow-ups" {
+  tips = Step { id: "tips", timing: :after_enrollment(80h) }
+  var sequence = with_ann([email(), tips, hours_later("more_tips", 0)], 100)
+  expect sent(edit sequence, 76) == ["ann email"]
+  sequence.set_appointment("ann", none)
+  expect sent(edit sequence, 80) == ["ann tips", "ann more_tips"]
+}
+
+test "a follow-up of a superseded reminder stays superseded with no appointment" {
+  var sequence = with_ann([days_before("week", 7), hours_later("text", 6), email()], 200)
+  expect sent(edit sequence, 190) == ["ann email"]
+  sequence.set_appointment("ann", none)
+  expect sent(edit sequence, 196) == []
+  expect fates(sequence, 196)[1] == :decided(:superseded, hour(196))
+}
+
+test "a released reminder's follow-up goes at its old time after a postponement" {
+  var sequence = with_ann([email(), hours_later("text", 6)], 100)
+  expect sent(edit sequence, 76) == ["ann email"]
+  sequence.set_appointment("ann", hour(1000))
+  expect sent(edit sequence, 82) == ["ann text"]
+}
+
+// The last version that sent such follow-ups saved this, so don't regenerate it. The plan is
+// `email` and a text 6 hours after that. Ann got `email` at 76 and canceled, and Bo missed both.
+const old_save: List<Text> = [
+  "g38Q2XDyfwKDywUBnU3a4KIG2F2sY0x6HKcYtJnURWVtYWlsAGBgwYFsHABg1x0UAER0ZXh0AGBgwUeb",
+  "HADYdQcFAGCiA3ZrU3f5gAFDYW5uiNEvXDBbtlrI198n6Fzxvf7gYOAA4GBgYkVlbWFpbIStQopfCIEE",
+  "+xwAsNSzP+DA+rIcALDUsz8CQmJviNEvXDBbtlrI198n6Fzxvf4cAGjEYQhg4ADgYkR0ZXh0gxtwhsRn",
+  "7kVlbWFpbIStQopfCIEE+xwA0IjDEODAF7MAHABg1x0UYGRFZW1haWyErUKKXwiBBPscANCIwxDgwBez",
+  "AER0ZXh0hK1Cil8IgQT7HACw1LM/4MAXsxwAqP7KFQ==",
+]
+
+test "an old save's follow-ups go by today's rules" {
+  var sequence = try bytes.try_decode<Sequence>(try codec.from_base64(old_save.join("")))
+  sequence.set_appointment("bo", hour(200))
+  expect sent(edit sequence, 82) == [] and has_finished(sequence)
+  expect sent(edit sequence, 176) == ["bo email"] and sent(edit sequence, 182) == ["bo text"]
+}
