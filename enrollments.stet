@@ -3,7 +3,7 @@
 import bytes { Bytes }
 
 import ./hours { Hours, is_zone }
-import ./plans { Plan, Step, is_open_for, opening_for, planned_for }
+import ./plans { Plan, Step, is_open_for, lead_left, opening_for, planned_for }
 
 // What became of a step.
 pub type Outcome =
@@ -379,6 +379,12 @@ pub fn Enrollment.advance(edit self, plan: Plan, now: Moment) -> List<DueStep> {
   // Nobody gets a step that's timed from one which stands superseded or missed.
   claim every index, step in plan.steps {
     if is_new(old self, self, step.id) { not @is_stale(plan, index) }
+  }
+
+  // Nobody gets a reminder or its follow-up while they have no appointment, or once that has begun
+  // if the step was meant for before.
+  claim every index, step in plan.steps {
+    if is_new(old self, self, step.id) { not @has_no_visit_for(plan, index, now) }
   }
 
   // A step that's passed over with the one above it comes back just when that one does.
@@ -1175,6 +1181,14 @@ pub spec fn Enrollment.is_stale(self, plan: Plan, index: Int) -> Bool {
   step.timing is :after_previous(_)
     and @decision_on(previous) is some(decision)
     and decision.outcome is :superseded | :missed
+}
+
+// Whether the step at `index` is a reminder or follows one, and there's no appointment, or that has
+// begun and the step was meant for before it.
+pub spec fn Enrollment.has_no_visit_for(self, plan: Plan, index: Int, now: Moment) -> Bool {
+  lead = lead_left(plan.steps, index) else return false
+  start = @appointment else return true
+  start <= now and lead > 0s
 }
 
 // Whether the subject is waiting for a step that's theirs, whose time has come and which may go

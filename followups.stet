@@ -289,7 +289,8 @@ pub fn Sequence.release(
   }
 
   // Each release is of a step on the subject's branch whose time has come, is in hours, isn't
-  // timed from one that was superseded or missed, and has the right details.
+  // timed from one that was superseded or missed, isn't for a visit that's canceled or over, and
+  // has the right details.
   claim every release in result {
     (old self).get(release.subject) is some(was)
       and @members.get(release.subject) is some(member)
@@ -792,7 +793,7 @@ spec fn Member.is_ahead_of(self, other: Member) -> Bool {
 }
 
 // Whether a release has this member's details and its step's exact due time, and is of a step on
-// its branch whose time has come, that may go now and that isn't stale.
+// its branch whose time has come, that may go now, and that isn't stale or too late for its visit.
 spec fn Member.is_right(
   self,
   release: Release,
@@ -809,6 +810,7 @@ spec fn Member.is_right(
         and @enrollment.is_open_for(plan, step, now)
         and @enrollment.is_meant_for(step)
         and not @enrollment.is_stale(plan, index)
+        and not @enrollment.has_no_visit_for(plan, index, now)
     }
 }
 

@@ -192,6 +192,17 @@ spec fn is_sound(step: Step, exit_events: [Text]) -> Bool {
     and every event in step.only_if { not step.unless.has(event) and not exit_events.has(event) }
 }
 
+// How long before the appointment a step is meant for, if it's a reminder or follows one. That's
+// the reminder's lead time, less the waits from there down to the step.
+pub spec fn lead_left(steps: [Step], index: Int) -> Duration? {
+  step = try steps.get(index)
+  match step.timing {
+    :before_appointment(lead) => lead
+    :after_previous(wait) => (try lead_left(steps, index - 1)) - wait
+    :after_enrollment(_) => none
+  }
+}
+
 // These say what the plan's hours mean for a step, and a subject who may have a zone of its own.
 
 // Whether the step may go at this time.
