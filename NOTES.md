@@ -15,6 +15,7 @@
 12. Once a subject has started over, nothing goes to it under the old number.
 13. Starting one subject over changes nothing for any other.
 14. A request to start over that was accepted changes nothing if it arrives again, whatever has happened to the subject since, short of being removed.
+15. Nobody gets a reminder's follow-up while they have no appointment, or once the appointment has begun if it was meant for before.
 
 ## Other rules
 - A plan is refused if two steps share an id, a wait is negative, a reminder's lead time isn't positive, or a step needs an event that would skip or cancel it.
@@ -30,8 +31,9 @@
 - A subject's zone is kept while the plan has no hours.
 - What an old save decided before an enrollment began stands. The steps that are timed from it wait for the enrollment.
 - A branch is judged when `release` reaches the step, by the events recorded up to then. Events have no times, and are never forgotten within an enrollment.
-- A step that's timed from a superseded or missed step is passed over for the same reason when its wait is up, whatever its branch, and so on down a run of them. After a step that was released, skipped or added late, the next one goes.
-- Only reminders, and the steps that are timed from them, are thinned out. Other steps that are overdue together are all released, in the order that they came due, and in the plan's order if they tie.
+- A step that's timed from a superseded or missed step is passed over for the same reason when its wait is up, whatever its branch, and so on down a run of them. After a step that was released, skipped or added late, the next one is judged by itself.
+- Whether a follow-up was meant for before the appointment goes by the plan as it is when the step is decided, and by the waits as they're written, however long they really took. Waits that add up to just the lead time are for after.
+- Only reminders and their follow-ups are thinned out. Other steps that are overdue together are all released, in the order that they came due, and in the plan's order if they tie.
 - A step that was passed over stays so, even if it's retimed or a later revision has `catch_up`. Reminders are the exception: one is owed again if its own time moves to after the moment when it was passed over, or for a missed one, if the appointment does.
 - For that rule and for superseding, a reminder that's decided ahead of its own time counts as decided at its own time, as that stood then. The wait after it counts from the real moment.
 - The steps that were passed over with a reminder come back with it, and wait on it afresh. One stays passed over while a revision has it timed from something else, or below a step that was decided apart from that reminder, such as one that was added late.
@@ -40,7 +42,7 @@
 - The exception is a new reminder that's closer than the old one that would otherwise go to the subject now. That's judged as the revision is made, by the revised plan's timings, branches and hours, among the steps that both plans have. One that's only as close is added late.
 - A reminder that's only waiting for the next opening counts as one that would otherwise go. That's one whose own time has come, or the time that it was brought forward to. One for which both are still ahead doesn't count, so a closer new one that's late is added late, and the farther one goes.
 - If no old reminder would go, the new ones that aren't late are judged in the same way, so a new reminder can take the place of another new one.
-- A new step whose time has gone by is added late even below a superseded or missed step, so the step after it can go.
+- A new step whose time has gone by is added late even below a superseded or missed step, so the step after it can go, if it was meant for after the appointment or that's still ahead.
 - A reminder is superseded if one in the plan that's at least as close was released at or after its own time, which a revision can bring about. A reminder that has left the plan holds nothing back.
 - The wait after a step that was added late counts from when that step would have been due. Its `Decision.due` is that time.
 - A batch never splits one subject's steps, so it may be larger than `batch_size`. Subjects who are due at the same time go in the order that they were enrolled, and one that starts over counts as the latest.

@@ -44,7 +44,9 @@ Over nine days, that prints `welcome for ann`, `welcome for bo`, `nudge for bo` 
 - **Branches.** When a step is due, it's skipped unless the subject has had all of its `only_if` events and none of its `unless` events.
 - **Exits.** An exit event cancels every step that hasn't been released, for good.
 - **Reminders.** Of those that are overdue together, on the subject's branch and not already passed over, only the closest to the appointment is released. None is released once the appointment has begun. A postponement never repeats a reminder, but can bring back one that was passed over.
-- **Steps that follow a reminder.** If a reminder is superseded or missed, so is the run of `:after_previous` steps below it, each when its wait is up. They come back if it does, and canceling the appointment closes them all again.
+- **Follow-ups.** The run of `:after_previous` steps below a reminder *follow* it. Each is decided when its wait is up, and if the step above it was superseded or missed, so is this one. They come back if the reminder does, and canceling the appointment closes them all again.
+- **A visit that's canceled or over.** A follow-up is missed, whatever its branch, if there's no appointment when it's decided. It's missed too if the appointment has begun, and the waits from the reminder down to it add up to less than the reminder's lead time. So a survey that's meant for after the visit still goes, unless the step above it was missed.
+- **A postponement doesn't move the follow-ups of a reminder that has gone.** They still go at their old times, even a survey that's now before the visit. To begin afresh, start the subject over.
 
 Of two reminders with the same lead time, only the first goes. So to send an e-mail and a text message together, time the text from the previous step:
 ```stet
@@ -202,7 +204,7 @@ To keep a database row for each subject instead, use `Enrollment` by itself. It 
 A preview or a forecast grows with the square of the plan's length: for each subject and with no hours, a preview takes about 1 ms with 100 steps and 18 ms with 400.
 
 ## What's proved
-A step is *decided* once it has been released or passed over. It's *owed* if it's undecided, due and on the subject's branch, and isn't waiting for an opening or timed from a superseded or missed step. A reminder is only owed before the appointment.
+A step is *decided* once it has been released or passed over. It's *owed* if it's undecided, due and on the subject's branch, and isn't waiting for an opening or timed from a superseded or missed step. A reminder or a follow-up is only owed while there's an appointment, and before that begins unless it was meant for after.
 
 **Releasing.** These hold of `Sequence.release`, and of `Enrollment.advance` for one subject.
 - Nobody gets a step twice in one enrollment, through any events, moves, changes of zone and revisions.
@@ -213,6 +215,7 @@ A step is *decided* once it has been released or passed over. It's *owed* if it'
 - Unless the batch is full, nobody is left with a step that's due, and every step that was owed has been released. The exception is a reminder that's superseded by one at least as close.
 - A batch only runs over `batch_size` to finish one subject. Everyone in it came due before anyone who's left waiting, or at the same time and was enrolled first.
 - Nobody gets a step that's timed from a superseded or missed one. It's passed over for the same reason, and moving the appointment straight afterward brings back both or neither.
+- Nobody gets a reminder's follow-up while they have no appointment, or once that has begun if it was meant for before.
 - A step is only passed over once it's due, and the reason that's recorded is true.
 - A reminder that was passed over comes back just when NOTES.md says. No other step does, unless it was passed over with a reminder.
 - `next_due` is the earliest time at which anyone has a step to decide. `is_finished` is true just if the subject has exited or has no step left to decide, counting those that have come back.

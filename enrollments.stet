@@ -12,7 +12,8 @@ pub type Outcome =
   | skipped
   // A closer reminder went in place of this one, or of the one that this step is timed from.
   | superseded
-  // The appointment began before this reminder could go, or the one that this step is timed from.
+  // The appointment began before this reminder or follow-up could go, or there was none for the
+  // follow-up, or the step that this one is timed from was missed.
   | missed
   // A revision added the step when its time had already gone by.
   | added_late
@@ -549,7 +550,7 @@ fn Enrollment.advance_step(
     return none
   }
 
-  outcome = @outcome_for(step, is_closest, now)
+  outcome = @outcome_for(plan, index, is_closest, now)
   @decide(step, Decision { outcome, due, at: now, ahead_of: @time_ahead(step, now) })
   if outcome is :released { due } else { none }
 }
@@ -724,11 +725,17 @@ fn Enrollment.carried_outcome(self, plan: Plan, index: Size) -> Outcome? {
 }
 
 // What to do with any other step that's due.
-fn Enrollment.outcome_for(self, step: Step, is_closest: Bool, now: Moment) -> Outcome {
-  is_reminder = step.timing is :before_appointment(_)
-  if is_reminder and @appointment is some(appointment) and appointment <= now { return :missed }
+fn Enrollment.outcome_for(self, plan: Plan, index: Size, is_closest: Bool, now: Moment) -> Outcome {
+  require index < plan.steps.size
+
+  if plan.lead_of(index) is some(lead) {
+    appointment = @appointment else return :missed
+    if lead > 0s and appointment <= now { return :missed }
+  }
+
+  step = plan.steps[index]
   if not @is_on_branch(step) { return :skipped }
-  if is_reminder and not is_closest { :superseded } else { :released }
+  if step.timing is :before_appointment(_) and not is_closest { :superseded } else { :released }
 }
 
 // The position of the due reminder that has the shortest lead time, and the first such if they tie.
@@ -972,7 +979,7 @@ spec fn Enrollment.is_advanced(
         and decision.outcome == previous.outcome
         and @ties.get(step.id) == @tie_after(plan.steps[index - 1])
     } else {
-      decision.outcome == before.outcome_for(step, is_closest, now)
+      decision.outcome == before.outcome_for(plan, index, is_closest, now)
     }
 }
 
@@ -1195,15 +1202,13 @@ pub spec fn Enrollment.has_no_visit_for(self, plan: Plan, index: Int, now: Momen
 // now.
 pub spec fn Enrollment.is_owed(self, plan: Plan, index: Int, now: Moment) -> Bool {
   step = plan.steps.get(index) else return false
-  is_in_time =
-    step.timing is not :before_appointment(_) or (@appointment is some(start) and now < start)
   @exit_event is none
     and @decision_on(step) is none
     and @is_meant_for(step)
     and @has_come(plan, index, now)
     and @is_open_for(plan, step, now)
     and not @is_stale(plan, index)
-    and is_in_time
+    and not @has_no_visit_for(plan, index, now)
 }
 
 // Whether at most one reminder has gone between the two, before the appointment, and while no
@@ -1247,17 +1252,16 @@ pub spec fn is_paid_up(before: Enrollment, after: Enrollment, plan: Plan, now: M
 pub spec fn Enrollment.is_fairly_decided(self, plan: Plan, index: Int, now: Moment) -> Bool {
   step = plan.steps.get(index) else return false
   decision = @decisions.get(step.id) else return false
-  is_too_late =
-    step.timing is :before_appointment(_) and @appointment is some(start) and start <= now
+  has_no_visit = @has_no_visit_for(plan, index, now)
   is_true = if @is_stale(plan, index) {
     @decisions.get(plan.steps[index - 1].id) is some(previous)
       and decision.outcome == previous.outcome
   } else {
     match decision.outcome {
-      :released => @is_meant_for(step) and not is_too_late
-      :skipped => not @is_meant_for(step)
+      :released => @is_meant_for(step) and not has_no_visit
+      :skipped => not @is_meant_for(step) and not has_no_visit
       :superseded => step.timing is :before_appointment(lead) and @is_reminded(plan, lead)
-      :missed => is_too_late
+      :missed => has_no_visit
       :added_late => false
     }
   }

@@ -61,12 +61,17 @@ pub type Plan {
   pub readonly exit_events: List<Text>,
   // With none, it's always open.
   pub readonly hours: Hours?,
+  // Each step's `lead_left`, so that deciding a step doesn't take a search for its reminder.
+  leads: List<Duration?>,
 }
   claim every j in 0..@steps.size {
     every i in 0..j { @steps[i].id != @steps[j].id }
   }
   claim every step in @steps { is_sound(step, @exit_events) }
   claim if @hours is some(hours) { are_sound(hours) }
+  claim are_leads_of(@leads, @steps)
+
+pub Plan is Equal
 
 // A plan that's read back goes through `Plan.new`, like any other.
 data SavedPlan { steps: List<Step>, exit_events: List<Text>, hours: Hours? = none }
@@ -121,7 +126,38 @@ pub fn Plan.new(
     }
   }
 
-  Plan { steps, exit_events, hours }
+  leads = leads_of(steps)
+  Plan { steps, exit_events, hours, leads }
+}
+
+fn leads_of(steps: [Step]) -> List<Duration?> {
+  claim are_leads_of(result, steps)
+
+  var leads = List<Duration?>(), lead: Duration? = none
+  for index, step in steps {
+    invariant lead == lead_left(steps, index - 1) and leads.size == index
+    invariant every i in 0..index { leads[i] == lead_left(steps, i) }
+
+    lead = match step.timing {
+      :before_appointment(own) => own
+      :after_previous(wait) => lead.map(above => above - wait)
+      :after_enrollment(_) => none
+    }
+
+    leads.push(lead)
+  }
+
+  leads
+}
+
+// How long before the appointment a step is meant for, if it's a reminder or follows one. It's
+// negative for one that's meant for afterward.
+internal fn Plan.lead_of(self, index: Size) -> Duration? {
+  require index < @steps.size
+
+  claim result == lead_left(@steps, index)
+
+  @leads[index]
 }
 
 pub fn Plan.has_step(self, id: Str) -> Bool {
@@ -201,6 +237,10 @@ pub spec fn lead_left(steps: [Step], index: Int) -> Duration? {
     :after_previous(wait) => (try lead_left(steps, index - 1)) - wait
     :after_enrollment(_) => none
   }
+}
+
+spec fn are_leads_of(leads: [Duration?], steps: [Step]) -> Bool {
+  leads.size == steps.size and every index, lead in leads { lead == lead_left(steps, index) }
 }
 
 // These say what the plan's hours mean for a step, and a subject who may have a zone of its own.

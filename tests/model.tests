@@ -57,6 +57,16 @@ fn lead_of(step: Step) -> Duration? {
   if step.timing is :before_appointment(lead) { lead } else { none }
 }
 
+fn wait_of(step: Step) -> Duration? {
+  if step.timing is :after_previous(wait) { wait } else { none }
+}
+
+// The position of the reminder that a step follows.
+fn reminder_above(steps: [Step], index: Int) -> Int? {
+  above = try steps[..index + 1].find_last_where(it => wait_of(it) is none)
+  if above < index and lead_of(steps[above]) is not none { above } else { none }
+}
+
 fn Person.last_entry(self, step: Step) -> Entry? {
   entry = try @diary.last_where(it => it.step == step.id)
   if entry.is_struck_out { none } else { entry }
@@ -168,6 +178,13 @@ fn Person.decide_one(edit self, steps: [Step], now: Moment) -> Entry? {
     }
 
     if now >= try @appointment { outcome = :missed }
+  }
+
+  if reminder_above(steps, index) is some(above) {
+    waits = steps[above + 1..index + 1].sum(it => (wait_of(it) else panic("no wait")).micros())
+    is_for_before = waits < (try lead_of(steps[above])).micros()
+    has_begun = @appointment is some(start) and start <= now
+    if @appointment is none or (has_begun and is_for_before) { outcome = :missed }
   }
 
   var cause: Int? = none

@@ -98,9 +98,11 @@ test "once the reminder has gone, its steps follow it, through a restart or a ca
   }
 
   expect sent(edit sequence, 76) == [("tomorrow", 76), ("text", 76)]
-  if each(false, true) { sequence.set_appointment("ann", none) }
+  is_canceled = each(false, true)
+  if is_canceled { sequence.set_appointment("ann", none) }
   expect sequence.next_due() == hour(81)
-  expect sent(edit sequence, 81) == [("call", 81)]
+  expect sent(edit sequence, 81) == if is_canceled { [] } else { [("call", 81)] }
+  expect fates(sequence, 81)[2] == :decided(if is_canceled { :missed } else { :released }, hour(81))
 }
 
 test "a step comes back with its reminder, though it was passed over after the new appointment" {
@@ -144,12 +146,13 @@ test "a step that has come back waits for one that's put above it" {
   expect sent(edit sequence, 78) == [("map", 78), ("text", 78)]
 }
 
-test "a new step is added late below a missed reminder too, and the next one then goes" {
+test "a new step is added late below a missed reminder too, and the next is judged by itself" {
   var sequence = with_ann([tomorrow()], appointment: 10)
   _ = sequence.release(hour(20))
-  sequence.revise(Plan([tomorrow(), hours_later("text", 0), hours_later("call", 5)]), hour(22))
-  expect fates(sequence, 22)[1..]
-    == [:decided(:added_late, hour(22)), :expected(:released, hour(25))]
+  (wait, fate) =
+    each<(Int, Fate)>((5, :expected(:missed, hour(25))), (24, :expected(:released, hour(44))))
+  sequence.revise(Plan([tomorrow(), hours_later("text", 0), hours_later("call", wait)]), hour(22))
+  expect fates(sequence, 22)[1..] == [:decided(:added_late, hour(22)), fate]
 }
 
 fn restore(save: [Text]) -> Sequence {
