@@ -111,3 +111,85 @@ test "an old save's follow-ups go by today's rules" {
   expect sent(edit sequence, 82) == [] and has_finished(sequence)
   expect sent(edit sequence, 176) == ["bo email"] and sent(edit sequence, 182) == ["bo text"]
 }
+
+fn if_paid(step: Step) -> Step { Step { ..step, only_if: ["paid"] } }
+
+test "an e-mail and its text that were both added late come back together" {
+  booked = Step { id: "booked", timing: :after_enrollment(0s) }
+  var sequence = with_ann([booked], 200)
+  expect sent(edit sequence, 0) == ["ann booked"]
+  sequence.revise(Plan([booked, email(), hours_later("text", 0)]), hour(180))
+  expect fates(sequence, 180)[1..] == List.filled(2, Fate.decided(:added_late, hour(180)))
+
+  if each(false, true) {
+    sequence = try bytes.try_decode<Sequence>(bytes.encode(sequence))
+  }
+
+  sequence.set_appointment("ann", hour(1000))
+  expect fates(sequence, 181)[1..] == List.filled(2, Fate.expected(:released, hour(976)))
+  expect sent(edit sequence, 976) == ["ann email", "ann text"]
+}
+
+test "an e-mail and its text that were both skipped come back together, until she cancels" {
+  var sequence = with_ann([if_paid(email()), if_paid(hours_later("text", 0))], 200)
+  expect sent(edit sequence, 176) == []
+  sequence.record("ann", "paid")
+  sequence.set_appointment("ann", hour(1000))
+  if each(false, true) {
+    sequence.set_appointment("ann", none)
+    expect fates(sequence, 177) == List.filled(2, Fate.decided(:skipped, hour(176)))
+    expect has_finished(sequence)
+    sequence.set_appointment("ann", hour(1000))
+  }
+
+  expect sent(edit sequence, 976) == ["ann email", "ann text"]
+}
+
+test "a text that was missed after its e-mail was skipped comes back with it" {
+  plan = Plan([if_paid(email()), hours_later("text", 6)])
+  var ann = Enrollment(hour(0), hour(200))
+  expect ann.advance(plan, hour(176)) == []
+  ann.set_appointment(none)
+  expect ann.advance(plan, hour(182)) == [] and ann.decisions["text"].outcome == :missed
+
+  ann.record(plan, "paid")
+  ann.set_appointment(hour(1000))
+  expect ann.advance(plan, hour(976)).map(it => it.id) == ["email"]
+  expect ann.advance(plan, hour(982)).map(it => it.id) == ["text"]
+}
+
+test "a text comes back with an e-mail that a revision has passed over for a second time" {
+  steps: List<Step> = [email(), hours_later("text", 0)]
+  var sequence = with_ann(steps, 200)
+  expect sent(edit sequence, 210) == []
+  sequence.revise(Plan([]), hour(211))
+  sequence.set_appointment("ann", hour(300))
+  sequence.revise(Plan(steps), hour(290))
+  expect sent(edit sequence, 290) == [] and has_finished(sequence)
+
+  sequence.set_appointment("ann", hour(1000))
+  expect sent(edit sequence, 976) == ["ann email", "ann text"]
+}
+
+test "the run below a released step doesn't come back" {
+  steps: List<Step> = [if_paid(email()), hours_later("text", 0), if_paid(hours_later("call", 0))]
+  var sequence = with_ann(steps, 200)
+  expect sent(edit sequence, 176) == ["ann text"]
+  sequence.record("ann", "paid")
+  sequence.set_appointment("ann", hour(1000))
+  expect sequence.next_due() == hour(976) and sent(edit sequence, 976) == ["ann email"]
+  expect fates(sequence, 976)[2] == :decided(:skipped, hour(176))
+}
+
+test "nor does the run below one that a revision put in, and that was released afterward" {
+  run: List<Step> = [if_paid(hours_later("text", 0)), if_paid(hours_later("call", 0))]
+  var sequence = with_ann([if_paid(email())] + run, 200)
+  expect sent(edit sequence, 176) == []
+  added = each<List<Step>>([hours_later("map", 2)], [hours_later("map", 2), hours_later("pin", 2)])
+  sequence.revise(Plan([if_paid(email())] + added + run), hour(177))
+  expect sent(edit sequence, 178) == ["ann map"]
+
+  sequence.record("ann", "paid")
+  sequence.set_appointment("ann", hour(1000))
+  expect fates(sequence, 179).last_items(2) == List.filled(2, Fate.decided(:skipped, hour(176)))
+}
