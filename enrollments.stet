@@ -244,6 +244,13 @@ pub fn Enrollment.revise(
     }
   }
 
+  // A step that it passes over comes back just when the one that it's timed from does.
+  claim every index, step in revised.steps {
+    if @decisions.get(step.id) != (old @decisions).get(step.id) {
+      @keeps_with_previous(revised, index)
+    }
+  }
+
   @note_exit(revised)
   lead_to_beat = @lead_to_beat(current, revised, now)
   spec before = self
@@ -388,13 +395,11 @@ pub fn Enrollment.advance(edit self, plan: Plan, now: Moment) -> List<DueStep> {
     if is_new(old self, self, step.id) { not @has_no_visit_for(plan, index, now) }
   }
 
-  // A step that's passed over with the one above it comes back just when that one does.
+  // A step that it passes over, for any reason, comes back just when the one that it's timed from
+  // does.
   claim every index, step in plan.steps {
-    if not (old self).stands(step) and @stands(step) and @is_stale(plan, index) {
-      every appointment: Moment? {
-        moved = Enrollment { ..self, appointment }
-        moved.stands(step) == moved.stands(plan.steps[index - 1])
-      }
+    if not (old self).stands(step) and @stands(step) and not @has_received(step.id) {
+      @keeps_with_previous(plan, index)
     }
   }
 
@@ -1188,6 +1193,17 @@ pub spec fn Enrollment.is_stale(self, plan: Plan, index: Int) -> Bool {
   step.timing is :after_previous(_)
     and @decision_on(previous) is some(decision)
     and decision.outcome is :superseded | :missed
+}
+
+// If the step at `index` is timed from the one above it, whether moving the appointment anywhere
+// would bring back both of them or neither.
+spec fn Enrollment.keeps_with_previous(self, plan: Plan, index: Int) -> Bool {
+  step = plan.steps.get(index) else return true
+  previous = plan.steps.get(index - 1) else return true
+  step.timing is not :after_previous(_) or every appointment: Moment? {
+    moved = Enrollment { ..self, appointment }
+    moved.stands(step) == moved.stands(previous)
+  }
 }
 
 // Whether the step at `index` is a reminder or follows one, and there's no appointment, or that has
