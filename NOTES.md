@@ -1,5 +1,8 @@
 # Notes
 
+## Open questions
+- Should a follow-up come back if a step between it and its reminder was passed over apart from that reminder? That takes a revision that puts the reminder above a step that's already decided, or an old save. The ticket only names a released step as ending the run. But the step between doesn't come back, so the follow-up would be timed from an old decision, and go at once, ahead of its reminder. So for now it stays passed over, as it did before.
+
 ## Rules that must always hold
 1. Nobody gets the same step twice in one enrollment, however the plan is revised or the appointment moves.
 2. Nobody gets anything after their exit event, even by starting over.
@@ -36,7 +39,8 @@
 - Only reminders and their follow-ups are thinned out. Other steps that are overdue together are all released, in the order that they came due, and in the plan's order if they tie.
 - A step that was passed over stays so, even if it's retimed or a later revision has `catch_up`. Reminders are the exception: one is owed again if its own time moves to after the moment when it was passed over, or for a missed one, if the appointment does.
 - For that rule and for superseding, a reminder that's decided ahead of its own time counts as decided at its own time, as that stood then. The wait after it counts from the real moment.
-- The steps that were passed over with a reminder come back with it, and wait on it afresh. One stays passed over while a revision has it timed from something else, or below a step that was decided apart from that reminder, such as one that was added late.
+- A follow-up is *passed over with* its reminder if it's passed over, for any reason, while that stands passed over. It comes back with the reminder, and waits on it afresh. It stays passed over while a revision has it timed from something else, or while it's below a step that was released, even one that was put in later, or that was passed over apart from that reminder.
+- In an old save, a follow-up was only passed over with its reminder if both were superseded or missed. The others there stay passed over.
 - Canceling the appointment closes a reopened reminder again, and the steps that came back with it, so the subject may have finished.
 - A new step whose time has gone by needs `catch_up`, or one new step would message everyone who ever finished.
 - The exception is a new reminder that's closer than the old one that would otherwise go to the subject now. That's judged as the revision is made, by the revised plan's timings, branches and hours, among the steps that both plans have. One that's only as close is added late.

@@ -44,7 +44,8 @@ Over nine days, that prints `welcome for ann`, `welcome for bo`, `nudge for bo` 
 - **Branches.** When a step is due, it's skipped unless the subject has had all of its `only_if` events and none of its `unless` events.
 - **Exits.** An exit event cancels every step that hasn't been released, for good.
 - **Reminders.** Of those that are overdue together, on the subject's branch and not already passed over, only the closest to the appointment is released. None is released once the appointment has begun. A postponement never repeats a reminder, but can bring back one that was passed over.
-- **Follow-ups.** The run of `:after_previous` steps below a reminder *follow* it. Each is decided when its wait is up, and if the step above it was superseded or missed, so is this one. They come back if the reminder does, and canceling the appointment closes them all again.
+- **Follow-ups.** The run of `:after_previous` steps below a reminder *follow* it. Each is decided when its wait is up, and if the step above it was superseded or missed, so is this one.
+- **Coming back.** A follow-up that was passed over, for any reason, while its reminder stood passed over comes back with it, and waits on it afresh. Canceling the appointment closes them all again. A released step never comes back, nor does the run below it.
 - **A visit that's canceled or over.** A follow-up is missed, whatever its branch, if there's no appointment when it's decided. It's missed too if the appointment has begun, and the waits from the reminder down to it add up to less than the reminder's lead time. So a survey that's meant for after the visit still goes, unless the step above it was missed.
 - **A postponement doesn't move the follow-ups of a reminder that has gone.** They still go at their old times, even a survey that's now before the visit. To begin afresh, start the subject over.
 
@@ -214,7 +215,8 @@ A step is *decided* once it has been released or passed over. It's *owed* if it'
 - A subject gets at most one reminder from a call, and only before the appointment. It's the closest of those that are owed, or of two as close, the first in the plan.
 - Unless the batch is full, nobody is left with a step that's due, and every step that was owed has been released. The exception is a reminder that's superseded by one at least as close.
 - A batch only runs over `batch_size` to finish one subject. Everyone in it came due before anyone who's left waiting, or at the same time and was enrolled first.
-- Nobody gets a step that's timed from a superseded or missed one. It's passed over for the same reason, and moving the appointment straight afterward brings back both or neither.
+- Nobody gets a step that's timed from a superseded or missed one. It's passed over for the same reason.
+- If a release or a revision passes over a step that's timed from the previous one, for any reason, moving the appointment straight afterward brings back both or neither.
 - Nobody gets a reminder's follow-up while they have no appointment, or once that has begun if it was meant for before.
 - A step is only passed over once it's due, and the reason that's recorded is true.
 - A reminder that was passed over comes back just when NOTES.md says. No other step does, unless it was passed over with a reminder.
@@ -260,7 +262,7 @@ A step is *decided* once it has been released or passed over. It's *owed* if it'
 These are tested by examples, and most of them also against a plain model on long random histories:
 - the calendar, including clock changes in six zones
 - the order within a batch
-- that a step which was passed over with a reminder goes on following it, through later releases, revisions and a canceled appointment
+- that a step which was passed over with a reminder goes on following it, through later releases, revisions and a canceled appointment, and stops if a step above it is released
 - that later calls of `release` bear a forecast out, and so a preview too
 - a forecast's exact moment for a step that keeps to hours, and the order of a preview's changes
 - that `bytes.encode` and `bytes.try_decode` use the data that a Sequence gives for saving

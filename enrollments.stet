@@ -40,12 +40,12 @@ fn Decision.start_of_next_wait(self) -> Moment {
 // Whether the step that's timed from this one is passed over too, for the same reason.
 fn Decision.carries_on(self) -> Bool { @outcome is :superseded | :missed }
 
-// The reminder that a step was passed over with, and the decision on that reminder. The step comes
-// back whenever that decision is reopened.
+// The reminder that stood passed over when a step below it was passed over too, for any reason, and
+// the decision on that reminder. The step comes back whenever that decision is reopened.
 data Tie {
   reminder: Text,
   decision: Decision,
-  // The reminder's lead time, or none while the plan no longer has the step waiting on it.
+  // The reminder's lead time, or none while the step is cut off from it.
   lead: Duration?,
 }
 
@@ -277,7 +277,7 @@ pub fn Enrollment.revise(
     if catch_up or is_closer(step, lead_to_beat) { continue }
     due = @pending_due(revised, index) else continue
     if due < now and not current.has_step(step.id) {
-      @decide(step, Decision {
+      @decide(revised, index, Decision {
         outcome: :added_late,
         due,
         at: now,
@@ -542,7 +542,7 @@ fn Enrollment.advance_step(
   claim if result is some(due) { @decisions.get(id) is some(decision) and decision.due == due }
 
   step = plan.steps[index]
-  @untie_if_redecided(step)
+  @follow_reminder(plan, index)
   due = try @pending_due(plan, index)
   if due > now { return none }
   if plan.hours_for(step) is some(hours) and not hours.is_open(@zone_under(hours), now) {
@@ -550,13 +550,8 @@ fn Enrollment.advance_step(
     return none
   }
 
-  if @carried_outcome(plan, index) is some(outcome) {
-    @decide(step, Decision { outcome, due, at: now }, @tie_after(plan.steps[index - 1]))
-    return none
-  }
-
-  outcome = @outcome_for(plan, index, is_closest, now)
-  @decide(step, Decision { outcome, due, at: now, ahead_of: @time_ahead(step, now) })
+  outcome = @carried_outcome(plan, index) else @outcome_for(plan, index, is_closest, now)
+  @decide(plan, index, Decision { outcome, due, at: now, ahead_of: @time_ahead(step, now) })
   if outcome is :released { due } else { none }
 }
 
@@ -567,7 +562,13 @@ fn Enrollment.time_ahead(self, step: Step, now: Moment) -> Moment? {
   if now < time { time } else { none }
 }
 
-fn Enrollment.decide(edit self, step: Step, decision: Decision, take tie: Tie? = none) {
+// A step that's passed over is tied to the reminder that the step above it is, or is tied to.
+fn Enrollment.decide(edit self, plan: Plan, index: Size, decision: Decision) {
+  require index < plan.steps.size
+
+  step = plan.steps[index]
+  can_be_tied = decision.outcome is not :released and step.timing is :after_previous(_)
+  tie = if can_be_tied and index > 0 { @tie_after(plan.steps[index - 1]) } else { none }
   @decisions[step.id] = decision
   _ = @held_at.swap_remove(step.id)
   if tie is some(known) { @ties[step.id] = known } else { _ = @ties.swap_remove(step.id) }
@@ -577,13 +578,32 @@ fn Enrollment.decide(edit self, step: Step, decision: Decision, take tie: Tie? =
 fn Enrollment.tie_of(self, step: Step) -> read Tie? {
   if step.timing is not :after_previous(_) { return none }
   tie = try @ties.get(step.id)
-  if (try @decisions.get(step.id)).carries_on() { tie } else { none }
+  if (try @decisions.get(step.id)).outcome is :released { none } else { tie }
 }
 
-// The tie for a step that's passed over because `previous` was.
+// The tie for a step that's passed over below `previous`. A released step gives none.
 fn Enrollment.tie_after(self, previous: Step) -> Tie? {
   :before_appointment(lead) = previous.timing else return @tie_of(previous)
-  Tie { reminder: previous.id, decision: try @decisions.get(previous.id), lead }
+  decision = try @decisions.get(previous.id)
+  if decision.outcome is :released { none } else { Tie { reminder: previous.id, decision, lead } }
+}
+
+// What a step's tie should be, given the steps above it, whose own ties have to be up to date.
+fn Enrollment.renewed_tie(self, plan: Plan, index: Size, tie: Tie) -> Tie {
+  require index < plan.steps.size
+
+  // A step that's still to be decided may have been put between it and its reminder.
+  above = plan.steps[..index].find_last_where(other => {
+    other.timing is not :after_previous(_) or @decisions.has(other.id)
+  })
+
+  if above is some(position)
+      and @tie_after(plan.steps[position]) is some(fresh)
+      and fresh.reminder == tie.reminder {
+    return fresh
+  }
+
+  Tie { ..tie, lead: none }
 }
 
 // Brings a step's tie up to date with a revised plan, once that's done for the steps above it.
@@ -600,32 +620,30 @@ fn Enrollment.retie(edit self, plan: Plan, index: Size) {
 
   step = plan.steps[index]
   tie = @tie_of(step) else return
-
-  // A step that's still to be decided may have been put between it and its reminder.
-  above = plan.steps[..index].find_last_where(other => {
-    other.timing is not :after_previous(_) or @decisions.has(other.id)
-  })
-
-  var lead: Duration? = none
-  if above is some(position)
-      and @tie_after(plan.steps[position]) is some(fresh)
-      and fresh.reminder == tie.reminder
-      and fresh.decision == tie.decision {
-    lead = fresh.lead
-  }
-
-  @ties[step.id] = Tie { ..tie, lead }
+  @ties[step.id] = @renewed_tie(plan, index, tie)
 }
 
-// Once a reminder that came back has been decided afresh, the steps that came back with it start
-// over. Until then they keep their decisions, since canceling the appointment restores them.
-fn Enrollment.untie_if_redecided(edit self, step: Step) {
+// Brings a step's tie up to date with what has just been decided above it.
+fn Enrollment.follow_reminder(edit self, plan: Plan, index: Size) {
+  require index < plan.steps.size
+
+  step = plan.steps[index]
   tie = @tie_of(step) else return
-  lead = tie.lead else return
-  if @is_reopened(lead, tie.decision) and @decisions.get(tie.reminder) != tie.decision {
+  if not @has_come_back(tie) {
+    // A step that a revision put above this one may have been released, which cuts it off. Only a
+    // revision or a move brings a step back, even if the caller has passed the wrong plan.
+    renewed = @renewed_tie(plan, index, tie)
+    if not @has_come_back(renewed) { @ties[step.id] = renewed }
+  } else if @decisions.get(tie.reminder) != tie.decision {
+    // Its reminder has been decided afresh, so it starts over. Until then it keeps its decision,
+    // since canceling the appointment restores that.
     _ = @decisions.swap_remove(step.id)
     _ = @ties.swap_remove(step.id)
   }
+}
+
+fn Enrollment.has_come_back(self, tie: Tie) -> Bool {
+  tie.lead is some(lead) and @is_reopened(lead, tie.decision)
 }
 
 // When a step comes due, or none if it has been decided or canceled, or its time isn't known yet.
@@ -703,7 +721,7 @@ pub fn Enrollment.decision_on(self, step: Step) -> Decision? {
   is_open = if step.timing is :before_appointment(lead) {
     @is_reopened(lead, decision)
   } else {
-    @tie_of(step) is some(tie) and tie.lead is some(lead) and @is_reopened(lead, tie.decision)
+    @tie_of(step) is some(tie) and @has_come_back(tie)
   }
 
   if is_open { none } else { decision }
@@ -1099,7 +1117,7 @@ pub spec fn Enrollment.stands(self, step: Step) -> Bool {
   if step.timing is :before_appointment(lead) {
     @still_holds(decision, lead)
   } else if step.timing is :after_previous(_)
-      and decision.outcome is :superseded | :missed
+      and decision.outcome is not :released
       and @ties.get(step.id) is some(tie)
       and tie.lead is some(lead) {
     @still_holds(tie.decision, lead)

@@ -22,8 +22,8 @@ pub data Entry {
   at: Moment,
   // For a reminder, its own time if that's later, and otherwise `at`.
   counted: Moment,
-  // Where the diary has the reminder that this step was passed over with.
-  cause: Int? = none,
+  // The reminder that stood passed over when this step, which was below it, was passed over too.
+  cause: Text? = none,
   is_struck_out: Bool = false,
 }
 
@@ -72,21 +72,29 @@ fn Person.last_entry(self, step: Step) -> Entry? {
   if entry.is_struck_out { none } else { entry }
 }
 
-// The position of the reminder that a step was passed over with, if the step is still timed from
-// it, through none but steps that are undecided or were passed over with it too.
+// The position of the reminder that a step was passed over with, if the step still follows it,
+// through none but steps that are undecided or were passed over with it too.
 fn Person.leader(self, steps: [Step], index: Int) -> Int? {
-  cause = @diary[try (try @last_entry(steps[index])).cause]
-  for above in reverse 0..index {
-    if steps[above + 1].timing is not :after_previous(_) { return none }
-    entry = @last_entry(steps[above])
-    if lead_of(steps[above]) is not none {
-      return if entry == cause { above } else { none }
-    }
-
-    if entry is some(between) and between.cause.map(it => @diary[it]) != cause { return none }
+  above = try reminder_above(steps, index)
+  entry = try @last_entry(steps[index])
+  if entry.cause != steps[above].id or (try @last_entry(steps[above])).outcome == :released {
+    return none
   }
 
-  none
+  between = steps[above + 1..index].filter_map(step => @last_entry(step))
+  if between.all(it => it.cause == entry.cause) { above } else { none }
+}
+
+// The reminder that the step is passed over with, if it's passed over now.
+fn Person.cause_for(self, steps: [Step], index: Int) -> Text? {
+  if index == 0 or wait_of(steps[index]) is none { return none }
+  previous = try @entry_for(steps, index - 1)
+  if previous.outcome == :released { return none }
+  match steps[index - 1].timing {
+    :before_appointment(_) => previous.step
+    :after_previous(_) => previous.cause
+    :after_enrollment(_) => none
+  }
 }
 
 pub fn Person.entry_for(self, steps: [Step], index: Int) -> Entry? {
@@ -187,18 +195,12 @@ fn Person.decide_one(edit self, steps: [Step], now: Moment) -> Entry? {
     if @appointment is none or (has_begun and is_for_before) { outcome = :missed }
   }
 
-  var cause: Int? = none
   if step.timing is :after_previous(_) and index > 0 {
     previous = try @entry_for(steps, index - 1)
-    if previous.outcome == :superseded or previous.outcome == :missed {
-      outcome = previous.outcome
-      cause = match steps[index - 1].timing {
-        :before_appointment(_) => @diary.find_last_where(it => it == previous)
-        :after_previous(_) => previous.cause
-        :after_enrollment(_) => none
-      }
-    }
+    if previous.outcome == :superseded or previous.outcome == :missed { outcome = previous.outcome }
   }
+
+  cause = if outcome == :released { none } else { @cause_for(steps, index) }
 
   // The steps that came back with a reminder wait on it afresh.
   followers = positions.filter(other => @leader(steps, other) == index)
@@ -342,7 +344,8 @@ pub fn Model.revise(
       is_new = @steps.all(it => it.id != step.id)
       if is_new and not catch_up and person.due(steps, index) is some(due) and due < now {
         counted = max(now, person.own_time(steps, index) else panic("it has a due time"))
-        person.write(Entry { step: step.id, outcome: :added_late, due, at: now, counted })
+        cause = person.cause_for(steps, index)
+        person.write(Entry { step: step.id, outcome: :added_late, due, at: now, counted, cause })
       }
     }
   }
