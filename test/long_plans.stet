@@ -1,7 +1,8 @@
-// Checks that the time for a preview grows about in step with the plan's length. An argument sets
-// the number of subjects who enroll on each hour of the daily course.
+// Checks that the time for a preview and a forecast grows about in step with the plan's length,
+// whatever its steps and however far its subjects have got. An argument sets the number of subjects
+// who enroll on each hour of the daily course.
 
-import followups { Hours, Plan, Sequence, Step, Window }
+import followups { Hours, Plan, Sequence, Step, Timing, Window }
 
 fn office_hours() -> Hours {
   open = Window { opens: 8h, closes: 20h }
@@ -19,7 +20,7 @@ fn office_hours() -> Hours {
 const start = Moment.epoch() + 24h * 20_878 + 5h
 
 data WrongPreview { steps: Int }
-data TooSlow { what: Text, short: Duration, long: Duration }
+data TooSlow { cases: Int }
 
 fn main() {
   per_hour = Env.args().first().map(it => it.to_int() else panic("not a number")) else 100
@@ -28,24 +29,88 @@ fn main() {
     Console.print("previewed {length} steps for {24 * per_hour} subjects in {took.ms()} ms")
   }
 
-  check_growth("a daily course", (length, count) => preview_course(length, count))
-}
-
-// Times as many steps in short plans as in plans that are 16 times as long. Those would take 16
-// times as long if the time grew with the square, and each gets three tries on a busy machine.
-fn check_growth<E>(what: Str, time: fn(Int, Int) -> Duration fails E) {
-  var short = 1h, long = 1h
-  for _ in 0..3 {
-    short = min(short, time(50, 16))
-    long = min(long, time(800, 1))
-    if long < short * 3 { return }
+  var cases = 0
+  for shape in Shape.all {
+    for stage in Stage.all {
+      for hours in [none, office_hours()] {
+        if grows_in_step(shape, stage, hours) { continue }
+        Log.line("too slow: {shape.name}, {stage.name}, with hours: {hours is not none}")
+        cases += 1
+      }
+    }
   }
 
-  fail TooSlow { what, short, long }
+  if cases > 0 { fail TooSlow { cases } }
 }
 
-// Previews moving a daily course's last step 2 hours later, and returns how long that took. Each
-// length that's used ends on a weekday in summer time, so the same subjects are affected.
+type Shape = course | chain | countdown | countdown_with_texts | one_long_run | mixed
+
+// What has happened by the time of the preview.
+type Stage =
+  | just_enrolled
+  // Nothing has been released, and the appointment is in an hour.
+  | all_overdue
+  // The first release came as the appointment began, and that has since been postponed.
+  | postponed
+
+fn steps_of(shape: Shape, length: Int) -> List<Step> {
+  List.filled_by(length, index => {
+    kind = match shape {
+      :course => 0
+      :chain => 1
+      :countdown => 2
+      :countdown_with_texts => 2 - index % 2
+      :one_long_run => if index == 0 { 2 } else { 1 }
+      :mixed => 2 - index % 3
+    }
+
+    timing: Timing = match kind {
+      0 => :after_enrollment(24h * index)
+      1 => :after_previous(if shape is :chain { 24h } else { 0s })
+      else => :before_appointment(24h * (length - index))
+    }
+
+    Step { id: "step {index}", timing, early: kind == 2 and index % 4 == 0 }
+  })
+}
+
+// Times as many steps in short plans as in plans that are 64 times as long. Each gets three tries,
+// in case the machine is busy.
+fn grows_in_step(shape: Shape, stage: Stage, hours: Hours?) -> Bool {
+  var short = 1h, long = 1h
+  for _ in 0..3 {
+    short = min(short, look_ahead(steps_of(shape, 56), stage, hours, subjects: 64))
+    long = min(long, look_ahead(steps_of(shape, 56 * 64), stage, hours, subjects: 1))
+    if long < short * 3 { return true }
+  }
+
+  false
+}
+
+// How long it takes to forecast everyone's steps, and to preview keeping them and replacing them.
+fn look_ahead(steps: [Step], stage: Stage, hours: Hours?, subjects: Int) -> Duration {
+  appointment = start + 24h * steps.size + 12h
+  now = match stage {
+    :just_enrolled => start
+    :all_overdue => appointment - 1h
+    :postponed => appointment
+  }
+
+  var sequence = Sequence(Plan(steps, hours: hours))
+  for number in 0..subjects { sequence.enroll("{number}", start, appointment) }
+  if stage is :postponed {
+    _ = sequence.release(now)
+    for subject in sequence.subjects() { sequence.set_appointment(subject, now + (now - start)) }
+  }
+
+  replaced = Plan(steps.map(step => Step { ..step, id: "new {step.id}" }), hours: hours)
+  started = Clock.monotonic()
+  for subject in sequence.subjects() { _ = sequence.forecast(subject, now) }
+  for plan in [sequence.plan, replaced] { _ = sequence.preview(plan, now) }
+  Clock.monotonic() - started
+}
+
+// Previews moving a daily course's last step 2 hours later, and returns how long that took.
 fn preview_course(length: Int, per_hour: Int) -> Duration {
   var steps =
     List.filled_by(length, day => Step { id: "{day}", timing: :after_enrollment(24h * day) })
