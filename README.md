@@ -196,13 +196,13 @@ To keep a database row for each subject instead, use `Enrollment` by itself. It 
 |-|-|-|
 | Enrolling | 1 to 3 s | 2 to 4 s |
 | Steps released a second | 300,000 to 500,000 | 150,000 to 300,000 |
-| A preview | 6 to 10 s | 18 to 34 s |
-| A revision | under 1 s | 2 to 3 s |
+| A preview | 2 to 4 s | 4 to 7 s |
+| A revision | under 1 s | 1 to 2 s |
 | Saving and reading back | 2 to 3 s | 2 to 5 s |
 | Starting everyone over | about 1 s | about 2 s |
 | Peak memory | 1.5 GB | 1.6 GB |
 
-A preview or a forecast grows with the square of the plan's length: for each subject and with no hours, a preview takes about 1 ms with 100 steps and 18 ms with 400.
+The time for a preview or a forecast grows about in step with the plan's length. With office hours and 50,000 subjects, test/long_plans.stet previews 100 daily steps in about 3 s, and 200 in about 5 s.
 
 ## What's proved
 A step is *decided* once it has been released or passed over. It's *owed* if it's undecided, due and on the subject's branch, and isn't waiting for an opening or timed from a superseded or missed step. A reminder or a follow-up is only owed while there's an appointment, and before that begins unless it was meant for after.
@@ -265,6 +265,7 @@ These are tested by examples, and most of them also against a plain model on lon
 - that a step which was passed over with a reminder goes on following it, through later releases, revisions and a canceled appointment, and stops if a step above it is released
 - that later calls of `release` bear a forecast out, and so a preview too
 - a forecast's exact moment for a step that keeps to hours, and the order of a preview's changes
+- how long a preview or a forecast takes, on long plans of six shapes
 - that `bytes.encode` and `bytes.try_decode` use the data that a Sequence gives for saving
 - that saves from earlier versions still read, and carry on by today's rules
 - which error a bad plan or a refused call gets, and that `catch_up` is off unless you pass it.

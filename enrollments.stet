@@ -274,9 +274,9 @@ pub fn Enrollment.revise(
     }
 
     @retie(revised, index)
-    if catch_up or is_closer(step, lead_to_beat) { continue }
+    if catch_up or current.has_step(step.id) or is_closer(step, lead_to_beat) { continue }
     due = @pending_due(revised, index) else continue
-    if due < now and not current.has_step(step.id) {
+    if due < now {
       @decide(revised, index, Decision {
         outcome: :added_late,
         due,
@@ -486,6 +486,16 @@ pub fn Enrollment.advance(edit self, plan: Plan, now: Moment) -> List<DueStep> {
   released
 }
 
+// Decides all that calls of `advance` would from `now` on, if each came on time. Those would look
+// at the whole plan for every step. But a reminder only depends on those that are decided before
+// it, and any other step on the one above it, so in that order each is only looked at once.
+internal fn Enrollment.advance_to_end(edit self, plan: Plan, now: Moment) {
+  @note_exit(plan)
+  var cutoff = @cutoff(plan)
+  for index in @reminders_to_come(plan, now) { @decide_on_time(plan, index, edit cutoff, now) }
+  for index in 0..plan.steps.size { @decide_on_time(plan, index, edit cutoff, now) }
+}
+
 // The earliest time at which `advance` has something to decide, which may be in the past.
 pub fn Enrollment.next_due(self, plan: Plan) -> Moment? {
   claim if result is some(earliest) { @enrolled_at <= earliest }
@@ -550,9 +560,73 @@ fn Enrollment.advance_step(
     return none
   }
 
+  if @judge(plan, index, is_closest, due, now) is :released { due } else { none }
+}
+
+// Decides the step at `index` at the moment when a release would, if it has such a moment. A
+// reminder goes unless it's cut off, and then cuts off those that are no closer.
+fn Enrollment.decide_on_time(
+  edit self,
+  plan: Plan,
+  index: Size,
+  edit cutoff: Duration?,
+  now: Moment,
+) {
+  require index < plan.steps.size
+
+  @follow_reminder(plan, index)
+  due = @due_after_release(plan, index, now) else return
+  step = plan.steps[index]
+  is_closest = step.timing is :before_appointment(lead) and not is_cut_off(lead, cutoff)
+  outcome = @judge(plan, index, is_closest, due, max(due, now))
+  if outcome is :released and step.timing is :before_appointment(lead) { cutoff = lead }
+}
+
+// When a step is due, once a release at `now` has held it if it's overdue out of hours.
+fn Enrollment.due_after_release(self, plan: Plan, index: Size, now: Moment) -> Moment? {
+  require index < plan.steps.size
+
+  due = try @pending_due(plan, index)
+  if due <= now
+      and plan.hours_for(plan.steps[index]) is some(hours)
+      and not hours.is_open(@zone_under(hours), now) {
+    return hours.next_opening(@zone_under(hours), now)
+  }
+
+  due
+}
+
+// The positions of the reminders that are to come, by when they'll be decided, then the closest
+// first, and then in the plan's order.
+fn Enrollment.reminders_to_come(self, plan: Plan, now: Moment) -> List<Size> {
+  claim every index in result { index < plan.steps.size }
+
+  var found = List<(Moment, Duration, Size)>()
+  for index, step in plan.steps {
+    :before_appointment(lead) = step.timing else continue
+    due = @due_after_release(plan, index, now) else continue
+    found.push((max(due, now), lead, index))
+  }
+
+  found.sort()
+  found.map(it => it.2)
+}
+
+// Releases a step that's due and in hours, or passes it over.
+fn Enrollment.judge(
+  edit self,
+  plan: Plan,
+  index: Size,
+  is_closest: Bool,
+  due: Moment,
+  now: Moment,
+) -> Outcome {
+  require index < plan.steps.size
+
   outcome = @carried_outcome(plan, index) else @outcome_for(plan, index, is_closest, now)
-  @decide(plan, index, Decision { outcome, due, at: now, ahead_of: @time_ahead(step, now) })
-  if outcome is :released { due } else { none }
+  ahead_of = @time_ahead(plan.steps[index], now)
+  @decide(plan, index, Decision { outcome, due, at: now, ahead_of })
+  outcome
 }
 
 // A reminder's own time, if that's still ahead.
@@ -768,13 +842,14 @@ fn Enrollment.closest_reminder(self, plan: Plan, now: Moment) -> Int? {
     if @is_candidate(plan, index, now) { result is some(best) and is_preferred(plan, best, index) }
   }
 
+  cutoff = @cutoff(plan)
   var closest: Int? = none, shortest = 0s
   for index in 0..plan.steps.size {
     invariant if closest is some(best) {
       @is_candidate(plan, best, now) and shortest == lead_at(plan, best) and best < index
     }
 
-    lead = @candidate_lead(plan, index, now) else continue
+    lead = @candidate_lead(plan, index, cutoff, now) else continue
     if closest is none or lead < shortest {
       closest = index
       shortest = lead
@@ -793,6 +868,7 @@ fn Enrollment.lead_to_beat(self, current: Plan, revised: Plan, now: Moment) -> D
   }
 
   if (try @appointment) <= now { return none }
+  cutoff = @cutoff(revised)
   var shortest_old: Duration? = none, shortest_new: Duration? = none
   for index, step in revised.steps {
     invariant if shortest_old is some(best) {
@@ -819,7 +895,7 @@ fn Enrollment.lead_to_beat(self, current: Plan, revised: Plan, now: Moment) -> D
       }
     }
 
-    lead = @ready_lead(revised, index, now) else continue
+    lead = @ready_lead(revised, index, cutoff, now) else continue
     if current.has_step(step.id) {
       shortest_old = min(shortest_old else lead, lead)
     } else if @pending_due(revised, index) is some(due) and now <= due {
@@ -835,8 +911,15 @@ fn is_closer(step: Step, lead: Duration?) -> Bool {
 }
 
 // The lead time of the step at `index`, if it's a due reminder that could be the one to go.
-fn Enrollment.candidate_lead(self, plan: Plan, index: Size, now: Moment) -> Duration? {
+fn Enrollment.candidate_lead(
+  self,
+  plan: Plan,
+  index: Size,
+  cutoff: Duration?,
+  now: Moment,
+) -> Duration? {
   require index < plan.steps.size
+  proved require @has_cutoff(plan, cutoff)
 
   claim (result is not none) == @is_candidate(plan, index, now)
   claim if result is some(lead) { lead == lead_at(plan, index) }
@@ -844,47 +927,60 @@ fn Enrollment.candidate_lead(self, plan: Plan, index: Size, now: Moment) -> Dura
   step = plan.steps[index]
   :before_appointment(lead) = step.timing else return none
   due = try @pending_due(plan, index)
-  if due <= now and @could_go(plan, step, lead) { lead } else { none }
+  if due <= now and @could_go(step, lead, cutoff) { lead } else { none }
 }
 
 // The same, but it also counts a reminder that's only waiting for the next opening.
-fn Enrollment.ready_lead(self, plan: Plan, index: Size, now: Moment) -> Duration? {
+fn Enrollment.ready_lead(
+  self,
+  plan: Plan,
+  index: Size,
+  cutoff: Duration?,
+  now: Moment,
+) -> Duration? {
   require index < plan.steps.size
+  proved require @has_cutoff(plan, cutoff)
 
   claim (result is not none) == @is_ready(plan, index, now)
   claim if result is some(lead) { lead == lead_at(plan, index) }
 
   step = plan.steps[index]
   :before_appointment(lead) = step.timing else return none
-  hours = plan.hours else return @candidate_lead(plan, index, now)
+  hours = plan.hours else return @candidate_lead(plan, index, cutoff, now)
   own_time = try @pending_time(plan, index)
   if own_time > now and @fit_to_hours(hours, step, own_time) > now { return none }
 
   // It may be held for a later opening, if the caller's clock has been set back.
   due = try @pending_due(plan, index)
   if due > hours.next_opening(@zone_under(hours), now) { return none }
-  if @could_go(plan, step, lead) { lead } else { none }
+  if @could_go(step, lead, cutoff) { lead } else { none }
 }
 
 // A reminder on another branch doesn't count, or it would leave the subject with none at all.
-fn Enrollment.could_go(self, plan: Plan, step: Step, lead: Duration) -> Bool {
-  @is_on_branch(step) and not @has_had_closer(plan, lead)
+fn Enrollment.could_go(self, step: Step, lead: Duration, cutoff: Duration?) -> Bool {
+  @is_on_branch(step) and not is_cut_off(lead, cutoff)
 }
 
-// Whether a reminder that's at least as close has gone since this one's time. A revision can bring
-// that about, and "in three days" mustn't follow "tomorrow".
-fn Enrollment.has_had_closer(self, plan: Plan, lead: Duration) -> Bool {
-  claim result == @is_reminded(plan, lead)
+// The lead time from which reminders are held back, because one that's at least as close has gone
+// since their time. A revision can bring that about, and "in three days" mustn't follow "tomorrow".
+fn Enrollment.cutoff(self, plan: Plan) -> Duration? {
+  claim @has_cutoff(plan, result)
 
-  appointment = @appointment else return false
-  plan.steps.any(other => {
-    :before_appointment(other_lead) = other.timing else return false
-    decision = @decisions.get(other.id) else return false
-    decision.outcome is :released
-      and other_lead <= lead
-      and decision.counts_at() >= appointment - lead
-  })
+  appointment = try @appointment
+  var cutoff: Duration? = none
+  for index, step in plan.steps {
+    :before_appointment(lead) = step.timing else continue
+    decision = @decisions.get(step.id) else continue
+    if decision.outcome is :released {
+      from = max(lead, appointment - decision.counts_at())
+      cutoff = min(cutoff else from, from)
+    }
+  }
+
+  cutoff
 }
+
+fn is_cut_off(lead: Duration, cutoff: Duration?) -> Bool { cutoff is some(from) and from <= lead }
 
 fn Enrollment.is_on_branch(self, step: Step) -> Bool {
   step.only_if.all(event => @events.has(event)) and not step.unless.any(event => @events.has(event))
@@ -1318,6 +1414,11 @@ pub spec fn Enrollment.is_reminded(self, plan: Plan, lead: Duration) -> Bool {
       and decision.outcome is :released
       and (decision.ahead_of else decision.at) >= appointment - lead
   }
+}
+
+// Whether the reminders that are held back are just those whose lead time is at least this.
+spec fn Enrollment.has_cutoff(self, plan: Plan, cutoff: Duration?) -> Bool {
+  every lead: Duration { @is_reminded(plan, lead) == is_cut_off(lead, cutoff) }
 }
 
 spec fn lead_at(plan: Plan, index: Int) -> Duration {

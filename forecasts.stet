@@ -1,5 +1,4 @@
-// Looks ahead by running the real rules on a copy of an enrollment, so that there's no second
-// version of them to drift.
+// Looks ahead by deciding each step on a copy of an enrollment, by the same rules as a release.
 
 import ./enrollments { Enrollment, Outcome }
 import ./plans { Plan, Step }
@@ -72,29 +71,7 @@ pub fn play_out(enrollment: Enrollment, plan: Plan, now: Moment) -> Enrollment {
   }
 
   var future = copy enrollment
-
-  // The first pass may be out of hours. Each of the others decides at least one step, or ends the
-  // enrollment. `stet add` would warn users that a `while` may not end.
-  for pass in 0..plan.steps.size + 1 {
-    invariant future.exit_event is not none
-      or plan.steps.count(step => future.stands(step)) >= pass - 1
-    invariant if pass > 0 and future.next_due(plan) is some(due) { now < due }
-    invariant every index, step in plan.steps {
-      if enrollment.stands(step) {
-        future.decision_on(step) == enrollment.decision_on(step)
-      } else if future.decision_on(step) is some(decision) {
-        decision.at == max(decision.due, now) and future.is_fairly_decided(plan, index, decision.at)
-      }
-    }
-
-    due = future.next_due(plan) else break
-    spec before = future
-    _ = future.advance(plan, max(due, now))
-    prove if pass > 0 and future.exit_event is none {
-      any step in plan.steps { future.stands(step) and not before.stands(step) }
-    }
-  }
-
+  future.advance_to_end(plan, now)
   future
 }
 

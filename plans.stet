@@ -61,7 +61,8 @@ pub type Plan {
   pub readonly exit_events: List<Text>,
   // With none, it's always open.
   pub readonly hours: Hours?,
-  // Each step's `lead_left`, so that deciding a step doesn't take a search for its reminder.
+  // These are worked out from the steps, so that nothing has to search the plan for each of them.
+  ids: Set<Text>,
   leads: List<Duration?>,
 }
   claim every j in 0..@steps.size {
@@ -69,6 +70,10 @@ pub type Plan {
   }
   claim every step in @steps { is_sound(step, @exit_events) }
   claim if @hours is some(hours) { are_sound(hours) }
+  claim every step in @steps { @ids.has(step.id) }
+  claim every id in @ids {
+    any step in @steps { step.id == id }
+  }
   claim are_leads_of(@leads, @steps)
 
 pub Plan is Equal
@@ -127,7 +132,7 @@ pub fn Plan.new(
   }
 
   leads = leads_of(steps)
-  Plan { steps, exit_events, hours, leads }
+  Plan { steps, exit_events, hours, ids, leads }
 }
 
 fn leads_of(steps: [Step]) -> List<Duration?> {
@@ -163,7 +168,7 @@ internal fn Plan.lead_of(self, index: Size) -> Duration? {
 pub fn Plan.has_step(self, id: Str) -> Bool {
   claim result == any step in @steps { step.id == id }
 
-  @steps.any(step => step.id == id)
+  @ids.has(id)
 }
 
 // The sending hours that a step has to keep to, if there are any.
