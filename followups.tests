@@ -75,6 +75,15 @@ test "a batch keeps a subject's steps together, and is only empty if nothing is 
   expect sequence.sent_at(day(0), batch_size: 1) == []
 }
 
+test "a batch with no room is empty, and changes nothing" {
+  var sequence = onboarding()
+  sequence.enroll("ann", day(0))
+  saved = bytes.encode(sequence)
+  expect sequence.sent_at(day(0), batch_size: each(0, -3, Int.min_value())) == []
+  expect bytes.encode(sequence) == saved and sequence.next_due() == day(0)
+  expect sequence.sent_at(day(0), batch_size: 1) == ["ann welcome"]
+}
+
 // Ann enrolls on day 0, and gets what's due on the given day.
 fn with_ann(take steps: List<Step>, until: Int) -> Sequence {
   var sequence = Sequence(Plan(steps))
