@@ -269,6 +269,9 @@ pub fn Sequence.release(
     }
   }
 
+  // With no room at all, it gives nothing and changes nothing.
+  claim if batch_size <= 0 { result.is_empty() and identical(self, old self) }
+
   // A batch only runs over to finish the subject who filled it.
   claim every index in batch_size..result.size {
     result[index].subject == result[batch_size - 1].subject

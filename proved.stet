@@ -192,9 +192,7 @@ pub type Call =
   | start_over(Text, Moment, Moment, List<Text>)
   | remove(Text)
   | revise(Plan, Moment, Bool)
-  | release(Moment, BatchSize)
-
-pub type BatchSize = Int where it > 0
+  | release(Moment, Int)
 
 // Starts a subject over, and returns all that's released afterward, whatever else happens.
 pub fn start_over_and_live_on(

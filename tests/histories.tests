@@ -136,7 +136,7 @@ fn World.any_plan(edit self) -> Plan {
 
 // Releases one batch of any size, so other calls come between a batch and the next.
 fn World.release(edit self) {
-  batch_size = if @rng.below(2) == 0 { Int.max_value() } else { 1 + @rng.below(4) }
+  batch_size = if @rng.below(2) == 0 { Int.max_value() } else { @rng.below(6) - 1 }
   expect @sequence.release(@now, batch_size) == @model.release(@now, batch_size)
 }
 
