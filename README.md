@@ -170,7 +170,7 @@ tomorrow for ann, in enrollment 2
 | `set_appointment(subject, appointment)` | Sets or moves the appointment, or with `none`, cancels it. |
 | `set_zone(subject, zone)` | Gives a subject its own time zone, or with `none`, the plan's. It fails if the zone is unknown. |
 | `start_over(subject, at, appointment, keep)` | Begins a new enrollment for a new visit, and returns the old one. `keep` is optional. |
-| `release(now, batch_size)` | Returns the steps that are due, which count as given from then on. `batch_size` is optional. |
+| `release(now, batch_size)` | Returns the steps that are due, which count as given from then on. `batch_size` is optional. With 0 or less, it returns nothing and changes nothing. |
 | `next_due()` | Says when to call `release` next. Ask again after any change. It may be in the past, so **don't pass it as `now`,** or every overdue reminder will go out. |
 | `preview(plan, now, catch_up)` | Lists each subject that `revise` would affect, with each changed step's fate before and after. |
 | `revise(plan, now, catch_up)` | Replaces the plan for everyone. |
@@ -214,7 +214,7 @@ A step is *decided* once it has been released or passed over. It's *owed* if it'
 - Each `Release` has its step's exact due time, and its subject's enrollment number and appointment. No number is given out twice.
 - A subject gets at most one reminder from a call, and only before the appointment. It's the closest of those that are owed, or of two as close, the first in the plan.
 - Unless the batch is full, nobody is left with a step that's due, and every step that was owed has been released. The exception is a reminder that's superseded by one at least as close.
-- A batch only runs over `batch_size` to finish one subject. Everyone in it came due before anyone who's left waiting, or at the same time and was enrolled first.
+- A `batch_size` of 0 or less gives nothing and changes nothing. Otherwise a batch only runs over it to finish one subject. Everyone in it came due before anyone who's left waiting, or at the same time and was enrolled first.
 - Nobody gets a step that's timed from a superseded or missed one. It's passed over for the same reason.
 - If a release or a revision passes over a step that's timed from the previous one, for any reason, moving the appointment straight afterward brings back both or neither.
 - Nobody gets a reminder's follow-up while they have no appointment, or once that has begun if it was meant for before.
@@ -273,7 +273,7 @@ These are tested by examples, and most of them also against a plain model on lon
 A Plan is checked at run time as it's made or read, and so are a saved Sequence's subjects and numbers. A save has no checksum, so one that has been edited or damaged can still lie about who has received what. Guarding it is your storage's job.
 
 ## What can panic
-Every loop is proved to end, and every index and lookup to be in range. A `batch_size` under 1 panics. `stet add` also warns of three panics that real use can't reach:
+Every loop is proved to end, and every index and lookup to be in range. `stet add` warns of three panics that real use can't reach:
 - One call of `panic` is in std's `SortedMap.put`, which holds the queue, and gives up at 2^48 entries.
 - The other call and one unproved guard are on the count of enrollments, which overflows at 2^63, before `start_over` or `enroll` has changed anything. Only a forged save could start that high.
 

@@ -236,14 +236,12 @@ pub fn Sequence.remove(edit self, subject: Str) -> ignorable Enrollment? {
 // given from here on.
 //
 // It stops once it has `batch_size` of them, but always finishes a subject, so a batch may run
-// over. An empty batch means that nothing is due.
+// over. An empty batch means that nothing is due, unless `batch_size` is 0 or less.
 pub fn Sequence.release(
   edit self,
   now: Moment,
   batch_size: Int = Int.max_value(),
 ) -> List<Release> {
-  require batch_size > 0
-
   claim terminates
 
   // It returns just the steps that it newly counts as received, and each of them once.
@@ -273,8 +271,10 @@ pub fn Sequence.release(
   claim if batch_size <= 0 { result.is_empty() and identical(self, old self) }
 
   // A batch only runs over to finish the subject who filled it.
-  claim every index in batch_size..result.size {
-    result[index].subject == result[batch_size - 1].subject
+  claim if batch_size > 0 {
+    every index in batch_size..result.size {
+      result[index].subject == result[batch_size - 1].subject
+    }
   }
 
   // Nobody is left waiting while someone who came due after them is served.
