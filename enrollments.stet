@@ -444,7 +444,7 @@ pub fn Enrollment.advance(edit self, plan: Plan, now: Moment) -> List<DueStep> {
     invariant every id: Text { plan.has_step(id) or @agrees_on(id, old self) }
     invariant every i in index..plan.steps.size { @agrees_on(plan.steps[i].id, old self) }
     invariant every other in plan.steps {
-      if (old self).stands(other) { @agrees_on(other.id, old self) }
+      if (old self).stands(other) { @keeps_decision(old self, other) }
     }
 
     invariant every i in 0..index {
@@ -476,10 +476,27 @@ pub fn Enrollment.advance(edit self, plan: Plan, now: Moment) -> List<DueStep> {
     }
 
     invariant every i in 0..index { @is_advanced(old self, plan, i, closest == i, now) }
+    invariant every id: Text {
+      released.count(it => it.id == id) + (old self).times_received(id) == @times_received(id)
+    }
+
+    invariant every step in released { @enrolled_at <= step.due <= now }
 
     if @advance_step(plan, index, closest == index, now) is some(due) {
       released.push(DueStep { id: step.id, due })
     }
+  }
+
+  prove every index, step in plan.steps {
+    if not (old self).stands(step) and @stands(step) { @is_fairly_decided(plan, index, now) }
+  }
+
+  prove every index, step in plan.steps {
+    if not (old self).stands(step) and @stands(step) and not @has_received(step.id) {
+      @keeps_with_previous(plan, index)
+    }
+  } by {
+    a_tied_step_keeps_with_previous(self, plan, index)
   }
 
   released.sort_by(step => step.due)
@@ -490,10 +507,30 @@ pub fn Enrollment.advance(edit self, plan: Plan, now: Moment) -> List<DueStep> {
 // at the whole plan for every step. But a reminder only depends on those that are decided before
 // it, and any other step on the one above it, so in that order each is only looked at once.
 internal fn Enrollment.advance_to_end(edit self, plan: Plan, now: Moment) {
+  claim @next_due(plan) is none
+  claim @has_same_facts(old self)
+  claim if old @exit_event is not none or not @has_had_exit(plan) { @exit_event == old @exit_event }
+  claim every index in 0..plan.steps.size { @is_on_time(old self, plan, index, now) }
+
   @note_exit(plan)
   var cutoff = @cutoff(plan)
-  for index in @reminders_to_come(plan, now) { @decide_on_time(plan, index, edit cutoff, now) }
-  for index in 0..plan.steps.size { @decide_on_time(plan, index, edit cutoff, now) }
+  spec exit_event = @exit_event
+  for index in @reminders_to_come(plan, now) {
+    invariant @has_same_facts(old self) and @exit_event == exit_event
+    invariant if cutoff is some(lead) { @is_reminded(plan, lead) }
+    invariant every i in 0..plan.steps.size { @is_on_time(old self, plan, i, now) }
+
+    @decide_on_time(plan, index, edit cutoff, now)
+  }
+
+  for index in 0..plan.steps.size {
+    invariant @has_same_facts(old self) and @exit_event == exit_event
+    invariant if cutoff is some(lead) { @is_reminded(plan, lead) }
+    invariant every i in 0..plan.steps.size { @is_on_time(old self, plan, i, now) }
+    invariant every i in 0..index { @pending_due(plan, i) is none }
+
+    @decide_on_time(plan, index, edit cutoff, now)
+  }
 }
 
 // The earliest time at which `advance` has something to decide, which may be in the past.
@@ -544,7 +581,7 @@ fn Enrollment.advance_step(
   spec id = plan.steps[index].id
   claim @has_same_facts(old self) and @exit_event == old @exit_event
   claim every other: Text { other == id or @agrees_on(other, old self) }
-  claim if (old self).stands(plan.steps[index]) { @agrees_on(id, old self) }
+  claim if (old self).stands(plan.steps[index]) { @keeps_decision(old self, plan.steps[index]) }
   claim @is_advanced(old self, plan, index, is_closest, now)
   claim @has_waited(old self, plan, index, now)
   claim if @pending_due(plan, index) is some(due) { now < due }
@@ -573,6 +610,18 @@ fn Enrollment.decide_on_time(
   now: Moment,
 ) {
   require index < plan.steps.size
+  proved require if cutoff is some(lead) { @is_reminded(plan, lead) }
+
+  spec id = plan.steps[index].id
+  claim if cutoff is some(lead) { @is_reminded(plan, lead) }
+  claim @has_same_facts(old self) and @exit_event == old @exit_event
+  claim every other: Text { other == id or @agrees_on(other, old self) }
+  claim every lead: Duration {
+    if (old self).is_reminded(plan, lead) { @is_reminded(plan, lead) }
+  }
+
+  claim @pending_due(plan, index) is none
+  claim @is_on_time(old self, plan, index, now)
 
   @follow_reminder(plan, index)
   due = @due_after_release(plan, index, now) else return
@@ -585,6 +634,11 @@ fn Enrollment.decide_on_time(
 // When a step is due, once a release at `now` has held it if it's overdue out of hours.
 fn Enrollment.due_after_release(self, plan: Plan, index: Size, now: Moment) -> Moment? {
   require index < plan.steps.size
+
+  claim (result is none) == (@pending_due(plan, index) is none)
+  claim if result is some(due) {
+    @was_due_at(plan, index, due) and @is_open_for(plan, plan.steps[index], max(due, now))
+  }
 
   due = try @pending_due(plan, index)
   if due <= now
@@ -622,6 +676,22 @@ fn Enrollment.judge(
   now: Moment,
 ) -> Outcome {
   require index < plan.steps.size
+  proved require @pending_due(plan, index) is not none
+
+  spec step = plan.steps[index]
+  claim @has_same_facts(old self) and @exit_event == old @exit_event
+  claim every other: Text { other == step.id or @agrees_on(other, old self) }
+  claim @stands(step)
+    and @decisions.get(step.id) is some(decision)
+    and decision.outcome == result
+    and decision.due == due
+    and @is_made_at(decision, step, now)
+  claim result is :released or @is_tied_like_previous(plan, index)
+  claim if (old self).is_stale(plan, index) {
+    (old @decisions).get(plan.steps[index - 1].id) is some(previous) and result == previous.outcome
+  } else {
+    result == (old self).outcome_for(plan, index, is_closest, now)
+  }
 
   outcome = @carried_outcome(plan, index) else @outcome_for(plan, index, is_closest, now)
   ahead_of = @time_ahead(plan.steps[index], now)
@@ -700,6 +770,15 @@ fn Enrollment.retie(edit self, plan: Plan, index: Size) {
 // Brings a step's tie up to date with what has just been decided above it.
 fn Enrollment.follow_reminder(edit self, plan: Plan, index: Size) {
   require index < plan.steps.size
+
+  spec id = plan.steps[index].id
+  claim identical(self, Enrollment { ..old self, decisions: @decisions, ties: @ties })
+  claim every other: Text { other == id or @agrees_on(other, old self) }
+  claim @stands(plan.steps[index]) == (old self).stands(plan.steps[index])
+  claim @decisions.get(id) == (old @decisions).get(id)
+    or (not @decisions.has(id)
+      and not (old self).has_received(id)
+      and plan.steps[index].timing is :after_previous(_))
 
   step = plan.steps[index]
   tie = @tie_of(step) else return
@@ -968,7 +1047,7 @@ fn Enrollment.cutoff(self, plan: Plan) -> Duration? {
 
   appointment = try @appointment
   var cutoff: Duration? = none
-  for index, step in plan.steps {
+  for step in plan.steps {
     :before_appointment(lead) = step.timing else continue
     decision = @decisions.get(step.id) else continue
     if decision.outcome is :released {
@@ -1081,25 +1160,33 @@ spec fn Enrollment.is_advanced(
   now: Moment,
 ) -> Bool {
   step = plan.steps.get(index) else return false
-  if @decisions.get(step.id) == before.decisions.get(step.id)
-      and @ties.get(step.id) == before.ties.get(step.id) {
-    return true
-  }
-
-  if before.stands(step) { return false }
+  if before.stands(step) { return @keeps_decision(before, step) }
+  if @decisions.get(step.id) == before.decisions.get(step.id) and not @stands(step) { return true }
   decision = @decisions.get(step.id) else return step.timing is :after_previous(_)
   @stands(step)
     and @time_if_held(plan, index, before.held_at.get(step.id)) == decision.due
     and decision.due <= now
     and @is_open_for(plan, step, now)
     and @is_made_at(decision, step, now)
+    and (decision.outcome is :released or @is_tied_like_previous(plan, index))
     and if @is_stale(plan, index) {
       @decisions.get(plan.steps[index - 1].id) is some(previous)
         and decision.outcome == previous.outcome
-        and @ties.get(step.id) == @tie_after(plan.steps[index - 1])
     } else {
       decision.outcome == before.outcome_for(plan, index, is_closest, now)
     }
+}
+
+// Whether a step stands, with the decision that it had before.
+spec fn Enrollment.keeps_decision(self, before: Enrollment, step: Step) -> Bool {
+  @stands(step) and @decisions.get(step.id) == before.decisions.get(step.id)
+}
+
+// If the step at `index` is timed from the one above it, whether it has the tie that that gives.
+spec fn Enrollment.is_tied_like_previous(self, plan: Plan, index: Int) -> Bool {
+  step = plan.steps.get(index) else return true
+  previous = plan.steps.get(index - 1) else return true
+  step.timing is not :after_previous(_) or @ties.get(step.id) == @tie_after(previous)
 }
 
 // Whether the step at `index` was passed over just now as a late addition, with its time gone by.
@@ -1320,6 +1407,14 @@ spec fn Enrollment.keeps_with_previous(self, plan: Plan, index: Int) -> Bool {
   }
 }
 
+proof fn a_tied_step_keeps_with_previous(enrollment: Enrollment, plan: Plan, index: Size) {
+  require index < plan.steps.size and enrollment.is_tied_like_previous(plan, index)
+  require enrollment.stands(plan.steps[index]) and not enrollment.has_received(plan.steps[index].id)
+  require enrollment.own_time_of(plan, index) is not none
+
+  claim enrollment.keeps_with_previous(plan, index)
+}
+
 // Whether the step at `index` is a reminder or follows one, and there's no appointment, or that has
 // begun and the step was meant for before it.
 pub spec fn Enrollment.has_no_visit_for(self, plan: Plan, index: Int, now: Moment) -> Bool {
@@ -1401,6 +1496,21 @@ pub spec fn Enrollment.is_fairly_decided(self, plan: Plan, index: Int, now: Mome
     and decision.due <= now
     and @is_open_for(plan, step, now)
     and @is_made_at(decision, step, now)
+}
+
+// Whether the step at `index` keeps the decision that stood, or is undecided, or has been decided
+// for a true reason at its time, or at `now` if that had gone by.
+pub spec fn Enrollment.is_on_time(
+  self,
+  before: Enrollment,
+  plan: Plan,
+  index: Int,
+  now: Moment,
+) -> Bool {
+  step = plan.steps.get(index) else return false
+  if before.stands(step) { return @keeps_decision(before, step) }
+  decision = @decision_on(step) else return true
+  decision.at == max(decision.due, now) and @is_fairly_decided(plan, index, decision.at)
 }
 
 // Whether a reminder with at most this lead time has gone out within that time of the appointment,
