@@ -12,13 +12,23 @@ const names: List<Text> = ["ann", "bo", "cy"]
 const step_ids: List<Text> = ["a", "b", "c", "d", "e", "f", "g", "h", "i"]
 const events: List<Text> = ["replied", "paid", "clicked", "left", "bounced"]
 
-type World { rng: random.Rng, has_hours: Bool, now: Moment, sequence: Sequence, model: Model }
+type World {
+  rng: random.Rng,
+  has_hours: Bool,
+  // Whether most steps follow a reminder, and plans and subjects last long enough for a follow-up
+  // to be passed over, revised around and brought back.
+  has_runs: Bool,
+  now: Moment,
+  sequence: Sequence,
+  model: Model,
+}
 
 // It starts on the day before American clocks go forward.
-fn World.new(seed: u32, has_hours: Bool) -> World {
+fn World.new(seed: u32, has_hours: Bool, has_runs: Bool) -> World {
   World {
     rng: random.new(seed),
     has_hours,
+    has_runs,
     now: march(13, 0h),
     sequence: Sequence(Plan([])),
     model: Model {},
@@ -60,6 +70,7 @@ fn World.any_step(edit self, id: Str) -> Step {
   }
 
   timing: Timing = match @rng.below(4) {
+    0 | 2 if @has_runs => :after_previous(@span(0, 1))
     0 => :after_enrollment(@span(0, 12))
     1 => :after_previous(@span(0, 3))
     else => :before_appointment(@span(1, 6))
@@ -129,9 +140,10 @@ fn World.any_hours(edit self) -> Hours? {
 }
 
 fn World.any_plan(edit self) -> Plan {
-  steps = if @rng.below(2) == 0 { @shuffled_steps() } else { @edited_steps() }
+  is_shuffled = if @has_runs { @model.steps.is_empty() } else { @rng.below(2) == 0 }
+  steps = if is_shuffled { @shuffled_steps() } else { @edited_steps() }
   unneeded = events.filter(event => not steps.any(step => step.only_if.has(event)))
-  Plan(steps, @some_of(unneeded, odds: 3), @any_hours())
+  Plan(steps, @some_of(unneeded, odds: if @has_runs { 100 } else { 3 }), @any_hours())
 }
 
 // Releases one batch of any size, so other calls come between a batch and the next.
@@ -168,6 +180,7 @@ fn World.act(edit self) {
   name = @pick(names)
   is_enrolled = @model.people.any(it => it.name == name)
   match @rng.below(22) {
+    0..=5 | 16 if @has_runs and is_enrolled and @rng.below(4) > 0 => {}
     0 | 1 => {
       @remove(name)
       appointment = @any_appointment()
@@ -215,7 +228,7 @@ fn World.act(edit self) {
 }
 
 test "a sequence agrees with the model" (seed: u32) {
-  var world = World(seed, has_hours: each(false, true))
+  var world = World(seed, has_hours: each(false, true), has_runs: each(false, true))
   for _ in 0..200 {
     world.act()
     expect world.sequence.next_due() == world.model.next_due()
@@ -272,7 +285,7 @@ fn World.play_out(take self) -> Map<(Text, Text), Fate> {
 }
 
 test "a preview is the difference between living with the revision and without it" (seed: u32) {
-  var world = World(seed, has_hours: each(false, true))
+  var world = World(seed, has_hours: each(false, true), has_runs: each(false, true))
   for _ in 0..10 {
     for _ in 0..10 { world.act() }
     plan = world.any_plan()
