@@ -216,7 +216,7 @@ A step is *decided* once it has been released or passed over. It's *owed* if it'
 - Unless the batch is full, nobody is left with a step that's due, and every step that was owed has been released. The exception is a reminder that's superseded by one at least as close.
 - A `batch_size` of 0 or less gives nothing and changes nothing. Otherwise a batch only runs over it to finish one subject. Everyone in it came due before anyone who's left waiting, or at the same time and was enrolled first.
 - Nobody gets a step that's timed from a superseded or missed one. It's passed over for the same reason.
-- If a release or a revision passes over a step that's timed from the previous one, for any reason, moving the appointment straight afterward brings back both or neither.
+- If a release or a revision passes over a step that's timed from the previous one, for any reason, moving the appointment straight afterward brings back both or neither. Straight after a release, no move brings back a step that's timed from a released one.
 - Nobody gets a reminder's follow-up while they have no appointment, or once that has begun if it was meant for before.
 - A step is only passed over once it's due, and the reason that's recorded is true.
 - A reminder that was passed over comes back just when NOTES.md says. No other step does, unless it was passed over with a reminder.
@@ -262,7 +262,7 @@ A step is *decided* once it has been released or passed over. It's *owed* if it'
 These are tested by examples, and most of them also against a plain model on long random histories:
 - the calendar, including clock changes in six zones
 - the order within a batch
-- that a step which was passed over with a reminder goes on following it, through later releases, revisions and a canceled appointment, and stops if a step above it is released
+- that a step which was passed over with a reminder goes on following it, through later releases, revisions and a canceled appointment, and that the whole run below a released step stays passed over
 - that later calls of `release` bear a forecast out, and so a preview too
 - a forecast's exact moment for a step that keeps to hours, and the order of a preview's changes
 - how long a preview or a forecast takes, on long plans of six shapes

@@ -403,6 +403,15 @@ pub fn Enrollment.advance(edit self, plan: Plan, now: Moment) -> List<DueStep> {
     }
   }
 
+  // No move brings back a step that stands below a released one, even if it was decided first.
+  claim every index in 1..plan.steps.size {
+    if @exit_event is none
+        and @has_received(plan.steps[index - 1].id)
+        and @stands(plan.steps[index]) {
+      @keeps_with_previous(plan, index)
+    }
+  }
+
   // At most one reminder goes, only before the appointment, and no closer one is overdue with it.
   claim is_closest_only(old self, self, plan, now)
 
@@ -481,6 +490,7 @@ pub fn Enrollment.advance(edit self, plan: Plan, now: Moment) -> List<DueStep> {
     }
 
     invariant every step in released { @enrolled_at <= step.due <= now }
+    invariant every i in 0..index { @stays_below_released(plan, i) }
 
     if @advance_step(plan, index, closest == index, now) is some(due) {
       released.push(DueStep { id: step.id, due })
@@ -584,6 +594,7 @@ fn Enrollment.advance_step(
   claim if (old self).stands(plan.steps[index]) { @keeps_decision(old self, plan.steps[index]) }
   claim @is_advanced(old self, plan, index, is_closest, now)
   claim @has_waited(old self, plan, index, now)
+  claim @stays_below_released(plan, index)
   claim if @pending_due(plan, index) is some(due) { now < due }
   claim (result is not none) == is_new(old self, self, id)
   claim if result is some(due) { @decisions.get(id) is some(decision) and decision.due == due }
@@ -775,6 +786,7 @@ fn Enrollment.follow_reminder(edit self, plan: Plan, index: Size) {
   claim identical(self, Enrollment { ..old self, decisions: @decisions, ties: @ties })
   claim every other: Text { other == id or @agrees_on(other, old self) }
   claim @stands(plan.steps[index]) == (old self).stands(plan.steps[index])
+  claim @stays_below_released(plan, index)
   claim @decisions.get(id) == (old @decisions).get(id)
     or (not @decisions.has(id)
       and not (old self).has_received(id)
@@ -1413,6 +1425,14 @@ proof fn a_tied_step_keeps_with_previous(enrollment: Enrollment, plan: Plan, ind
   require enrollment.own_time_of(plan, index) is not none
 
   claim enrollment.keeps_with_previous(plan, index)
+}
+
+// If the step at `index` stands, and is timed from one that was released, whether it has no tie
+// that could bring it back.
+spec fn Enrollment.stays_below_released(self, plan: Plan, index: Int) -> Bool {
+  step = plan.steps.get(index) else return true
+  previous = plan.steps.get(index - 1) else return true
+  not @has_received(previous.id) or not @stands(step) or @tie_of(step)?.lead is none
 }
 
 // Whether the step at `index` is a reminder or follows one, and there's no appointment, or that has
