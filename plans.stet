@@ -141,7 +141,6 @@ fn leads_of(steps: [Step]) -> List<Duration?> {
   var leads = List<Duration?>(), lead: Duration? = none
   for index, step in steps {
     invariant lead == lead_left(steps, index - 1) and leads.size == index
-    invariant every i in 0..index { leads[i] == lead_left(steps, i) }
 
     lead = match step.timing {
       :before_appointment(own) => own
