@@ -216,7 +216,7 @@ A step is *decided* once it has been released or passed over. It's *owed* if it'
 - Unless the batch is full, nobody is left with a step that's due, and every step that was owed has been released. The exception is a reminder that's superseded by one at least as close.
 - A `batch_size` of 0 or less gives nothing and changes nothing. Otherwise a batch only runs over it to finish one subject. Everyone in it came due before anyone who's left waiting, or at the same time and was enrolled first.
 - Nobody gets a step that's timed from a superseded or missed one. It's passed over for the same reason.
-- If a release or a revision passes over a step that's timed from the previous one, for any reason, moving the appointment straight afterward brings back both or neither. Straight after a release, no move brings back a step that's timed from a released one.
+- If a release or a revision passes over a step that's timed from the previous one, for any reason, moving the appointment straight afterward brings back both or neither. And if a release has just had a step to decide for a subject, no move brings back one that's timed from a released step.
 - Nobody gets a reminder's follow-up while they have no appointment, or once that has begun if it was meant for before.
 - A step is only passed over once it's due, and the reason that's recorded is true.
 - A reminder that was passed over comes back just when NOTES.md says. No other step does, unless it was passed over with a reminder.

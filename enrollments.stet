@@ -45,7 +45,7 @@ fn Decision.carries_on(self) -> Bool { @outcome is :superseded | :missed }
 data Tie {
   reminder: Text,
   decision: Decision,
-  // The reminder's lead time, or none while the step is cut off from it.
+  // The reminder's lead time, or none while the step is detached from it.
   lead: Duration?,
 }
 
@@ -717,7 +717,7 @@ fn Enrollment.time_ahead(self, step: Step, now: Moment) -> Moment? {
   if now < time { time } else { none }
 }
 
-// A step that's passed over is tied to the reminder that the step above it is, or is tied to.
+// Every decision goes through here, so that a follow-up is tied whatever it's passed over for.
 fn Enrollment.decide(edit self, plan: Plan, index: Size, decision: Decision) {
   require index < plan.steps.size
 
@@ -795,7 +795,7 @@ fn Enrollment.follow_reminder(edit self, plan: Plan, index: Size) {
   step = plan.steps[index]
   tie = @tie_of(step) else return
   if not @has_come_back(tie) {
-    // A step that a revision put above this one may have been released, which cuts it off. Only a
+    // A step that a revision put above this one may have been released, which detaches it. Only a
     // revision or a move brings a step back, even if the caller has passed the wrong plan.
     renewed = @renewed_tie(plan, index, tie)
     if not @has_come_back(renewed) { @ties[step.id] = renewed }
@@ -912,7 +912,8 @@ fn Enrollment.carried_outcome(self, plan: Plan, index: Size) -> Outcome? {
   if previous.carries_on() { previous.outcome } else { none }
 }
 
-// What to do with any other step that's due.
+// What to do with any other step that's due. A reminder's lead time is positive, so it's missed by
+// the same rule as a follow-up that's meant for before the appointment.
 fn Enrollment.outcome_for(self, plan: Plan, index: Size, is_closest: Bool, now: Moment) -> Outcome {
   require index < plan.steps.size
 

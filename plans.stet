@@ -154,8 +154,8 @@ fn leads_of(steps: [Step]) -> List<Duration?> {
   leads
 }
 
-// How long before the appointment a step is meant for, if it's a reminder or follows one. It's
-// negative for one that's meant for afterward.
+// How long before the appointment a step is meant for, if it's a reminder or follows one. It's 0
+// or less for one that's meant for afterward.
 internal fn Plan.lead_of(self, index: Size) -> Duration? {
   require index < @steps.size
 
