@@ -20,7 +20,7 @@ fn office_hours() -> Hours {
 const start = Moment.epoch() + 24h * 20_878 + 5h
 
 data WrongPreview { steps: Int }
-data TooSlow { cases: Int }
+data TooSlow { shape: Shape, stage: Stage, has_hours: Bool, short: Duration, long: Duration }
 
 fn main() {
   per_hour = Env.args().first().map(it => it.to_int() else panic("not a number")) else 100
@@ -29,18 +29,11 @@ fn main() {
     Console.print("previewed {length} steps for {24 * per_hour} subjects in {took.ms()} ms")
   }
 
-  var cases = 0
   for shape in Shape.all {
     for stage in Stage.all {
-      for hours in [none, office_hours()] {
-        if grows_in_step(shape, stage, hours) { continue }
-        Log.line("too slow: {shape.name}, {stage.name}, with hours: {hours is not none}")
-        cases += 1
-      }
+      for hours in [none, office_hours()] { check_growth(shape, stage, hours) }
     }
   }
-
-  if cases > 0 { fail TooSlow { cases } }
 }
 
 type Shape = course | chain | countdown | countdown_with_texts | one_long_run | mixed
@@ -74,17 +67,17 @@ fn steps_of(shape: Shape, length: Int) -> List<Step> {
   })
 }
 
-// Times as many steps in short plans as in plans that are 64 times as long. Each gets three tries,
-// in case the machine is busy.
-fn grows_in_step(shape: Shape, stage: Stage, hours: Hours?) -> Bool {
+// Times as many steps in short plans as in plans that are 64 times as long. In case the machine is
+// busy, each gets five tries, with enough subjects to outlast several of the scheduler's turns.
+fn check_growth(shape: Shape, stage: Stage, hours: Hours?) {
   var short = 1h, long = 1h
-  for _ in 0..3 {
-    short = min(short, look_ahead(steps_of(shape, 56), stage, hours, subjects: 64))
-    long = min(long, look_ahead(steps_of(shape, 56 * 64), stage, hours, subjects: 1))
-    if long < short * 3 { return true }
+  for _ in 0..5 {
+    short = min(short, look_ahead(steps_of(shape, 56), stage, hours, subjects: 16 * 64))
+    long = min(long, look_ahead(steps_of(shape, 56 * 64), stage, hours, subjects: 16))
+    if long < short * 3 { return }
   }
 
-  false
+  fail TooSlow { shape, stage, has_hours: hours is not none, short, long }
 }
 
 // How long it takes to forecast everyone's steps, and to preview keeping them and replacing them.
