@@ -1,7 +1,7 @@
 # Notes
 
 ## Open questions
-- Should a follow-up come back if a step between it and its reminder was passed over apart from that reminder? That takes a revision that puts the reminder above a step that's already decided, or an old save. The ticket only names a released step as ending the run. But the step between doesn't come back, so the follow-up would be timed from an old decision, and go at once, ahead of its reminder. So for now it stays passed over, as it did before.
+None.
 
 ## Rules that must always hold
 1. Nobody gets the same step twice in one enrollment, however the plan is revised or the appointment moves.
