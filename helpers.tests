@@ -1,8 +1,9 @@
+// The helpers that more than one file of tests uses.
+
 import tzdata
 import zone { Zone }
 
-import ./hours { Hours, Window }
-import ./plans { Step }
+import ./followups { Enrollment, Fate, Hours, Plan, Sequence, Step, Window }
 
 pub fn day(number: Int) -> Moment { Moment.epoch() + 24h * number }
 
@@ -37,4 +38,40 @@ pub fn weekdays(opens: Duration, closes: Duration) -> Hours {
     thursday: open,
     friday: open,
   }
+}
+
+// A sequence whose only subject is Ann. Nothing has been released yet.
+pub fn with_ann(take plan: Plan, appointment: Moment, enrolled_at: Moment = hour(0)) -> Sequence {
+  var sequence = Sequence(plan)
+  sequence.enroll("ann", enrolled_at, appointment)
+  sequence
+}
+
+// Releases what's due, and lists each subject and step, as in "ann welcome".
+pub fn sent(edit sequence: Sequence, now: Moment, batch_size: Int = Int.max_value()) -> List<Text> {
+  sequence.release(now, batch_size).map(it => "{it.subject} {it.step}")
+}
+
+// Releases what's due, and lists each subject and step with the time when it was due.
+pub fn sent_with_due(edit sequence: Sequence, now: Moment) -> List<(Text, Moment)> {
+  sequence.release(now).map(it => ("{it.subject} {it.step}", it.due))
+}
+
+// Releases what's due, and lists each subject, enrollment number and step, as in "ann 1 welcome".
+pub fn sent_with_number(edit sequence: Sequence, now: Moment) -> List<Text> {
+  sequence.release(now).map(it => "{it.subject} {it.enrollment} {it.step}")
+}
+
+// Advances an enrollment that's used by itself, and lists the steps that it gets.
+pub fn ids_at(edit enrollment: Enrollment, plan: Plan, now: Moment) -> List<Text> {
+  enrollment.advance(plan, now).map(step => step.id)
+}
+
+// A subject's forecast, in the plan's order.
+pub fn fates(sequence: Sequence, now: Moment, subject: Str = "ann") -> List<Fate> {
+  (sequence.forecast(subject, now) else panic("not enrolled")).values()
+}
+
+pub fn has_finished(sequence: Sequence) -> Bool {
+  sequence.get("ann") is some(ann) and ann.is_finished(sequence.plan)
 }

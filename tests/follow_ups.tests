@@ -5,45 +5,31 @@ import bytes
 import codec
 
 import ../followups { Enrollment, Fate, Plan, Sequence, Step }
-import ../helpers { days_before, hour, hours_later, march, weekdays }
+import ../helpers {
+  days_before, fates, has_finished, hour, hours_later, ids_at, march, sent, weekdays, with_ann,
+}
 
 fn email() -> Step { days_before("email", 1) }
 
-fn with_ann(take steps: List<Step>, appointment: Int, enrolled_at: Int = 0) -> Sequence {
-  var sequence = Sequence(Plan(steps))
-  sequence.enroll("ann", hour(enrolled_at), hour(appointment))
-  sequence
-}
-
-fn sent(edit sequence: Sequence, at: Int) -> List<Text> {
-  sequence.release(hour(at)).map(it => "{it.subject} {it.step}")
-}
-
-fn fates(sequence: Sequence, at: Int) -> List<Fate> {
-  (sequence.forecast("ann", hour(at)) else panic("Ann isn't enrolled")).values()
-}
-
-fn has_finished(sequence: Sequence) -> Bool {
-  sequence.get("ann") is some(ann) and ann.is_finished(sequence.plan)
-}
-
 test "a follow-up is missed if the visit has been canceled, and so is the step after it" {
-  var sequence = with_ann([email(), hours_later("text", 6), hours_later("survey", 48)], 100)
+  var sequence =
+    with_ann(Plan([email(), hours_later("text", 6), hours_later("survey", 48)]), hour(100))
   sequence.enroll("bo", hour(0), hour(100))
-  expect sent(edit sequence, 76) == ["ann email", "bo email"]
+  expect sent(edit sequence, hour(76)) == ["ann email", "bo email"]
   sequence.set_appointment("ann", none)
-  expect fates(sequence, 77)[1..] == [:expected(:missed, hour(82)), :expected(:missed, hour(130))]
-  expect sent(edit sequence, 82) == ["bo text"]
+  expect fates(sequence, hour(77))[1..]
+    == [:expected(:missed, hour(82)), :expected(:missed, hour(130))]
+  expect sent(edit sequence, hour(82)) == ["bo text"]
 
   sequence.set_appointment("ann", hour(1000))
-  expect sent(edit sequence, 130) == ["bo survey"]
+  expect sent(edit sequence, hour(130)) == ["bo survey"]
   expect has_finished(sequence)
 }
 
 test "a follow-up is missed if the visit begins while it waits for the opening" {
   var sequence = Sequence(Plan([email(), hours_later("text", 6)], hours: weekdays(8h, 20h)))
   sequence.enroll("ann", march(1, 9h), march(6, 15h))
-  expect sequence.release(march(5, 15h)).map(it => it.step) == ["email"]
+  expect sent(edit sequence, march(5, 15h)) == ["ann email"]
   expect sequence.next_due() == march(8, 8h)
   expect sequence.release(march(8, 8h)) == []
   expect (try sequence.get("ann")).decisions["text"].outcome == :missed
@@ -52,7 +38,7 @@ test "a follow-up is missed if the visit begins while it waits for the opening" 
 test "a follow-up is missed, whatever its branch, if the visit begins during its wait" {
   plan = Plan([email(), Step { ..hours_later("text", 6), only_if: each([], ["paid"]) }])
   var bo = Enrollment(hour(97), hour(each(100, 103)))
-  expect bo.advance(plan, hour(97)).map(it => it.id) == ["email"]
+  expect ids_at(edit bo, plan, hour(97)) == ["email"]
   expect bo.advance(plan, hour(103)) == []
   expect bo.decisions["text"].outcome == :missed
 }
@@ -60,39 +46,42 @@ test "a follow-up is missed, whatever its branch, if the visit begins during its
 test "a follow-up still goes after the visit if the waits add up to the lead time" {
   (wait, expected) = each<(Duration, List<Text>)>((18h - 1us, []), (18h, ["ann survey"]))
   survey = Step { id: "survey", timing: :after_previous(wait) }
-  var sequence = with_ann([email(), hours_later("text", 6), survey], 100)
-  expect sent(edit sequence, 76) == ["ann email"] and sent(edit sequence, 82) == ["ann text"]
-  expect sent(edit sequence, 100) == expected
+  var sequence = with_ann(Plan([email(), hours_later("text", 6), survey]), hour(100))
+  expect sent(edit sequence, hour(76)) == ["ann email"]
+    and sent(edit sequence, hour(82)) == ["ann text"]
+  expect sent(edit sequence, hour(100)) == expected
 }
 
 test "a follow-up that's meant for after the visit is missed too if there's no appointment" {
-  var sequence = with_ann([email(), hours_later("survey", 48)], 100)
-  expect sent(edit sequence, 76) == ["ann email"]
+  var sequence = with_ann(Plan([email(), hours_later("survey", 48)]), hour(100))
+  expect sent(edit sequence, hour(76)) == ["ann email"]
   sequence.set_appointment("ann", none)
-  expect sent(edit sequence, 124) == [] and fates(sequence, 124)[1] == :decided(:missed, hour(124))
+  expect sent(edit sequence, hour(124)) == []
+    and fates(sequence, hour(124))[1] == :decided(:missed, hour(124))
 }
 
 test "a step that's timed from the enrollment ends the run of follow-ups" {
   tips = Step { id: "tips", timing: :after_enrollment(80h) }
-  var sequence = with_ann([email(), tips, hours_later("more_tips", 0)], 100)
-  expect sent(edit sequence, 76) == ["ann email"]
+  var sequence = with_ann(Plan([email(), tips, hours_later("more_tips", 0)]), hour(100))
+  expect sent(edit sequence, hour(76)) == ["ann email"]
   sequence.set_appointment("ann", none)
-  expect sent(edit sequence, 80) == ["ann tips", "ann more_tips"]
+  expect sent(edit sequence, hour(80)) == ["ann tips", "ann more_tips"]
 }
 
 test "a follow-up of a superseded reminder stays superseded with no appointment" {
-  var sequence = with_ann([days_before("week", 7), hours_later("text", 6), email()], 200)
-  expect sent(edit sequence, 190) == ["ann email"]
+  var sequence =
+    with_ann(Plan([days_before("week", 7), hours_later("text", 6), email()]), hour(200))
+  expect sent(edit sequence, hour(190)) == ["ann email"]
   sequence.set_appointment("ann", none)
-  expect sent(edit sequence, 196) == []
-  expect fates(sequence, 196)[1] == :decided(:superseded, hour(196))
+  expect sent(edit sequence, hour(196)) == []
+  expect fates(sequence, hour(196))[1] == :decided(:superseded, hour(196))
 }
 
 test "a released reminder's follow-up goes at its old time after a postponement" {
-  var sequence = with_ann([email(), hours_later("text", 6)], 100)
-  expect sent(edit sequence, 76) == ["ann email"]
+  var sequence = with_ann(Plan([email(), hours_later("text", 6)]), hour(100))
+  expect sent(edit sequence, hour(76)) == ["ann email"]
   sequence.set_appointment("ann", hour(1000))
-  expect sent(edit sequence, 82) == ["ann text"]
+  expect sent(edit sequence, hour(82)) == ["ann text"]
 }
 
 // The last version that sent such follow-ups saved this, so don't regenerate it. The plan is
@@ -108,41 +97,42 @@ const old_save: List<Text> = [
 test "an old save's follow-ups go by today's rules" {
   var sequence = try bytes.try_decode<Sequence>(try codec.from_base64(old_save.join("")))
   sequence.set_appointment("bo", hour(200))
-  expect sent(edit sequence, 82) == [] and has_finished(sequence)
-  expect sent(edit sequence, 176) == ["bo email"] and sent(edit sequence, 182) == ["bo text"]
+  expect sent(edit sequence, hour(82)) == [] and has_finished(sequence)
+  expect sent(edit sequence, hour(176)) == ["bo email"]
+    and sent(edit sequence, hour(182)) == ["bo text"]
 }
 
 fn if_paid(step: Step) -> Step { Step { ..step, only_if: ["paid"] } }
 
 test "an e-mail and its text that were both added late come back together" {
   booked = Step { id: "booked", timing: :after_enrollment(0s) }
-  var sequence = with_ann([booked], 200)
-  expect sent(edit sequence, 0) == ["ann booked"]
+  var sequence = with_ann(Plan([booked]), hour(200))
+  expect sent(edit sequence, hour(0)) == ["ann booked"]
   sequence.revise(Plan([booked, email(), hours_later("text", 0)]), hour(180))
-  expect fates(sequence, 180)[1..] == List.filled(2, Fate.decided(:added_late, hour(180)))
+  expect fates(sequence, hour(180))[1..] == List.filled(2, Fate.decided(:added_late, hour(180)))
 
   if each(false, true) {
     sequence = try bytes.try_decode<Sequence>(bytes.encode(sequence))
   }
 
   sequence.set_appointment("ann", hour(1000))
-  expect fates(sequence, 181)[1..] == List.filled(2, Fate.expected(:released, hour(976)))
-  expect sent(edit sequence, 976) == ["ann email", "ann text"]
+  expect fates(sequence, hour(181))[1..] == List.filled(2, Fate.expected(:released, hour(976)))
+  expect sent(edit sequence, hour(976)) == ["ann email", "ann text"]
 }
 
 test "an e-mail and its text that were both skipped come back together, until she cancels" {
-  var sequence = with_ann([if_paid(email()), if_paid(hours_later("text", 0))], 200)
-  expect sent(edit sequence, 176) == []
+  var sequence = with_ann(Plan([if_paid(email()), if_paid(hours_later("text", 0))]), hour(200))
+  expect sent(edit sequence, hour(176)) == []
   sequence.record("ann", "paid")
   sequence.set_appointment("ann", hour(1000))
   if each(false, true) {
     sequence.set_appointment("ann", none)
-    expect fates(sequence, 177) == List.filled(2, Fate.decided(:skipped, hour(176)))
+    expect fates(sequence, hour(177)) == List.filled(2, Fate.decided(:skipped, hour(176)))
     expect has_finished(sequence)
     sequence.set_appointment("ann", hour(1000))
   }
 
-  expect sent(edit sequence, 976) == ["ann email", "ann text"]
+  expect sent(edit sequence, hour(976)) == ["ann email", "ann text"]
 }
 
 test "a text that was missed after its e-mail was skipped comes back with it" {
@@ -154,42 +144,43 @@ test "a text that was missed after its e-mail was skipped comes back with it" {
 
   ann.record(plan, "paid")
   ann.set_appointment(hour(1000))
-  expect ann.advance(plan, hour(976)).map(it => it.id) == ["email"]
-  expect ann.advance(plan, hour(982)).map(it => it.id) == ["text"]
+  expect ids_at(edit ann, plan, hour(976)) == ["email"]
+  expect ids_at(edit ann, plan, hour(982)) == ["text"]
 }
 
 test "a text comes back with an e-mail that a revision has passed over for a second time" {
   steps: List<Step> = [email(), hours_later("text", 0)]
-  var sequence = with_ann(steps, 200)
-  expect sent(edit sequence, 210) == []
+  var sequence = with_ann(Plan(steps), hour(200))
+  expect sent(edit sequence, hour(210)) == []
   sequence.revise(Plan([]), hour(211))
   sequence.set_appointment("ann", hour(300))
   sequence.revise(Plan(steps), hour(290))
-  expect sent(edit sequence, 290) == [] and has_finished(sequence)
+  expect sent(edit sequence, hour(290)) == [] and has_finished(sequence)
 
   sequence.set_appointment("ann", hour(1000))
-  expect sent(edit sequence, 976) == ["ann email", "ann text"]
+  expect sent(edit sequence, hour(976)) == ["ann email", "ann text"]
 }
 
 test "the run below a released step doesn't come back" {
   steps: List<Step> = [if_paid(email()), hours_later("text", 0), if_paid(hours_later("call", 0))]
-  var sequence = with_ann(steps, 200)
-  expect sent(edit sequence, 176) == ["ann text"]
+  var sequence = with_ann(Plan(steps), hour(200))
+  expect sent(edit sequence, hour(176)) == ["ann text"]
   sequence.record("ann", "paid")
   sequence.set_appointment("ann", hour(1000))
-  expect sequence.next_due() == hour(976) and sent(edit sequence, 976) == ["ann email"]
-  expect fates(sequence, 976)[2] == :decided(:skipped, hour(176))
+  expect sequence.next_due() == hour(976) and sent(edit sequence, hour(976)) == ["ann email"]
+  expect fates(sequence, hour(976))[2] == :decided(:skipped, hour(176))
 }
 
 test "nor does the run below one that a revision put in, and that was released afterward" {
   run: List<Step> = [if_paid(hours_later("text", 0)), if_paid(hours_later("call", 0))]
-  var sequence = with_ann([if_paid(email())] + run, 200)
-  expect sent(edit sequence, 176) == []
+  var sequence = with_ann(Plan([if_paid(email())] + run), hour(200))
+  expect sent(edit sequence, hour(176)) == []
   added = each<List<Step>>([hours_later("map", 2)], [hours_later("map", 2), hours_later("pin", 2)])
   sequence.revise(Plan([if_paid(email())] + added + run), hour(177))
-  expect sent(edit sequence, 178) == ["ann map"]
+  expect sent(edit sequence, hour(178)) == ["ann map"]
 
   sequence.record("ann", "paid")
   sequence.set_appointment("ann", hour(1000))
-  expect fates(sequence, 179).last_items(2) == List.filled(2, Fate.decided(:skipped, hour(176)))
+  expect fates(sequence, hour(179)).last_items(2)
+    == List.filled(2, Fate.decided(:skipped, hour(176)))
 }
