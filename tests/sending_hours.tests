@@ -4,16 +4,13 @@ import bytes
 import codec
 
 import ../followups { Change, Enrollment, Fate, Hours, Impact, Outcome, Plan, Sequence, Step }
-import ../helpers { days_before, hours_later, march, weekdays }
+import ../helpers {
+  days_before, fates, has_finished, hours_later, ids_at, march, sent, sent_with_due, weekdays,
+}
 
 fn in_office_hours(take steps: List<Step>) -> Plan { Plan(steps, ["left"], weekdays(8h, 20h)) }
 
 fn tips(wait: Duration) -> Step { Step { id: "tips", timing: :after_enrollment(wait) } }
-
-// Each step that's released, with its subject and when it was due.
-fn sent(edit sequence: Sequence, now: Moment) -> List<(Text, Moment)> {
-  sequence.release(now).map(it => ("{it.subject} {it.step}", it.due))
-}
 
 test "steps wait for the opening unless they're marked any time, and a reply overnight counts" {
   steps: List<Step> = [
@@ -24,12 +21,12 @@ test "steps wait for the opening unless they're marked any time, and a reply ove
 
   var sequence = Sequence(in_office_hours(steps))
   for subject in ["ann", "bo"] { sequence.enroll(subject, march(1, 22h)) }
-  expect sent(edit sequence, march(1, 22h))
+  expect sent_with_due(edit sequence, march(1, 22h))
     == [("ann welcome", march(1, 22h)), ("bo welcome", march(1, 22h))]
   expect sequence.next_due() == march(2, 8h)
 
   sequence.record("bo", "done")
-  expect sent(edit sequence, march(2, 8h)) == [("ann forms", march(2, 8h))]
+  expect sent_with_due(edit sequence, march(2, 8h)) == [("ann forms", march(2, 8h))]
   expect (try sequence.get("bo")).decisions["forms"].outcome == :skipped
   expect sequence.next_due() == march(3, 8h)
 }
@@ -38,15 +35,14 @@ test "steps that are due at one opening tie, whatever their own times" {
   var sequence = Sequence(in_office_hours([tips(2h), Step { ..tips(1h), id: "forms" }]))
   sequence.enroll("ann", march(7, 12h))
   sequence.enroll("bo", march(6, 12h))
-  expect sent(edit sequence, march(8, 8h)).map(it => it.0)
-    == ["ann tips", "ann forms", "bo tips", "bo forms"]
+  expect sent(edit sequence, march(8, 8h)) == ["ann tips", "ann forms", "bo tips", "bo forms"]
 }
 
 test "a new step is only late if its due time has gone by" {
   var sequence = Sequence(in_office_hours([]))
   sequence.enroll("ann", march(5, 9h))
   sequence.revise(in_office_hours([tips(12h), Step { ..tips(10h), id: "forms" }]), march(6, 12h))
-  expect sent(edit sequence, march(8, 8h)) == [("ann tips", march(8, 8h))]
+  expect sent_with_due(edit sequence, march(8, 8h)) == [("ann tips", march(8, 8h))]
 }
 
 test "steps that came back with a reminder can be closed again while it waits for the opening" {
@@ -56,13 +52,9 @@ test "steps that came back with a reminder can be closed again while it waits fo
   sequence.enroll("ann", march(1, 9h), appointment: march(1, 10h))
   expect sent(edit sequence, march(1, 11h)) == []
   sequence.set_appointment("ann", march(7, 8h))
-  expect sent(edit sequence, march(6, 9h)) == [("ann welcome", march(6, 9h))]
+  expect sent_with_due(edit sequence, march(6, 9h)) == [("ann welcome", march(6, 9h))]
   sequence.set_appointment("ann", none)
-  expect (try sequence.get("ann")).is_finished(sequence.plan)
-}
-
-fn fates(sequence: Sequence, subject: Str, now: Moment) -> List<Fate> {
-  (sequence.forecast(subject, now) else panic("not enrolled")).values()
+  expect has_finished(sequence)
 }
 
 fn read_back(sequence: Sequence) -> Sequence {
@@ -79,20 +71,20 @@ fn with_overdue_tips() -> Sequence {
 test "a release out of hours makes an overdue step wait for the next opening" {
   var sequence = with_overdue_tips()
   expect sequence.next_due() == march(5, 19h)
-  expect fates(sequence, "ann", march(5, 23h)) == [:expected(:released, march(8, 8h))]
+  expect fates(sequence, march(5, 23h)) == [:expected(:released, march(8, 8h))]
   expect sent(edit sequence, march(5, 23h)) == []
 
   if each(false, true) { sequence = read_back(sequence) }
   expect sequence.next_due() == march(8, 8h)
-  expect fates(sequence, "ann", march(5, 23h)) == [:expected(:released, march(8, 8h))]
-  expect not (try sequence.get("ann")).is_finished(sequence.plan)
-  expect sent(edit sequence, march(8, 8h)) == [("ann tips", march(8, 8h))]
+  expect fates(sequence, march(5, 23h)) == [:expected(:released, march(8, 8h))]
+  expect not has_finished(sequence)
+  expect sent_with_due(edit sequence, march(8, 8h)) == [("ann tips", march(8, 8h))]
 }
 
 test "a step waits again if the next release is out of hours too" {
   var sequence = with_overdue_tips()
   for now in [march(5, 20h), march(8, 20h)] { expect sent(edit sequence, now) == [] }
-  expect sent(edit sequence, march(9, 12h)) == [("ann tips", march(9, 8h))]
+  expect sent_with_due(edit sequence, march(9, 12h)) == [("ann tips", march(9, 8h))]
 }
 
 test "an exit overnight cancels a step that's waiting" {
@@ -135,13 +127,13 @@ fn across_zones() -> Sequence {
 test "each subject's steps go by its own clock" {
   var sequence = across_zones()
   if each(false, true) { sequence = read_back(sequence) }
-  expect ["ann", "bo", "cy"].flat_map(subject => fates(sequence, subject, march(13, 12h, "UTC")))
+  expect ["ann", "bo", "cy"].flat_map(subject => fates(sequence, march(13, 12h, "UTC"), subject))
     == [12h, 15h, 8h].map(time => Fate.expected(:released, march(15, time, "UTC")))
 
   sequence.set_zone("ann", "Asia/Kolkata")
   expect sequence.next_due() == march(15, 2h + 30m, "UTC")
   sequence.set_zone("ann", none)
-  expect sent(edit sequence, march(15, 14h, "UTC"))
+  expect sent_with_due(edit sequence, march(15, 14h, "UTC"))
     == [("cy tips", march(15, 8h, "UTC")), ("ann tips", march(15, 12h, "UTC"))]
 }
 
@@ -170,7 +162,7 @@ test "a change of zone retimes a step that's waiting, and doesn't repeat it" {
   sequence.set_zone("ann", zone)
   opening = march(8, 8h, zone)
   expect sequence.next_due() == opening
-  expect sent(edit sequence, opening) == [("ann tips", opening)]
+  expect sent_with_due(edit sequence, opening) == [("ann tips", opening)]
   sequence.set_zone("ann", "Pacific/Honolulu")
   expect sequence.next_due() is none
 }
@@ -189,12 +181,12 @@ test "an early reminder goes before the last closing, but not before the enrollm
   var sequence = Sequence(in_office_hours(steps))
   sequence.enroll("ann", march(1, 9h), appointment: march(8, 9h))
   sequence.enroll("bo", march(1, 9h), appointment: march(8, 8h))
-  expect sent(edit sequence, march(5, 19h))
+  expect sent_with_due(edit sequence, march(5, 19h))
     == ["ann tomorrow", "ann text", "bo tomorrow", "bo text"].map(it => ("{it}", march(5, 19h)))
 
   sequence.enroll("cy", march(6, 12h), appointment: march(8, 9h))
   expect sequence.next_due() == march(8, 8h)
-  expect sent(edit sequence, march(8, 8h))
+  expect sent_with_due(edit sequence, march(8, 8h))
     == [("ann soon", march(8, 8h)), ("cy soon", march(8, 8h))]
   expect outcomes(sequence, "bo") == [:released, :released, :missed]
   expect outcomes(sequence, "cy") == [:superseded, :superseded, :released]
@@ -215,7 +207,7 @@ test "an early reminder is due at the first open moment from an hour before the 
 test "a farther reminder doesn't follow one that was brought forward, unless it's postponed" {
   var sequence = Sequence(in_office_hours([before("three_days", 72h), early("two_days", 48h)]))
   sequence.enroll("ann", march(1, 9h), appointment: march(9, 9h))
-  expect sent(edit sequence, march(5, 19h)) == [("ann two_days", march(5, 19h))]
+  expect sent_with_due(edit sequence, march(5, 19h)) == [("ann two_days", march(5, 19h))]
 
   if each(false, true) { sequence = read_back(sequence) }
   expect sent(edit sequence, march(8, 8h)) == []
@@ -223,7 +215,7 @@ test "a farther reminder doesn't follow one that was brought forward, unless it'
 
   sequence.set_appointment("ann", march(19, 9h))
   expect sequence.next_due() == march(16, 9h)
-  expect sent(edit sequence, march(16, 9h)) == [("ann three_days", march(16, 9h))]
+  expect sent_with_due(edit sequence, march(16, 9h)) == [("ann three_days", march(16, 9h))]
 }
 
 test "a reminder that's skipped ahead of its own time only comes back if that time moves later" {
@@ -232,8 +224,8 @@ test "a reminder that's skipped ahead of its own time only comes back if that ti
   sequence.enroll("ann", march(1, 9h), appointment: march(8, 9h))
   sequence.record("ann", "confirmed")
   expect sent(edit sequence, march(5, 19h)) == []
-  expect fates(sequence, "ann", march(5, 19h)) == [:decided(:skipped, march(5, 19h))]
-  expect sequence.next_due() is none and (try sequence.get("ann")).is_finished(sequence.plan)
+  expect fates(sequence, march(5, 19h)) == [:decided(:skipped, march(5, 19h))]
+  expect sequence.next_due() is none and has_finished(sequence)
 
   sequence.set_appointment("ann", march(8, 10h))
   expect outcomes(sequence, "ann") == [none]
@@ -252,7 +244,7 @@ test "a new reminder takes the place of a farther one that's only waiting for an
   sequence.set_appointment("ann", march(8, 15h))
   if each(true, false) { expect sent(edit sequence, march(6, 10h)) == [] }
   sequence.revise(in_office_hours([before("week", 168h), early("tomorrow", 24h)]), march(6, 12h))
-  expect sent(edit sequence, march(8, 8h)) == [("ann tomorrow", march(5, 19h))]
+  expect sent_with_due(edit sequence, march(8, 8h)) == [("ann tomorrow", march(5, 19h))]
   expect outcomes(sequence, "ann") == [:superseded, :released]
 }
 
@@ -277,7 +269,7 @@ test "of two new reminders, the farther doesn't go because the closer was brough
   sequence.enroll("ann", march(1, 9h), appointment: march(9, 9h))
   revised = in_office_hours([before("three_days", 72h), early("two_days", 48h)])
   sequence.revise(revised, each(march(7, 12h), march(8, 8h)))
-  expect sent(edit sequence, march(8, 8h)) == [("ann two_days", march(5, 19h))]
+  expect sent_with_due(edit sequence, march(8, 8h)) == [("ann two_days", march(5, 19h))]
   expect outcomes(sequence, "ann") == [:superseded, :released]
 }
 
@@ -289,14 +281,14 @@ test "a reminder that's held for a later opening keeps no new one out if the clo
   steps: List<Step> = [before("tomorrow", 24h), before("two_days", 48h), before("week", 168h)]
   sequence.revise(in_office_hours([steps[0], steps[2]]), march(2, 19h))
   sequence.revise(in_office_hours(steps), march(2, 19h + 59m))
-  expect sent(edit sequence, march(2, 19h + 59m)) == [("ann two_days", march(2, 19h))]
+  expect sent_with_due(edit sequence, march(2, 19h + 59m)) == [("ann two_days", march(2, 19h))]
 }
 
 test "an endless wait or lead time still has a due time" {
   endless = Duration.from_seconds(Int.max_value())
   var sequence = Sequence(in_office_hours([tips(endless), early("first", endless)]))
   sequence.enroll("ann", march(6, 9h), appointment: march(9, 9h))
-  expect fates(sequence, "ann", march(6, 9h))
+  expect fates(sequence, march(6, 9h))
     == [:expected(:released, march(6, 9h) + endless), :expected(:released, march(8, 8h))]
 }
 
@@ -338,5 +330,5 @@ test "a plan and an enrollment that were saved before there were hours still car
   var ann = try bytes.try_decode<Enrollment>(try codec.from_base64(old_enrollment.join("")))
   expect ann.is_finished(plan)
   ann.set_appointment(march(7, 23h))
-  expect ann.advance(plan, march(6, 23h)).map(it => it.id) == ["tomorrow", "text"]
+  expect ids_at(edit ann, plan, march(6, 23h)) == ["tomorrow", "text"]
 }

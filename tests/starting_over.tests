@@ -3,8 +3,10 @@
 import bytes
 import codec
 
-import ../followups { Enrollment, Fate, Plan, Release, Sequence, Step }
-import ../helpers { hour, hours_later, march, weekdays }
+import ../followups { Enrollment, Plan, Release, Sequence, Step }
+import ../helpers {
+  fates, has_finished, hour, hours_later, ids_at, march, sent_with_number, weekdays, with_ann,
+}
 
 fn visit_plan() -> Plan {
   steps: List<Step> = [
@@ -16,14 +18,10 @@ fn visit_plan() -> Plan {
   Plan(steps, exit_events: ["unsubscribed"])
 }
 
-fn ids_at(edit enrollment: Enrollment, now: Int) -> List<Text> {
-  enrollment.advance(visit_plan(), hour(now)).map(it => it.id)
-}
-
 // She enrolled at 0 for an appointment at 100, and has had `booked`.
 fn ann_alone() -> Enrollment {
   var ann = Enrollment(hour(0), appointment: hour(100))
-  expect ids_at(edit ann, 0) == ["booked"]
+  expect ids_at(edit ann, visit_plan(), hour(0)) == ["booked"]
   ann
 }
 
@@ -33,9 +31,9 @@ test "an enrollment that's used by itself starts over, with just the events that
   before = ann
   expect ann.start_over(visit_plan(), hour(10), hour(300), keep: ["sent", "paid"]) == before
   expect ann.events.keys() == ["sent"]
-  expect ids_at(edit ann, 10) == ["booked"]
-  expect ids_at(edit ann, 58) == []
-  expect ids_at(edit ann, 276) == ["tomorrow"]
+  expect ids_at(edit ann, visit_plan(), hour(10)) == ["booked"]
+  expect ids_at(edit ann, visit_plan(), hour(58)) == []
+  expect ids_at(edit ann, visit_plan(), hour(276)) == ["tomorrow"]
 }
 
 test "an enrollment doesn't start over for the appointment that it has" {
@@ -51,34 +49,25 @@ test "an enrollment doesn't start over after an exit, whichever plan has that ev
   ann.record(recorded_under, "unsubscribed")
   before = ann
   expect ann.start_over(plan, hour(10), hour(300)) fails :exited
-  expect ann == before and ids_at(edit ann, 276) == []
+  expect ann == before and ids_at(edit ann, visit_plan(), hour(276)) == []
 }
 
-// Each step that's released, with its subject and enrollment number.
-fn sent(edit sequence: Sequence, now: Int) -> List<Text> {
-  sequence.release(hour(now)).map(it => "{it.subject} {it.enrollment} {it.step}")
-}
-
-fn fates(sequence: Sequence, now: Moment) -> Map<Text, Fate> {
-  sequence.forecast("ann", now) else panic("not enrolled")
-}
-
-fn with_ann() -> Sequence {
-  var sequence = Sequence(visit_plan())
-  sequence.enroll("ann", hour(0), appointment: hour(100))
-  expect sent(edit sequence, 0) == ["ann 1 booked"]
+// Ann enrolled at 0 for an appointment at 100, and has had `booked`.
+fn booked_sequence() -> Sequence {
+  var sequence = with_ann(visit_plan(), appointment: hour(100))
+  expect sent_with_number(edit sequence, hour(0)) == ["ann 1 booked"]
   sequence
 }
 
 test "a subject who has finished goes through the plan again, under a new number" {
-  var sequence = with_ann()
-  expect sent(edit sequence, 48) == ["ann 1 forms"]
-  expect sent(edit sequence, 76) == ["ann 1 tomorrow"]
-  expect (try sequence.get("ann")).is_finished(sequence.plan)
+  var sequence = booked_sequence()
+  expect sent_with_number(edit sequence, hour(48)) == ["ann 1 forms"]
+  expect sent_with_number(edit sequence, hour(76)) == ["ann 1 tomorrow"]
+  expect has_finished(sequence)
 
   ended = sequence.start_over("ann", hour(80), hour(300))
   expect sequence.plan.steps.all(step => ended.has_received(step.id))
-  expect not (try sequence.get("ann")).is_finished(sequence.plan)
+  expect not has_finished(sequence)
   for (step, due) in [("booked", hour(80)), ("forms", hour(128)), ("tomorrow", hour(276))] {
     expect sequence.next_due() == due
     expect sequence.release(due)
@@ -87,11 +76,11 @@ test "a subject who has finished goes through the plan again, under a new number
 }
 
 test "starting over forgets the events that aren't kept, and adds none" {
-  var sequence = with_ann()
+  var sequence = booked_sequence()
   for event in ["sent", "confirmed"] { sequence.record("ann", event) }
   sequence.start_over("ann", hour(10), hour(300), keep: ["sent", "paid"])
   expect (try sequence.get("ann")).events.keys() == ["sent"]
-  expect fates(sequence, hour(10)).values() == [
+  expect fates(sequence, hour(10)) == [
     :expected(:released, hour(10)),
     :expected(:skipped, hour(58)),
     :expected(:released, hour(276)),
@@ -99,50 +88,50 @@ test "starting over forgets the events that aren't kept, and adds none" {
 }
 
 test "the old visit's overdue steps don't go" {
-  var sequence = with_ann()
+  var sequence = booked_sequence()
   sequence.start_over("ann", hour(90), hour(300))
-  expect sent(edit sequence, 90) == ["ann 2 booked"]
+  expect sent_with_number(edit sequence, hour(90)) == ["ann 2 booked"]
   expect sequence.next_due() == hour(138)
 }
 
 test "a request that arrives twice, or is for a stranger, is refused and uses up no number" {
-  var sequence = with_ann()
+  var sequence = booked_sequence()
   sequence.start_over("ann", hour(10), hour(300))
-  expect sent(edit sequence, 10) == ["ann 2 booked"]
+  expect sent_with_number(edit sequence, hour(10)) == ["ann 2 booked"]
 
   saved = bytes.encode(sequence)
   expect sequence.start_over("ann", hour(11), hour(300)) fails :same_appointment
   expect sequence.start_over("zed", hour(11), hour(300)) fails :not_enrolled
   expect bytes.encode(sequence) == saved and sequence.next_due() == hour(58)
   sequence.enroll("bo", hour(11))
-  expect sent(edit sequence, 11) == ["bo 3 booked"]
+  expect sent_with_number(edit sequence, hour(11)) == ["bo 3 booked"]
 }
 
 test "a subject who starts over counts as the latest to be enrolled, even after a save" {
-  var sequence = with_ann()
+  var sequence = booked_sequence()
   sequence.enroll("bo", hour(10), appointment: hour(200))
   sequence.start_over("ann", hour(10), hour(300))
   if each(true, false) {
     sequence = try bytes.try_decode<Sequence>(bytes.encode(sequence))
   }
 
-  expect sent(edit sequence, 10) == ["bo 2 booked", "ann 3 booked"]
+  expect sent_with_number(edit sequence, hour(10)) == ["bo 2 booked", "ann 3 booked"]
 }
 
 test "a subject loses its place in a tie even if its next due time doesn't change" {
   var sequence = Sequence(visit_plan())
   for subject in ["ann", "bo"] { sequence.enroll(subject, hour(0)) }
   sequence.start_over("ann", hour(0), hour(300))
-  expect sent(edit sequence, 0) == ["bo 2 booked", "ann 3 booked"]
+  expect sent_with_number(edit sequence, hour(0)) == ["bo 2 booked", "ann 3 booked"]
 }
 
 test "a step that was added late goes in the new enrollment" {
-  var sequence = with_ann()
+  var sequence = booked_sequence()
   tips = Step { id: "tips", timing: :after_enrollment(5h) }
   sequence.revise(Plan(sequence.plan.steps + [tips]), hour(20))
-  expect fates(sequence, hour(20))["tips"] == :decided(:added_late, hour(20))
+  expect (try sequence.forecast("ann", hour(20)))["tips"] == :decided(:added_late, hour(20))
   sequence.start_over("ann", hour(30), hour(300))
-  expect fates(sequence, hour(30))["tips"] == :expected(:released, hour(35))
+  expect (try sequence.forecast("ann", hour(30)))["tips"] == :expected(:released, hour(35))
 }
 
 test "a subject keeps its zone, and not its wait for an opening" {
@@ -159,31 +148,30 @@ test "a subject keeps its zone, and not its wait for an opening" {
 
   sequence.start_over("ann", march(8, 7h, zone), march(22, 9h, zone))
   expect sequence.next_due() == march(8, 17h, zone)
-  expect fates(sequence, march(8, 7h, zone)).values()
+  expect fates(sequence, march(8, 7h, zone))
     == [:expected(:released, march(8, 17h, zone)), :expected(:released, march(19, 19h, zone))]
 }
 
 test "a subject who has exited can't start over, and gets nothing" {
-  var sequence = with_ann()
+  var sequence = booked_sequence()
   sequence.record("ann", "unsubscribed")
   saved = bytes.encode(sequence)
   keep = each<List<Text>>([], ["unsubscribed"])
   expect sequence.start_over("ann", hour(10), hour(300), keep) fails :exited
   expect sequence.start_over("ann", hour(10), hour(100), keep) fails :same_appointment
-  expect bytes.encode(sequence) == saved and sent(edit sequence, 276) == []
+  expect bytes.encode(sequence) == saved and sent_with_number(edit sequence, hour(276)) == []
 }
 
 // The plan is `booked` and `tomorrow`, and Ann enrolled at 0 for an appointment at 100.
 fn without_forms() -> Sequence {
-  var sequence = Sequence(Plan(visit_plan().steps.filter(it => it.id != "forms"), ["unsubscribed"]))
-  sequence.enroll("ann", hour(0), appointment: hour(100))
-  sequence
+  steps = visit_plan().steps.filter(it => it.id != "forms")
+  with_ann(Plan(steps, ["unsubscribed"]), appointment: hour(100))
 }
 
 test "a late repeat of a request doesn't undo a move or a cancellation, even after a save" {
   var sequence = without_forms()
   sequence.start_over("ann", hour(10), hour(300))
-  expect sent(edit sequence, 10) == ["ann 2 booked"]
+  expect sent_with_number(edit sequence, hour(10)) == ["ann 2 booked"]
   is_canceled = each(false, true)
   sequence.set_appointment("ann", if is_canceled { none } else { hour(200) })
 
@@ -194,7 +182,8 @@ test "a late repeat of a request doesn't undo a move or a cancellation, even aft
   if is_canceled {
     expect sequence.next_due() is none
   } else {
-    expect sequence.next_due() == hour(176) and sent(edit sequence, 176) == ["ann 2 tomorrow"]
+    expect sequence.next_due() == hour(176)
+      and sent_with_number(edit sequence, hour(176)) == ["ann 2 tomorrow"]
   }
 }
 
@@ -205,7 +194,7 @@ test "a request has to be later than the last one that was accepted" {
   expect sequence.start_over("ann", hour(10), hour(300)) fails :stale_request
   expect sequence.start_over("ann", hour(20), hour(200)) fails :same_appointment
   sequence.start_over("ann", hour(30), hour(300))
-  expect sent(edit sequence, 30) == ["ann 4 booked"]
+  expect sent_with_number(edit sequence, hour(30)) == ["ann 4 booked"]
 }
 
 test "an exit is the reason that's given for a request that's stale too" {
@@ -251,5 +240,5 @@ test "an old save opens, and the first start-over after that is remembered" {
   expect sequence.next_due() == hour(276)
   sequence.start_over("ann", hour(10), hour(400))
   expect sequence.start_over("ann", hour(10), hour(300)) fails :stale_request
-  expect sent(edit sequence, 10) == ["ann 3 booked"]
+  expect sent_with_number(edit sequence, hour(10)) == ["ann 3 booked"]
 }
