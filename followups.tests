@@ -1,10 +1,6 @@
 import codec
 
-import ./helpers { day, days_before, days_later, on_day }
-
-fn Sequence.sent_at(edit self, now: Moment, batch_size: Int = 100) -> List<Text> {
-  @release(now, batch_size).map(release => "{release.subject} {release.step}")
-}
+import ./helpers { day, days_before, days_later, on_day, sent, sent_with_number, with_ann }
 
 fn onboarding() -> Sequence {
   nudge = Step { ..days_later("nudge", 3), unless: ["replied"] }
@@ -18,11 +14,11 @@ test "each subject moves at its own pace, and the one that has waited longest go
   sequence.enroll("ann", day(1))
   sequence.enroll("di", day(9))
   expect sequence.next_due() == day(1)
-  expect sequence.sent_at(day(2)) == ["bo welcome", "ann welcome", "cy welcome"]
+  expect sent(edit sequence, day(2)) == ["bo welcome", "ann welcome", "cy welcome"]
 
   sequence.record("ann", "replied")
   sequence.record("bo", "unsubscribed")
-  expect sequence.sent_at(day(5)) == ["cy nudge"]
+  expect sent(edit sequence, day(5)) == ["cy nudge"]
   expect sequence.next_due() == day(9)
 }
 
@@ -39,7 +35,7 @@ test "a release follows the appointment, and says when that is" {
 test "a subject can only enroll again once it's removed, and then has a new enrollment" {
   var sequence = onboarding()
   sequence.enroll("ann", day(0))
-  expect sequence.sent_at(day(0)) == ["ann welcome"]
+  expect sent(edit sequence, day(0)) == ["ann welcome"]
   if each(false, true) { sequence.record("ann", "unsubscribed") }
   expect sequence.enroll("ann", day(1)) fails :already_enrolled
 
@@ -70,44 +66,43 @@ test "a batch keeps a subject's steps together, and is only empty if nothing is 
   var sequence = Sequence(Plan(steps))
   for subject in ["ann", "bo", "cy"] { sequence.enroll(subject, day(0)) }
   sequence.record("bo", "replied")
-  expect sequence.sent_at(day(0), batch_size: 1) == ["ann email", "ann text"]
-  expect sequence.sent_at(day(0), batch_size: 1) == ["cy email", "cy text"]
-  expect sequence.sent_at(day(0), batch_size: 1) == []
+  expect sent(edit sequence, day(0), batch_size: 1) == ["ann email", "ann text"]
+  expect sent(edit sequence, day(0), batch_size: 1) == ["cy email", "cy text"]
+  expect sent(edit sequence, day(0), batch_size: 1) == []
 }
 
 test "a batch with no room is empty, and changes nothing" {
   var sequence = onboarding()
   sequence.enroll("ann", day(0))
   saved = bytes.encode(sequence)
-  expect sequence.sent_at(day(0), batch_size: each(0, -3, Int.min_value())) == []
+  expect sent(edit sequence, day(0), batch_size: each(0, -3, Int.min_value())) == []
   expect bytes.encode(sequence) == saved and sequence.next_due() == day(0)
-  expect sequence.sent_at(day(0), batch_size: 1) == ["ann welcome"]
+  expect sent(edit sequence, day(0), batch_size: 1) == ["ann welcome"]
 }
 
-// Ann enrolls on day 0, and gets what's due on the given day.
-fn with_ann(take steps: List<Step>, until: Int) -> Sequence {
-  var sequence = Sequence(Plan(steps))
-  sequence.enroll("ann", day(0), appointment: day(10))
-  _ = sequence.release(day(until))
+// Ann enrolls on day 0 for an appointment on day 10, and gets what's due on the given day.
+fn ann_on_day(today: Int, take steps: List<Step>) -> Sequence {
+  var sequence = with_ann(Plan(steps), appointment: day(10))
+  _ = sequence.release(day(today))
   sequence
 }
 
 test "a revision retimes the steps to come, and repeats none" {
-  var sequence = with_ann([on_day("welcome", 0), on_day("tips", 5), on_day("offer", 6)], until: 0)
+  var sequence = ann_on_day(0, [on_day("welcome", 0), on_day("tips", 5), on_day("offer", 6)])
   sequence.revise(Plan([on_day("tips", 1), on_day("welcome", 4)]), day(2))
-  expect sequence.sent_at(day(2)) == ["ann tips"]
+  expect sent(edit sequence, day(2)) == ["ann tips"]
   expect sequence.next_due() is none
 }
 
 test "a step that's removed and then put back isn't repeated" {
-  var sequence = with_ann([on_day("welcome", 0)], until: 0)
+  var sequence = ann_on_day(0, [on_day("welcome", 0)])
   sequence.revise(Plan([]), day(1))
   sequence.revise(Plan([on_day("welcome", 5)]), day(2), catch_up: each(false, true))
-  expect sequence.sent_at(day(99)) == []
+  expect sent(edit sequence, day(99)) == []
 }
 
 test "new steps don't go to someone who is long past them" {
-  var sequence = with_ann([on_day("welcome", 0)], until: 0)
+  var sequence = ann_on_day(0, [on_day("welcome", 0)])
   revised = Plan([on_day("welcome", 0), days_later("tips", 2), days_later("survey", 2)])
   sequence.revise(revised, day(365))
   expect sequence.next_due() is none
@@ -115,20 +110,20 @@ test "new steps don't go to someone who is long past them" {
 }
 
 test "a new step whose time is still to come keeps its place after one whose time has gone" {
-  var sequence = with_ann([on_day("welcome", 0)], until: 0)
+  var sequence = ann_on_day(0, [on_day("welcome", 0)])
   revised = Plan([on_day("welcome", 0), days_later("tips", 2), days_later("survey", 2)])
   sequence.revise(revised, day(each(3, 4)))
-  expect sequence.sent_at(day(4)) == ["ann survey"]
+  expect sent(edit sequence, day(4)) == ["ann survey"]
 }
 
 test "the wait after a reminder that's added late doesn't start before the enrollment" {
   var sequence = onboarding()
   sequence.enroll("ann", day(8), appointment: day(10))
-  expect sequence.sent_at(day(8)) == ["ann welcome"]
+  expect sent(edit sequence, day(8)) == ["ann welcome"]
 
   revised = Plan([on_day("welcome", 0), days_before("week", 7), days_later("nudge", 3)])
   sequence.revise(revised, day(8) + 1h)
-  expect sequence.sent_at(day(8) + 1h) == []
+  expect sent(edit sequence, day(8) + 1h) == []
   expect sequence.next_due() == day(11)
 }
 
@@ -136,49 +131,49 @@ test "a new step isn't passed over for someone who enrolled less than its wait a
   var sequence = Sequence(Plan([]))
   sequence.enroll("ann", day(8), appointment: day(10))
   sequence.revise(Plan([days_before("week", 7), days_later("forms", 1)]), day(8) + 1h)
-  expect sequence.sent_at(day(9)) == ["ann forms"]
+  expect sent(edit sequence, day(9)) == ["ann forms"]
 }
 
 test "catching up sends the new steps, with their waits between them" {
-  var sequence = with_ann([on_day("welcome", 0)], until: 0)
+  var sequence = ann_on_day(0, [on_day("welcome", 0)])
   revised = Plan([on_day("welcome", 0), days_later("tips", 2), days_later("survey", 2)])
   sequence.revise(revised, day(365), catch_up: true)
-  expect sequence.sent_at(day(365)) == ["ann tips"]
+  expect sent(edit sequence, day(365)) == ["ann tips"]
   expect sequence.next_due() == day(367)
 }
 
 test "a revision doesn't drop an old step that's overdue" {
-  var sequence = with_ann([on_day("tips", 1)], until: 0)
+  var sequence = ann_on_day(0, [on_day("tips", 1)])
   sequence.revise(Plan([on_day("tips", 1), on_day("survey", 9)]), day(5))
-  expect sequence.sent_at(day(5)) == ["ann tips"]
+  expect sent(edit sequence, day(5)) == ["ann tips"]
 }
 
 test "a new reminder never follows a closer one" {
-  var sequence = with_ann([days_before("tomorrow", 1)], until: 9)
+  var sequence = ann_on_day(9, [days_before("tomorrow", 1)])
   revised = Plan([days_before("three_days", 3), days_before("tomorrow", 1)])
   sequence.revise(revised, day(9) + 1h, catch_up: each(false, true))
-  expect sequence.sent_at(day(9) + 1h) == []
+  expect sent(edit sequence, day(9) + 1h) == []
 }
 
 test "a reminder that has left the plan holds back no other" {
-  var sequence = with_ann([days_before("tomorrow", 1)], until: 9)
+  var sequence = ann_on_day(9, [days_before("tomorrow", 1)])
   sequence.revise(Plan([days_before("three_days", 3)]), day(9) + 1h, catch_up: true)
-  expect sequence.sent_at(day(9) + 1h) == ["ann three_days"]
+  expect sent(edit sequence, day(9) + 1h) == ["ann three_days"]
 }
 
 test "a reminder that's added late takes an overdue one's place, with or without catching up" {
-  var sequence = with_ann([days_before("week", 7)], until: 0)
+  var sequence = ann_on_day(0, [days_before("week", 7)])
   revised = Plan([days_before("week", 7), days_before("tomorrow", 1)])
   sequence.revise(revised, day(9) + 1h, catch_up: each(false, true))
-  expect sequence.sent_at(day(9) + 1h) == ["ann tomorrow"]
+  expect sent(edit sequence, day(9) + 1h) == ["ann tomorrow"]
 }
 
 test "a new exit event ends the enrollments that have had it, and dropping it revives none" {
-  var sequence = with_ann([on_day("tips", 5)], until: 0)
+  var sequence = ann_on_day(0, [on_day("tips", 5)])
   sequence.record("ann", "bought")
   sequence.revise(Plan([on_day("tips", 5)], exit_events: ["bought"]), day(1))
   sequence.revise(Plan([on_day("tips", 5)]), day(2))
-  expect sequence.sent_at(day(5)) == []
+  expect sent(edit sequence, day(5)) == []
 }
 
 test "a forecast is for one subject, and releases nothing" {
@@ -186,7 +181,7 @@ test "a forecast is for one subject, and releases nothing" {
   sequence.enroll("ann", day(0))
   expect (try sequence.forecast("ann", day(0)))["nudge"] == :expected(:released, day(3))
   expect sequence.forecast("bo", day(0)) is none
-  expect sequence.sent_at(day(0)) == ["ann welcome"]
+  expect sent(edit sequence, day(0)) == ["ann welcome"]
 }
 
 fn going(number: Int) -> Fate { :expected(:released, day(number)) }
@@ -198,7 +193,7 @@ test "a preview shows what's added, moved and dropped, with the knock-on effects
     days_later("survey", 2),
     on_day("offer", 9),
   ]
-  var sequence = with_ann(steps, until: 0)
+  var sequence = ann_on_day(0, steps)
   revised = Plan([on_day("video", 1), on_day("tips", 4), days_later("survey", 2)])
   changes: List<Change> = [
     Change { step: "video", before: none, after: :decided(:added_late, day(2)) },
@@ -209,7 +204,7 @@ test "a preview shows what's added, moved and dropped, with the knock-on effects
 
   expect sequence.preview(revised, day(2)) == [Impact { subject: "ann", exits_by: none, changes }]
   expect sequence.preview(revised, day(2), catch_up: true)[0].changes[0].after == going(2)
-  expect sequence.sent_at(day(3)) == ["ann tips"]
+  expect sent(edit sequence, day(3)) == ["ann tips"]
 }
 
 test "a preview shows who would exit, and leaves out those that it doesn't touch" {
@@ -228,7 +223,7 @@ test "a preview shows who would exit, and leaves out those that it doesn't touch
 }
 
 test "a preview shows that someone who has finished would exit, though no step changes" {
-  var sequence = with_ann([on_day("welcome", 0)], until: 0)
+  var sequence = ann_on_day(0, [on_day("welcome", 0)])
   sequence.record("ann", "bought")
   revised = Plan([on_day("welcome", 0)], exit_events: ["bought"])
   expect sequence.preview(revised, day(1))
@@ -245,8 +240,7 @@ test "a sequence that's saved and read back carries on where it was" {
 
   var restored = try bytes.try_decode<Sequence>(bytes.encode(sequence))
   restored.enroll("di", day(3))
-  expect restored.release(day(3)).map(it => "{it.subject} {it.enrollment} {it.step}")
-    == ["cy 3 nudge", "di 5 welcome"]
+  expect sent_with_number(edit restored, day(3)) == ["cy 3 nudge", "di 5 welcome"]
 }
 
 test "a saved sequence is refused if two enrollments could be confused" {
@@ -275,6 +269,6 @@ test "a sequence that the first version saved still carries on" {
   expect (try sequence.get("bo")).exit_event == "left"
 
   sequence.enroll("cy", day(8))
-  expect sequence.release(day(8)).map(it => "{it.subject} {it.enrollment} {it.step}")
+  expect sent_with_number(edit sequence, day(8))
     == ["ann 1 nudge", "ann 1 tomorrow", "cy 4 welcome"]
 }
