@@ -2,19 +2,9 @@
 // whatever its steps and however far its subjects have got. An argument sets the number of subjects
 // who enroll on each hour of the daily course.
 
-import followups { Hours, Plan, Sequence, Step, Timing, Window }
+import followups { Hours, Plan, Sequence, Step, Timing }
 
-fn office_hours() -> Hours {
-  open = Window { opens: 8h, closes: 20h }
-  Hours {
-    zone: "America/New_York",
-    monday: open,
-    tuesday: open,
-    wednesday: open,
-    thursday: open,
-    friday: open,
-  }
-}
+import ./office { office_hours }
 
 // Monday, 1 March 2027, at 00:00 in New York.
 const start = Moment.epoch() + 24h * 20_878 + 5h

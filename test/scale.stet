@@ -4,20 +4,10 @@
 // `plain` or `hours`, picks one.
 
 import bytes
-import followups { Hours, Plan, Sequence, Step, Window }
+import followups { Hours, Plan, Sequence, Step }
 import tzdata
 
-fn office_hours() -> Hours {
-  open = Window { opens: 8h, closes: 20h }
-  Hours {
-    zone: "America/New_York",
-    monday: open,
-    tuesday: open,
-    wednesday: open,
-    thursday: open,
-    friday: open,
-  }
-}
+import ./office { office_hours }
 
 fn plan_with_tips_after(wait: Duration, hours: Hours?) -> Plan {
   steps: List<Step> = [
