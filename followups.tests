@@ -1,6 +1,8 @@
 import codec
 
-import ./helpers { day, days_before, days_later, on_day, sent, sent_with_number, with_ann }
+import ./helpers {
+  day, days_before, days_later, on_day, read_back, sent, sent_with_number, with_ann,
+}
 
 fn onboarding() -> Sequence {
   nudge = Step { ..days_later("nudge", 3), unless: ["replied"] }
@@ -238,7 +240,7 @@ test "a sequence that's saved and read back carries on where it was" {
   sequence.record("bo", "unsubscribed")
   sequence.remove("di")
 
-  var restored = try bytes.try_decode<Sequence>(bytes.encode(sequence))
+  var restored = read_back(sequence)
   restored.enroll("di", day(3))
   expect sent_with_number(edit restored, day(3)) == ["cy 3 nudge", "di 5 welcome"]
 }
@@ -262,9 +264,7 @@ const first_save: List<Text> = [
 test "a sequence that the first version saved still carries on" {
   saved = try codec.from_base64(first_save.join(""))
   var sequence = try bytes.try_decode<Sequence>(saved)
-  if each(false, true) {
-    sequence = try bytes.try_decode<Sequence>(bytes.encode(sequence))
-  }
+  if each(false, true) { sequence = read_back(sequence) }
 
   expect (try sequence.get("bo")).exit_event == "left"
 

@@ -1,5 +1,6 @@
 // The helpers that more than one file of tests uses.
 
+import bytes { Anywhere, Bytes }
 import tzdata
 import zone { Zone }
 
@@ -74,4 +75,9 @@ pub fn fates(sequence: Sequence, now: Moment, subject: Str = "ann") -> List<Fate
 
 pub fn has_finished(sequence: Sequence) -> Bool {
   sequence.get("ann") is some(ann) and ann.is_finished(sequence.plan)
+}
+
+// Saves a value and reads it back, as a restart would.
+pub fn read_back<T: Bytes<Anywhere> + Owned>(value: T) -> T {
+  bytes.try_decode<T>(bytes.encode(value)) else panic("it was just saved")
 }

@@ -1,4 +1,4 @@
-import ./helpers { weekdays }
+import ./helpers { read_back, weekdays }
 
 test "a plan keeps its steps in order" {
   plan = Plan([
@@ -36,7 +36,7 @@ test "a countdown reminder comes before its appointment" {
 
 test "a saved plan is checked as it's read" {
   step = Step { id: "tips", timing: :after_enrollment(1h) }
-  expect bytes.try_decode<Plan>(bytes.encode(Plan([step], ["left"]))) == Plan([step], ["left"])
+  expect read_back(Plan([step], ["left"])) == Plan([step], ["left"])
   expect Plan.from_stand_in(SavedPlan { steps: [step, step], exit_events: [] }) is none
 }
 
@@ -59,7 +59,7 @@ test "times are whole minutes, from 00:00 to 24:00" {
 
 test "a saved plan keeps its hours, which are checked as it's read" {
   hours = each(weekdays(0h, 24h), weekdays(23h + 59m, 24h))
-  expect (try bytes.try_decode<Plan>(bytes.encode(Plan([], hours: hours)))).hours == hours
+  expect read_back(Plan([], hours: hours)).hours == hours
   closed = SavedPlan { steps: [], exit_events: [], hours: Hours { zone: "UTC" } }
   expect Plan.from_stand_in(closed) is none
 }

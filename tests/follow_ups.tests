@@ -6,7 +6,8 @@ import codec
 
 import ../followups { Enrollment, Fate, Plan, Sequence, Step }
 import ../helpers {
-  days_before, fates, has_finished, hour, hours_later, ids_at, march, sent, weekdays, with_ann,
+  days_before, fates, has_finished, hour, hours_later, ids_at, march, read_back, sent, weekdays,
+  with_ann,
 }
 
 fn email() -> Step { days_before("email", 1) }
@@ -111,9 +112,7 @@ test "an e-mail and its text that were both added late come back together" {
   sequence.revise(Plan([booked, email(), hours_later("text", 0)]), hour(180))
   expect fates(sequence, hour(180))[1..] == List.filled(2, Fate.decided(:added_late, hour(180)))
 
-  if each(false, true) {
-    sequence = try bytes.try_decode<Sequence>(bytes.encode(sequence))
-  }
+  if each(false, true) { sequence = read_back(sequence) }
 
   sequence.set_appointment("ann", hour(1000))
   expect fates(sequence, hour(181))[1..] == List.filled(2, Fate.expected(:released, hour(976)))

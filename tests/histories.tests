@@ -1,11 +1,10 @@
 // Long, random histories, through the package's public calls. There are few subjects, steps and
 // events, and times are whole or half hours, so that they often collide.
 
-import bytes
 import random
 
 import ../followups { Change, Decision, Fate, Hours, Impact, Plan, Sequence, Step, Timing, Window }
-import ../helpers { march }
+import ../helpers { march, read_back }
 import ./model { Model, zone_names }
 
 const names: List<Text> = ["ann", "bo", "cy"]
@@ -213,7 +212,7 @@ fn World.act(edit self) {
       plan = @any_plan()
       @revise(plan, catch_up: @rng.below(2) == 0)
     }
-    11 => @sequence = bytes.try_decode<Sequence>(bytes.encode(@sequence)) else panic("unreadable")
+    11 => @sequence = read_back(@sequence)
     // A clock can be set back.
     12 | 13 | 14 => @now += @span(-1, 4)
     15 => {

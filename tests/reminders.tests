@@ -5,8 +5,8 @@ import codec
 
 import ../followups { Change, Enrollment, Fate, Impact, Outcome, Plan, Sequence, Step }
 import ../helpers {
-  days_before, fates, has_finished, hour, hours_later, ids_at, on_day, sent, sent_with_due,
-  with_ann,
+  days_before, fates, has_finished, hour, hours_later, ids_at, on_day, read_back, sent,
+  sent_with_due, with_ann,
 }
 
 fn week() -> Step { days_before("week", 7) }
@@ -80,9 +80,7 @@ test "canceling the appointment closes the steps that came back with a reminder"
 test "once the reminder has gone, its steps follow it, through a restart or a cancellation" {
   var sequence = missed_run()
   sequence.set_appointment("ann", hour(100))
-  if each(false, true) {
-    sequence = try bytes.try_decode<Sequence>(bytes.encode(sequence))
-  }
+  if each(false, true) { sequence = read_back(sequence) }
 
   expect sent_with_due(edit sequence, hour(76))
     == [("ann tomorrow", hour(76)), ("ann text", hour(76))]

@@ -5,7 +5,8 @@ import codec
 
 import ../followups { Change, Enrollment, Fate, Hours, Impact, Outcome, Plan, Sequence, Step }
 import ../helpers {
-  days_before, fates, has_finished, hours_later, ids_at, march, sent, sent_with_due, weekdays,
+  days_before, fates, has_finished, hours_later, ids_at, march, read_back, sent, sent_with_due,
+  weekdays,
 }
 
 fn in_office_hours(take steps: List<Step>) -> Plan { Plan(steps, ["left"], weekdays(8h, 20h)) }
@@ -55,10 +56,6 @@ test "steps that came back with a reminder can be closed again while it waits fo
   expect sent_with_due(edit sequence, march(6, 9h)) == [("ann welcome", march(6, 9h))]
   sequence.set_appointment("ann", none)
   expect has_finished(sequence)
-}
-
-fn read_back(sequence: Sequence) -> Sequence {
-  bytes.try_decode<Sequence>(bytes.encode(sequence)) else panic("it was just saved")
 }
 
 // Ann's `tips` were due on Friday at 19:00.

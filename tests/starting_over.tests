@@ -5,7 +5,8 @@ import codec
 
 import ../followups { Enrollment, Plan, Release, Sequence, Step }
 import ../helpers {
-  fates, has_finished, hour, hours_later, ids_at, march, sent_with_number, weekdays, with_ann,
+  fates, has_finished, hour, hours_later, ids_at, march, read_back, sent_with_number, weekdays,
+  with_ann,
 }
 
 fn visit_plan() -> Plan {
@@ -111,9 +112,7 @@ test "a subject who starts over counts as the latest to be enrolled, even after 
   var sequence = booked_sequence()
   sequence.enroll("bo", hour(10), appointment: hour(200))
   sequence.start_over("ann", hour(10), hour(300))
-  if each(true, false) {
-    sequence = try bytes.try_decode<Sequence>(bytes.encode(sequence))
-  }
+  if each(true, false) { sequence = read_back(sequence) }
 
   expect sent_with_number(edit sequence, hour(10)) == ["bo 2 booked", "ann 3 booked"]
 }
@@ -176,7 +175,7 @@ test "a late repeat of a request doesn't undo a move or a cancellation, even aft
   sequence.set_appointment("ann", if is_canceled { none } else { hour(200) })
 
   saved = bytes.encode(sequence)
-  sequence = try bytes.try_decode<Sequence>(saved)
+  sequence = read_back(sequence)
   expect sequence.start_over("ann", hour(10), hour(300)) fails :stale_request
   expect bytes.encode(sequence) == saved
   if is_canceled {
@@ -222,7 +221,7 @@ test "an enrollment that's used by itself refuses a late repeat too" {
   ann.start_over(visit_plan(), hour(10), hour(300))
   ann.set_appointment(hour(200))
   before = ann
-  ann = try bytes.try_decode<Enrollment>(bytes.encode(ann))
+  ann = read_back(ann)
   expect ann.start_over(visit_plan(), hour(10), hour(300)) fails :stale_request
   expect ann == before
 }
