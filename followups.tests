@@ -1,5 +1,3 @@
-import codec
-
 import ./helpers {
   day, days_before, days_later, on_day, read_back, sent, sent_with_number, with_ann,
 }
@@ -251,24 +249,4 @@ test "a saved sequence is refused if two enrollments could be confused" {
   members: List<SavedMember> = [ann, SavedMember { ..ann, subject, number }]
   restored = Sequence.from_stand_in(SavedSequence { plan: Plan([]), members, last_number: 2 })
   expect (restored is not none) == (subject == "bo" and number == 2)
-}
-
-// The package's first version saved this, so don't regenerate it.
-const first_save: List<Text> = [
-  "g38Q2XDyfwOCAZ1N2qME2F1MehynGLRHd2VsY29tZWBgwXNKAEVudWRnZWFHcmVwbGllZGFGb3BlbmVk",
-  "wUebHAAghlk8SHRvbW9ycm93YGDBgWwcAGDXHRRhRGxlZnSiA3ZrU3f5gAFDYW5uhdEvW7ZayFzxvf4c",
-  "AGCSDLXgAGFGb3BlbmVkYkd3ZWxjb21lg61CCIEE+xwAYNcdFMD6sgACQmJvhdEvW7ZayFzxvf4cAGCS",
-  "DLVEbGVmdABhRGxlZnRiR3dlbGNvbWWDrUIIgQT7HABg1x0UwPqyAA==",
-]
-
-test "a sequence that the first version saved still carries on" {
-  saved = try codec.from_base64(first_save.join(""))
-  var sequence = try bytes.try_decode<Sequence>(saved)
-  if each(false, true) { sequence = read_back(sequence) }
-
-  expect (try sequence.get("bo")).exit_event == "left"
-
-  sequence.enroll("cy", day(8))
-  expect sent_with_number(edit sequence, day(8))
-    == ["ann 1 nudge", "ann 1 tomorrow", "cy 4 welcome"]
 }

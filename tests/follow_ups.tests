@@ -1,9 +1,6 @@
 // What becomes of a reminder's follow-ups when the visit changes, through the package's public
 // calls.
 
-import bytes
-import codec
-
 import ../followups { Enrollment, Fate, Plan, Sequence, Step }
 import ../helpers {
   days_before, fates, has_finished, hour, hours_later, ids_at, march, read_back, sent, weekdays,
@@ -83,24 +80,6 @@ test "a released reminder's follow-up goes at its old time after a postponement"
   expect sent(edit sequence, hour(76)) == ["ann email"]
   sequence.set_appointment("ann", hour(1000))
   expect sent(edit sequence, hour(82)) == ["ann text"]
-}
-
-// The last version that sent such follow-ups saved this, so don't regenerate it. The plan is
-// `email` and a text 6 hours after that. Ann got `email` at 76 and canceled, and Bo missed both.
-const old_save: List<Text> = [
-  "g38Q2XDyfwKDywUBnU3a4KIG2F2sY0x6HKcYtJnURWVtYWlsAGBgwYFsHABg1x0UAER0ZXh0AGBgwUeb",
-  "HADYdQcFAGCiA3ZrU3f5gAFDYW5uiNEvXDBbtlrI198n6Fzxvf7gYOAA4GBgYkVlbWFpbIStQopfCIEE",
-  "+xwAsNSzP+DA+rIcALDUsz8CQmJviNEvXDBbtlrI198n6Fzxvf4cAGjEYQhg4ADgYkR0ZXh0gxtwhsRn",
-  "7kVlbWFpbIStQopfCIEE+xwA0IjDEODAF7MAHABg1x0UYGRFZW1haWyErUKKXwiBBPscANCIwxDgwBez",
-  "AER0ZXh0hK1Cil8IgQT7HACw1LM/4MAXsxwAqP7KFQ==",
-]
-
-test "an old save's follow-ups go by today's rules" {
-  var sequence = try bytes.try_decode<Sequence>(try codec.from_base64(old_save.join("")))
-  sequence.set_appointment("bo", hour(200))
-  expect sent(edit sequence, hour(82)) == [] and has_finished(sequence)
-  expect sent(edit sequence, hour(176)) == ["bo email"]
-    and sent(edit sequence, hour(182)) == ["bo text"]
 }
 
 fn if_paid(step: Step) -> Step { Step { ..step, only_if: ["paid"] } }

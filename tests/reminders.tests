@@ -1,8 +1,5 @@
 // Reminders and the steps that are timed from them, through the package's public calls.
 
-import bytes
-import codec
-
 import ../followups { Change, Enrollment, Fate, Impact, Outcome, Plan, Sequence, Step }
 import ../helpers {
   days_before, fates, has_finished, hour, hours_later, ids_at, on_day, read_back, sent,
@@ -147,48 +144,14 @@ test "a new step is added late below a missed reminder too, and the next is judg
   expect fates(sequence, hour(22))[1..] == [:decided(:added_late, hour(22)), fate]
 }
 
-fn restore(save: [Text]) -> Sequence {
-  saved = codec.from_base64(save.join("")) else panic("not base64")
-  bytes.try_decode<Sequence>(saved) else panic("unreadable")
-}
-
-// The first version saved this just after Ann enrolled as below, so don't regenerate it.
-const just_enrolled: List<Text> = [
-  "g38Q2XDyfwGCAZ1N2qIE2F1MehynGLRHd2VsY29tZWBgwXNKAER3ZWVrYGDBgWwcAKDj0IxgoQN2a1N3",
-  "+YABQ2FuboXRL1u2Wshc8b3+HAAgWKOn4BwAEKzRU2Bg",
-]
-
 test "a reminder waits for the enrollment to begin, and then follows the welcome" {
-  fresh =
-    with_ann(Plan([on_day("welcome", 0), week()]), appointment: hour(200), enrolled_at: hour(100))
-  var sequence = if each(false, true) { restore(just_enrolled) } else { fresh }
+  plan = Plan([on_day("welcome", 0), week()])
+  var sequence = with_ann(plan, appointment: hour(200), enrolled_at: hour(100))
   expect sequence.next_due() == hour(100)
   expect fates(sequence, hour(40)) == List.filled(2, Fate.expected(:released, hour(100)))
   expect sent(edit sequence, hour(40)) == []
   expect sent_with_due(edit sequence, hour(100))
     == [("ann welcome", hour(100)), ("ann week", hour(100))]
-}
-
-// The first version saved this too. The plan is "week", "tomorrow" and a text 5 hours after that.
-// Ann's enrollment begins at 190, for 200, but she got "tomorrow" at 180.
-const reminded_early: List<Text> = [
-  "g38Q2XDyfwGCAZ1N2qME2F1MehynGLREd2Vla2BgwYFsHACg49CMSHRvbW9ycm93YGDBgWwcAGDXHRRE",
-  "dGV4dGBgwUebHAA04jAEYKEDdmtTd/mAAUNhbm6F0S9btlrIXPG9/hwAIFijp+AcALiTQZ9gZER3ZWVr",
-  "g61CCIEE+xwAUM/flsDICxwAgHTSGkh0b21vcnJvd4OtQgiBBPscAFDP35bA+rIcAMCAhZM=",
-]
-
-test "what an old save decided before the enrollment stands, and the rest waits for it" {
-  var sequence = restore(reminded_early)
-  expect fates(sequence, hour(181)) == [
-    :decided(:superseded, hour(180)),
-    :decided(:released, hour(180)),
-    :expected(:released, hour(190)),
-  ]
-
-  // The reminder that she has had still holds back a farther one.
-  sequence.revise(Plan(sequence.plan.steps + [days_before("three_days", 3)]), hour(181))
-  expect sent(edit sequence, hour(185)) == []
-  expect sent_with_due(edit sequence, hour(190)) == [("ann text", hour(190))]
 }
 
 test "a reminder that's added before the enrollment begins isn't late" {

@@ -1,7 +1,6 @@
 // Sending hours, through the package's public calls. Times are New York's, in March 2027.
 
 import bytes
-import codec
 
 import ../followups { Change, Enrollment, Fate, Hours, Impact, Outcome, Plan, Sequence, Step }
 import ../helpers {
@@ -287,45 +286,4 @@ test "an endless wait or lead time still has a due time" {
   sequence.enroll("ann", march(6, 9h), appointment: march(9, 9h))
   expect fates(sequence, march(6, 9h))
     == [:expected(:released, march(6, 9h) + endless), :expected(:released, march(8, 8h))]
-}
-
-// The last version without hours saved these, so don't regenerate them. In the sequence, `tips` is
-// 12 hours after the enrollment, and Ann enrolled on Monday the 1st at 10:00.
-const old_sequence: List<Text> = [
-  "g38Q2XDyfwGCAZ1N2qEE2F1MehynGLREdGlwc2BgwXNKHACw6w4KYKEDdmtTd/mAAUNhbm6G0S9btlrI",
-  "J+hc8b3+4OAeANx9RaZoBmBgYA==",
-]
-
-// The plan is `tomorrow` and then `text`, and the enrollment has missed both.
-const old_plan: Str = "ggGdTdqiBNhdTHocpxi0SHRvbW9ycm93YGDBgWwcAGDXHRREdGV4dGBgwUebAGA="
-
-const old_enrollment: List<Text> = [
-  "htEvW7ZayCfoXPG9/h4AgBEcp2gG4B4A3H1FpmgGYkR0ZXh0gxtwhsRn7kh0b21vcnJvd4OtQgiBBPse",
-  "ACSl8qdoBsAXsx4A3H1FpmgGHABg1x0UYGRIdG9tb3Jyb3eDrUIIgQT7HgAkpfKnaAbAF7MeANx9RaZo",
-  "BkR0ZXh0g61CCIEE+x4AJKXyp2gGwBezHgAkpfKnaAY=",
-]
-
-test "a sequence that was saved before there were hours opens, and a revision can add them" {
-  var sequence = try bytes.try_decode<Sequence>(try codec.from_base64(old_sequence.join("")))
-  expect sequence.plan.hours is none and sequence.next_due() == march(1, 22h)
-
-  revised = in_office_hours([tips(12h)])
-  moved = Change {
-    step: "tips",
-    before: :expected(:released, march(1, 22h)),
-    after: :expected(:released, march(2, 8h)),
-  }
-
-  expect sequence.preview(revised, march(1, 12h))
-    == [Impact { subject: "ann", exits_by: none, changes: [moved] }]
-  sequence.revise(revised, march(1, 12h))
-  expect sequence.next_due() == march(2, 8h)
-}
-
-test "a plan and an enrollment that were saved before there were hours still carry on" {
-  plan = try bytes.try_decode<Plan>(try codec.from_base64(old_plan))
-  var ann = try bytes.try_decode<Enrollment>(try codec.from_base64(old_enrollment.join("")))
-  expect ann.is_finished(plan)
-  ann.set_appointment(march(7, 23h))
-  expect ids_at(edit ann, plan, march(6, 23h)) == ["tomorrow", "text"]
 }

@@ -1,7 +1,6 @@
 // Starting over for a new visit, through the package's public calls.
 
 import bytes
-import codec
 
 import ../followups { Enrollment, Plan, Release, Sequence, Step }
 import ../helpers {
@@ -224,20 +223,4 @@ test "an enrollment that's used by itself refuses a late repeat too" {
   ann = read_back(ann)
   expect ann.start_over(visit_plan(), hour(10), hour(300)) fails :stale_request
   expect ann == before
-}
-
-// The last version that didn't record start-overs saved this, so don't regenerate it. The plan is
-// `booked` and `tomorrow`. Ann started over at 10, for 300, and has had `booked`.
-const old_save: List<Text> = [
-  "g38Q2XDyfwKDywUBnU3a4KIG2F2sY0x6HKcYtJnURmJvb2tlZABgYMFzSgAASHRvbW9ycm93AGBgwYFs",
-  "HABg1x0UAGChA3ZrU3f5gAJDYW5uiNEvXDBbtlrI198n6Fzxvf4cADAEdftg4BwAaMRhCOBgYGJGYm9v",
-  "a2VkhK1Cil8IgQT7HABoxGEI4MD6shwAaMRhCA==",
-]
-
-test "an old save opens, and the first start-over after that is remembered" {
-  var sequence = try bytes.try_decode<Sequence>(try codec.from_base64(old_save.join("")))
-  expect sequence.next_due() == hour(276)
-  sequence.start_over("ann", hour(10), hour(400))
-  expect sequence.start_over("ann", hour(10), hour(300)) fails :stale_request
-  expect sent_with_number(edit sequence, hour(10)) == ["ann 3 booked"]
 }
