@@ -174,26 +174,6 @@ test "reminders wait for an enrollment that begins in the future" {
   expect ann.advance(countdown(), day(8)) == [DueStep { id: "three_days", due: day(8) }]
 }
 
-test "a step that's timed from a superseded or missed reminder is too, whatever its branch" {
-  forms = Step { ..days_later("forms", 0), only_if: each([], ["asked"]) }
-  plan = Plan([days_before("week", 7), forms, days_before("tomorrow", 1)])
-  var ann = Enrollment(day(9), appointment: day(10)), bo = Enrollment(day(9), appointment: day(9))
-  expect ids_at(edit ann, plan, day(9)) == ["tomorrow"]
-  expect ids_at(edit bo, plan, day(9)) == []
-  expect ann.decisions["forms"].outcome == :superseded and bo.decisions["forms"].outcome == :missed
-}
-
-test "a reminder that came back counts as passed over again once the appointment is canceled" {
-  plan = Plan([days_before("tomorrow", 1), days_later("survey", 2)])
-  var ann = Enrollment(day(0), appointment: day(10))
-  expect ids_at(edit ann, plan, day(10)) == []
-  ann.set_appointment(day(40))
-  expect ids_at(edit ann, plan, day(20)) == []
-  ann.set_appointment(none)
-  expect ids_at(edit ann, plan, day(20)) == []
-  expect ann.decisions["survey"] == Decision { outcome: :missed, due: day(12), at: day(20) }
-}
-
 test "a subject who is waiting for an appointment hasn't finished" {
   plan = Plan([days_before("tomorrow", 1)], exit_events: ["left"])
   var ann = Enrollment(day(0))

@@ -20,6 +20,10 @@ pub fn days_before(id: Str, days: Int) -> Step {
   Step { id, timing: :before_appointment(24h * days) }
 }
 
+pub fn week() -> Step { days_before("week", 7) }
+
+pub fn tomorrow() -> Step { days_before("tomorrow", 1) }
+
 // The moment at which a zone's clock shows this day of March 2027 and this time. The Mondays are
 // the 1st, 8th and 15th, and American clocks go forward on the 14th.
 pub fn march(date: Int, time: Duration, zone: Str = "America/New_York") -> Moment {

@@ -2,10 +2,9 @@
 
 import bytes
 
-import ../followups { Change, Enrollment, Fate, Hours, Impact, Outcome, Plan, Sequence, Step }
+import ../followups { Enrollment, Fate, Hours, Outcome, Plan, Sequence, Step }
 import ../helpers {
-  days_before, fates, has_finished, hours_later, ids_at, march, read_back, sent, sent_with_due,
-  weekdays,
+  days_before, fates, has_finished, hours_later, march, read_back, sent, sent_with_due, weekdays,
 }
 
 fn in_office_hours(take steps: List<Step>) -> Plan { Plan(steps, ["left"], weekdays(8h, 20h)) }
