@@ -20,6 +20,10 @@ pub fn days_before(id: Str, days: Int) -> Step {
   Step { id, timing: :before_appointment(24h * days) }
 }
 
+pub fn booked() -> Step { on_day("booked", 0) }
+
+pub fn email() -> Step { days_before("email", 1) }
+
 pub fn week() -> Step { days_before("week", 7) }
 
 pub fn tomorrow() -> Step { days_before("tomorrow", 1) }

@@ -1,13 +1,11 @@
 // A reminder's follow-ups, which are the steps that are timed from it, through the package's public
 // calls.
 
-import ../followups { Decision, Enrollment, Fate, Plan, Sequence, Step }
+import ../followups { Change, Decision, Enrollment, Fate, Impact, Plan, Sequence, Step }
 import ../helpers {
-  day, days_before, days_later, fates, has_finished, hour, hours_later, ids_at, march, read_back,
-  sent, sent_with_due, tomorrow, week, weekdays, with_ann,
+  booked, day, days_before, days_later, email, fates, has_finished, hour, hours_later, ids_at,
+  march, read_back, sent, sent_with_due, tomorrow, week, weekdays, with_ann,
 }
-
-fn email() -> Step { days_before("email", 1) }
 
 fn if_paid(step: Step) -> Step { Step { ..step, only_if: ["paid"] } }
 
@@ -108,6 +106,31 @@ test "a follow-up is missed, whatever its branch, if the visit begins during its
   expect ids_at(edit bo, plan, hour(97)) == ["email"]
   expect bo.advance(plan, hour(103)) == []
   expect bo.decisions["text"].outcome == :missed
+}
+
+test "a survey that's meant for after the visit is missed if the text above it was" {
+  plan = Plan([email(), hours_later("text", 6), hours_later("survey", 48)])
+  var sequence = with_ann(plan, hour(100), enrolled_at: hour(97))
+  expect sent(edit sequence, hour(97)) == ["ann email"]
+  expect fates(sequence, hour(97))[1..] == [103, 151].map(at => Fate.expected(:missed, hour(at)))
+  for at in [103, 151] { expect sent(edit sequence, hour(at)) == [] }
+  expect has_finished(sequence)
+}
+
+test "a revision can make a follow-up one that's meant for after the visit" {
+  var sequence = with_ann(Plan([email(), hours_later("text", 6)]), hour(100), enrolled_at: hour(97))
+  expect sent(edit sequence, hour(97)) == ["ann email"]
+  revised = Plan([email(), hours_later("text", 24)])
+  change = Change {
+    step: "text",
+    before: :expected(:missed, hour(103)),
+    after: :expected(:released, hour(121)),
+  }
+
+  expect sequence.preview(revised, hour(98))
+    == [Impact { subject: "ann", exits_by: none, changes: [change] }]
+  sequence.revise(revised, hour(98))
+  expect sent(edit sequence, hour(121)) == ["ann text"]
 }
 
 test "a follow-up still goes after the visit if the waits add up to the lead time" {
@@ -254,10 +277,9 @@ test "a step that has come back waits for one that's put above it" {
 }
 
 test "an e-mail and its text that were both added late come back together" {
-  booked = Step { id: "booked", timing: :after_enrollment(0s) }
-  var sequence = with_ann(Plan([booked]), hour(200))
+  var sequence = with_ann(Plan([booked()]), hour(200))
   expect sent(edit sequence, hour(0)) == ["ann booked"]
-  sequence.revise(Plan([booked, email(), hours_later("text", 0)]), hour(180))
+  sequence.revise(Plan([booked(), email(), hours_later("text", 0)]), hour(180))
   expect fates(sequence, hour(180))[1..] == List.filled(2, Fate.decided(:added_late, hour(180)))
 
   if each(false, true) { sequence = read_back(sequence) }
@@ -330,4 +352,19 @@ test "nor does the run below one that a revision put in, and that was released a
   sequence.set_appointment("ann", hour(1000))
   expect fates(sequence, hour(179)).last_items(2)
     == List.filled(2, Fate.decided(:skipped, hour(176)))
+}
+
+test "nor does the run below a step that was passed over apart from the reminder" {
+  text = if_paid(hours_later("text", 0))
+  var sequence = with_ann(Plan([booked(), text]), hour(200))
+  expect sent(edit sequence, hour(0)) == ["ann booked"]
+  call = if_paid(hours_later("call", 180))
+  sequence.revise(Plan([booked(), if_paid(email()), text, call]), hour(1))
+  for at in [176, 180] { expect sent(edit sequence, hour(at)) == [] }
+
+  sequence.record("ann", "paid")
+  sequence.set_appointment("ann", hour(1000))
+  expect sent(edit sequence, hour(976)) == ["ann email"]
+  expect fates(sequence, hour(976))[2..] == [0, 180].map(at => Fate.decided(:skipped, hour(at)))
+  expect has_finished(sequence)
 }

@@ -224,3 +224,14 @@ test "an enrollment that's used by itself refuses a late repeat too" {
   expect ann.start_over(visit_plan(), hour(10), hour(300)) fails :stale_request
   expect ann == before
 }
+
+test "a start-over that's dated far ahead blocks the others, until the subject is removed" {
+  var sequence = without_forms()
+  sequence.start_over("ann", hour(5000), hour(6000))
+  expect sequence.start_over("ann", hour(20), hour(300)) fails :stale_request
+  expect sequence.next_due() == hour(5000)
+
+  sequence.remove("ann")
+  sequence.enroll("ann", hour(20), appointment: hour(300))
+  expect sent_with_number(edit sequence, hour(20)) == ["ann 3 booked"]
+}
