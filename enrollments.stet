@@ -3,6 +3,8 @@
 part enrollments/timing
 part enrollments/reminders
 part enrollments/coming_back
+part enrollments/deciding
+part enrollments/looking_ahead
 
 import bytes { Bytes }
 
@@ -34,9 +36,6 @@ pub data Decision {
 // reminder that was brought forward would hold no farther one back, and come back at once if it was
 // passed over.
 fn Decision.counts_at(self) -> Moment { @ahead_of else @at }
-
-// Whether the step that's timed from this one is passed over too, for the same reason.
-fn Decision.carries_on(self) -> Bool { @outcome is :superseded | :missed }
 
 // A step for the caller to carry out.
 pub data DueStep { id: Text, due: Moment }
@@ -502,36 +501,6 @@ pub fn Enrollment.advance(edit self, plan: Plan, now: Moment) -> List<DueStep> {
   released
 }
 
-// Decides all that calls of `advance` would from `now` on, if each came on time. Those would look
-// at the whole plan for every step. But a reminder only depends on those that are decided before
-// it, and any other step on the one above it, so in that order each is only looked at once.
-internal fn Enrollment.advance_to_end(edit self, plan: Plan, now: Moment) {
-  claim @next_due(plan) is none
-  claim @has_same_facts(old self)
-  claim if old @exit_event is not none or not @has_had_exit(plan) { @exit_event == old @exit_event }
-  claim every index in 0..plan.steps.size { @is_on_time(old self, plan, index, now) }
-
-  @note_exit(plan)
-  var cutoff = @cutoff(plan)
-  spec exit_event = @exit_event
-  for index in @reminders_to_come(plan, now) {
-    invariant @has_same_facts(old self) and @exit_event == exit_event
-    invariant if cutoff is some(lead) { @is_reminded(plan, lead) }
-    invariant every i in 0..plan.steps.size { @is_on_time(old self, plan, i, now) }
-
-    @decide_on_time(plan, index, edit cutoff, now)
-  }
-
-  for index in 0..plan.steps.size {
-    invariant @has_same_facts(old self) and @exit_event == exit_event
-    invariant if cutoff is some(lead) { @is_reminded(plan, lead) }
-    invariant every i in 0..plan.steps.size { @is_on_time(old self, plan, i, now) }
-    invariant every i in 0..index { @pending_due(plan, i) is none }
-
-    @decide_on_time(plan, index, edit cutoff, now)
-  }
-}
-
 // Ends the enrollment if it has had one of the plan's exit events, which may have been recorded
 // under another plan.
 fn Enrollment.note_exit(edit self, plan: Plan) {
@@ -572,148 +541,6 @@ fn Enrollment.advance_step(
   }
 
   if @judge(plan, index, is_closest, due, now) is :released { due } else { none }
-}
-
-// Decides the step at `index` at the moment when a release would, if it has such a moment. A
-// reminder goes unless it's cut off, and then cuts off those that are no closer.
-fn Enrollment.decide_on_time(
-  edit self,
-  plan: Plan,
-  index: Size,
-  edit cutoff: Duration?,
-  now: Moment,
-) {
-  require index < plan.steps.size
-  proved require if cutoff is some(lead) { @is_reminded(plan, lead) }
-
-  spec id = plan.steps[index].id
-  claim if cutoff is some(lead) { @is_reminded(plan, lead) }
-  claim @has_same_facts(old self) and @exit_event == old @exit_event
-  claim every other: Text { other == id or @agrees_on(other, old self) }
-  claim every lead: Duration {
-    if (old self).is_reminded(plan, lead) { @is_reminded(plan, lead) }
-  }
-
-  claim @pending_due(plan, index) is none
-  claim @is_on_time(old self, plan, index, now)
-
-  @follow_reminder(plan, index)
-  due = @due_after_release(plan, index, now) else return
-  step = plan.steps[index]
-  is_closest = step.timing is :before_appointment(lead) and not is_cut_off(lead, cutoff)
-  outcome = @judge(plan, index, is_closest, due, max(due, now))
-  if outcome is :released and step.timing is :before_appointment(lead) { cutoff = lead }
-}
-
-// When a step is due, once a release at `now` has held it if it's overdue out of hours.
-fn Enrollment.due_after_release(self, plan: Plan, index: Size, now: Moment) -> Moment? {
-  require index < plan.steps.size
-
-  claim (result is none) == (@pending_due(plan, index) is none)
-  claim if result is some(due) {
-    @was_due_at(plan, index, due) and @is_open_for(plan, plan.steps[index], max(due, now))
-  }
-
-  due = try @pending_due(plan, index)
-  if due <= now
-      and plan.hours_for(plan.steps[index]) is some(hours)
-      and not hours.is_open(@zone_under(hours), now) {
-    return hours.next_opening(@zone_under(hours), now)
-  }
-
-  due
-}
-
-// The positions of the reminders that are to come, by when they'll be decided, then the closest
-// first, and then in the plan's order.
-fn Enrollment.reminders_to_come(self, plan: Plan, now: Moment) -> List<Size> {
-  claim every index in result { index < plan.steps.size }
-
-  var found = List<(Moment, Duration, Size)>()
-  for index, step in plan.steps {
-    :before_appointment(lead) = step.timing else continue
-    due = @due_after_release(plan, index, now) else continue
-    found.push((max(due, now), lead, index))
-  }
-
-  found.sort()
-  found.map(it => it.2)
-}
-
-// Releases a step that's due and in hours, or passes it over.
-fn Enrollment.judge(
-  edit self,
-  plan: Plan,
-  index: Size,
-  is_closest: Bool,
-  due: Moment,
-  now: Moment,
-) -> Outcome {
-  require index < plan.steps.size
-  proved require @pending_due(plan, index) is not none
-
-  spec step = plan.steps[index]
-  claim @has_same_facts(old self) and @exit_event == old @exit_event
-  claim every other: Text { other == step.id or @agrees_on(other, old self) }
-  claim @stands(step)
-    and @decisions.get(step.id) is some(decision)
-    and decision.outcome == result
-    and decision.due == due
-    and @is_made_at(decision, step, now)
-  claim result is :released or @is_tied_like_previous(plan, index)
-  claim if (old self).is_stale(plan, index) {
-    (old @decisions).get(plan.steps[index - 1].id) is some(previous) and result == previous.outcome
-  } else {
-    result == (old self).outcome_for(plan, index, is_closest, now)
-  }
-
-  outcome = @carried_outcome(plan, index) else @outcome_for(plan, index, is_closest, now)
-  ahead_of = @time_ahead(plan.steps[index], now)
-  @decide(plan, index, Decision { outcome, due, at: now, ahead_of })
-  outcome
-}
-
-// A reminder's own time, if that's still ahead.
-fn Enrollment.time_ahead(self, step: Step, now: Moment) -> Moment? {
-  :before_appointment(lead) = step.timing else return none
-  time = (try @appointment) - lead
-  if now < time { time } else { none }
-}
-
-// Every decision goes through here, so that a follow-up is tied whatever it's passed over for.
-fn Enrollment.decide(edit self, plan: Plan, index: Size, decision: Decision) {
-  require index < plan.steps.size
-
-  step = plan.steps[index]
-  can_be_tied = decision.outcome is not :released and step.timing is :after_previous(_)
-  tie = if can_be_tied and index > 0 { @tie_after(plan.steps[index - 1]) } else { none }
-  @decisions[step.id] = decision
-  _ = @held_at.swap_remove(step.id)
-  if tie is some(known) { @ties[step.id] = known } else { _ = @ties.swap_remove(step.id) }
-}
-
-// Why the step at `index` is passed over with the one that it's timed from, if it is.
-fn Enrollment.carried_outcome(self, plan: Plan, index: Size) -> Outcome? {
-  require index < plan.steps.size
-
-  if index == 0 or plan.steps[index].timing is not :after_previous(_) { return none }
-  previous = try @decision_on(plan.steps[index - 1])
-  if previous.carries_on() { previous.outcome } else { none }
-}
-
-// What to do with any other step that's due. A reminder's lead time is positive, so it's missed by
-// the same rule as a follow-up that's meant for before the appointment.
-fn Enrollment.outcome_for(self, plan: Plan, index: Size, is_closest: Bool, now: Moment) -> Outcome {
-  require index < plan.steps.size
-
-  if plan.lead_of(index) is some(lead) {
-    appointment = @appointment else return :missed
-    if lead > 0s and appointment <= now { return :missed }
-  }
-
-  step = plan.steps[index]
-  if not @is_on_branch(step) { return :skipped }
-  if step.timing is :before_appointment(_) and not is_closest { :superseded } else { :released }
 }
 
 // The lead time of the reminder that would go under the revised plan, now or at the opening that
@@ -791,10 +618,6 @@ fn Enrollment.ready_lead(
   due = try @pending_due(plan, index)
   if due > hours.next_opening(@zone_under(hours), now) { return none }
   if @could_go(step, lead, cutoff) { lead } else { none }
-}
-
-fn Enrollment.is_on_branch(self, step: Step) -> Bool {
-  step.only_if.all(event => @events.has(event)) and not step.unless.any(event => @events.has(event))
 }
 
 // The claims above are written in terms of these definitions, which are never compiled.
@@ -926,18 +749,6 @@ spec fn Enrollment.is_added_late(
     and decision.due == time
 }
 
-// Whether a decision has this real moment, and a reminder's own time if that's later.
-spec fn Enrollment.is_made_at(self, decision: Decision, step: Step, now: Moment) -> Bool {
-  decision.at == now
-    and if step.timing is :before_appointment(lead)
-        and @appointment is some(start)
-        and now < start - lead {
-          decision.ahead_of == start - lead
-        } else {
-          decision.ahead_of is none
-        }
-}
-
 // Whether a reminder that both plans have is ready to go, and this step is closer than all that
 // are. If none is, the same goes for the new ones that aren't late.
 pub spec fn Enrollment.takes_over(
@@ -1009,28 +820,6 @@ spec fn Enrollment.is_first_exit(self, plan: Plan, exit: Str) -> Bool {
   }
 }
 
-pub spec fn Enrollment.is_meant_for(self, step: Step) -> Bool {
-  (every event in step.only_if { @events.has(event) })
-    and every event in step.unless { not @events.has(event) }
-}
-
-// Whether the step at `index` is timed from one that stands superseded or missed.
-pub spec fn Enrollment.is_stale(self, plan: Plan, index: Int) -> Bool {
-  step = plan.steps.get(index) else return false
-  previous = plan.steps.get(index - 1) else return false
-  step.timing is :after_previous(_)
-    and @decision_on(previous) is some(decision)
-    and decision.outcome is :superseded | :missed
-}
-
-// Whether the step at `index` is a reminder or follows one, and there's no appointment, or that has
-// begun and the step was meant for before it.
-pub spec fn Enrollment.has_no_visit_for(self, plan: Plan, index: Int, now: Moment) -> Bool {
-  lead = lead_left(plan.steps, index) else return false
-  start = @appointment else return true
-  start <= now and lead > 0s
-}
-
 // Whether the subject is waiting for a step that's theirs, whose time has come and which may go
 // now.
 pub spec fn Enrollment.is_owed(self, plan: Plan, index: Int, now: Moment) -> Bool {
@@ -1056,45 +845,4 @@ pub spec fn is_paid_up(before: Enrollment, after: Enrollment, plan: Plan, now: M
       }
     }
   }
-}
-
-// Whether the step at `index` was decided just now, no earlier than its time, in hours and for a
-// true reason.
-pub spec fn Enrollment.is_fairly_decided(self, plan: Plan, index: Int, now: Moment) -> Bool {
-  step = plan.steps.get(index) else return false
-  decision = @decisions.get(step.id) else return false
-  has_no_visit = @has_no_visit_for(plan, index, now)
-  is_true = if @is_stale(plan, index) {
-    @decisions.get(plan.steps[index - 1].id) is some(previous)
-      and decision.outcome == previous.outcome
-  } else {
-    match decision.outcome {
-      :released => @is_meant_for(step) and not has_no_visit
-      :skipped => not @is_meant_for(step) and not has_no_visit
-      :superseded => step.timing is :before_appointment(lead) and @is_reminded(plan, lead)
-      :missed => has_no_visit
-      :added_late => false
-    }
-  }
-
-  is_true
-    and @was_due_at(plan, index, decision.due)
-    and decision.due <= now
-    and @is_open_for(plan, step, now)
-    and @is_made_at(decision, step, now)
-}
-
-// Whether the step at `index` keeps the decision that stood, or is undecided, or has been decided
-// for a true reason at its time, or at `now` if that had gone by.
-pub spec fn Enrollment.is_on_time(
-  self,
-  before: Enrollment,
-  plan: Plan,
-  index: Int,
-  now: Moment,
-) -> Bool {
-  step = plan.steps.get(index) else return false
-  if before.stands(step) { return @keeps_decision(before, step) }
-  decision = @decision_on(step) else return true
-  decision.at == max(decision.due, now) and @is_fairly_decided(plan, index, decision.at)
 }
