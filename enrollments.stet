@@ -6,6 +6,7 @@ part enrollments/coming_back
 part enrollments/deciding
 part enrollments/looking_ahead
 part enrollments/revising
+part enrollments/releasing
 
 import bytes { Bytes }
 
@@ -177,272 +178,12 @@ pub fn Enrollment.start_over(
   replace(edit self, fresh)
 }
 
-// Decides every step that's due, and returns those to carry out, in the order that they came due.
-// Out of hours, a step that has to keep to them becomes due at the next opening instead.
-pub fn Enrollment.advance(edit self, plan: Plan, now: Moment) -> List<DueStep> {
-  // It returns just the steps that it newly counts as received, and each of them once.
-  claim every id: Text {
-    result.count(step => step.id == id) + (old self).times_received(id) == @times_received(id)
-  }
-
-  claim if old @exit_event is not none { result.is_empty() }
-
-  // Nobody gets anything before their enrollment begins, or is told that it was due before then.
-  claim every step in result { @enrolled_at <= step.due <= now }
-
-  // Nobody who has had one of this plan's exit events gets a step, whichever plan recorded it.
-  claim if @has_had_exit(plan) { result.is_empty() }
-  claim (@exit_event is not none) == (old @exit_event is not none or @has_had_exit(plan))
-  claim if old @exit_event is none and @exit_event is some(exit) { @is_first_exit(plan, exit) }
-
-  claim @has_same_facts(old self)
-
-  // Each step comes with the time that it was due, and in the order of those times.
-  claim every step in result {
-    @decisions.get(step.id) is some(decision) and decision.due == step.due
-  }
-
-  claim every later in 0..result.size {
-    every earlier in 0..later { result[earlier].due <= result[later].due }
-  }
-
-  // It only decides the plan's open steps whose time has come, and the reason that it records is
-  // true. A step that came back with its reminder may be left with no decision.
-  claim every id: Text {
-    plan.has_step(id) or @decisions.get(id) == (old @decisions).get(id)
-  }
-
-  claim every index, step in plan.steps {
-    if @decisions.get(step.id) != (old @decisions).get(step.id) {
-      @exit_event is none
-        and not (old self).stands(step)
-        and (@is_fairly_decided(plan, index, now) or not @decisions.has(step.id))
-    }
-  }
-
-  claim every index, step in plan.steps {
-    if (old self).stands(step) {
-      @decision_on(step) == (old self).decision_on(step)
-    } else if @stands(step) {
-      @is_fairly_decided(plan, index, now)
-    }
-  }
-
-  // It's decided as due at the time that its timing, the hours and any earlier hold give.
-  claim every index, step in plan.steps {
-    if not (old self).stands(step) and @decision_on(step) is some(decision) {
-      @time_if_held(plan, index, (old @held_at).get(step.id)) == decision.due
-    }
-  }
-
-  // Nobody gets a step out of hours, unless it's marked any time, and nor is one passed over.
-  claim every step in plan.steps {
-    if not @is_open_for(plan, step, now) {
-      not is_new(old self, self, step.id) and @decision_on(step) == (old self).decision_on(step)
-    }
-  }
-
-  // Waiting loses no step. One that isn't decided keeps its due time, or if that has come and it's
-  // out of hours, is due at the next opening.
-  claim every index, step in plan.steps {
-    if @exit_event is none and (old self).pending_due(plan, index) is some(due) {
-      if now < due {
-        @pending_due(plan, index) == due
-      } else if @is_open_for(plan, step, now) {
-        @stands(step)
-      } else {
-        @pending_due(plan, index) == opening_for(plan, step, @zone, now)
-      }
-    }
-  }
-
-  // Later waits count from these times, so each new decision has the real one.
-  claim every id, decision in @decisions {
-    (old @decisions).get(id) == decision or decision.at == now
-  }
-
-  // Nobody gets a step that isn't in the plan, or early, or from another branch.
-  claim every id: Text {
-    if is_new(old self, self, id) { plan.steps.any(step => step.id == id) }
-  }
-
-  claim every index, step in plan.steps {
-    if is_new(old self, self, step.id) {
-      @time_if_held(plan, index, (old @held_at).get(step.id)) is some(due)
-        and due <= now
-        and @is_meant_for(step)
-    }
-  }
-
-  // Nobody gets a step that's timed from one which stands superseded or missed.
-  claim every index, step in plan.steps {
-    if is_new(old self, self, step.id) { not @is_stale(plan, index) }
-  }
-
-  // Nobody gets a reminder or its follow-up while they have no appointment, or once that has begun
-  // if the step was meant for before.
-  claim every index, step in plan.steps {
-    if is_new(old self, self, step.id) { not @has_no_visit_for(plan, index, now) }
-  }
-
-  // A step that it passes over, for any reason, comes back just when the one that it's timed from
-  // does.
-  claim every index, step in plan.steps {
-    if not (old self).stands(step) and @stands(step) and not @has_received(step.id) {
-      @keeps_with_previous(plan, index)
-    }
-  }
-
-  // No move brings back a step that stands below a released one, even if it was decided first.
-  claim every index in 1..plan.steps.size {
-    if @exit_event is none
-        and @has_received(plan.steps[index - 1].id)
-        and @stands(plan.steps[index]) {
-      @keeps_with_previous(plan, index)
-    }
-  }
-
-  // At most one reminder goes, only before the appointment, and no closer one is overdue with it.
-  claim is_closest_only(old self, self, plan, now)
-
-  // Nor has one that's at least as close gone since its time.
-  claim every index, step in plan.steps {
-    if step.timing is :before_appointment(_) and is_new(old self, self, step.id) {
-      (old self).is_candidate(plan, index, now)
-    }
-  }
-
-  // A reminder that goes holds back every farther one, even if it goes ahead of their times.
-  claim every step in plan.steps {
-    if step.timing is :before_appointment(lead) and is_new(old self, self, step.id) {
-      every other in plan.steps {
-        if other.timing is :before_appointment(farther) and lead <= farther {
-          @is_reminded(plan, farther)
-        }
-      }
-    }
-  }
-
-  // Nothing is left due.
-  claim every index in 0..plan.steps.size {
-    if @pending_due(plan, index) is some(due) { now < due }
-  }
-
-  // Every step that's owed is released, apart from a reminder that's superseded.
-  claim is_paid_up(old self, self, plan, now)
-
-  @note_exit(plan)
-  if @exit_event is not none { return [] }
-
-  closest = @closest_reminder(plan, now)
-  var released = List<DueStep>()
-
-  // One pass is enough, since a step only ever waits for the one above it.
-  for index, step in plan.steps {
-    invariant @has_same_facts(old self) and @exit_event is none
-    invariant every id: Text { plan.has_step(id) or @agrees_on(id, old self) }
-    invariant every i in index..plan.steps.size { @agrees_on(plan.steps[i].id, old self) }
-    invariant every other in plan.steps {
-      if (old self).stands(other) { @keeps_decision(old self, other) }
-    }
-
-    invariant every i in 0..index {
-      if @pending_due(plan, i) is some(due) { now < due }
-    }
-
-    invariant every i in 0..index {
-      if plan.steps[i].timing is :before_appointment(_)
-          and is_new(old self, self, plan.steps[i].id) {
-        closest == i and @appointment is some(appointment) and now < appointment
-      }
-    }
-
-    invariant every i in 0..index {
-      if (old self).is_owed(plan, i, now)
-          and (closest == i or plan.steps[i].timing is not :before_appointment(_)) {
-        @decisions.get(plan.steps[i].id) is some(decision)
-          and decision.outcome is :released
-          and decision.at == now
-      }
-    }
-
-    invariant every i in 0..index { @has_waited(old self, plan, i, now) }
-
-    invariant every step in released {
-      @decisions.get(step.id) is some(decision)
-        and decision.due == step.due
-        and decision.outcome is :released
-    }
-
-    invariant every i in 0..index { @is_advanced(old self, plan, i, closest == i, now) }
-    invariant every id: Text {
-      released.count(it => it.id == id) + (old self).times_received(id) == @times_received(id)
-    }
-
-    invariant every step in released { @enrolled_at <= step.due <= now }
-    invariant every i in 0..index { @stays_below_released(plan, i) }
-
-    if @advance_step(plan, index, closest == index, now) is some(due) {
-      released.push(DueStep { id: step.id, due })
-    }
-  }
-
-  prove every index, step in plan.steps {
-    if not (old self).stands(step) and @stands(step) { @is_fairly_decided(plan, index, now) }
-  }
-
-  prove every index, step in plan.steps {
-    if not (old self).stands(step) and @stands(step) and not @has_received(step.id) {
-      @keeps_with_previous(plan, index)
-    }
-  } by {
-    a_tied_step_keeps_with_previous(self, plan, index)
-  }
-
-  released.sort_by(step => step.due)
-  released
-}
-
 // Ends the enrollment if it has had one of the plan's exit events, which may have been recorded
 // under another plan.
 fn Enrollment.note_exit(edit self, plan: Plan) {
   if @exit_event is none {
     @exit_event = plan.exit_events.first_where(event => @events.has(event))
   }
-}
-
-// Decides the step at `index` if it's due, or holds it if that's out of hours. If it's released,
-// this returns when it was due.
-fn Enrollment.advance_step(
-  edit self,
-  plan: Plan,
-  index: Size,
-  is_closest: Bool,
-  now: Moment,
-) -> Moment? {
-  require index < plan.steps.size
-
-  spec id = plan.steps[index].id
-  claim @has_same_facts(old self) and @exit_event == old @exit_event
-  claim every other: Text { other == id or @agrees_on(other, old self) }
-  claim if (old self).stands(plan.steps[index]) { @keeps_decision(old self, plan.steps[index]) }
-  claim @is_advanced(old self, plan, index, is_closest, now)
-  claim @has_waited(old self, plan, index, now)
-  claim @stays_below_released(plan, index)
-  claim if @pending_due(plan, index) is some(due) { now < due }
-  claim (result is not none) == is_new(old self, self, id)
-  claim if result is some(due) { @decisions.get(id) is some(decision) and decision.due == due }
-
-  step = plan.steps[index]
-  @follow_reminder(plan, index)
-  due = try @pending_due(plan, index)
-  if due > now { return none }
-  if plan.hours_for(step) is some(hours) and not hours.is_open(@zone_under(hours), now) {
-    @held_at[step.id] = now
-    return none
-  }
-
-  if @judge(plan, index, is_closest, due, now) is :released { due } else { none }
 }
 
 // The claims above are written in terms of these definitions, which are never compiled.
@@ -510,53 +251,6 @@ spec fn Enrollment.agrees_on(self, id: Str, other: Enrollment) -> Bool {
     and @held_at.get(id) == other.held_at.get(id)
 }
 
-// Whether the step at `index` is held just if it's undecided and was found overdue out of hours, or
-// was held already.
-spec fn Enrollment.has_waited(
-  self,
-  before: Enrollment,
-  plan: Plan,
-  index: Int,
-  now: Moment,
-) -> Bool {
-  step = plan.steps.get(index) else return false
-  held = before.held_at.get(step.id)
-  if @stands(step) { return true }
-  if @time_if_held(plan, index, held) is some(due) and due <= now and @exit_event is none {
-    not @is_open_for(plan, step, now) and @held_at.get(step.id) == now
-  } else {
-    @held_at.get(step.id) == held
-  }
-}
-
-// Whether the step at `index` has the decision that it had, or has been untied, or was decided just
-// now.
-spec fn Enrollment.is_advanced(
-  self,
-  before: Enrollment,
-  plan: Plan,
-  index: Int,
-  is_closest: Bool,
-  now: Moment,
-) -> Bool {
-  step = plan.steps.get(index) else return false
-  if before.stands(step) { return @keeps_decision(before, step) }
-  if @decisions.get(step.id) == before.decisions.get(step.id) and not @stands(step) { return true }
-  decision = @decisions.get(step.id) else return step.timing is :after_previous(_)
-  @stands(step)
-    and @time_if_held(plan, index, before.held_at.get(step.id)) == decision.due
-    and decision.due <= now
-    and @is_open_for(plan, step, now)
-    and @is_made_at(decision, step, now)
-    and (decision.outcome is :released or @is_tied_like_previous(plan, index))
-    and if @is_stale(plan, index) {
-      @decisions.get(plan.steps[index - 1].id) is some(previous)
-        and decision.outcome == previous.outcome
-    } else {
-      decision.outcome == before.outcome_for(plan, index, is_closest, now)
-    }
-}
-
 pub spec fn Enrollment.has_had_exit(self, plan: Plan) -> Bool {
   any event in plan.exit_events { @events.has(event) }
 }
@@ -566,32 +260,5 @@ spec fn Enrollment.is_first_exit(self, plan: Plan, exit: Str) -> Bool {
     event == exit
       and @events.has(exit)
       and every earlier in 0..index { not @events.has(plan.exit_events[earlier]) }
-  }
-}
-
-// Whether the subject is waiting for a step that's theirs, whose time has come and which may go
-// now.
-pub spec fn Enrollment.is_owed(self, plan: Plan, index: Int, now: Moment) -> Bool {
-  step = plan.steps.get(index) else return false
-  @exit_event is none
-    and @decision_on(step) is none
-    and @is_meant_for(step)
-    and @has_come(plan, index, now)
-    and @is_open_for(plan, step, now)
-    and not @is_stale(plan, index)
-    and not @has_no_visit_for(plan, index, now)
-}
-
-// Whether each step that was owed has been released, unless an exit event canceled it, or it's a
-// reminder and one as close has gone since its time.
-pub spec fn is_paid_up(before: Enrollment, after: Enrollment, plan: Plan, now: Moment) -> Bool {
-  every index, step in plan.steps {
-    if before.is_owed(plan, index, now) and not before.has_had_exit(plan) {
-      if step.timing is :before_appointment(lead) {
-        after.is_reminded(plan, lead)
-      } else {
-        after.has_received(step.id)
-      }
-    }
   }
 }
