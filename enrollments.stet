@@ -1,12 +1,16 @@
-// One subject's way through a plan.
+// One subject's way through a plan. What a plan may hold, and what it implies for every subject, is
+// in plans.stet.
+//
+// This file has an enrollment's data, and the calls that record what happens to the subject. Each
+// part below has one job, with its code first and then the definitions that its claims use.
 
-part enrollments/timing
-part enrollments/reminders
-part enrollments/coming_back
-part enrollments/deciding
-part enrollments/looking_ahead
-part enrollments/revising
-part enrollments/releasing
+part enrollments/timing         // When each step is due: `next_due`.
+part enrollments/releasing      // Going through the steps that are due: `advance`.
+part enrollments/reminders      // Which of several reminders goes.
+part enrollments/deciding       // Whether a step is released or passed over.
+part enrollments/coming_back    // Which decisions still stand: `decision_on`.
+part enrollments/revising       // Moving to another plan: `revise`.
+part enrollments/looking_ahead  // Deciding the steps to come, for a forecast.
 
 import bytes { Bytes }
 
@@ -186,7 +190,7 @@ fn Enrollment.note_exit(edit self, plan: Plan) {
   }
 }
 
-// The claims above are written in terms of these definitions, which are never compiled.
+// The claims are written in terms of these definitions, which are never compiled.
 
 pub spec fn Enrollment.times_received(self, step_id: Str) -> Int {
   if @has_received(step_id) { 1 } else { 0 }
