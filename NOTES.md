@@ -36,7 +36,7 @@ None.
 - A branch is judged when `release` reaches the step, by the events recorded up to then. Events have no times, and are never forgotten within an enrollment.
 - A step that's timed from a superseded or missed step is passed over for the same reason when its wait is up, whatever its branch, and so on down a run of them. After a step that was released, skipped or added late, the next one is judged by itself.
 - Whether a follow-up was meant for before the appointment goes by the plan as it is when the step is decided, and by the waits as they're written, however long they really took. Waits that add up to just the lead time are for after.
-- Only reminders and their follow-ups are thinned out. Other steps that are overdue together are all released, in the order that they came due, and in the plan's order if they tie.
+- Only reminders and their follow-ups are thinned out. Other steps that are overdue together are all released, in the order that they came due, and in the plan's order if that's the same time.
 - A step that was passed over stays so, even if it's retimed or a later revision has `catch_up`. Reminders are the exception: one is owed again if its own time moves to after the moment when it was passed over, or for a missed one, if the appointment does.
 - For that rule and for superseding, a reminder that's decided ahead of its own time counts as decided at its own time, as that stood then. The wait after it counts from the real moment.
 - A follow-up is *passed over with* its reminder if it's passed over, for any reason, while that stands passed over. It comes back with the reminder, and waits on it afresh. It stays passed over while a revision has it timed from something else, or while it's below a step that was released, even one that was put in later, or that was passed over apart from that reminder.

@@ -116,7 +116,7 @@ A step's *own time* is the one in the table above, so waits and leads are still 
 - **A reminder that's decided ahead of its own time** has that time in its `Decision.ahead_of`. It counts as decided then, so no farther reminder follows it. The wait after it counts from the real moment.
 - **A change** of hours, marks or zone retimes the steps that are still to come, and repeats none. Without hours, marks and zones do nothing.
 
-The zones are Stet's copy of IANA's database, which with the code for hours adds about 0.9 MB to a program. **It goes stale,** so if a country changes its clocks, build again with a Stet that knows of that.
+The zones are Stet's copy of IANA's database, which with the code for hours adds about 0.9 MB to a program. **It goes out of date,** so if a country changes its clocks, build again with a Stet that knows of that.
 
 ## Starting over
 A moved appointment repeats no reminder. For a new visit, `start_over` begins a new enrollment, with a new number, and takes the subject through the present plan from the top. It works partway through, or after the last step.
@@ -158,7 +158,7 @@ tomorrow for ann, in enrollment 1
 tomorrow for ann, in enrollment 2
 ```
 - **The old visit.** Nothing more goes for it, even a step that was overdue or waiting for an opening. The call returns the old enrollment.
-- **What's kept.** The subject keeps its own zone, and those of its events that are in `keep`. Listing one that it hasn't had does nothing. In a tie, it counts as the latest to be enrolled.
+- **What's kept.** The subject keeps its own zone, and those of its events that are in `keep`. Listing one that it hasn't had does nothing. Among those who are due at the same time, it counts as the latest to be enrolled.
 - **Refusals.** It fails with `:not_enrolled`, with `:same_appointment` if the subject already has that appointment, with `:exited` if it has had an exit event, or with `:stale_request` if `at` isn't later than its last start-over. The first of those that applies is given. A refusal changes nothing, and uses up no number. So **don't call `set_appointment` for the new visit first.** To bring back someone who has exited, remove them and enroll them again.
 - **Repeats.** A repeat with a later time looks like a new request, so **pass the time when the request was first made,** and not the time when it arrives. Someone who hasn't started over since being enrolled can do so at any time, even one before the enrollment.
 

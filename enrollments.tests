@@ -117,7 +117,7 @@ test "of the reminders that are overdue together, only the closest is released" 
   expect ids_at(edit ann, countdown(), day(9)) == ["tomorrow"]
 }
 
-test "a tie goes to the first in the plan, and other kinds of step aren't held back" {
+test "of two reminders as close, the first goes, and other kinds of step aren't held back" {
   plan = Plan([days_before("text", 1), days_before("email", 1), on_day("welcome", 0)])
   var ann = Enrollment(day(0), appointment: day(10))
   expect ids_at(edit ann, plan, day(9)) == ["welcome", "text"]

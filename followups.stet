@@ -796,7 +796,8 @@ spec fn Member.is_ahead_of(self, other: Member) -> Bool {
 }
 
 // Whether a release has this member's details and its step's exact due time, and is of a step on
-// its branch whose time has come, that may go now, and that isn't stale or too late for its visit.
+// its branch whose time has come, that may go now, and that isn't timed from a superseded or missed
+// step or too late for its visit.
 spec fn Member.is_right(
   self,
   release: Release,
@@ -812,7 +813,7 @@ spec fn Member.is_right(
         and @enrollment.decided_time_of(before, plan, index) == release.due
         and @enrollment.is_open_for(plan, step, now)
         and @enrollment.is_meant_for(step)
-        and not @enrollment.is_stale(plan, index)
+        and not @enrollment.inherits_outcome(plan, index)
         and not @enrollment.has_no_visit_for(plan, index, now)
     }
 }

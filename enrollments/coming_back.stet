@@ -118,7 +118,7 @@ fn Enrollment.follow_reminder(edit self, plan: Plan, index: Size) {
     renewed = @renewed_tie(plan, index, tie)
     if not @has_come_back(renewed) { @ties[step.id] = renewed }
   } else if @decisions.get(tie.reminder) != tie.decision {
-    // Its reminder has been decided afresh, so it starts over. Until then it keeps its decision,
+    // Its reminder has been decided afresh, so it waits on that. Until then it keeps its decision,
     // since canceling the appointment restores that.
     _ = @decisions.swap_remove(step.id)
     _ = @ties.swap_remove(step.id)

@@ -23,29 +23,29 @@ fn Enrollment.judge(
     and decision.due == due
     and @is_made_at(decision, step, now)
   claim result is :released or @is_tied_like_previous(plan, index)
-  claim if (old self).is_stale(plan, index) {
+  claim if (old self).inherits_outcome(plan, index) {
     (old @decisions).get(plan.steps[index - 1].id) is some(previous) and result == previous.outcome
   } else {
     result == (old self).outcome_for(plan, index, is_closest, now)
   }
 
-  outcome = @carried_outcome(plan, index) else @outcome_for(plan, index, is_closest, now)
+  outcome = @inherited_outcome(plan, index) else @outcome_for(plan, index, is_closest, now)
   ahead_of = @time_ahead(plan.steps[index], now)
   @decide(plan, index, Decision { outcome, due, at: now, ahead_of })
   outcome
 }
 
 // Why the step at `index` is passed over with the one that it's timed from, if it is.
-fn Enrollment.carried_outcome(self, plan: Plan, index: Size) -> Outcome? {
+fn Enrollment.inherited_outcome(self, plan: Plan, index: Size) -> Outcome? {
   require index < plan.steps.size
 
   if index == 0 or plan.steps[index].timing is not :after_previous(_) { return none }
   previous = try @decision_on(plan.steps[index - 1])
-  if previous.carries_on() { previous.outcome } else { none }
+  if previous.is_inherited() { previous.outcome } else { none }
 }
 
 // Whether the step that's timed from this one is passed over too, for the same reason.
-fn Decision.carries_on(self) -> Bool { @outcome is :superseded | :missed }
+fn Decision.is_inherited(self) -> Bool { @outcome is :superseded | :missed }
 
 // What to do with any other step that's due. A reminder's lead time is positive, so it's missed by
 // the same rule as a follow-up that's meant for before the appointment.
@@ -93,7 +93,7 @@ pub spec fn Enrollment.is_fairly_decided(self, plan: Plan, index: Int, now: Mome
   step = plan.steps.get(index) else return false
   decision = @decisions.get(step.id) else return false
   has_no_visit = @has_no_visit_for(plan, index, now)
-  is_true = if @is_stale(plan, index) {
+  is_true = if @inherits_outcome(plan, index) {
     @decisions.get(plan.steps[index - 1].id) is some(previous)
       and decision.outcome == previous.outcome
   } else {
@@ -131,12 +131,17 @@ pub spec fn Enrollment.is_meant_for(self, step: Step) -> Bool {
 }
 
 // Whether the step at `index` is timed from one that stands superseded or missed.
-pub spec fn Enrollment.is_stale(self, plan: Plan, index: Int) -> Bool {
+pub spec fn Enrollment.inherits_outcome(self, plan: Plan, index: Int) -> Bool {
   step = plan.steps.get(index) else return false
   previous = plan.steps.get(index - 1) else return false
   step.timing is :after_previous(_)
     and @decision_on(previous) is some(decision)
     and decision.outcome is :superseded | :missed
+}
+
+// The old name for that, which callers' claims may still use.
+pub spec fn Enrollment.is_stale(self, plan: Plan, index: Int) -> Bool {
+  @inherits_outcome(plan, index)
 }
 
 // Whether the step at `index` is a reminder or follows one, and there's no appointment, or that has

@@ -101,7 +101,7 @@ pub fn Enrollment.advance(edit self, plan: Plan, now: Moment) -> List<DueStep> {
 
   // Nobody gets a step that's timed from one which stands superseded or missed.
   claim every index, step in plan.steps {
-    if is_new(old self, self, step.id) { not @is_stale(plan, index) }
+    if is_new(old self, self, step.id) { not @inherits_outcome(plan, index) }
   }
 
   // Nobody gets a reminder or its follow-up while they have no appointment, or once that has begun
@@ -273,7 +273,7 @@ pub spec fn Enrollment.is_owed(self, plan: Plan, index: Int, now: Moment) -> Boo
     and @is_meant_for(step)
     and @has_come(plan, index, now)
     and @is_open_for(plan, step, now)
-    and not @is_stale(plan, index)
+    and not @inherits_outcome(plan, index)
     and not @has_no_visit_for(plan, index, now)
 }
 
@@ -311,7 +311,7 @@ spec fn Enrollment.is_advanced(
     and @is_open_for(plan, step, now)
     and @is_made_at(decision, step, now)
     and (decision.outcome is :released or @is_tied_like_previous(plan, index))
-    and if @is_stale(plan, index) {
+    and if @inherits_outcome(plan, index) {
       @decisions.get(plan.steps[index - 1].id) is some(previous)
         and decision.outcome == previous.outcome
     } else {

@@ -2,7 +2,8 @@
 
 part of enrollments
 
-// The position of the due reminder that has the shortest lead time, and the first such if they tie.
+// The position of the due reminder that has the shortest lead time. Of two that are as close, it's
+// the first in the plan.
 fn Enrollment.closest_reminder(self, plan: Plan, now: Moment) -> Int? {
   claim if result is some(index) { @is_candidate(plan, index, now) }
   claim every index in 0..plan.steps.size {

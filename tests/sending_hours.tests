@@ -30,7 +30,7 @@ test "steps wait for the opening unless they're marked any time, and a reply ove
   expect sequence.next_due() == march(3, 8h)
 }
 
-test "steps that are due at one opening tie, whatever their own times" {
+test "steps that wait for one opening are due at the same time, whatever their own times" {
   var sequence = Sequence(in_office_hours([tips(2h), Step { ..tips(1h), id: "forms" }]))
   sequence.enroll("ann", march(7, 12h))
   sequence.enroll("bo", march(6, 12h))

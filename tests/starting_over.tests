@@ -116,7 +116,7 @@ test "a subject who starts over counts as the latest to be enrolled, even after 
   expect sent_with_number(edit sequence, hour(10)) == ["bo 2 booked", "ann 3 booked"]
 }
 
-test "a subject loses its place in a tie even if its next due time doesn't change" {
+test "a subject loses its place in the queue even if its next due time doesn't change" {
   var sequence = Sequence(visit_plan())
   for subject in ["ann", "bo"] { sequence.enroll(subject, hour(0)) }
   sequence.start_over("ann", hour(0), hour(300))
