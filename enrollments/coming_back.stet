@@ -1,15 +1,21 @@
 // Which decisions still stand, and which steps come back after being passed over.
+//
+// A reminder that was passed over comes back if its time moves later. That erases nothing, since
+// canceling the appointment has to close it again. Instead `decision_on` works out, each time that
+// it's asked, whether a decision still stands.
+//
+// A follow-up comes back with its reminder by way of a tie, whose life goes like this:
+// 1. It's made when the follow-up is passed over while the reminder stands passed over, and has a
+//    copy of that decision on the reminder (`update_tie`).
+// 2. It's renewed from the steps above it at each revision and release. That detaches it if the
+//    step no longer follows that reminder, and attaches it again if it does (`renewed_tie`).
+// 3. While it's attached, the follow-up has come back whenever that decision is reopened, and is
+//    passed over as before whenever it isn't (`has_come_back`).
+// 4. It's spent once the reminder has been decided afresh. The release then erases the tie and the
+//    follow-up's decision, so that the follow-up is like any step to come (`renew_or_erase`).
+// A follow-up that's decided again before that gets a new tie, or none, as in 1.
 
 part of enrollments
-
-// The reminder that stood passed over when a step below it was passed over too, for any reason, and
-// the decision on that reminder. The step comes back whenever that decision is reopened.
-data Tie {
-  reminder: Text,
-  decision: Decision,
-  // The reminder's lead time, or none while the step is detached from it.
-  lead: Duration?,
-}
 
 // The decision on a step, if there's one that still stands.
 pub fn Enrollment.decision_on(self, step: Step) -> Decision? {
@@ -43,6 +49,37 @@ fn Enrollment.is_reopened(self, lead: Duration, decision: Decision) -> Bool {
   }
 }
 
+// What joins a follow-up to the reminder that it was passed over with. It's saved, so its fields
+// have to stay as they are. Ask `state_of` where it is in its life.
+data Tie {
+  reminder: Text,
+  // The decision that passed the reminder over.
+  decision: Decision,
+  // The reminder's lead time, which is only known while the step follows that reminder.
+  lead: Duration?,
+}
+
+type TieState =
+  // The reminder stands passed over, and so does the step.
+  | holding
+  // The step doesn't follow that reminder at present, so no move brings it back.
+  | detached
+  // The reminder has come back, and the step with it.
+  | reopened
+  // The reminder came back, and has since been decided afresh.
+  | spent
+
+fn Enrollment.state_of(self, tie: Tie) -> TieState {
+  lead = tie.lead else return :detached
+  if not @is_reopened(lead, tie.decision) { return :holding }
+  if @decisions.get(tie.reminder) == tie.decision { :reopened } else { :spent }
+}
+
+// Whether a tie is reopened or spent, without the lookup that tells those apart.
+fn Enrollment.has_come_back(self, tie: Tie) -> Bool {
+  tie.lead is some(lead) and @is_reopened(lead, tie.decision)
+}
+
 // A step's tie, if it's timed from the previous step and was passed over with a reminder.
 fn Enrollment.tie_of(self, step: Step) -> read Tie? {
   if step.timing is not :after_previous(_) { return none }
@@ -50,8 +87,15 @@ fn Enrollment.tie_of(self, step: Step) -> read Tie? {
   if (try @decisions.get(step.id)).outcome is :released { none } else { tie }
 }
 
-fn Enrollment.has_come_back(self, tie: Tie) -> Bool {
-  tie.lead is some(lead) and @is_reopened(lead, tie.decision)
+// Gives a step that has just been decided its tie, or none. A follow-up is tied whatever it was
+// passed over for.
+fn Enrollment.update_tie(edit self, plan: Plan, index: Size, outcome: Outcome) {
+  require index < plan.steps.size
+
+  step = plan.steps[index]
+  can_be_tied = outcome is not :released and step.timing is :after_previous(_)
+  tie = if can_be_tied and index > 0 { @tie_after(plan.steps[index - 1]) } else { none }
+  if tie is some(known) { @ties[step.id] = known } else { _ = @ties.swap_remove(step.id) }
 }
 
 // The tie for a step that's passed over below `previous`. A released step gives none.
@@ -76,11 +120,13 @@ fn Enrollment.renewed_tie(self, plan: Plan, index: Size, tie: Tie) -> Tie {
     return fresh
   }
 
-  Tie { ..tie, lead: none }
+  tie.detached()
 }
 
-// Brings a step's tie up to date with a revised plan, once that's done for the steps above it.
-fn Enrollment.retie(edit self, plan: Plan, index: Size) {
+fn Tie.detached(self) -> Tie { Tie { ..self, lead: none } }
+
+// Renews a step's tie under a revised plan, once that's done for the steps above it.
+fn Enrollment.renew_for_revision(edit self, plan: Plan, index: Size) {
   require index < plan.steps.size
 
   claim identical(self, Enrollment { ..old self, ties: @ties })
@@ -96,8 +142,9 @@ fn Enrollment.retie(edit self, plan: Plan, index: Size) {
   @ties[step.id] = @renewed_tie(plan, index, tie)
 }
 
-// Brings a step's tie up to date with what has just been decided above it.
-fn Enrollment.follow_reminder(edit self, plan: Plan, index: Size) {
+// Renews a step's tie after what a release has just decided above it. If the tie is spent, this
+// erases it instead, and the step's decision with it.
+fn Enrollment.renew_or_erase(edit self, plan: Plan, index: Size) {
   require index < plan.steps.size
 
   spec id = plan.steps[index].id
@@ -112,16 +159,19 @@ fn Enrollment.follow_reminder(edit self, plan: Plan, index: Size) {
 
   step = plan.steps[index]
   tie = @tie_of(step) else return
-  if not @has_come_back(tie) {
-    // A step that a revision put above this one may have been released, which detaches it. Only a
-    // revision or a move brings a step back, even if the caller has passed the wrong plan.
-    renewed = @renewed_tie(plan, index, tie)
-    if not @has_come_back(renewed) { @ties[step.id] = renewed }
-  } else if @decisions.get(tie.reminder) != tie.decision {
-    // Its reminder has been decided afresh, so it waits on that. Until then it keeps its decision,
-    // since canceling the appointment restores that.
-    _ = @decisions.swap_remove(step.id)
-    _ = @ties.swap_remove(step.id)
+  match @state_of(tie) {
+    :holding | :detached => {
+      // A step that a revision put above this one may have been released, which detaches it. Only a
+      // revision or a move brings a step back, even if the caller has passed the wrong plan.
+      renewed = @renewed_tie(plan, index, tie)
+      if not @has_come_back(renewed) { @ties[step.id] = renewed }
+    }
+    // The step keeps its decision for now, since canceling the appointment restores that.
+    :reopened => {}
+    :spent => {
+      _ = @decisions.swap_remove(step.id)
+      _ = @ties.swap_remove(step.id)
+    }
   }
 }
 

@@ -73,16 +73,14 @@ fn Enrollment.time_ahead(self, step: Step, now: Moment) -> Moment? {
   if now < time { time } else { none }
 }
 
-// Every decision goes through here, so that a follow-up is tied whatever it's passed over for.
+// Every decision goes through here, so that none is left with an old hold or the wrong tie.
 fn Enrollment.decide(edit self, plan: Plan, index: Size, decision: Decision) {
   require index < plan.steps.size
 
   step = plan.steps[index]
-  can_be_tied = decision.outcome is not :released and step.timing is :after_previous(_)
-  tie = if can_be_tied and index > 0 { @tie_after(plan.steps[index - 1]) } else { none }
+  @update_tie(plan, index, decision.outcome)
   @decisions[step.id] = decision
   _ = @held_at.swap_remove(step.id)
-  if tie is some(known) { @ties[step.id] = known } else { _ = @ties.swap_remove(step.id) }
 }
 
 // The claims are written in terms of these definitions, which are never compiled.

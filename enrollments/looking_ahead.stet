@@ -71,7 +71,7 @@ fn Enrollment.decide_on_time(
   claim @pending_due(plan, index) is none
   claim @is_on_time(old self, plan, index, now)
 
-  @follow_reminder(plan, index)
+  @renew_or_erase(plan, index)
   due = @due_after_release(plan, index, now) else return
   step = plan.steps[index]
   is_closest = step.timing is :before_appointment(lead) and not is_cut_off(lead, cutoff)

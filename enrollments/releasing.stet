@@ -251,7 +251,7 @@ fn Enrollment.advance_step(
   claim if result is some(due) { @decisions.get(id) is some(decision) and decision.due == due }
 
   step = plan.steps[index]
-  @follow_reminder(plan, index)
+  @renew_or_erase(plan, index)
   due = try @pending_due(plan, index)
   if due > now { return none }
   if plan.hours_for(step) is some(hours) and not hours.is_open(@zone_under(hours), now) {
@@ -291,8 +291,8 @@ pub spec fn is_paid_up(before: Enrollment, after: Enrollment, plan: Plan, now: M
   }
 }
 
-// Whether the step at `index` has the decision that it had, or has been untied, or was decided just
-// now.
+// Whether the step at `index` has the decision that it had, or has had that erased, or was decided
+// just now.
 spec fn Enrollment.is_advanced(
   self,
   before: Enrollment,

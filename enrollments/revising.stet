@@ -87,7 +87,7 @@ pub fn Enrollment.revise(
       }
     }
 
-    @retie(revised, index)
+    @renew_for_revision(revised, index)
     if catch_up or current.has_step(step.id) or is_closer(step, lead_to_beat) { continue }
     due = @pending_due(revised, index) else continue
     if due < now {
