@@ -2,12 +2,13 @@
 
 part of enrollments
 
-// Releases a step that's due and in hours, or passes it over.
+// Releases a step that's due and in hours, or passes it over. `is_chosen` says whether it's the one
+// reminder that may go now, and means nothing for another kind of step.
 fn Enrollment.judge(
   edit self,
   plan: Plan,
   index: Size,
-  is_closest: Bool,
+  is_chosen: Bool,
   due: Moment,
   now: Moment,
 ) -> Outcome {
@@ -26,10 +27,10 @@ fn Enrollment.judge(
   claim if (old self).inherits_outcome(plan, index) {
     (old @decisions).get(plan.steps[index - 1].id) is some(previous) and result == previous.outcome
   } else {
-    result == (old self).outcome_for(plan, index, is_closest, now)
+    result == (old self).own_outcome(plan, index, is_chosen, now)
   }
 
-  outcome = @inherited_outcome(plan, index) else @outcome_for(plan, index, is_closest, now)
+  outcome = @inherited_outcome(plan, index) else @own_outcome(plan, index, is_chosen, now)
   ahead_of = @time_ahead(plan.steps[index], now)
   @decide(plan, index, Decision { outcome, due, at: now, ahead_of })
   outcome
@@ -47,9 +48,10 @@ fn Enrollment.inherited_outcome(self, plan: Plan, index: Size) -> Outcome? {
 // Whether the step that's timed from this one is passed over too, for the same reason.
 fn Decision.is_inherited(self) -> Bool { @outcome is :superseded | :missed }
 
-// What to do with any other step that's due. A reminder's lead time is positive, so it's missed by
-// the same rule as a follow-up that's meant for before the appointment.
-fn Enrollment.outcome_for(self, plan: Plan, index: Size, is_closest: Bool, now: Moment) -> Outcome {
+// What becomes of a step that's due and inherits no outcome, going by the appointment, its branch
+// and the choice of reminder. A reminder's lead time is positive, so it's missed by the same rule
+// as a follow-up that's meant for before the appointment.
+fn Enrollment.own_outcome(self, plan: Plan, index: Size, is_chosen: Bool, now: Moment) -> Outcome {
   require index < plan.steps.size
 
   if plan.lead_of(index) is some(lead) {
@@ -59,7 +61,7 @@ fn Enrollment.outcome_for(self, plan: Plan, index: Size, is_closest: Bool, now: 
 
   step = plan.steps[index]
   if not @is_on_branch(step) { return :skipped }
-  if step.timing is :before_appointment(_) and not is_closest { :superseded } else { :released }
+  if step.timing is :before_appointment(_) and not is_chosen { :superseded } else { :released }
 }
 
 fn Enrollment.is_on_branch(self, step: Step) -> Bool {

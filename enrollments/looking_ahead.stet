@@ -14,6 +14,8 @@ internal fn Enrollment.advance_to_end(edit self, plan: Plan, now: Moment) {
   @note_exit(plan)
   var cutoff = @cutoff(plan)
   spec exit_event = @exit_event
+
+  // The reminders come first, in the order that releases would reach them.
   for index in @reminders_to_come(plan, now) {
     invariant @has_same_facts(old self) and @exit_event == exit_event
     invariant if cutoff is some(lead) { @is_reminded(plan, lead) }
@@ -22,6 +24,8 @@ internal fn Enrollment.advance_to_end(edit self, plan: Plan, now: Moment) {
     @decide_on_time(plan, index, edit cutoff, now)
   }
 
+  // That leaves the other steps. They go in the plan's order, so that the step which each is timed
+  // from has been decided before it.
   for index in 0..plan.steps.size {
     invariant @has_same_facts(old self) and @exit_event == exit_event
     invariant if cutoff is some(lead) { @is_reminded(plan, lead) }
@@ -74,8 +78,11 @@ fn Enrollment.decide_on_time(
   @renew_or_erase(plan, index)
   due = @due_after_release(plan, index, now) else return
   step = plan.steps[index]
-  is_closest = step.timing is :before_appointment(lead) and not is_cut_off(lead, cutoff)
-  outcome = @judge(plan, index, is_closest, due, max(due, now))
+
+  // Of those that are due together the closest comes first, so the first that isn't cut off is the
+  // one that a release would choose.
+  is_chosen = step.timing is :before_appointment(lead) and not is_cut_off(lead, cutoff)
+  outcome = @judge(plan, index, is_chosen, due, max(due, now))
   if outcome is :released and step.timing is :before_appointment(lead) { cutoff = lead }
 }
 
@@ -89,13 +96,8 @@ fn Enrollment.due_after_release(self, plan: Plan, index: Size, now: Moment) -> M
   }
 
   due = try @pending_due(plan, index)
-  if due <= now
-      and plan.hours_for(plan.steps[index]) is some(hours)
-      and not hours.is_open(@zone_under(hours), now) {
-    return hours.next_opening(@zone_under(hours), now)
-  }
-
-  due
+  step = plan.steps[index]
+  if due <= now and @must_wait(plan, step, now) { @first_chance(plan, step, now) } else { due }
 }
 
 // The claims are written in terms of these definitions, which are never compiled.

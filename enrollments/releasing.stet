@@ -234,7 +234,7 @@ fn Enrollment.advance_step(
   edit self,
   plan: Plan,
   index: Size,
-  is_closest: Bool,
+  is_chosen: Bool,
   now: Moment,
 ) -> Moment? {
   require index < plan.steps.size
@@ -243,7 +243,7 @@ fn Enrollment.advance_step(
   claim @has_same_facts(old self) and @exit_event == old @exit_event
   claim every other: Text { other == id or @agrees_on(other, old self) }
   claim if (old self).stands(plan.steps[index]) { @keeps_decision(old self, plan.steps[index]) }
-  claim @is_advanced(old self, plan, index, is_closest, now)
+  claim @is_advanced(old self, plan, index, is_chosen, now)
   claim @has_waited(old self, plan, index, now)
   claim @stays_below_released(plan, index)
   claim if @pending_due(plan, index) is some(due) { now < due }
@@ -254,12 +254,12 @@ fn Enrollment.advance_step(
   @renew_or_erase(plan, index)
   due = try @pending_due(plan, index)
   if due > now { return none }
-  if plan.hours_for(step) is some(hours) and not hours.is_open(@zone_under(hours), now) {
+  if @must_wait(plan, step, now) {
     @held_at[step.id] = now
     return none
   }
 
-  if @judge(plan, index, is_closest, due, now) is :released { due } else { none }
+  if @judge(plan, index, is_chosen, due, now) is :released { due } else { none }
 }
 
 // The claims are written in terms of these definitions, which are never compiled.
@@ -298,7 +298,7 @@ spec fn Enrollment.is_advanced(
   before: Enrollment,
   plan: Plan,
   index: Int,
-  is_closest: Bool,
+  is_chosen: Bool,
   now: Moment,
 ) -> Bool {
   step = plan.steps.get(index) else return false
@@ -315,7 +315,7 @@ spec fn Enrollment.is_advanced(
       @decisions.get(plan.steps[index - 1].id) is some(previous)
         and decision.outcome == previous.outcome
     } else {
-      decision.outcome == before.outcome_for(plan, index, is_closest, now)
+      decision.outcome == before.own_outcome(plan, index, is_chosen, now)
     }
 }
 

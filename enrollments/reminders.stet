@@ -27,7 +27,8 @@ fn Enrollment.closest_reminder(self, plan: Plan, now: Moment) -> Int? {
   closest
 }
 
-// The lead time of the step at `index`, if it's a due reminder that could be the one to go.
+// The lead time of the step at `index`, if it's a due reminder that could be the one to go. One on
+// another branch doesn't count, or it would leave the subject with none at all.
 fn Enrollment.candidate_lead(
   self,
   plan: Plan,
@@ -44,12 +45,7 @@ fn Enrollment.candidate_lead(
   step = plan.steps[index]
   :before_appointment(lead) = step.timing else return none
   due = try @pending_due(plan, index)
-  if due <= now and @could_go(step, lead, cutoff) { lead } else { none }
-}
-
-// A reminder on another branch doesn't count, or it would leave the subject with none at all.
-fn Enrollment.could_go(self, step: Step, lead: Duration, cutoff: Duration?) -> Bool {
-  @is_on_branch(step) and not is_cut_off(lead, cutoff)
+  if due <= now and @is_on_branch(step) and not is_cut_off(lead, cutoff) { lead } else { none }
 }
 
 // The lead time from which reminders are held back, because one that's at least as close has gone

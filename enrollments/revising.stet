@@ -152,7 +152,8 @@ fn is_closer(step: Step, lead: Duration?) -> Bool {
   step.timing is :before_appointment(own) and lead is some(other) and own < other
 }
 
-// The same, but it also counts a reminder that's only waiting for the next opening.
+// The lead time of the step at `index`, if it's a reminder that could be the one to go, either now
+// or at the opening that it's waiting for.
 fn Enrollment.ready_lead(
   self,
   plan: Plan,
@@ -167,15 +168,13 @@ fn Enrollment.ready_lead(
   claim if result is some(lead) { lead == lead_at(plan, index) }
 
   step = plan.steps[index]
-  :before_appointment(lead) = step.timing else return none
+  if step.timing is not :before_appointment(_) { return none }
   hours = plan.hours else return @candidate_lead(plan, index, cutoff, now)
   own_time = try @pending_time(plan, index)
   if own_time > now and @fit_to_hours(hours, step, own_time) > now { return none }
 
-  // It may be held for a later opening, if the caller's clock has been set back.
-  due = try @pending_due(plan, index)
-  if due > hours.next_opening(@zone_under(hours), now) { return none }
-  if @could_go(step, lead, cutoff) { lead } else { none }
+  // This leaves out one that's held for a later opening, if the caller's clock has been set back.
+  @candidate_lead(plan, index, cutoff, @first_chance(plan, step, now))
 }
 
 // The claims are written in terms of these definitions, which are never compiled.

@@ -91,6 +91,17 @@ fn Enrollment.fit_to_hours(self, hours: Hours, step: Step, own_time: Moment) -> 
   hours.next_opening(zone, max(start, @enrolled_at))
 }
 
+// Whether a step that's overdue at `now` has to wait, because that's out of hours.
+fn Enrollment.must_wait(self, plan: Plan, step: Step, now: Moment) -> Bool {
+  plan.hours_for(step) is some(hours) and not hours.is_open(@zone_under(hours), now)
+}
+
+// The first moment from `now` on at which a step that's overdue may be decided.
+fn Enrollment.first_chance(self, plan: Plan, step: Step, now: Moment) -> Moment {
+  hours = plan.hours_for(step) else return now
+  hours.next_opening(@zone_under(hours), now)
+}
+
 // The zone that the subject's clock is in.
 fn Enrollment.zone_under(self, hours: Hours) -> Str { @zone else hours.zone }
 
