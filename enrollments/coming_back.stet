@@ -204,6 +204,11 @@ spec fn Enrollment.still_holds(self, decision: Decision, lead: Duration) -> Bool
     }
 }
 
+// Whether a step is timed from the previous one, and its tie has reopened the decision on it.
+spec fn Enrollment.has_come_back_with_reminder(self, step: Step) -> Bool {
+  step.timing is :after_previous(_) and @ties.has(step.id) and not @stands(step)
+}
+
 // Whether a step stands, with the decision that it had before.
 spec fn Enrollment.keeps_decision(self, before: Enrollment, step: Step) -> Bool {
   @stands(step) and @decisions.get(step.id) == before.decisions.get(step.id)

@@ -5,70 +5,88 @@ part of enrollments
 // Decides every step that's due, and returns those to carry out, in the order that they came due.
 // Out of hours, a step that has to keep to them becomes due at the next opening instead.
 pub fn Enrollment.advance(edit self, plan: Plan, now: Moment) -> List<DueStep> {
+  // Rule: nobody gets a step twice.
+
   // It returns just the steps that it newly counts as received, and each of them once.
   claim every id: Text {
     result.count(step => step.id == id) + (old self).times_received(id) == @times_received(id)
   }
 
-  claim if old @exit_event is not none { result.is_empty() }
+  // Rule: nobody gets anything after an exit.
 
-  // Nobody gets anything before their enrollment begins, or is told that it was due before then.
-  claim every step in result { @enrolled_at <= step.due <= now }
-
-  // Nobody who has had one of this plan's exit events gets a step, whichever plan recorded it.
-  claim if @has_had_exit(plan) { result.is_empty() }
+  // That includes one of this plan's exit events that was recorded under another plan.
+  claim if old @exit_event is not none or @has_had_exit(plan) { result.is_empty() }
   claim (@exit_event is not none) == (old @exit_event is not none or @has_had_exit(plan))
   claim if old @exit_event is none and @exit_event is some(exit) { @is_first_exit(plan, exit) }
 
-  claim @has_same_facts(old self)
+  // Rule: nobody gets a step at the wrong time, or one that isn't for them.
 
-  // Each step comes with the time that it was due, and in the order of those times.
+  // Each comes with the time that it was due, which isn't before the enrollment or after now, and
+  // they come in the order of those times.
   claim every step in result {
-    @decisions.get(step.id) is some(decision) and decision.due == step.due
+    @enrolled_at <= step.due <= now
+      and @decisions.get(step.id) is some(decision)
+      and decision.due == step.due
   }
 
   claim every later in 0..result.size {
     every earlier in 0..later { result[earlier].due <= result[later].due }
   }
 
-  // It only decides the plan's open steps whose time has come, and the reason that it records is
-  // true. A step that came back with its reminder may be left with no decision.
-  claim every id: Text {
-    plan.has_step(id) or @decisions.get(id) == (old @decisions).get(id)
-  }
-
+  // None is early, from another branch, timed from a step that stands superseded or missed, or for
+  // a visit that's canceled or over.
   claim every index, step in plan.steps {
-    if @decisions.get(step.id) != (old @decisions).get(step.id) {
-      @exit_event is none
-        and not (old self).stands(step)
-        and (@is_fairly_decided(plan, index, now) or not @decisions.has(step.id))
+    if is_new(old self, self, step.id) {
+      @decided_time_of(old self, plan, index) is some(due)
+        and due <= now
+        and @is_meant_for(step)
+        and not @inherits_outcome(plan, index)
+        and not @has_no_visit_for(plan, index, now)
     }
   }
 
-  claim every index, step in plan.steps {
-    if (old self).stands(step) {
-      @decision_on(step) == (old self).decision_on(step)
-    } else if @stands(step) {
-      @is_fairly_decided(plan, index, now)
-    }
-  }
-
-  // It's decided as due at the time that its timing, the hours and any earlier hold give.
-  claim every index, step in plan.steps {
-    if not (old self).stands(step) and @decision_on(step) is some(decision) {
-      @time_if_held(plan, index, (old @held_at).get(step.id)) == decision.due
-    }
-  }
-
-  // Nobody gets a step out of hours, unless it's marked any time, and nor is one passed over.
+  // Out of hours, no step goes or is passed over, unless it's marked any time.
   claim every step in plan.steps {
     if not @is_open_for(plan, step, now) {
       not is_new(old self, self, step.id) and @decision_on(step) == (old self).decision_on(step)
     }
   }
 
-  // Waiting loses no step. One that isn't decided keeps its due time, or if that has come and it's
-  // out of hours, is due at the next opening.
+  // Rule: only the closest reminder goes.
+
+  // At most one does, only before the appointment, and no closer one is overdue with it.
+  claim is_closest_only(old self, self, plan, now)
+
+  // Nor has one that's at least as close gone since its time.
+  claim every index, step in plan.steps {
+    if step.timing is :before_appointment(_) and is_new(old self, self, step.id) {
+      (old self).is_candidate(plan, index, now)
+    }
+  }
+
+  // It then holds back every farther one, even if it goes ahead of their times.
+  claim every step in plan.steps {
+    if step.timing is :before_appointment(lead) and is_new(old self, self, step.id) {
+      every other in plan.steps {
+        if other.timing is :before_appointment(farther) and lead <= farther {
+          @is_reminded(plan, farther)
+        }
+      }
+    }
+  }
+
+  // Rule: nobody is forgotten.
+
+  // Every step that's owed is released, apart from a reminder that's superseded.
+  claim is_paid_up(old self, self, plan, now)
+
+  // Nothing is left due.
+  claim every index in 0..plan.steps.size {
+    if @pending_due(plan, index) is some(due) { now < due }
+  }
+
+  // A step keeps its due time until that comes. Then it's decided, or if that's out of hours, is
+  // due at the next opening.
   claim every index, step in plan.steps {
     if @exit_event is none and (old self).pending_due(plan, index) is some(due) {
       if now < due {
@@ -81,34 +99,40 @@ pub fn Enrollment.advance(edit self, plan: Plan, now: Moment) -> List<DueStep> {
     }
   }
 
-  // Later waits count from these times, so each new decision has the real one.
-  claim every id, decision in @decisions {
-    (old @decisions).get(id) == decision or decision.at == now
+  // Rule: what's recorded is true.
+
+  // The subject's facts stay as they were, as do the decisions that stood, and those on steps that
+  // aren't in the plan.
+  claim @has_same_facts(old self)
+  claim every step in plan.steps {
+    if (old self).stands(step) { @keeps_decision(old self, step) }
   }
 
-  // Nobody gets a step that isn't in the plan, or early, or from another branch.
   claim every id: Text {
-    if is_new(old self, self, id) { plan.steps.any(step => step.id == id) }
+    plan.has_step(id) or @decisions.get(id) == (old @decisions).get(id)
   }
 
+  // A new decision is for a subject who hasn't exited, and has a true reason, the real moment, and
+  // the due time that its timing, the hours and any earlier hold give.
   claim every index, step in plan.steps {
-    if is_new(old self, self, step.id) {
-      @time_if_held(plan, index, (old @held_at).get(step.id)) is some(due)
-        and due <= now
-        and @is_meant_for(step)
+    if not (old self).stands(step) and @stands(step) {
+      @exit_event is none
+        and @is_fairly_decided(plan, index, now)
+        and @decided_time_of(old self, plan, index) == @decisions[step.id].due
     }
   }
 
-  // Nobody gets a step that's timed from one which stands superseded or missed.
-  claim every index, step in plan.steps {
-    if is_new(old self, self, step.id) { not @inherits_outcome(plan, index) }
+  // The only other change is that a follow-up which came back with its reminder may lose its old
+  // decision. A reminder that came back keeps its own.
+  claim every step in plan.steps {
+    if not @stands(step) and @decisions.get(step.id) != (old @decisions).get(step.id) {
+      @exit_event is none
+        and (old self).has_come_back_with_reminder(step)
+        and not @decisions.has(step.id)
+    }
   }
 
-  // Nobody gets a reminder or its follow-up while they have no appointment, or once that has begun
-  // if the step was meant for before.
-  claim every index, step in plan.steps {
-    if is_new(old self, self, step.id) { not @has_no_visit_for(plan, index, now) }
-  }
+  // Rule: a follow-up comes back just with its reminder.
 
   // A step that it passes over, for any reason, comes back just when the one that it's timed from
   // does.
@@ -126,35 +150,6 @@ pub fn Enrollment.advance(edit self, plan: Plan, now: Moment) -> List<DueStep> {
       @keeps_with_previous(plan, index)
     }
   }
-
-  // At most one reminder goes, only before the appointment, and no closer one is overdue with it.
-  claim is_closest_only(old self, self, plan, now)
-
-  // Nor has one that's at least as close gone since its time.
-  claim every index, step in plan.steps {
-    if step.timing is :before_appointment(_) and is_new(old self, self, step.id) {
-      (old self).is_candidate(plan, index, now)
-    }
-  }
-
-  // A reminder that goes holds back every farther one, even if it goes ahead of their times.
-  claim every step in plan.steps {
-    if step.timing is :before_appointment(lead) and is_new(old self, self, step.id) {
-      every other in plan.steps {
-        if other.timing is :before_appointment(farther) and lead <= farther {
-          @is_reminded(plan, farther)
-        }
-      }
-    }
-  }
-
-  // Nothing is left due.
-  claim every index in 0..plan.steps.size {
-    if @pending_due(plan, index) is some(due) { now < due }
-  }
-
-  // Every step that's owed is released, apart from a reminder that's superseded.
-  claim is_paid_up(old self, self, plan, now)
 
   @note_exit(plan)
   if @exit_event is not none { return [] }
