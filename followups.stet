@@ -633,33 +633,20 @@ pub Sequence is StandIn {
 pub proof fn a_sequence_reads_back(sequence: Sequence) {
   claim if Sequence.from_stand_in(sequence.stand_in()) returns found {
     found is some(restored)
-      and restored.plan == sequence.plan
-      and restored.last_number == sequence.last_number
-      and (every subject, _ in restored.members { sequence.members.has(subject) })
-      and every subject, was in sequence.members {
-        restored.members.get(subject) is some(member)
-          and member.number == was.number
-          and identical(member.enrollment, was.enrollment)
-      }
+      and restored.is_copy_of(sequence)
+      // Here even the order of each enrollment's events and decisions is kept.
+      and every subject: Text { identical(restored.get(subject), sequence.get(subject)) }
   }
 }
 
-// The same holds by way of the saved form's bytes. The prover can't follow a call of `encode` on
+// It's a copy by way of the saved form's bytes too. The prover can't follow a call of `encode` on
 // the Sequence itself, which holds a SortedMap, so this makes the calls that std would.
 pub proof fn a_sequence_reads_back_from_bytes(sequence: Sequence) {
   claim if bytes.encode(sequence.stand_in()) returns saved {
     if bytes.try_decode<SavedSequence>(saved) returns decoded {
       decoded is some(stand_in)
         and if Sequence.from_stand_in(stand_in) returns found {
-          found is some(restored)
-            and restored.plan == sequence.plan
-            and restored.last_number == sequence.last_number
-            and (every subject, _ in restored.members { sequence.members.has(subject) })
-            and every subject, was in sequence.members {
-              restored.members.get(subject) is some(member)
-                and member.number == was.number
-                and member.enrollment == was.enrollment
-            }
+          found is some(restored) and restored.is_copy_of(sequence)
         }
     }
   }
@@ -762,8 +749,7 @@ spec fn keeps_others(before: Map<Text, Member>, after: Map<Text, Member>, subjec
 
 spec fn heeds_exits(members: Map<Text, Member>, plan: Plan) -> Bool {
   every _, member in members {
-    member.enrollment.exit_event is not none
-      or every event in plan.exit_events { not member.enrollment.events.has(event) }
+    if member.enrollment.has_had_exit(plan) { member.enrollment.exit_event is not none }
   }
 }
 
@@ -815,6 +801,18 @@ spec fn Member.is_right(
         and @enrollment.is_meant_for(step)
         and not @enrollment.inherits_outcome(plan, index)
         and not @enrollment.has_no_visit_for(plan, index, now)
+    }
+}
+
+// Whether the two have the same plan and subjects, with the same numbers and enrollments.
+spec fn Sequence.is_copy_of(self, original: Sequence) -> Bool {
+  @plan == original.plan
+    and @last_number == original.last_number
+    and (every subject, _ in @members { original.members.has(subject) })
+    and every subject, was in original.members {
+      @members.get(subject) is some(member)
+        and member.number == was.number
+        and member.enrollment == was.enrollment
     }
 }
 
