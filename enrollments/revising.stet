@@ -68,8 +68,11 @@ pub fn Enrollment.revise(
   @note_exit(revised)
   lead_to_beat = @lead_to_beat(current, revised, now)
   spec before = self
+  prove @exit_event is not none or identical(before, old self)
 
   for index, step in revised.steps {
+    invariant @has_same_facts(old self) and @exit_event == before.exit_event
+    invariant if @exit_event is not none { identical(@decisions, old @decisions) }
     invariant every i in index..revised.steps.size { @agrees_on(revised.steps[i].id, old self) }
     invariant every i in 0..index {
       if not catch_up
@@ -87,6 +90,12 @@ pub fn Enrollment.revise(
       }
     }
 
+    invariant every i in 0..index {
+      if @decisions.get(revised.steps[i].id) != (old @decisions).get(revised.steps[i].id) {
+        @stands(revised.steps[i]) and @is_tied_like_previous(revised, i)
+      }
+    }
+
     @renew_for_revision(revised, index)
     if catch_up or current.has_step(step.id) or is_closer(step, lead_to_beat) { continue }
     due = @pending_due(revised, index) else continue
@@ -98,6 +107,14 @@ pub fn Enrollment.revise(
         ahead_of: @time_ahead(step, now),
       })
     }
+  }
+
+  prove every index, step in revised.steps {
+    if @decisions.get(step.id) != (old @decisions).get(step.id) {
+      @keeps_with_previous(revised, index)
+    }
+  } by {
+    a_tied_step_keeps_with_previous(self, revised, index)
   }
 }
 
