@@ -34,13 +34,16 @@ fn World.new(seed: u32, has_hours: Bool, has_runs: Bool) -> World {
   }
 }
 
-fn World.pick(edit self, choices: [Text]) -> Text { choices[@rng.below(choices.size)] }
+// A choice that's listed twice is twice as likely.
+fn World.pick<T: Copy>(edit self, choices: [T]) -> T { choices[@rng.below(choices.size)] }
+
+fn World.one_in(edit self, odds: Int) -> Bool { @rng.below(odds) == 0 }
 
 // Each of the choices has one chance in `odds`, and they come in any order.
 fn World.some_of(edit self, choices: [Text], odds: Int) -> List<Text> {
   var chosen = List<Text>()
   for choice in choices {
-    if @rng.below(odds) == 0 { chosen.push(choice) }
+    if @one_in(odds) { chosen.push(choice) }
   }
 
   @rng.shuffle(edit chosen)
@@ -55,24 +58,39 @@ fn World.span(edit self, low: Int, high: Int) -> Duration {
 
 fn World.any_appointment(edit self) -> Moment? {
   offset = @span(-2, 12)
-  if @rng.below(6) == 0 { none } else { @now + offset }
+  if @one_in(6) { none } else { @now + offset }
 }
 
 fn World.any_zone(edit self) -> Text? {
-  if @rng.below(3) == 0 { none } else { @pick(zone_names) }
+  if @one_in(3) { none } else { @pick(zone_names) }
 }
+
+type Kind =
+  | after_enrollment
+  | after_previous
+  // Its wait is so short that it's often decided with the step above it.
+  | soon_after_previous
+  | reminder
+
+const usual_kinds: List<Kind> = [:after_enrollment, :after_previous, :reminder, :reminder]
+
+// No step is timed from the enrollment, since that would end a run of follow-ups.
+const kinds_for_runs: List<Kind> = [
+  :soon_after_previous,
+  :after_previous,
+  :soon_after_previous,
+  :reminder,
+]
 
 // Often keeps a step as the current plan has it, as a real revision does.
 fn World.any_step(edit self, id: Str) -> Step {
-  if @rng.below(2) == 0 and @model.steps.first_where(it => it.id == id) is some(kept) {
-    return kept
-  }
+  if @one_in(2) and @model.steps.first_where(it => it.id == id) is some(kept) { return kept }
 
-  timing: Timing = match @rng.below(4) {
-    0 | 2 if @has_runs => :after_previous(@span(0, 1))
-    0 => :after_enrollment(@span(0, 12))
-    1 => :after_previous(@span(0, 3))
-    else => :before_appointment(@span(1, 6))
+  timing: Timing = match @pick(if @has_runs { kinds_for_runs } else { usual_kinds }) {
+    :after_enrollment => :after_enrollment(@span(0, 12))
+    :after_previous => :after_previous(@span(0, 3))
+    :soon_after_previous => :after_previous(@span(0, 1))
+    :reminder => :before_appointment(@span(1, 6))
   }
 
   is_marked = @has_hours and @rng.below(5) < 2
@@ -84,7 +102,7 @@ fn World.any_step(edit self, id: Str) -> Step {
     early: is_marked and is_reminder,
   }
 
-  if @rng.below(2) == 0 { return step }
+  if @one_in(2) { return step }
   only_if = @some_of(events[..3], odds: 3)
   unless = @some_of(events.filter(event => not only_if.has(event)), odds: 3)
   Step { ..step, only_if, unless }
@@ -97,6 +115,11 @@ fn World.shuffled_steps(edit self) -> List<Step> {
   ids.map(id => @any_step(id))
 }
 
+// A step that the plan doesn't have is added, unless it's dropped.
+type Edit = drop | put_anywhere | put_in_its_place
+
+const edits: List<Edit> = [:drop, :put_anywhere, :put_in_its_place, :put_in_its_place]
+
 // Drops, adds, moves or changes a step or two, so most stay below the one that they're timed from.
 fn World.edited_steps(edit self) -> List<Step> {
   var steps = copy @model.steps
@@ -105,10 +128,10 @@ fn World.edited_steps(edit self) -> List<Step> {
     place = steps.find_where(it => it.id == step.id)
     steps.retain(it => it.id != step.id)
     anywhere = @rng.below(steps.size + 1)
-    match @rng.below(4) {
-      0 => {}
-      1 => steps.insert(anywhere, step)
-      else => steps.insert(place else anywhere, step)
+    match @pick(edits) {
+      :drop => {}
+      :put_anywhere => steps.insert(anywhere, step)
+      :put_in_its_place => steps.insert(place else anywhere, step)
     }
   }
 
@@ -117,15 +140,15 @@ fn World.edited_steps(edit self) -> List<Step> {
 
 // Some days are closed, some are open for a short while and some run up to midnight.
 fn World.any_window(edit self) -> Window? {
-  if @rng.below(8) == 0 { return none }
+  if @one_in(8) { return none }
   opens = max(30m * (@rng.below(32) - 8), 0h)
-  length = 30m * (1 + @rng.below(if @rng.below(5) == 0 { 3 } else { 48 }))
+  length = 30m * (1 + @rng.below(if @one_in(5) { 3 } else { 48 }))
   Window { opens, closes: min(opens + length, 24h) }
 }
 
 fn World.any_hours(edit self) -> Hours? {
-  if not @has_hours or @rng.below(10) == 0 { return none }
-  if @rng.below(2) == 0 and @model.hours is some(kept) { return kept }
+  if not @has_hours or @one_in(10) { return none }
+  if @one_in(2) and @model.hours is some(kept) { return kept }
   Hours {
     zone: @pick(zone_names),
     monday: @any_window(),
@@ -139,7 +162,7 @@ fn World.any_hours(edit self) -> Hours? {
 }
 
 fn World.any_plan(edit self) -> Plan {
-  is_shuffled = if @has_runs { @model.steps.is_empty() } else { @rng.below(2) == 0 }
+  is_shuffled = if @has_runs { @model.steps.is_empty() } else { @one_in(2) }
   steps = if is_shuffled { @shuffled_steps() } else { @edited_steps() }
   unneeded = events.filter(event => not steps.any(step => step.only_if.has(event)))
   Plan(steps, @some_of(unneeded, odds: if @has_runs { 100 } else { 3 }), @any_hours())
@@ -147,7 +170,7 @@ fn World.any_plan(edit self) -> Plan {
 
 // Releases one batch of any size, so other calls come between a batch and the next.
 fn World.release(edit self) {
-  batch_size = if @rng.below(2) == 0 { Int.max_value() } else { @rng.below(6) - 1 }
+  batch_size = if @one_in(2) { Int.max_value() } else { @rng.below(6) - 1 }
   expect @sequence.release(@now, batch_size) == @model.release(@now, batch_size)
 }
 
@@ -175,12 +198,33 @@ fn World.start_over(edit self, name: Str) {
   expect expected is none and ended == before
 }
 
+// What a turn can do, and its weight in the draw. An action that `ends_runs` can end the enrollment
+// that a run of follow-ups is in.
+table Action             | weight: Size | ends_runs: Bool {
+  enroll_afresh          | 2            | true
+  enroll_twice_or_remove | 1            | true
+  record                 | 3            | true
+  set_appointment        | 3            | false
+  revise                 | 2            | false
+  restart                | 1            | false
+  pass_time              | 3            | false
+  set_zone               | 1            | false
+  start_over             | 1            | true
+  release                | 5            | false
+}
+
+const actions: List<Action> = Action.all.flat_map(action => List.filled(action.weight, action))
+
 fn World.act(edit self) {
   name = @pick(names)
   is_enrolled = @model.people.any(it => it.name == name)
-  match @rng.below(22) {
-    0..=5 | 16 if @has_runs and is_enrolled and @rng.below(4) > 0 => {}
-    0 | 1 => {
+  action = @pick(actions)
+
+  // So that runs last, only one in four of the actions that could end one goes ahead.
+  if action.ends_runs and @has_runs and is_enrolled and not @one_in(4) { return }
+
+  match action {
+    :enroll_afresh => {
       @remove(name)
       appointment = @any_appointment()
       joined = @now + @span(-2, 2)
@@ -188,12 +232,12 @@ fn World.act(edit self) {
       @sequence.enroll(name, joined, appointment, zone)
       @model.enroll(name, joined, appointment, zone)
     }
-    2 => if is_enrolled and @rng.below(2) == 0 {
+    :enroll_twice_or_remove => if is_enrolled and @one_in(2) {
       expect @sequence.enroll(name, @now) fails :already_enrolled
     } else {
       @remove(name)
     }
-    3 | 4 | 5 => {
+    :record => {
       event = @pick(events)
       if is_enrolled {
         @sequence.record(name, event)
@@ -202,27 +246,27 @@ fn World.act(edit self) {
         expect @sequence.record(name, event) fails :not_enrolled
       }
     }
-    6 | 7 | 8 => {
+    :set_appointment => {
       appointment = @any_appointment()
       edit person = @model.people.first_where(it => it.name == name) else return
       person.appointment = appointment
       @sequence.set_appointment(name, appointment)
     }
-    9 | 10 => {
+    :revise => {
       plan = @any_plan()
-      @revise(plan, catch_up: @rng.below(2) == 0)
+      @revise(plan, catch_up: @one_in(2))
     }
-    11 => @sequence = read_back(@sequence)
+    :restart => @sequence = read_back(@sequence)
     // A clock can be set back.
-    12 | 13 | 14 => @now += @span(-1, 4)
-    15 => {
+    :pass_time => @now += @span(-1, 4)
+    :set_zone => {
       zone = @any_zone()
       edit person = @model.people.first_where(it => it.name == name) else return
       person.zone = zone
       @sequence.set_zone(name, zone)
     }
-    16 => @start_over(name)
-    else => @release()
+    :start_over => @start_over(name)
+    :release => @release()
   }
 }
 
@@ -288,7 +332,7 @@ test "a preview is the difference between living with the revision and without i
   for _ in 0..10 {
     for _ in 0..10 { world.act() }
     plan = world.any_plan()
-    catch_up = world.rng.below(2) == 0
+    catch_up = world.one_in(2)
     var revised = copy world
     revised.revise(plan, catch_up)
     before = world.play_out()
