@@ -26,7 +26,34 @@ fn main() {
   }
 }
 
-type Shape = course | chain | countdown | countdown_with_texts | one_long_run | mixed
+type Shape =
+  // A step a day, each timed from the enrollment.
+  | course
+  // A step a day, each timed from the one before.
+  | chain
+  // A reminder a day.
+  | countdown
+  // Reminders that each have one follow-up.
+  | countdown_with_texts
+  // One reminder, and all the rest follow it.
+  | one_long_run
+  // A reminder, a follow-up and a step that's timed from the enrollment, in turn.
+  | mixed
+
+type Kind = after_enrollment | after_previous | reminder
+
+fn kind_at(shape: Shape, index: Size) -> Kind {
+  match shape {
+    :course => :after_enrollment
+    :chain => :after_previous
+    :countdown => :reminder
+    :countdown_with_texts => in_turn([:reminder, :after_previous], index)
+    :one_long_run => if index == 0 { :reminder } else { :after_previous }
+    :mixed => in_turn([:reminder, :after_previous, :after_enrollment], index)
+  }
+}
+
+fn in_turn(kinds: [Kind], index: Size) -> Kind { kinds[index % kinds.size] }
 
 // What has happened by the time of the preview.
 type Stage =
@@ -38,22 +65,15 @@ type Stage =
 
 fn steps_of(shape: Shape, length: Int) -> List<Step> {
   List.filled_by(length, index => {
-    kind = match shape {
-      :course => 0
-      :chain => 1
-      :countdown => 2
-      :countdown_with_texts => 2 - index % 2
-      :one_long_run => if index == 0 { 2 } else { 1 }
-      :mixed => 2 - index % 3
-    }
-
+    kind = kind_at(shape, index)
     timing: Timing = match kind {
-      0 => :after_enrollment(24h * index)
-      1 => :after_previous(if shape is :chain { 24h } else { 0s })
-      else => :before_appointment(24h * (length - index))
+      :after_enrollment => :after_enrollment(24h * index)
+      :after_previous => :after_previous(if shape is :chain { 24h } else { 0s })
+      :reminder => :before_appointment(24h * (length - index))
     }
 
-    Step { id: "step {index}", timing, early: kind == 2 and index % 4 == 0 }
+    // Some reminders are marked early, so that bringing them forward is timed too.
+    Step { id: "step {index}", timing, early: kind is :reminder and index % 4 == 0 }
   })
 }
 
