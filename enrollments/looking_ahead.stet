@@ -87,7 +87,7 @@ fn Enrollment.decide_on_time(
 }
 
 // When a step is due, once a release at `now` has held it if it's overdue out of hours.
-fn Enrollment.due_after_release(self, plan: Plan, index: Size, now: Moment) -> Moment? {
+inline fn Enrollment.due_after_release(self, plan: Plan, index: Size, now: Moment) -> Moment? {
   require index < plan.steps.size
 
   claim (result is none) == (@pending_due(plan, index) is none)
