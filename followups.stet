@@ -36,7 +36,8 @@ pub type Fate = forecasts.Fate
 // A step to carry out for one subject.
 pub data Release {
   subject: Text,
-  // A sequence never reuses this number, so with `step` it makes an idempotency key.
+  // One sequence never reuses this number, but two can share it, as can one that goes back to a
+  // backup. So an idempotency key needs this, `step`, `subject` and a name for the sequence.
   enrollment: Int,
   step: Text,
   due: Moment,
