@@ -26,7 +26,7 @@ These are the ones that neither SPEC.md nor README.md gives.
 - A step that was passed over stays so, even if it's retimed or a later revision has `catch_up`, unless it's a reminder or comes back with one. A reminder comes back if its own time moves to after the moment when it was passed over, or for a missed one, if the appointment does. For one that was decided ahead of its own time, that moment is its own time as it stood then.
 - A follow-up doesn't come back with its reminder while a revision has it timed from something else. Nor does it while it's below a step that was released, even one that was put in later, or below one that was passed over apart from that reminder.
 - Whether a follow-up was meant for before the appointment goes by the plan as it is when the step is decided, and by the waits as they're written, however long they really took.
-- Whether a late new reminder takes a farther one's place is judged as the revision is made, by the revised plan's timings, branches and hours. An old reminder is one that both plans have. One is only waiting for the next opening if its own time has come, or the time that it was brought forward to, so one for which both are still ahead doesn't count, and goes later. A new one that's only as close is added late.
+- Whether a late new reminder takes a farther one's place is judged as the revision is made, by the revised plan's timings, branches and hours. An old reminder is one that both plans have. It counts as waiting for the next opening once its own time has come, or the time that it was brought forward to. If both are still ahead, it goes as planned and the new one is added late. A new one that's only as close is added late.
 - A new step whose time has gone by is added late even below a superseded or missed step. The wait after a step that was added late counts from when that would have been due, which is its `Decision.due`.
 - `Enrollment.advance` ends an enrollment that has had one of its plan's exit events under another plan, and names the first in the plan, as a revision does.
 - In an old save, what was decided before the enrollment began stands, and the steps that are timed from it wait for the enrollment. A follow-up there only comes back with its reminder if both were superseded or missed. A subject whose last start-over wasn't recorded counts as never having started over.
