@@ -87,8 +87,8 @@ fn Enrollment.tie_of(self, step: Step) -> read Tie? {
   if (try @decisions.get(step.id)).outcome is :released { none } else { tie }
 }
 
-// Gives a step that has just been decided its tie, or none. A follow-up is tied whatever it was
-// passed over for.
+// Gives a step its tie, or none, as it's decided. A follow-up is tied whatever it's passed over
+// for.
 fn Enrollment.update_tie(edit self, plan: Plan, index: Size, outcome: Outcome) {
   require index < plan.steps.size
 
